@@ -1,0 +1,105 @@
+// The text of a listing or a terminal capture, and the places in it that a marker can point to.
+import unicode
+import ./cells
+
+const tab_width = 8
+
+// The cells of a line from `start` up to, but not including, `end`.
+pub data Span { start: Int, end: Int }
+
+// The whole lines from `first` to `last`, or with a span, a part of one line.
+pub data Target { first: Int, last: Int, span: Span? = none }
+
+pub fn Target.in_line(line: Int, start: Int, end: Int) -> Target {
+  Target { first: line, last: line, span: Span { start, end } }
+}
+
+pub fn Target.start(self) -> Int { @span?.start else 0 }
+
+pub fn Target.covers(self, line: Int, cell: Int) -> Bool {
+  @first <= line <= @last
+    and (if @span is some(span) { span.start <= cell < span.end } else { true })
+}
+
+// The lines have no tabs, control characters or spaces at their ends.
+pub type Capture { pub readonly lines: List<Text> } where lines.size > 0
+
+// Reads text as a terminal would have left it on the screen, without its colors.
+pub fn Capture.new(text: Str) -> Capture {
+  lines = text.lines().map(line => as_shown(line))
+  Capture { lines: if lines.is_empty() { [""] } else { lines } }
+}
+
+pub fn Capture.holds(self, target: Target) -> Bool {
+  if not (0 <= target.first <= target.last < @lines.size) { return false }
+  span = target.span else return true
+  target.first == target.last
+    and 0 <= span.start < span.end <= unicode.grapheme_count(@lines[target.first])
+}
+
+// Returns the text at a target, line by line. Spacing is evened out, since output is often
+// realigned from one release to the next.
+pub fn Capture.quote(self, target: Target) -> List<Text> {
+  span =
+    target.span else return @lines[target.first..target.last + 1].map(line => cells.squeeze(line))
+  [cells.squeeze(cells.split(@lines[target.first])[span.start..span.end].join(""))]
+}
+
+// One line of a terminal, where a progress bar may go back and write over itself. The second
+// column of a wide cell is empty.
+type TerminalLine { columns: List<Text> = [], cursor: Int = 0 }
+
+fn TerminalLine.write(edit self, cell: Str) {
+  end = @cursor + cells.cell_width(cell)
+  @columns.grow_to(end, " ")
+  @columns[end - 1] = ""
+  @columns[@cursor] = cell
+  @cursor = end
+}
+
+fn TerminalLine.print(edit self, text: Str) {
+  for cell in cells.split(text) {
+    match cell {
+      "\r" => @cursor = 0
+      "\x08" => @cursor = max(@cursor - 1, 0)
+      "\t" => @cursor = (@cursor + 1).round_up(tab_width)
+      else => if is_visible(cell) { @write(cell) }
+    }
+  }
+}
+
+fn is_visible(cell: Str) -> Bool {
+  unicode.display_width(cell) > 0 and not cell.chars.all(char => char.is_unsafe_to_print())
+}
+
+// Acts on the sequence that follows an Escape, and returns the text after it.
+fn TerminalLine.obey(edit self, text: Str) -> Str {
+  // A title or a link runs up to a bell, or else to the next Escape.
+  if text.starts_with("]") { return text.cut('\x07').1 else "" }
+
+  body = text.trim_prefix("[")
+  first_final: u8 = if text.starts_with("[") { '@' } else { '0' }
+  end = (body.bytes.find_where(byte => first_final <= byte <= '~') else return "") + 1
+  if text.starts_with("[") {
+    match body[..end] {
+      "K" | "0K" => @columns.truncate(@cursor)
+      "2K" => @columns.clear()
+      "G" | "0G" | "1G" => @cursor = 0
+      else => {}
+    }
+  }
+
+  body[end..]
+}
+
+fn as_shown(raw: Str) -> Text {
+  if raw.bytes.all(byte => byte is ' '..='~') { return raw.trim_end() }
+
+  var line = TerminalLine {}
+  for at, part in raw.split('\x1b').list() {
+    text = if at == 0 { part } else { line.obey(part) }
+    line.print(text)
+  }
+
+  line.columns.join("").trim_end()
+}

@@ -1,0 +1,14 @@
+type Columns = Int where 2 <= it <= 12
+
+expect width("a日本e\u{301}") == 6
+expect squeeze("  a   b ") == "a b"
+expect wrap("one two three", 7) == ["one two", "three"]
+expect wrap("a abcdefgh", 5) == ["a", "abcde", "fgh"]
+expect hang("(1)", "one two", 8) == ["(1) one", "    two"]
+expect hang("(1)", "", 8) == ["(1)"]
+
+test "wrapping keeps every letter, and no row is too wide" (text: Text, columns: Columns) {
+  rows = wrap(text, columns)
+  expect rows.all(row => width(row) <= columns)
+  expect rows.join("").replace(" ", "") == squeeze(text).replace(" ", "")
+}
