@@ -1,0 +1,124 @@
+// A capture with its callouts and folds, and the rules that hold between them.
+import ./capture { Capture, Target }
+
+pub type Shape = box | bracket | arrow
+pub type Side = above | right | below
+
+// What the author wrote and chose for a callout. It stays the same wherever the target goes.
+pub data Mark {
+  shape: Shape = :box,
+  note: Text = "",
+  caption: Text = "",
+  side: Side = :right,
+  shift: i16 = 0,  // how many columns she moved the note to the right
+}
+
+pub data Callout { target: Target, mark: Mark }
+pub data Caption { number: Int, text: Text }
+
+// A callout's number isn't stored. It's its position in `callouts`, counted from 1.
+pub type Figure {
+  pub readonly capture: Frozen<Capture>,
+  pub readonly callouts: List<Callout> = [],
+  pub readonly folded: List<Bool>,  // for each line
+}
+  claim @folded.size == @capture.lines.size
+  // Every marker is on text that's there.
+  claim every callout in @callouts { @capture.holds(callout.target) }
+  // A fold never hides a target.
+  claim every callout in @callouts {
+    every line in 0..@folded.size { not (@folded[line] and is_on(callout.target, line)) }
+  }
+  // Callouts are numbered in reading order.
+  claim every later in 0..@callouts.size {
+    every earlier in 0..later {
+      is_in_order(@callouts[earlier].target, @callouts[later].target)
+    }
+  }
+
+spec fn is_on(target: Target, line: Int) -> Bool { target.first <= line <= target.last }
+
+spec fn is_in_order(a: Target, b: Target) -> Bool {
+  a.first < b.first or (a.first == b.first and (a.span?.start else 0) <= (b.span?.start else 0))
+}
+
+pub fn Figure.new(take capture: Capture) -> Figure {
+  folded = List.filled(capture.lines.size, false)
+  Figure { capture: Frozen.of(capture), folded }
+}
+
+// Adds a callout, opens any folded lines of its target, and returns its position.
+pub fn Figure.add(edit self, take callout: Callout) -> Size {
+  require @capture.holds(callout.target)
+  claim result <= old @callouts.size
+  claim @callouts == (old @callouts)[..result] + [old callout] + (old @callouts)[result..]
+
+  target = callout.target
+  for line in target.first..target.last + 1 { @folded[line] = false }
+
+  start = (target.first, target.start())
+  next = @callouts.find_where(other => (other.target.first, other.target.start()) > start)
+  index = next else @callouts.size
+  @callouts.insert(index, callout)
+  index
+}
+
+pub fn Figure.remove(edit self, index: Size) {
+  require index < @callouts.size
+
+  @callouts.remove(index)
+}
+
+pub fn Figure.set_mark(edit self, index: Size, take mark: Mark) {
+  require index < @callouts.size
+
+  @callouts[index].mark = mark
+}
+
+// Folds the lines from `first` to `last`, apart from those that have a target.
+pub fn Figure.fold(edit self, first: Int, last: Int) {
+  require 0 <= first <= last < @folded.size
+  claim every line in first..last + 1 {
+    @folded[line] or any callout in @callouts { is_on(callout.target, line) }
+  }
+
+  for line in first..last + 1 {
+    @folded[line] = not @callouts.any(each => each.target.first <= line <= each.target.last)
+  }
+}
+
+// Returns the first and last lines of the fold that hides a line, or just that line if it's shown.
+pub fn Figure.fold_around(self, line: Int) -> (Int, Int) {
+  if not @folded[line] { return (line, line) }
+
+  var first = line, last = line
+  while first > 0 and @folded[first - 1] { first -= 1 }
+  while last + 1 < @folded.size and @folded[last + 1] { last += 1 }
+  (first, last)
+}
+
+pub fn Figure.unfold(edit self, first: Int, last: Int) {
+  require 0 <= first <= last < @folded.size
+
+  for line in first..last + 1 { @folded[line] = false }
+}
+
+pub fn Figure.captions(self) -> List<Caption> {
+  // The numbers run from 1 without gaps, and each has its own callout's words.
+  claim result.size == @callouts.size
+  claim every at, caption in result {
+    mark = @callouts[at].mark
+    caption.number == at + 1
+      and (mark.caption.is_empty() or caption.text == mark.caption)
+      and (not mark.caption.is_empty() or mark.note.is_empty() or caption.text == mark.note)
+  }
+
+  List.filled_by(@callouts.size, at => Caption { number: at + 1, text: @caption_of(@callouts[at]) })
+}
+
+// No caption is left blank. With nothing written, it quotes the first line of the target.
+fn Figure.caption_of(self, callout: Callout) -> Text {
+  if not callout.mark.caption.is_empty() { return callout.mark.caption }
+  if not callout.mark.note.is_empty() { return callout.mark.note }
+  @capture.quote(callout.target)[0]
+}
