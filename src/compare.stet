@@ -1,0 +1,180 @@
+// Works out which line of a newer capture each line of an older one became.
+//
+// A diff won't do for this. It can't follow a line that moved, and where lines repeat it picks one
+// without saying that it had to guess.
+import ./capture { Capture }
+import ./cells
+import ./tokens
+
+// How many neighbors on each side are compared, to tell lines that are alike apart.
+const context_lines = 20
+
+// An edited line has to keep this much of its wording to count as the same line.
+const min_percent_alike = 50
+
+pub type Counterpart = one(Int) | several(List<Int>) | gone
+
+// A *landmark* is a line that appears exactly once in each capture. It's known by its number in the
+// older one.
+type Line {
+  text: Text,
+  pattern: Text,
+  features: List<Text>,  // each word and its pattern, sorted
+  is_in_both: Bool = false,
+  landmark_above: Int? = none,
+  landmark_below: Int? = none,
+}
+
+fn Line.new(text: Str) -> Line {
+  all = tokens.split(text)
+  var features = List<Text>()
+  for token in all {
+    if token.is_word() { features.append([token.text, token.pattern()]) }
+  }
+
+  features.sort()
+  Line { text: cells.squeeze(text), pattern: all.map(token => token.pattern()).join(" "), features }
+}
+
+fn percent_alike(a: [Text], b: [Text]) -> Int {
+  var in_a = 0, in_b = 0, common = 0
+  while in_a < a.size and in_b < b.size {
+    if a[in_a] == b[in_b] {
+      (in_a, in_b, common) = (in_a + 1, in_b + 1, common + 1)
+    } else if a[in_a] < b[in_b] {
+      in_a += 1
+    } else {
+      in_b += 1
+    }
+  }
+
+  if common == 0 { 0 } else { 200 * common / (a.size + b.size) }
+}
+
+type Version { lines: List<Line>, by_text: Map<Text, List<Int>> }
+
+fn Version.new(capture: Capture) -> Version {
+  lines = capture.lines.map(text => Line(text))
+  var by_text = Map<Text, List<Int>>()
+  for at, line in lines { by_text.get_or_insert(line.text, []).push(at) }
+  Version { lines, by_text }
+}
+
+fn Version.only(self, text: Str) -> Int? {
+  found = try @by_text.get(text)
+  if found.size == 1 and not text.is_empty() { found[0] } else { none }
+}
+
+fn Version.set_landmarks(edit self, landmarks: [Int?]) {
+  for at in 1..@lines.size {
+    @lines[at].landmark_above = landmarks[at - 1] else @lines[at - 1].landmark_above
+  }
+
+  for at in reverse 1..@lines.size {
+    @lines[at - 1].landmark_below = landmarks[at] else @lines[at].landmark_below
+  }
+}
+
+fn Version.same_as(self, line: Line) -> List<Int> {
+  if @by_text.get(line.text) is some(found) { found } else { [] }
+}
+
+// Returns the lines that are most like this one. Those that both captures have are left out, unless
+// their text is `also`.
+fn Version.most_like(self, line: Line, also: Str? = none) -> List<Int> {
+  var best = List<Int>(), best_percent = min_percent_alike
+  for at, other in @lines {
+    if other.is_in_both and also != some(other.text[..]) { continue }
+    percent = percent_alike(line.features, other.features)
+    if percent > best_percent { (best, best_percent) = ([], percent) }
+    if percent == best_percent { best.push(at) }
+  }
+
+  best
+}
+
+// How well the surroundings of two lines agree, on each side.
+type Fit { above: Int, below: Int }
+
+// A line with the better match above and the worse one below wins nothing: that's an ambiguity.
+fn Fit.beats(self, other: Fit) -> Bool {
+  self != other and @above >= other.above and @below >= other.below
+}
+
+fn matching_neighbors(a: Version, in_a: Int, b: Version, in_b: Int, step: Int) -> Int {
+  for count in 0..context_lines {
+    distance = (count + 1) * step
+    match (a.lines.get(in_a + distance), b.lines.get(in_b + distance)) {
+      (some(x), some(y)) if x.pattern == y.pattern => {}
+      (none, none) => return count + 1
+      else => return count
+    }
+  }
+
+  context_lines
+}
+
+// Sharing a landmark counts for more than any number of neighbors.
+fn fit(a: Version, in_a: Int, b: Version, in_b: Int) -> Fit {
+  var above = matching_neighbors(a, in_a, b, in_b, -1)
+  var below = matching_neighbors(a, in_a, b, in_b, 1)
+  if a.lines[in_a].landmark_above == b.lines[in_b].landmark_above { above += context_lines + 1 }
+  if a.lines[in_a].landmark_below == b.lines[in_b].landmark_below { below += context_lines + 1 }
+  Fit { above, below }
+}
+
+// Returns the candidate whose surroundings fit best, along with all that it doesn't clearly beat.
+fn best_fitting(from: Version, line: Int, to: Version, candidates: [Int]) -> List<Int> {
+  fits = candidates.map(candidate => (candidate, fit(from, line, to, candidate)))
+  (_, best) = fits.max_by(((_, each)) => each.above + each.below) else return []
+  fits.filter(((_, each)) => not best.beats(each)).map(((candidate, _)) => candidate)
+}
+
+pub type Comparison { older: Version, newer: Version }
+
+pub fn Comparison.new(before: Capture, after: Capture) -> Comparison {
+  var older = Version(before), newer = Version(after)
+  var in_older = List.filled<Int?>(older.lines.size, none)
+  var in_newer = List.filled<Int?>(newer.lines.size, none)
+  for line in older.lines {
+    if older.only(line.text) is some(was) and newer.only(line.text) is some(now) {
+      (in_older[was], in_newer[now]) = (was, was)
+    }
+  }
+
+  older.set_landmarks(in_older)
+  newer.set_landmarks(in_newer)
+  for edit line in older.lines { line.is_in_both = newer.by_text.has(line.text) }
+  for edit line in newer.lines { line.is_in_both = older.by_text.has(line.text) }
+  Comparison { older, newer }
+}
+
+// An unchanged line may have moved anywhere, but an edited one has to be among its old neighbors.
+pub fn Comparison.counterpart(self, line: Int) -> Counterpart {
+  was = @older.lines[line]
+  unchanged = @choose(line, @newer.same_as(was), _ => @older.same_as(was))
+  if unchanged is not :gone { return unchanged }
+
+  edited = @newer.most_like(was).filter(candidate => @could_replace(line, candidate))
+  @choose(line, edited, chosen => @older.most_like(@newer.lines[chosen], also: was.text))
+}
+
+// Says whether a line of the newer capture is new text, in about the place of an older line.
+pub fn Comparison.could_replace(self, was: Int, now: Int) -> Bool {
+  not @newer.lines[now].is_in_both and fit(@older, was, @newer, now) != Fit { above: 0, below: 0 }
+}
+
+// Two lines are counterparts only if each is the clear choice for the other.
+fn Comparison.choose(
+  self,
+  line: Int,
+  candidates: [Int],
+  rivals: fn(Int) -> List<Int>,
+) -> Counterpart {
+  best = best_fitting(@older, line, @newer, candidates)
+  [chosen] = best else return if best.is_empty() { :gone } else { :several(best) }
+
+  claimants = best_fitting(@newer, chosen, @older, rivals(chosen))
+  if not claimants.has(line) { return :gone }
+  if claimants.size == 1 { :one(chosen) } else { :several(best) }
+}

@@ -1,0 +1,50 @@
+// Splits a line into words and punctuation, which are what captures are compared by.
+import unicode
+import ./cells
+
+// `start` and `end` count cells.
+pub data Token { text: Text, start: Int, end: Int }
+
+pub fn Token.is_word(self) -> Bool { is_letter_or_digit(@text) }
+
+// Versions, times and hashes change with every release, so all that has a digit looks alike.
+pub fn Token.pattern(self) -> Str {
+  if @text.bytes.any(byte => byte.is_digit()) { "#" } else { @text }
+}
+
+fn is_letter_or_digit(cell: Str) -> Bool {
+  cell.chars.any(char => unicode.is_letter(char) or unicode.is_digit(char) or char == '_')
+}
+
+// Scripts with wide letters don't put spaces between words, so each letter is a token.
+fn is_in_word(line: [Str], at: Int) -> Bool {
+  if line[at] is "." | ":" | "-" {
+    return 0 < at < line.size - 1 and line[at - 1][0].is_digit() and line[at + 1][0].is_digit()
+  }
+
+  is_letter_or_digit(line[at]) and cells.cell_width(line[at]) == 1
+}
+
+pub fn split(text: Str) -> List<Token> {
+  line = cells.split(text)
+  var found = List<Token>(), start = 0
+  while start < line.size {
+    var end = start + 1
+    if is_in_word(line, start) {
+      while end < line.size and is_in_word(line, end) { end += 1 }
+    }
+
+    if line[start] != " " {
+      found.push(Token { text: line[start..end].join(""), start, end })
+    }
+
+    start = end
+  }
+
+  found
+}
+
+expect split("f(my_x,  v1.2.0).").map(token => token.text)
+  == ["f", "(", "my_x", ",", "v1.2.0", ")", "."]
+
+expect split("né 日本").map(token => (token.start, token.end)) == [(0, 2), (3, 4), (4, 5)]
