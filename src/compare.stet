@@ -2,7 +2,7 @@
 //
 // A diff won't do for this. It can't follow a line that moved, and where lines repeat it picks one
 // without saying that it had to guess.
-import ./capture { Capture }
+import ./capture { Capture, Target }
 import ./cells
 import ./tokens
 
@@ -104,11 +104,11 @@ fn Fit.beats(self, other: Fit) -> Bool {
 fn matching_neighbors(a: Version, in_a: Int, b: Version, in_b: Int, step: Int) -> Int {
   for count in 0..context_lines {
     distance = (count + 1) * step
-    match (a.lines.get(in_a + distance), b.lines.get(in_b + distance)) {
-      (some(x), some(y)) if x.pattern == y.pattern => {}
-      (none, none) => return count + 1
-      else => return count
-    }
+    other: read Line? = b.lines.get(in_b + distance)
+
+    // The edge of one capture matches the edge of the other.
+    line = a.lines.get(in_a + distance) else return if other is none { count + 1 } else { count }
+    if not (other is some(neighbor) and neighbor.pattern == line.pattern) { return count }
   }
 
   context_lines
@@ -162,6 +162,14 @@ pub fn Comparison.counterpart(self, line: Int) -> Counterpart {
 // Says whether a line of the newer capture is new text, in about the place of an older line.
 pub fn Comparison.could_replace(self, was: Int, now: Int) -> Bool {
   not @newer.lines[now].is_in_both and fit(@older, was, @newer, now) != Fit { above: 0, below: 0 }
+}
+
+// Says whether a block of the newer capture has a landmark that was outside the older block.
+pub fn Comparison.takes_in_others(self, was: Target, now: Target) -> Bool {
+  @newer.lines[now.first..now.last + 1].any(line => {
+    origin = @older.only(line.text) else return false
+    @newer.only(line.text) is not none and not (was.first <= origin <= was.last)
+  })
 }
 
 // Two lines are counterparts only if each is the clear choice for the other.

@@ -1,0 +1,216 @@
+// Follows a target from one capture to the next.
+import diff
+import ./capture { Capture, Span, Target }
+import ./cells
+import ./compare { Comparison, Counterpart }
+import ./tokens { Token }
+
+pub type Reason = vanished | changed | ambiguous
+
+pub type Outcome = found(Target) | lost(reason: Reason, suggestions: List<Target>)
+
+// The search proposes a place, and it's accepted only if it has the text that was marked.
+pub fn follow(older: Capture, newer: Capture, comparison: Comparison, target: Target) -> Outcome {
+  claim if result is :found(place) {
+    newer.holds(place) and ends_of(newer, place) == ends_of(older, target)
+  }
+
+  outcome = if target.span is some(span) {
+    find_words(older, newer, comparison, Phrase(older, target.first, span))
+  } else {
+    find_lines(older, newer, comparison, target)
+  }
+
+  :found(place) = outcome else return outcome
+  if not newer.holds(place) {
+    panic("the search only proposes places in the newer capture")
+  }
+
+  if ends_of(newer, place) == ends_of(older, target) { outcome } else { :lost(:changed, [place]) }
+}
+
+// A block is known by its first and last lines, so it may grow or shrink between them.
+pub fn ends_of(capture: Capture, target: Target) -> (Text, Text) {
+  quote = capture.quote(target)
+  (quote[0], quote[quote.size - 1])
+}
+
+// Returns every place that has these whole lines.
+pub fn search_lines(capture: Capture, quote: [Text]) -> List<Target> {
+  lines = capture.lines.map(line => cells.squeeze(line))
+  starts_of(lines, quote).map(first => Target { first, last: first + quote.size - 1 })
+}
+
+// Returns every place that has these whole words.
+pub fn search_words(capture: Capture, words: Str) -> List<Target> {
+  wanted = texts_of(tokens.split(words))
+  var found = List<Target>()
+  for line, text in capture.lines {
+    if not wanted.all(word => text.contains(word)) { continue }
+    all = tokens.split(text)
+    for first in starts_of(texts_of(all), wanted) {
+      found.push(Target.in_line(line, all[first].start, all[first + wanted.size - 1].end))
+    }
+  }
+
+  found
+}
+
+fn starts_of(all: [Text], wanted: [Text]) -> List<Int> {
+  var starts = List<Int>()
+  if wanted.is_empty() { return starts }
+  for start in 0..all.size - wanted.size + 1 {
+    if all[start..start + wanted.size] == wanted { starts.push(start) }
+  }
+
+  starts
+}
+
+fn texts_of(all: [Token]) -> List<Text> { all.map(token => token.text) }
+
+fn lines_of(counterpart: Counterpart) -> List<Int> {
+  match counterpart {
+    :one(line) => [line]
+    :several(lines) => lines
+    :gone => []
+  }
+}
+
+fn find_lines(older: Capture, newer: Capture, comparison: Comparison, target: Target) -> Outcome {
+  top = comparison.counterpart(target.first)
+  bottom = comparison.counterpart(target.last)
+
+  // If the block is unchanged, either end can say which copy it is. The other is often a mere "}".
+  copies = search_lines(newer, older.quote(target))
+  anchored = copies.filter(place => top == :one(place.first) or bottom == :one(place.last))
+  if anchored is [place] { return :found(place) }
+  if anchored.size > 1 { return :lost(:ambiguous, anchored) }
+
+  if (top, bottom) is (:one(first), :one(last)) and first <= last {
+    place = Target { first, last }
+    return if comparison.takes_in_others(target, place) {
+      :lost(:changed, [place])
+    } else {
+      :found(place)
+    }
+  }
+
+  if not copies.is_empty() {
+    return :lost(if top is :gone or bottom is :gone { :vanished } else { :ambiguous }, copies)
+  }
+
+  guesses =
+    guess_blocks(lines_of(top), lines_of(bottom), target.last - target.first, newer.lines.size)
+  :lost(if guesses.is_empty() { :vanished } else { :changed }, guesses)
+}
+
+// Makes blocks of the possible ends. Where an end is missing, the block keeps its old length.
+fn guess_blocks(tops: [Int], bottoms: [Int], length: Int, line_count: Int) -> List<Target> {
+  if tops.is_empty() {
+    return bottoms.map(last => Target { first: max(last - length, 0), last })
+  }
+
+  tops.map(first => {
+    next = bottoms.get(bottoms.partition_point(line => line < first))
+    Target { first, last: next else min(first + length, line_count - 1) }
+  })
+}
+
+// A target inside a line. It touches the line's tokens from `first` up to `end`.
+type Phrase { line: Int, span: Span, tokens: List<Token>, first: Int, end: Int }
+
+fn Phrase.new(capture: Capture, line: Int, span: Span) -> Phrase {
+  all = tokens.split(capture.lines[line])
+  first = all.count(token => token.end <= span.start)
+  end = all.count(token => token.start < span.end)
+  Phrase { line, span, tokens: all, first, end }
+}
+
+fn Phrase.words(self) -> List<Text> { texts_of(@tokens[@first..@end]) }
+
+// Returns the place of this phrase in another line, where its tokens start at `first`.
+fn Phrase.placed(self, line: Int, all: [Token], first: Int) -> Target {
+  cut_from_start = max(@span.start - @tokens[@first].start, 0)
+  cut_from_end = max(@tokens[@end - 1].end - @span.end, 0)
+  last = first + @end - @first - 1
+  Target.in_line(line, all[first].start + cut_from_start, all[last].end - cut_from_end)
+}
+
+fn find_words(older: Capture, newer: Capture, comparison: Comparison, phrase: Phrase) -> Outcome {
+  words = phrase.words().join(" ")
+  if words.is_empty() { return :lost(:vanished, []) }
+
+  match comparison.counterpart(phrase.line) {
+    :one(line) =>
+      find_in_line(phrase, newer, line) else :lost(:vanished, search_words(newer, words))
+    :several(lines) =>
+      :lost(:ambiguous, lines.flat_map(line => places_in_line(phrase, newer, line)))
+    :gone => {
+      // The line may have been rewritten around words that nothing else has.
+      places = search_words(newer, words)
+      if places is [only]
+          and comparison.could_replace(phrase.line, only.first)
+          and search_words(older, words).size == 1 {
+        return :found(only)
+      }
+
+      :lost(:vanished, places)
+    }
+  }
+}
+
+fn places_in_line(phrase: Phrase, newer: Capture, line: Int) -> List<Target> {
+  match find_in_line(phrase, newer, line) {
+    some(:found(place)) => [place]
+    some(:lost(_, suggestions)) => suggestions
+    none => []
+  }
+}
+
+// Returns none if the line has neither the phrase nor anything in its place.
+fn find_in_line(phrase: Phrase, newer: Capture, line: Int) -> Outcome? {
+  all = tokens.split(newer.lines[line])
+  (before, after, words) = (texts_of(phrase.tokens), texts_of(all), phrase.words())
+  if before == after { return :found(phrase.placed(line, all, phrase.first)) }
+
+  var starts = starts_of(after, words), rivals = starts_of(before, words)
+
+  // The 0 of "0 failed" isn't the 0 of "0 passed". So a number, or anything that's repeated, is
+  // known by the words on each side of it.
+  is_number = phrase.tokens[phrase.first..phrase.end].all(token => token.pattern() == "#")
+  if is_number or starts.size > 1 or rivals.size > 1 {
+    neighbors = words_around(phrase.tokens, phrase.first, words.size)
+    rivals.retain(start => words_around(phrase.tokens, start, words.size) == neighbors)
+    starts.retain(start => words_around(all, start, words.size) == neighbors)
+  }
+
+  if starts is [start] and rivals.size == 1 { return :found(phrase.placed(line, all, start)) }
+
+  copies = starts_of(after, words).map(start => phrase.placed(line, all, start))
+  (first, end) = gap_for(phrase, before, after)
+  if first < end and starts_of(after[first..end], words).is_empty() {
+    return :lost(:changed, [Target.in_line(line, all[first].start, all[end - 1].end)] + copies)
+  }
+
+  // It's the only one, and still between the same tokens, though a neighbor has changed.
+  if copies is [only] and first < end and starts_of(before, words).size == 1 { return :found(only) }
+  if copies.is_empty() { none } else { :lost(:ambiguous, copies) }
+}
+
+fn words_around(all: [Token], first: Int, count: Int) -> (Text, Text) {
+  before = all[..first].last_where(token => token.is_word())
+  after = all[first + count..].first_where(token => token.is_word())
+  (before?.pattern() else "", after?.pattern() else "")
+}
+
+// Returns the range of new tokens that lie between the unchanged ones on each side of the phrase.
+fn gap_for(phrase: Phrase, before: [Text], after: [Text]) -> (Int, Int) {
+  var first = 0
+  for change in diff.items(before, after) {
+    :same(was, now) = change else continue
+    if was < phrase.first { first = now + 1 }
+    if was >= phrase.end { return (first, now) }
+  }
+
+  (first, after.size)
+}

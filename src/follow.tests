@@ -1,0 +1,103 @@
+import ./samples { find }
+
+// In these captures, a slash separates the lines.
+fn lines(text: Str) -> Capture { Capture(text.replace("/", "\n")) }
+
+// Writes a place as its lines, or as its line and cell followed by its text.
+fn describe(capture: Capture, place: Target) -> Text {
+  if place.span is none { return "{place.first}-{place.last}" }
+  "{place.first}:{place.start()} {capture.quote(place)[0]}"
+}
+
+fn outcome_of(older: Capture, target: Target, newer: Capture) -> Text {
+  match follow(older, newer, Comparison(older, newer), target) {
+    :found(place) => describe(newer, place)
+    :lost(reason, places) =>
+      "{reason.name} ({places.map(each => describe(newer, each)).join(", ")})"
+  }
+}
+
+fn words_go(before: Str, line: Int, text: Str, after: Str) -> Text {
+  outcome_of(lines(before), find(lines(before), line, text), lines(after))
+}
+
+fn block_goes(before: Str, first: Int, last: Int, after: Str) -> Text {
+  outcome_of(lines(before), Target { first, last }, lines(after))
+}
+
+test "words are followed as their line moves, is realigned or is edited" {
+  expect words_go("a/size big cat", 1, "big cat", "z/a/  size  big   cat") == "2:8 big cat"
+  expect words_go("ran 3 tests: ok", 0, "ok", "ran 120 tests: ok") == "0:15 ok"
+  expect words_go("x = unwrap(y)", 0, "wrap", "let x = unwrap(y)") == "0:10 wrap"
+  expect words_go("a/one needle two", 1, "needle", "a/quite another needle here") == "1:14 needle"
+  expect words_go("on port 8080", 0, "8080", "on port 8080 with TLS") == "0:8 8080"
+}
+
+test "words that changed are flagged, with what replaced them" {
+  expect words_go("tool v1.4.0 (stable)", 0, "v1.4.0", "tool v1.10.2 (stable)")
+    == "changed (0:5 v1.10.2)"
+}
+
+test "a marker doesn't jump to the same words with another meaning" {
+  expect words_go("3 passed, 0 failed", 0, "0", "0 passed, 3 failed") == "changed (0:10 3, 0:0 0)"
+  expect words_go("3 passed, 0 failed", 0, "0", "0 passed, 0 failed") == "0:10 0"
+  expect words_go("test a FAILED/test b ok", 0, "FAILED", "test a ok/test b FAILED")
+    == "changed (0:7 ok)"
+  expect words_go("a/disk error/b/no error", 1, "error", "a/b/no error") == "vanished (2:3 error)"
+  expect words_go("status is ok", 0, "ok", "status is broken") == "changed (0:10 broken)"
+}
+
+test "words that are gone or doubled are flagged" {
+  expect words_go("a/warning/b", 1, "warning", "a/b") == "vanished ()"
+  expect words_go("run it --fast now", 0, "--fast", "run it now") == "vanished ()"
+  expect words_go("a/retry/b", 1, "retry", "a/retry/retry/b") == "ambiguous (1:0 retry, 2:0 retry)"
+  expect words_go("call f(x) here", 0, "x", "call f(x, x) here") == "ambiguous (0:7 x, 0:10 x)"
+}
+
+test "a block moves, grows and shrinks with its ends" {
+  expect block_goes("f/a/end/g/b/end", 0, 2, "g/b/end/f/a/end/h/c/end") == "3-5"
+  expect block_goes("x/f/a/end/y", 1, 3, "x/f/a/b/end/y") == "1-4"
+  expect block_goes("x/f/a/end/y", 1, 3, "f/end/y") == "0-1"
+}
+
+test "a block is flagged if it's gone, doubled or pulled apart, or an end has changed" {
+  expect block_goes("x/a/b/y", 1, 2, "x/y") == "vanished ()"
+  expect block_goes("x/a/b/y", 1, 2, "x/a/b/a/b/y") == "ambiguous (1-2, 3-4)"
+  expect block_goes("a/b/x/y", 0, 1, "a/x/y/b") == "changed (0-3)"
+  expect block_goes("x/a/took 1s/y", 1, 2, "x/a/took 2s/y") == "changed (1-2)"
+  expect block_goes("x/a/b/y", 1, 2, "x/a/c/y") == "changed (1-2)"
+}
+
+table Piece  | text: Str {
+  line_break | "/"
+  space      | " "
+  word       | "ok "
+  other_word | "failed"
+  number     | "0"
+  stop       | "."
+  wide       | "日"
+}
+
+test "every place that's found or suggested is in the newer capture" (
+  before: List<Piece>,
+  after: List<Piece>,
+) {
+  older = lines(before.first_items(12).map(piece => piece.text).join(""))
+  newer = lines(after.map(piece => piece.text).join(""))
+  comparison = Comparison(older, newer)
+
+  var targets = List<Target>()
+  for line, text in older.lines {
+    for first in 0..=line { targets.push(Target { first, last: line }) }
+    for end in 1..=cells.split(text).size {
+      for start in max(end - 5, 0)..end { targets.push(Target.in_line(line, start, end)) }
+    }
+  }
+
+  for target in targets {
+    match follow(older, newer, comparison, target) {
+      :found(place) => expect newer.holds(place)
+      :lost(_, places) => expect places.all(place => newer.holds(place))
+    }
+  }
+}
