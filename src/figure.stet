@@ -1,5 +1,6 @@
 // A capture with its callouts and folds, and the rules that hold between them.
 import ./capture { Capture, Target }
+import ./follow { Reason }
 
 pub type Shape = box | bracket | arrow
 pub type Side = above | right | below
@@ -16,15 +17,28 @@ pub data Mark {
 pub data Callout { target: Target, mark: Mark }
 pub data Caption { number: Int, text: Text }
 
+// A callout that has lost its target. It has no number until the author places it.
+pub data Flag {
+  mark: Mark,
+  reason: Reason,
+  quote: List<Text>,  // what it was on
+  is_on_lines: Bool,
+  suggestions: List<Target>,
+}
+
 // A callout's number isn't stored. It's its position in `callouts`, counted from 1.
 pub type Figure {
   pub readonly capture: Frozen<Capture>,
   pub readonly callouts: List<Callout> = [],
+  pub readonly flags: List<Flag> = [],
   pub readonly folded: List<Bool>,  // for each line
 }
   claim @folded.size == @capture.lines.size
   // Every marker is on text that's there.
   claim every callout in @callouts { @capture.holds(callout.target) }
+  claim every flag in @flags {
+    every place in flag.suggestions { @capture.holds(place) }
+  }
   // A fold never hides a target.
   claim every callout in @callouts {
     every line in 0..@folded.size { not (@folded[line] and is_on(callout.target, line)) }
@@ -73,6 +87,28 @@ pub fn Figure.set_mark(edit self, index: Size, take mark: Mark) {
   require index < @callouts.size
 
   @callouts[index].mark = mark
+}
+
+pub fn Figure.add_flag(edit self, take flag: Flag) {
+  require flag.suggestions.all(place => @capture.holds(place))
+
+  @flags.push(flag)
+}
+
+// Makes a flag a callout again, and returns its position.
+pub fn Figure.place_flag(edit self, index: Size, target: Target) -> Size {
+  require index < @flags.size, @capture.holds(target)
+  claim @callouts[result] == Callout { target, mark: (old @flags)[index].mark }
+  claim @callouts.size + @flags.size == old @callouts.size + old @flags.size
+
+  flag = @flags.remove(index)
+  @add(Callout { target, mark: flag.mark })
+}
+
+pub fn Figure.drop_flag(edit self, index: Size) {
+  require index < @flags.size
+
+  @flags.remove(index)
 }
 
 // Folds the lines from `first` to `last`, apart from those that have a target.

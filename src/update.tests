@@ -1,0 +1,66 @@
+import ./samples { find, mark_lines, mark_text }
+
+// In these captures, a slash separates the lines.
+fn lines(text: Str) -> Capture { Capture(text.replace("/", "\n")) }
+
+fn notes(figure: Figure) -> List<Text> { figure.captions().map(caption => caption.text) }
+
+fn sample() -> Figure {
+  var figure = Figure(lines("alpha/beta/gamma"))
+  mark_text(edit figure, 0, "alpha", Mark { note: "A" })
+  mark_lines(edit figure, 1, 1, Mark { note: "B" })
+  mark_text(edit figure, 2, "gamma", Mark { note: "C" })
+  figure
+}
+
+test "callouts are renumbered as their targets move, and one that's lost is flagged" {
+  var figure = update(sample(), lines("gamma/delta/alpha"))
+  expect notes(figure) == ["C", "A"]
+  expect figure.flags.map(flag => (flag.reason, flag.quote.join("/"))) == [(:vanished, "beta")]
+
+  _ = figure.place_flag(0, find(figure.capture.value, 1, "delta"))
+  expect notes(figure) == ["C", "B", "A"] and figure.flags.is_empty()
+}
+
+test "a flag waits through later captures, and is offered its text if that comes back" {
+  figure = update(update(sample(), lines("alpha/gamma")), lines("alpha/gamma/beta"))
+  expect figure.flags[0].suggestions == [Target { first: 2, last: 2 }]
+}
+
+test "loading the same capture flags nothing, however much it repeats itself" {
+  var figure = Figure(lines("ok/".repeat(100)))
+  mark_text(edit figure, 50, "ok")
+  expect update(figure, lines("ok/".repeat(100))).callouts == figure.callouts
+}
+
+fn still_shown(before: Str, first: Int, last: Int, after: Str) -> Text {
+  var older = Figure(lines(before))
+  older.fold(first, last)
+  figure = update(older, lines(after))
+  var shown = List<Text>()
+  for at, line in figure.capture.lines {
+    if not figure.folded[at] { shown.push(line) }
+  }
+
+  shown.join("/")
+}
+
+test "a fold moves with its lines, and takes in new ones in its middle" {
+  expect still_shown("a/x/y/b", 1, 2, "new/a/x/more/y/b") == "new/a/b"
+  expect still_shown("x/a/b/c", 0, 0, "a/b/c/x") == "a/b/c"
+  expect still_shown("a/x/y/z", 1, 3, "x/y/a/z") == "a"
+}
+
+test "at its edge, a fold takes in only the new lines that begin like its own" {
+  expect still_shown("a/get 1/get 2/b", 1, 2, "a/get 3/get 4/get 5/warning/b") == "a/warning/b"
+  expect still_shown("a/get 1/get 2/b", 2, 2, "a/get 3/get 4/b") == "a/get 3/b"
+  expect still_shown("a/x/y", 1, 2, "a/x/y/error") == "a/error"
+}
+
+test "a fold opens where a target lands in it" {
+  var older = Figure(lines("top/ok/w/x/y/z/ok"))
+  mark_text(edit older, 1, "ok")
+  older.fold(2, 5)
+  figure = update(older, lines("w/x/y/top/ok/z/ok"))
+  expect figure.folded == [true, true, true, false, false, true, false]
+}
