@@ -1,0 +1,76 @@
+// The page that a figure is laid out on. Everything with words in it is a *piece*, and this module
+// is the only way to put one there, so no layout can make a note cover the text.
+import ./cells
+import ./geometry { Rect }
+
+pub type Role =
+  | text(line: Int, start: Int)  // a row of the capture, and the cell of its line that it starts at
+  | fold(first: Int, last: Int)
+  | note(callout: Int)
+
+pub type Piece { pub readonly area: Rect, pub readonly rows: List<Text>, pub readonly role: Role }
+  // The words don't spill out of the area.
+  claim @rows.size == @area.bottom - @area.top + 1
+  claim every row in @rows { cells.width(row) <= @area.right - @area.left + 1 }
+
+pub fn Piece.new(left: Int, top: Int, take rows: List<Text>, role: Role) -> Piece {
+  var width = 1
+  for row in rows { width = max(width, cells.width(row)) }
+  Piece {
+    area: Rect { left, top, right: left + width - 1, bottom: top + rows.size - 1 },
+    rows,
+    role,
+  }
+}
+
+pub type Sheet {
+  pub readonly width: Int,
+  pub readonly height: Int = 0,
+  pub readonly pieces: List<Piece> = [],
+}
+  claim @height >= 0
+  // Nothing runs off the page.
+  claim every piece in @pieces {
+    piece.area.left >= 0
+      and piece.area.right < @width
+      and piece.area.top >= 0
+      and piece.area.bottom < @height
+  }
+  // Nothing covers anything else.
+  claim every later in 0..@pieces.size {
+    every earlier in 0..later { are_apart(@pieces[earlier].area, @pieces[later].area) }
+  }
+
+spec fn are_apart(a: Rect, b: Rect) -> Bool {
+  a.right < b.left or b.right < a.left or a.bottom < b.top or b.bottom < a.top
+}
+
+pub fn Sheet.new(width: Int) -> Sheet { Sheet { width } }
+
+// Adds a row below everything else.
+pub fn Sheet.append(edit self, left: Int, text: Str, role: Role) {
+  piece = Piece(left, @height, [text], role)
+  if left < 0 or piece.area.right >= @width { panic("rows are wrapped to fit the page") }
+
+  @pieces.push(piece)
+  @height += 1
+}
+
+// Adds a piece, unless it would cover another or start above the page.
+pub fn Sheet.try_put(edit self, piece: Piece) -> Bool {
+  require piece.area.left >= 0, piece.area.right < @width
+
+  if piece.area.top < 0 or @pieces.any(other => other.area.overlaps(piece.area)) { return false }
+  @height = max(@height, piece.area.bottom + 1)
+  @pieces.push(piece)
+  true
+}
+
+// Makes room, by moving down each piece that starts at this row or below it.
+pub fn Sheet.open_row(edit self, row: Int) {
+  for edit piece in @pieces {
+    if piece.area.top >= row { piece.area = piece.area.lowered(1) }
+  }
+
+  @height += 1
+}
