@@ -1,5 +1,7 @@
 // Places on a grid of columns and rows, counted from its top left.
 
+pub data Point { column: Int, row: Int }
+
 // All four edges are inside the rectangle, so one cell and a straight line are rectangles too.
 pub data Rect { left: Int, top: Int, right: Int, bottom: Int }
 
@@ -15,4 +17,28 @@ pub fn Rect.overlaps(self, other: Rect) -> Bool { @shares_rows(other) and @share
 
 pub fn Rect.lowered(self, rows: Int) -> Rect {
   Rect { ..self, top: @top + rows, bottom: @bottom + rows }
+}
+
+pub fn Rect.between(a: Point, b: Point) -> Rect {
+  Rect {
+    left: min(a.column, b.column),
+    top: min(a.row, b.row),
+    right: max(a.column, b.column),
+    bottom: max(a.row, b.row),
+  }
+}
+
+pub fn Rect.union(self, other: Rect) -> Rect {
+  Rect {
+    left: min(@left, other.left),
+    top: min(@top, other.top),
+    right: max(@right, other.right),
+    bottom: max(@bottom, other.bottom),
+  }
+}
+
+// Moves or lengthens the rectangle for a new row that's opened here.
+pub fn Rect.stretch(edit self, row: Int) {
+  if @top >= row { @top += 1 }
+  if @bottom >= row { @bottom += 1 }
 }

@@ -1,0 +1,40 @@
+import ./capture { Capture }
+import ./figure { Figure, Mark }
+import ./samples { mark_lines, mark_text }
+
+fn sample() -> Figure { Figure(Capture("fn total() \{\n  price * count(x)\n}")) }
+
+fn drawn(figure: Figure) -> Text { as_text(Layout(figure, 44)) }
+
+test "markers on words take rows of their own, and leave the text as it is" {
+  var figure = sample()
+  mark_text(edit figure, 0, "fn")
+  mark_text(edit figure, 0, "total")
+  mark_text(edit figure, 1, "price * count", Mark { shape: :bracket })
+  mark_text(edit figure, 1, "price", Mark { shape: :arrow })
+  mark_text(edit figure, 2, "}", Mark { shape: :arrow })
+  expect drawn(figure) == """
+     ┌──┬─────┐
+     │fn│total() \{
+     └──┴─────┘
+        price * count(x)
+          ▲
+        └───────────┘
+      } ◀─
+    """
+}
+
+test "markers on lines go around the ones inside them" {
+  var figure = sample()
+  mark_lines(edit figure, 0, 2)
+  mark_lines(edit figure, 0, 1, Mark { shape: :bracket })
+  mark_text(edit figure, 0, "total", Mark { shape: :arrow, side: :above })
+  expect drawn(figure) == """
+    ┌──────────────────────┐
+    │      ▼               │
+    │ fn total() \{       ┐ │
+    │   price * count(x) ┘ │
+    │ }                    │
+    └──────────────────────┘
+    """
+}

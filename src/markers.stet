@@ -1,0 +1,183 @@
+// Finds room on a sheet for each callout's box, bracket or arrow.
+import ./figure { Callout }
+import ./geometry { Point, Rect }
+import ./listing
+import ./sheet { Sheet }
+
+pub table Form   | is_over: Bool | is_under: Bool {
+  box            | true          | true
+  bracket_over   | true          | false
+  bracket_under  | false         | true
+  bracket_beside | false         | false
+  arrow_over     | true          | false
+  arrow_under    | false         | true
+  arrow_beside   | false         | false
+}
+
+pub data Marker {
+  callout: Int,
+  form: Form,
+  area: Rect,
+  band: Rect,  // the target's rows and the markers on them, which a note mustn't split
+}
+
+// Returns the straight lines that the marker is drawn with.
+pub fn Marker.edges(self) -> List<Rect> {
+  top = Rect { ..@area, bottom: @area.top }
+  bottom = Rect { ..@area, top: @area.bottom }
+  right = Rect { ..@area, left: @area.right }
+  match @form {
+    :box => [top, bottom, right, Rect { ..@area, right: @area.left }]
+    :arrow_beside => [top, bottom, right]
+    :bracket_over | :bracket_under | :bracket_beside | :arrow_over | :arrow_under => [@area]
+  }
+}
+
+// Opens a blank row. The lines that pass through it get longer.
+pub fn open_row(edit sheet: Sheet, edit markers: [Marker], row: Int) {
+  sheet.open_row(row)
+  for edit marker in markers {
+    marker.area.stretch(row)
+    marker.band.stretch(row)
+  }
+}
+
+// Returns a marker for each callout, in their order.
+pub fn place(edit sheet: Sheet, callouts: [Callout]) -> List<Marker> {
+  var by_row = Map<Int, List<Marker>>(), blocks = List<(Int, Int)>()
+  for at, callout in callouts {
+    area = text_area(sheet, callout)
+    if inline_form(sheet, callout, area) is some(form) {
+      by_row.get_or_insert(area.top, [])
+        .push(Marker { callout: at, form, area: columns_for(form, area), band: area })
+    } else {
+      blocks.push((area.height(), at))
+    }
+  }
+
+  // Working upward leaves the rows that are still to do where they were.
+  var markers = List<Marker>()
+  for row in by_row.keys().sorted().reversed() {
+    place_on_row(edit sheet, edit markers, row, by_row[row])
+  }
+
+  // Larger blocks go around smaller ones.
+  for (_, at) in blocks.sorted() { place_block(edit sheet, edit markers, at, callouts[at]) }
+
+  markers.sort_by(marker => marker.callout)
+  markers
+}
+
+fn text_area(sheet: Sheet, callout: Callout) -> Rect {
+  areas = listing.areas_of(sheet, callout.target)
+  var whole = areas[0]
+  for area in areas { whole = whole.union(area) }
+  whole
+}
+
+// Returns none for a marker that goes beside or around whole rows.
+fn inline_form(sheet: Sheet, callout: Callout, area: Rect) -> Form? {
+  if callout.target.span is none or area.height() > 1 { return none }
+
+  ends_row =
+    not sheet.pieces.any(piece => piece.area.top == area.top and piece.area.right > area.right)
+  match (callout.mark.shape, callout.mark.side) {
+    (:box, _) => :box
+    (:bracket, :above) => :bracket_over
+    (:bracket, _) => :bracket_under
+    (:arrow, :above) => :arrow_over
+    (:arrow, :right) if ends_row => none
+    (:arrow, _) => :arrow_under
+  }
+}
+
+fn columns_for(form: Form, text: Rect) -> Rect {
+  if form is :arrow_over | :arrow_under {
+    middle = (text.left + text.right) / 2
+    return Rect { ..text, left: middle, right: middle }
+  }
+
+  if form is :box or text.width() < 3 {
+    Rect { ..text, left: text.left - 1, right: text.right + 1 }
+  } else {
+    text
+  }
+}
+
+// Opens lanes over and under a row of text. Where markers overlap, the wider takes an outer lane.
+fn place_on_row(edit sheet: Sheet, edit markers: List<Marker>, row: Int, waiting: [Marker]) {
+  var laned = List<(Marker, Int)>(), lanes_over = 0, lanes_under = 0
+  for marker in waiting.sorted_by(each => each.area.width()) {
+    var lane = 1
+    for (other, other_lane) in laned {
+      if would_clash(marker, other) { lane = max(lane, other_lane + 1) }
+    }
+
+    if marker.form.is_over { lanes_over = max(lanes_over, lane) }
+    if marker.form.is_under { lanes_under = max(lanes_under, lane) }
+    laned.push((marker, lane))
+  }
+
+  for _ in 0..lanes_under { open_row(edit sheet, edit markers, row + 1) }
+  for _ in 0..lanes_over { open_row(edit sheet, edit markers, row) }
+
+  text_row = row + lanes_over
+  for (marker, lane) in laned {
+    top = if marker.form.is_over { text_row - lane } else { text_row + lane }
+    bottom = if marker.form.is_under { text_row + lane } else { text_row - lane }
+    band = Rect { ..marker.area, top: row, bottom: text_row + lanes_under }
+    markers.push(Marker { ..marker, area: Rect { ..marker.area, top, bottom }, band })
+  }
+}
+
+// Boxes on neighboring words share the wall between them.
+fn would_clash(a: Marker, b: Marker) -> Bool {
+  share_wall = a.form is :box
+    and b.form is :box
+    and (a.area.left == b.area.right or a.area.right == b.area.left)
+  share_side = (a.form.is_over and b.form.is_over) or (a.form.is_under and b.form.is_under)
+  share_side and a.area.shares_columns(b.area) and not share_wall
+}
+
+// Returns the area of these rows of text, with the markers that they already have.
+fn band_around(sheet: Sheet, markers: [Marker], text: Rect) -> Rect {
+  var band = text, row_before = -1, row_after = sheet.height
+  for piece in sheet.pieces {
+    if piece.area.shares_rows(text) { band = band.union(piece.area) }
+    if piece.area.top < text.top { row_before = max(row_before, piece.area.top) }
+    if piece.area.top > text.bottom { row_after = min(row_after, piece.area.top) }
+  }
+
+  for marker in markers {
+    if not marker.band.shares_rows(text) { continue }
+    band.right = max(band.right, marker.band.right)
+
+    // A block that only overlaps these rows mustn't draw other lines in.
+    if marker.band.top > row_before { band.top = min(band.top, marker.band.top) }
+    if marker.band.bottom < row_after { band.bottom = max(band.bottom, marker.band.bottom) }
+  }
+
+  band
+}
+
+fn place_block(edit sheet: Sheet, edit markers: List<Marker>, at: Int, callout: Callout) {
+  text = text_area(sheet, callout)
+  band = band_around(sheet, markers, text)
+
+  // Blocks that are nested too deeply for the margin share its last column.
+  side = min(band.right + 2, sheet.width - 1)
+  (form, area): (Form, Rect) = match callout.mark.shape {
+    :bracket => (:bracket_beside, Rect { ..text, left: side, right: side })
+    :arrow => {
+      right = min(side + 1, sheet.width - 1)
+      (:arrow_beside, Rect { ..text, left: right - 1, right })
+    }
+    :box => {
+      open_row(edit sheet, edit markers, band.bottom + 1)
+      open_row(edit sheet, edit markers, band.top)
+      (:box, Rect { left: 0, top: band.top, right: side, bottom: band.bottom + 2 })
+    }
+  }
+
+  markers.push(Marker { callout: at, form, area, band: band.union(area) })
+}
