@@ -89,7 +89,7 @@ pub fn draw(layout: Layout, top: Int, count: Size) -> List<List<Cell>> {
   window = Rect { left: 0, top, right: layout.sheet.width - 1, bottom: top + count - 1 }
   var canvas = Canvas { window, rows: List.filled(count, List.filled(layout.sheet.width, Cell {})) }
   for marker in layout.markers {
-    for line in marker.edges() { canvas.draw_line(line, :line(marker.callout)) }
+    for line in marker.lines() { canvas.draw_line(line, :line(marker.callout)) }
   }
 
   for marker in layout.markers { canvas.draw_ends(marker) }

@@ -16,11 +16,12 @@ test "markers on words take rows of their own, and leave the text as it is" {
   expect drawn(figure) == """
      ┌──┬─────┐
      │fn│total() \{
-     └──┴─────┘
+     └┬─┴─────┴──────(2)
+     (1)
         price * count(x)
-          ▲
-        └───────────┘
-      } ◀─
+          ▲────────────────(4)
+        └───────────┴──────(3)
+      } ◀────(5)
     """
 }
 
@@ -31,9 +32,10 @@ test "markers on lines go around the ones inside them" {
   mark_text(edit figure, 0, "total", Mark { shape: :arrow, side: :above })
   expect drawn(figure) == """
     ┌──────────────────────┐
+    │     (3)              │
     │      ▼               │
-    │ fn total() \{       ┐ │
-    │   price * count(x) ┘ │
+    │ fn total() \{       ┐ ├───(1)
+    │   price * count(x) ┴─┼──(2)
     │ }                    │
     └──────────────────────┘
     """

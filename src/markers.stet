@@ -1,5 +1,5 @@
 // Finds room on a sheet for each callout's box, bracket or arrow.
-import ./figure { Callout }
+import ./figure { Callout, Side }
 import ./geometry { Point, Rect }
 import ./listing
 import ./sheet { Sheet }
@@ -19,10 +19,12 @@ pub data Marker {
   form: Form,
   area: Rect,
   band: Rect,  // the target's rows and the markers on them, which a note mustn't split
+  leader: List<Point> = [],  // the corners of the line to its note, which ends inside the note
+  note_shift: Int = 0,  // how far to the right of its usual place the note ended up
 }
 
 // Returns the straight lines that the marker is drawn with.
-pub fn Marker.edges(self) -> List<Rect> {
+fn Marker.edges(self) -> List<Rect> {
   top = Rect { ..@area, bottom: @area.top }
   bottom = Rect { ..@area, top: @area.bottom }
   right = Rect { ..@area, left: @area.right }
@@ -33,12 +35,43 @@ pub fn Marker.edges(self) -> List<Rect> {
   }
 }
 
+// Returns the straight lines of both the marker and its leader.
+pub fn Marker.lines(self) -> List<Rect> {
+  var lines = @edges()
+  for at in 1..@leader.size {
+    if @leader[at - 1] != @leader[at] { lines.push(Rect.between(@leader[at - 1], @leader[at])) }
+  }
+
+  lines
+}
+
+// Returns where a leader leaves the marker, for a note on that side.
+pub fn Marker.port(self, side: Side) -> Point {
+  column = if @form is :arrow_beside { @area.right } else { (@area.left + @area.right) / 2 }
+  match side {
+    :above => Point { column, row: @area.top }
+    :below => Point { column, row: @area.bottom }
+    :right => Point { column: @area.right, row: (@area.top + @area.bottom) / 2 }
+  }
+}
+
+// A box in the middle of a line has text beside it, so its leader may leave by a corner.
+pub fn Marker.side_ports(self) -> List<Point> {
+  var ports: List<Point> = [@port(:right)]
+  ports.push_unique(Point { column: @area.right, row: @area.bottom })
+  ports.push_unique(Point { column: @area.right, row: @area.top })
+  ports
+}
+
 // Opens a blank row. The lines that pass through it get longer.
 pub fn open_row(edit sheet: Sheet, edit markers: [Marker], row: Int) {
   sheet.open_row(row)
   for edit marker in markers {
     marker.area.stretch(row)
     marker.band.stretch(row)
+    for edit corner in marker.leader {
+      if corner.row >= row { corner.row += 1 }
+    }
   }
 }
 

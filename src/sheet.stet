@@ -74,3 +74,8 @@ pub fn Sheet.open_row(edit self, row: Int) {
 
   @height += 1
 }
+
+// Returns the areas of the pieces that reach into a region.
+pub fn Sheet.areas_in(self, region: Rect) -> List<Rect> {
+  @pieces.filter_map(piece => if piece.area.overlaps(region) { some(piece.area) } else { none })
+}

@@ -1,0 +1,214 @@
+// Finds room for each note, as near as it can to where the author put it, and joins the note to
+// its marker with a line, the *leader*.
+import ./cells
+import ./figure { Callout, Mark }
+import ./geometry { Point, Rect }
+import ./markers { Marker, open_row }
+import ./sheet { Piece, Sheet }
+
+// A note is wrapped at one of these widths.
+const note_widths = [44, 34, 28, 22, 16]
+
+// A note beside the text may be shifted this many rows, before it goes below its target instead.
+const max_drift = 3
+
+// What counts against a spot, measured in columns away from where the note was wanted.
+const cost_of_extra_row = 10
+const cost_of_drifting_a_row = 8
+const cost_of_crossing_a_line = 30
+const cost_of_hiding_a_line = 10_000
+
+// `shift` is the mark's shift that would ask for exactly this spot.
+type Spot { rows: List<Text>, area: Rect, leader: [Point; 4], shift: Int, cost: Int }
+
+pub fn place(edit sheet: Sheet, edit markers: [Marker], callouts: [Callout]) {
+  // These open rows, so they go first. A note at the side could be left across such a gap.
+  for at, callout in callouts {
+    if callout.mark.side is not :right { place_in_gap(edit sheet, edit markers, at, callout.mark) }
+  }
+
+  for at, callout in callouts {
+    if callout.mark.side is not :right { continue }
+    if spot_beside(sheet, markers, at, callout.mark) is some(spot)
+        and settle(edit sheet, edit markers[at], spot) {
+      continue
+    }
+
+    place_in_gap(edit sheet, edit markers, at, Mark { ..callout.mark, side: :below })
+  }
+}
+
+pub fn label(number: Int) -> Text { "({number})" }
+
+// Returns the different ways to wrap a note that fit on the sheet, each with its width.
+fn wrappings(callout: Int, note: Str, sheet_width: Int) -> List<(List<Text>, Int)> {
+  var found = List<(List<Text>, Int)>()
+  for width in note_widths {
+    rows = cells.hang(label(callout + 1), note, min(width, sheet_width - 2))
+    found.push_unique((rows, Piece(0, 0, rows, :note(callout)).area.width()))
+  }
+
+  found
+}
+
+fn settle(edit sheet: Sheet, edit marker: Marker, spot: Spot) -> Bool {
+  if not sheet.try_put(Piece(spot.area.left, spot.area.top, spot.rows, :note(marker.callout))) {
+    return false
+  }
+
+  marker.leader = copy spot.leader[..]
+  marker.note_shift = spot.shift
+  true
+}
+
+// A leader goes across to a column, along that to the note's first row, and across into the note.
+fn leader_to(from: Point, column: Int, note: Rect) -> [Point; 4] {
+  [
+    from,
+    Point { column, row: from.row },
+    Point { column, row: note.top },
+    Point { column: column.clamp(note.left, note.right), row: note.top },
+  ]
+}
+
+fn padded(area: Rect) -> Rect { Rect { ..area, left: area.left - 1, right: area.right + 1 } }
+
+// Says whether a line runs through the gap between this row and the one above it.
+fn spans_gap(line: Rect, row: Int) -> Bool { line.top < row <= line.bottom }
+
+// Puts the note above or below its marker, opening as many rows as that takes.
+fn place_in_gap(edit sheet: Sheet, edit markers: [Marker], at: Int, mark: Mark) {
+  is_above = mark.side is :above
+  var gap = if is_above { markers[at].band.top } else { markers[at].band.bottom + 1 }
+  var spot = spot_in_gap(sheet, markers, at, mark, gap)
+  loop {
+    from = markers[at].port(mark.side)
+    spot.leader = leader_to(from, from.column, spot.area)
+    needed = padded(spot.area.union(Rect.between(spot.leader[2], spot.leader[3])))
+    in_the_way = sheet.areas_in(needed)
+    meets_line = markers.any(
+      marker => marker.lines().any(line => line.overlaps(needed) and not spans_gap(line, gap))
+    )
+    if in_the_way.is_empty() and not meets_line and settle(edit sheet, edit markers[at], spot) {
+      return
+    }
+
+    // A note that's already across the gap stays where it is, so this one has to go on past it.
+    if is_above or in_the_way.any(area => spans_gap(area, gap)) { spot.area = spot.area.lowered(1) }
+    open_row(edit sheet, edit markers, gap)
+    if is_above { gap += 1 }
+  }
+}
+
+// Chooses the note's columns. Only what runs through the gap matters, since the rest can be moved.
+fn spot_in_gap(sheet: Sheet, markers: [Marker], at: Int, mark: Mark, gap: Int) -> Spot {
+  var walls = markers.flat_map(marker => marker.lines()) + sheet.pieces.map(piece => piece.area)
+  walls.retain(wall => spans_gap(wall, gap))
+
+  // Unless it was moved, the note's number lines up with its marker.
+  from = markers[at].port(mark.side)
+  home = from.column - 1
+
+  var best: Spot? = none
+  for (rows, width) in wrappings(at, mark.note, sheet.width) {
+    top = if mark.side is :above { gap - rows.size } else { gap }
+    for left in 1..sheet.width - width {
+      area = Rect { left, top, right: left + width - 1, bottom: top + rows.size - 1 }
+      leader = leader_to(from, from.column, area)
+      cost = (left - home - mark.shift).abs()
+        + cost_of_extra_row * rows.size
+        + cost_of_crossing_a_line * walls.count(
+          wall => wall.shares_columns(Rect.between(from, leader[3]))
+        )
+        + cost_of_hiding_a_line * walls.count(wall => wall.shares_columns(padded(area)))
+      if is_cheaper(cost, best) { best = Spot { rows, area, leader, shift: left - home, cost } }
+    }
+  }
+
+  best else panic("a note is wrapped to fit the sheet")
+}
+
+fn is_cheaper(cost: Int, best: Spot?) -> Bool { not (best is some(spot) and spot.cost <= cost) }
+
+// What's already on the rows near a marker.
+type Obstacles { pieces: List<Rect>, lines: List<Rect> }
+
+fn Obstacles.block_note(self, area: Rect) -> Bool {
+  @pieces.any(piece => piece.overlaps(padded(area)))
+    or @lines.any(line => line.overlaps(padded(area)))
+}
+
+// A leader may cross another line, but not run along it or touch its end.
+fn Obstacles.block_leader(self, leader: [Point; 4]) -> Bool {
+  start = Point { ..leader[0], column: leader[0].column + 1 }
+  parts = [
+    Rect.between(start, leader[1]),
+    Rect.between(leader[1], leader[2]),
+    Rect.between(leader[2], leader[3]),
+  ]
+  parts.any(part => {
+    @pieces.any(piece => piece.overlaps(part))
+      or @lines.any(
+        line => line.overlaps(part) and not (crosses(part, line) or crosses(line, part))
+      )
+  })
+}
+
+fn crosses(across: Rect, upright: Rect) -> Bool {
+  across.left < upright.left < across.right and upright.top < across.top < upright.bottom
+}
+
+// Looks for blank space to the right of the marker.
+fn spot_beside(sheet: Sheet, markers: [Marker], at: Int, mark: Mark) -> Spot? {
+  marker = markers[at]
+  choices = wrappings(at, mark.note, sheet.width)
+  tallest = choices[choices.size - 1].0.size
+
+  var best: Spot? = none
+  for from in marker.side_ports() {
+    near = Rect {
+      left: 0,
+      top: from.row - max_drift,
+      right: sheet.width - 1,
+      bottom: from.row + max_drift + tallest,
+    }
+
+    obstacles = Obstacles {
+      pieces: sheet.areas_in(near),
+      lines: markers.flat_map(each => each.lines()).filter(line => line.overlaps(near)),
+    }
+
+    home = max(from.column, text_edge(sheet, marker.band)) + 4
+    for (rows, width) in choices {
+      for drift in reverse -max_drift..max_drift + 1 {
+        for left in from.column + 3..sheet.width - width {
+          cost = (left - home - mark.shift).abs()
+            + cost_of_extra_row * rows.size
+            + cost_of_drifting_a_row * drift.abs()
+          top = from.row + drift
+          if top < 0 or not is_cheaper(cost, best) { continue }
+
+          area = Rect { left, top, right: left + width - 1, bottom: top + rows.size - 1 }
+          leader = leader_to(from, left - 2, area)
+          if not obstacles.block_note(area) and not obstacles.block_leader(leader) {
+            best = Spot { rows, area, leader, shift: left - home, cost }
+          }
+        }
+      }
+    }
+  }
+
+  best
+}
+
+// Returns the last column of the captured text on these rows and the ones next to them.
+fn text_edge(sheet: Sheet, band: Rect) -> Int {
+  var edge = 0
+  for piece in sheet.pieces {
+    if piece.role is not :note(_) and band.top - 1 <= piece.area.top <= band.bottom + 1 {
+      edge = max(edge, piece.area.right)
+    }
+  }
+
+  edge
+}
