@@ -25,8 +25,10 @@ pub fn Target.covers(self, line: Int, cell: Int) -> Bool {
 pub type Capture { pub readonly lines: List<Text> } where lines.size > 0
 
 // Reads text as a terminal would have left it on the screen, without its colors.
-pub fn Capture.new(text: Str) -> Capture {
-  lines = text.lines().map(line => as_shown(line))
+pub fn Capture.new(text: Str) -> Capture { Capture.of_lines(text.lines().map(line => copy line)) }
+
+pub fn Capture.of_lines(raw: [Text]) -> Capture {
+  lines = raw.map(line => as_shown(line))
   Capture { lines: if lines.is_empty() { [""] } else { lines } }
 }
 

@@ -1,0 +1,53 @@
+// All of an author's figures, in the order that her readers meet them.
+import ./capture { Capture }
+import ./figure { Figure }
+import ./listing { Width }
+
+const name_letters = ascii_set("abcdefghijklmnopqrstuvwxyz0123456789-")
+
+// What a figure's exported files are called. It never changes, so the manuscript's links stay good.
+pub type Name = Text
+  where not it.is_empty() and it.bytes.all(byte => name_letters.has(byte)),
+    "must be lower-case letters, digits and dashes"
+
+pub data Entry {
+  name: Name,
+  title: Text,
+  source: Text,  // the file that its capture was last loaded from, inside the book's folder
+  figure: Frozen<Figure>,
+}
+
+pub data Book { width: Width = 72, entries: List<Entry> = [] }
+
+pub fn Book.add(edit self, source: Str, take capture: Capture) {
+  (folder, after_slash) = source.cut_last('/')
+  stem = (after_slash else folder).cut_last('.').0
+  figure = Frozen.of(Figure(capture))
+  @entries.push(Entry { name: @unused_name(stem), title: stem, source, figure })
+}
+
+fn Book.unused_name(self, stem: Str) -> Name {
+  var letters = ""
+  for byte in stem.lower_ascii().bytes {
+    letters.push_char(if name_letters.has(byte) { Char(byte) } else { ' ' })
+  }
+
+  base: Text = if letters.is_blank() { "figure" } else { letters.words().list().join("-") }
+
+  var name = base, copies = 1
+  while @entries.any(entry => entry.name == name) {
+    copies += 1
+    name = "{base}-{copies}"
+  }
+
+  name
+}
+
+pub fn Book.heading(self, index: Int) -> Text { "Figure {index + 1}. {@entries[index].title}" }
+
+test "a figure is named after its capture, and no two share a name" {
+  var book = Book {}
+  for source in ["ch1/Git Log.txt", "ch2/git_log.txt", "日本"] { book.add(source, Capture("")) }
+  expect book.entries.map(entry => "{entry.name}") == ["git-log", "git-log-2", "figure"]
+  expect book.heading(0) == "Figure 1. Git Log"
+}

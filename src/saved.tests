@@ -1,0 +1,40 @@
+import ./figure { Mark }
+import ./samples { mark_lines, mark_text }
+import ./update { update }
+
+fn sample(extra: Str = "", mark: Mark = Mark {}) -> Book {
+  var book = Book { width: 50 }
+  book.add("a.txt", Capture("one two\nthree\nfour\nv1 five"))
+  book.add("b.txt", Capture(extra))
+  book.entries[0].figure.edit_value(figure => {
+    mark_text(edit figure, 0, "one", mark)
+    mark_lines(edit figure, 0, 0)
+    mark_text(edit figure, 3, "v1", mark)
+    figure.fold(1, 2)
+    figure = update(figure, Capture("one two\nthree\nfour\nv2 five\n\n"))
+  })
+
+  book
+}
+
+test "a book reads back as it was saved" (extra: Text, mark: Mark) {
+  expect decode(encode(sample(extra, mark))) == sample(extra, mark)
+}
+
+test "a file that breaks a rule, or has a field that would be dropped, is refused" {
+  (good, bad) = each(
+    (`"last": 2`, `"last": 99`),
+    (`"end": 3`, `"end": 30`),
+    (`"end": 2`, `"end": -2`),
+    (`"name": "b"`, `"name": "a"`),
+    (`"name": "b"`, `"name": "../b"`),
+    (`"width": 50`, `"width": 5`),
+    (`"width": 50`, `"width": 50, "theme": 1`),
+  )
+  expect decode(encode(sample()).replace(good, bad)) fails Damaged { .. }
+}
+
+test "a fold that was edited to cover a target goes around it" {
+  book = decode(encode(sample()).replace(`"first": 1`, `"first": 0`))
+  expect book.entries[0].figure.folded[..3] == [false, true, true]
+}
