@@ -43,11 +43,9 @@ fn Book.unused_name(self, stem: Str) -> Name {
   name
 }
 
-pub fn Book.heading(self, index: Int) -> Text { "Figure {index + 1}. {@entries[index].title}" }
-
 test "a figure is named after its capture, and no two share a name" {
   var book = Book {}
   for source in ["ch1/Git Log.txt", "ch2/git_log.txt", "日本"] { book.add(source, Capture("")) }
   expect book.entries.map(entry => "{entry.name}") == ["git-log", "git-log-2", "figure"]
-  expect book.heading(0) == "Figure 1. Git Log"
+  expect book.entries[0].title == "Git Log"
 }

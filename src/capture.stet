@@ -65,13 +65,9 @@ fn TerminalLine.print(edit self, text: Str) {
       "\r" => @cursor = 0
       "\x08" => @cursor = max(@cursor - 1, 0)
       "\t" => @cursor = (@cursor + 1).round_up(tab_width)
-      else => if is_visible(cell) { @write(cell) }
+      else => if cells.is_visible(cell) { @write(cell) }
     }
   }
-}
-
-fn is_visible(cell: Str) -> Bool {
-  unicode.display_width(cell) > 0 and not cell.chars.all(char => char.is_unsafe_to_print())
 }
 
 // Acts on the sequence that follows an Escape, and returns the text after it.

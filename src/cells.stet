@@ -13,6 +13,10 @@ pub fn width(text: Str) -> Int {
   if text.is_ascii() { text.size } else { split(text).sum(cell => cell_width(cell)) }
 }
 
+pub fn is_visible(cell: Str) -> Bool {
+  unicode.display_width(cell) > 0 and not cell.chars.all(char => char.is_unsafe_to_print())
+}
+
 // Returns the words of the text, with one space between them.
 pub fn squeeze(text: Str) -> Text { text.words().list().join(" ") }
 
@@ -46,7 +50,8 @@ pub fn wrap(text: Str, columns: Int) -> List<Text> {
 // Wraps prose after a label such as "(1)", and lines up the later rows with the first.
 pub fn hang(label: Str, text: Str, columns: Int) -> List<Text> {
   indent = label.size + 1
-  var rows = wrap(text, columns - indent)
+  printable = split(text).map(cell => if is_visible(cell) { cell } else { " " }).join("")
+  var rows = wrap(printable, columns - indent)
   for at, edit row in rows {
     lead = (if at == 0 { label } else { "" }).pad_end(indent)
     row = (lead + row).trim_end()

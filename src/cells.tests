@@ -5,6 +5,7 @@ expect squeeze("  a   b ") == "a b"
 expect wrap("one two three", 7) == ["one two", "three"]
 expect wrap("a abcdefgh", 5) == ["a", "abcde", "fgh"]
 expect hang("(1)", "one two", 8) == ["(1) one", "    two"]
+expect hang("(1)", "a\x1bb", 8) == ["(1) a b"]
 expect hang("(1)", "", 8) == ["(1)"]
 
 test "wrapping keeps every letter, and no row is too wide" (text: Text, columns: Columns) {

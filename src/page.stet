@@ -1,0 +1,40 @@
+// A figure as it appears in the book: the annotated listing, then its heading and its captions.
+import ./book { Book }
+import ./cells
+import ./drawing
+import ./layout { Layout }
+import ./notes
+
+// The heading and each caption are wrapped into rows.
+pub data Page { layout: Layout, heading: List<Text>, captions: List<List<Text>> }
+
+pub fn Page.new(book: Book, index: Int) -> Page {
+  entry = book.entries[index]
+  columns = book.width - 2 * indent
+  Page {
+    layout: Layout(entry.figure.value, book.width),
+    heading: cells.hang("Figure {index + 1}.", entry.title, columns),
+    captions: entry.figure.captions()
+      .map(caption => cells.hang(notes.label(caption.number), caption.text, columns)),
+  }
+}
+
+// The heading and the captions are set in by this many columns.
+pub const indent = 2
+
+// A figure with a flag isn't fit to print, since one of its callouts would be missing.
+pub fn Page.for_export(book: Book, index: Int) -> Page? {
+  require 0 <= index < book.entries.size
+  claim (result is none) == (book.entries[index].figure.flags.size > 0)
+  claim if result is some(page) {
+    page.captions.size == book.entries[index].figure.callouts.size
+  }
+
+  if book.entries[index].figure.flags.is_empty() { Page(book, index) } else { none }
+}
+
+pub fn Page.as_text(self) -> Text {
+  var text = drawing.as_text(@layout) + "\n\n"
+  for row in @heading + @captions.flat_map(rows => rows) { text.add("{" ".repeat(indent)}{row}\n") }
+  text
+}
