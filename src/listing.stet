@@ -6,7 +6,9 @@ import ./geometry { Rect }
 import ./sheet { Piece, Sheet }
 
 // The book's width in columns. Any narrower, and a fold's row might not fit.
-pub type Width = Int where 32 <= it <= 1000
+pub type Width = Int where min_width <= it <= max_width
+pub const min_width = 32
+pub const max_width = 1000
 
 // The text stays out of these columns, which are kept for the markers.
 pub const left_margin = 2

@@ -23,6 +23,10 @@ data Fold { first: Int, last: Int }
 
 pub data Damaged { reason: LogLine }
 
+pub Damaged is Shown {
+  fn text(self) -> LogLine { @reason }
+}
+
 pub fn encode(book: Book) -> Text {
   figures = book.entries.map(entry => SavedFigure {
     name: entry.name,
