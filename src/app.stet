@@ -1,8 +1,13 @@
 // The state of the interface, and what the author can do to her book as a whole.
+part editing
+
 import ./book { Book }
-import ./capture { Capture }
+import ./capture { Capture, Target }
+import ./cursor { Cursor, Motion }
+import ./figure { Figure }
 import ./folder { Folder }
 import ./listing { Width, max_width, min_width }
+import ./page { Page }
 import ./picker { Picker }
 
 pub type Question = title | width
@@ -16,13 +21,17 @@ pub type Dialog = prompt(question: Question, answer: Text) | file(purpose: Purpo
 pub data Message { text: Text, is_warning: Bool = false }
 
 // What undo goes back to.
-type Snapshot { book: Book, selected: Size }
+type Snapshot { book: Book, selected: Size, cursor: Cursor, is_editing: Bool }
 
 // This is copied for every key, so whatever is large in it is shared.
 pub type App {
   pub readonly folder: Folder,
   pub readonly book: Book,
   pub readonly selected: Size = 0,
+  pub readonly is_editing: Bool = false,  // whether the selected figure is open
+  pub readonly cursor: Cursor = Cursor(),
+  pub readonly rows_past_end: Int = 0,  // how far she has scrolled beyond the capture's last line
+  pub readonly page: Frozen<Page>? = none,  // the selected figure, laid out
   pub readonly is_saved: Bool = true,
   pub readonly save_problem: Text? = none,
   pub dialog: Dialog? = none,
@@ -31,13 +40,22 @@ pub type App {
   future: List<Frozen<Snapshot>> = [],
 }
 
-pub fn App.new(take folder: Folder, take book: Book) -> App { App { folder, book } }
+pub fn App.new(take folder: Folder, take book: Book) -> App {
+  var app = App { folder, book }
+  app.lay_out()
+  app
+}
+
+fn App.lay_out(edit self) {
+  @page = if @book.entries.is_empty() { none } else { Frozen.of(Page(@book, @selected)) }
+  @rows_past_end = 0
+}
 
 fn App.say(edit self, text: Str) { @message = Message { text } }
 fn App.warn(edit self, text: Str) { @message = Message { text, is_warning: true } }
 
 fn App.snapshot(self) -> Frozen<Snapshot> {
-  Frozen.of(Snapshot { book: @book, selected: @selected })
+  Frozen.of(Snapshot { book: @book, selected: @selected, cursor: @cursor, is_editing: @is_editing })
 }
 
 // Every change to the book is made here, so that it's saved and can be undone.
@@ -49,10 +67,15 @@ fn App.change(edit self, apply: fn(edit Book)) {
   @past.push(before)
   @future.clear()
   @is_saved = false
+  if @selected > 0 and @selected == @book.entries.size { @selected -= 1 }
+  @lay_out()
 }
 
 fn App.restore(edit self, snapshot: Snapshot) {
   (@book, @selected, @is_saved) = (snapshot.book, snapshot.selected, false)
+  (@cursor, @is_editing) = (snapshot.cursor, snapshot.is_editing)
+  @cursor.clear_selection()
+  @lay_out()
 }
 
 pub fn App.undo(edit self) {
@@ -80,7 +103,9 @@ pub fn App.save(edit self) {
 }
 
 pub fn App.select(edit self, index: Int) {
-  if 0 <= index < @book.entries.size { @selected = index }
+  if not (0 <= index < @book.entries.size) { return }
+  @selected = index
+  @lay_out()
 }
 
 pub fn App.move_figure(edit self, step: Int) {
@@ -94,7 +119,6 @@ pub fn App.move_figure(edit self, step: Int) {
 pub fn App.delete_figure(edit self) {
   index = @selected
   @change(book => _ = book.entries.remove(index))
-  if index == @book.entries.size { @select(index - 1) }
   @say("Figure {index + 1} is deleted. Press u to bring it back.")
 }
 
@@ -145,4 +169,5 @@ fn App.answer(edit self, question: Question, answer: Str) {
 fn App.add_figure(edit self, source: Str, capture: Capture) {
   @change(book => book.add(source, capture))
   @select(@book.entries.size - 1)
+  @open_figure()
 }

@@ -38,3 +38,8 @@ pub fn Page.as_text(self) -> Text {
   for row in @heading + @captions.flat_map(rows => rows) { text.add("{" ".repeat(indent)}{row}\n") }
   text
 }
+
+// Counts the rows of the listing, the blank one after it, the heading and the captions.
+pub fn Page.height(self) -> Int {
+  @layout.sheet.height + 1 + @heading.size + @captions.sum(rows => rows.size)
+}

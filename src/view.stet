@@ -3,7 +3,10 @@ import extra/term_ui as ui
 import extra/tui { Key, Style }
 import ./app { App, Question }
 import ./folder { Folder }
+import ./page_view
 import ./picker { Picker }
+
+const page_lines = 15
 
 const faint = Style { dim: true }
 const alarming = Style { color: :red, bold: true }
@@ -15,7 +18,7 @@ pub fn show(edit app: App) {
     false
   })
 
-  book_screen(edit app)
+  if app.is_editing { figure_screen(edit app) } else { book_screen(edit app) }
   if typed('u') { app.undo() }
   if typed('U') { app.redo() }
   if typed('=') { app.ask(:width) }
@@ -58,7 +61,10 @@ fn book_screen(edit app: App) {
     status_bar(app, "n new figure  q quit")
   } else {
     figure_list(edit app)
-    status_bar(app, "n new  t title  d delete  u undo  q quit")
+    ui.separator()
+    ui.canvas((edit frame) => page_view.draw(edit frame, app))
+    status_bar(app, "Enter open  n new  t title  d delete  u undo  q quit")
+    if ui.is_pressed(:enter) { app.open_figure() }
     if typed('j') { app.select(app.selected + 1) }
     if typed('k') { app.select(app.selected - 1) }
     if typed('J') { app.move_figure(1) }
@@ -71,7 +77,7 @@ fn book_screen(edit app: App) {
 }
 
 fn figure_list(edit app: App) {
-  chosen = ui.list("figures", app.book.entries.size, app.selected, index => {
+  chosen = ui.list("figures", app.book.entries.size, app.selected, height: :percent(30), index => {
     entry = app.book.entries[index]
     ui.row(gap: 2, padding: (1, 0), () => {
       ui.label("{index + 1}. {entry.title}", width: :fill)
@@ -85,6 +91,31 @@ fn figure_list(edit app: App) {
   })
 
   if chosen != app.selected { app.select(chosen) }
+}
+
+fn figure_screen(edit app: App) {
+  title_bar(app, "Figure {app.selected + 1}. {app.book.entries[app.selected].title}")
+  ui.canvas((edit frame) => page_view.draw(edit frame, app))
+  status_bar(app, "v select  Esc book")
+  cursor_keys(edit app)
+}
+
+fn cursor_keys(edit app: App) {
+  if typed('h', :left) { app.move(:cells(-1)) }
+  if typed('l', :right) { app.move(:cells(1)) }
+  if typed('k', :up) { app.move(:lines(-1)) }
+  if typed('j', :down) { app.move(:lines(1)) }
+  if ui.is_pressed(:page_up) { app.move(:lines(-page_lines)) }
+  if ui.is_pressed(:page_down) { app.move(:lines(page_lines)) }
+  if typed('w') { app.move(:next_word) }
+  if typed('W') { app.move(:previous_word) }
+  if typed('0', :home) { app.move(:line_start) }
+  if typed('$', :end) { app.move(:line_end) }
+  if typed('g') { app.move(:top) }
+  if typed('G') { app.move(:bottom) }
+  if typed('v') { app.toggle_selection(is_on_lines: false) }
+  if typed('V') { app.toggle_selection(is_on_lines: true) }
+  if ui.is_pressed(:escape) { app.back() }
 }
 
 fn dialog(edit app: App) {

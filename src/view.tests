@@ -46,3 +46,19 @@ test "a width that's out of range is refused" {
   expect author.screen_after("={clear_line}5\r").contains("from 32 to 1000")
   expect author.screen_after("0\r").contains("50 columns")
 }
+
+test "the view follows the cursor, down a long figure and across a wide one" {
+  write("long.txt", "top\n" + "line\n".repeat(60) + "a last line that is wider than the screen")
+  var author = Author((30, 10))
+  expect author.screen_after("n\r").contains("top")
+  expect author.screen_after("G$").contains("the screen")
+  expect author.screen_after("g0").contains("top")
+}
+
+test "going down from the last line scrolls on to the end of the captions" {
+  write("a.txt", "alpha")
+  var author = Author((80, 8))
+  expect not author.screen_after("n\r{escape}t{" and on".repeat(90)} finis\r\r").contains("finis")
+  expect author.screen_after("j".repeat(40)).contains("finis")
+  expect author.screen_after("k").contains("alpha")
+}
