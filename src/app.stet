@@ -1,19 +1,21 @@
 // The state of the interface, and what the author can do to her book as a whole.
-part editing
+part editing, reloading
 
-import ./book { Book }
+import ./book { Book, Entry }
 import ./capture { Capture, Target }
 import ./cursor { Cursor, Motion }
-import ./figure { Figure }
+import ./figure { Callout, Figure, Mark, Shape, Side }
 import ./folder { Folder }
 import ./listing { Width, max_width, min_width }
 import ./page { Page }
 import ./picker { Picker }
+import ./update { update }
 
-pub type Question = title | width
+pub type Question = title | width | new_note(Callout) | note(callout: Int) | caption(callout: Int)
 
 pub table Purpose | title: Str {
   new_figure      | "Capture for a new figure"
+  newer_capture   | "Newer capture for this figure"
 }
 
 pub type Dialog = prompt(question: Question, answer: Text) | file(purpose: Purpose, picker: Picker)
@@ -31,7 +33,9 @@ pub type App {
   pub readonly is_editing: Bool = false,  // whether the selected figure is open
   pub readonly cursor: Cursor = Cursor(),
   pub readonly rows_past_end: Int = 0,  // how far she has scrolled beyond the capture's last line
+  pub readonly placing: Placing? = none,
   pub readonly page: Frozen<Page>? = none,  // the selected figure, laid out
+  shown: Frozen<Figure>? = none,            // what `page` was made from
   pub readonly is_saved: Bool = true,
   pub readonly save_problem: Text? = none,
   pub dialog: Dialog? = none,
@@ -47,8 +51,16 @@ pub fn App.new(take folder: Folder, take book: Book) -> App {
 }
 
 fn App.lay_out(edit self) {
-  @page = if @book.entries.is_empty() { none } else { Frozen.of(Page(@book, @selected)) }
-  @rows_past_end = 0
+  (@page, @shown, @rows_past_end) = (none, none, 0)
+  if @book.entries.is_empty() { return }
+
+  // While she places a marker the folds are shown open, since its text may be in one.
+  var book = copy @book
+  if @placing is not none {
+    book.entries[@selected].figure.edit_value(figure => figure.unfold(0, figure.folded.size - 1))
+  }
+
+  (@page, @shown) = (Frozen.of(Page(book, @selected)), book.entries[@selected].figure)
 }
 
 fn App.say(edit self, text: Str) { @message = Message { text } }
@@ -73,7 +85,7 @@ fn App.change(edit self, apply: fn(edit Book)) {
 
 fn App.restore(edit self, snapshot: Snapshot) {
   (@book, @selected, @is_saved) = (snapshot.book, snapshot.selected, false)
-  (@cursor, @is_editing) = (snapshot.cursor, snapshot.is_editing)
+  (@cursor, @is_editing, @placing) = (snapshot.cursor, snapshot.is_editing, none)
   @cursor.clear_selection()
   @lay_out()
 }
@@ -126,6 +138,9 @@ pub fn App.ask(edit self, question: Question) {
   answer: Text = match question {
     :title => @book.entries[@selected].title
     :width => "{@book.width}"
+    :new_note(_) => ""
+    :note(callout) => @figure().callouts[callout].mark.note
+    :caption(callout) => @figure().callouts[callout].mark.caption
   }
 
   @dialog = :prompt(question, answer)
@@ -148,6 +163,7 @@ pub fn App.submit(edit self) {
       capture = @folder.read_capture(source) catch e { return @warn("Can't load it: {e}") }
       match purpose {
         :new_figure => @add_figure(source, capture)
+        :newer_capture => @load_newer(source, capture)
       }
     }
   }
@@ -157,6 +173,10 @@ fn App.answer(edit self, question: Question, answer: Str) {
   index = @selected
   match question {
     :title => @change(book => book.entries[index].title = answer)
+    :new_note(callout) =>
+      @add_callout(Callout { ..callout, mark: Mark { ..callout.mark, note: answer } })
+    :note(callout) => @change_mark(callout, mark => mark.note = answer)
+    :caption(callout) => @change_mark(callout, mark => mark.caption = answer)
     :width => if answer.to_int() is some(number) and Width.of(number) is some(width) {
       @change(book => book.width = width)
     } else {

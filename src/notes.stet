@@ -86,10 +86,17 @@ fn place_in_gap(edit sheet: Sheet, edit markers: [Marker], at: Int, mark: Mark) 
     spot.leader = leader_to(from, from.column, spot.area)
     needed = padded(spot.area.union(Rect.between(spot.leader[2], spot.leader[3])))
     in_the_way = sheet.areas_in(needed)
+
+    // Next to another line of the capture, the note would seem to be about that line.
+    is_by_text =
+      sheet.pieces.any(piece => piece.role is not :note(_) and piece.area.shares_rows(needed))
     meets_line = markers.any(
       marker => marker.lines().any(line => line.overlaps(needed) and not spans_gap(line, gap))
     )
-    if in_the_way.is_empty() and not meets_line and settle(edit sheet, edit markers[at], spot) {
+    if in_the_way.is_empty()
+        and not is_by_text
+        and not meets_line
+        and settle(edit sheet, edit markers[at], spot) {
       return
     }
 

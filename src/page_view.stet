@@ -48,7 +48,7 @@ fn highlights(app: App, page: Page, window: Rect, current: Int?) -> List<(Rect, 
     }
   }
 
-  if app.is_editing and app.cursor.selection(app.figure()) is some(selection) {
+  if app.is_editing and app.highlighted() is some(selection) {
     for area in listing.areas_of(sheet, selection) { found.push((area, Style { reverse: true })) }
   }
 

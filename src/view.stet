@@ -3,10 +3,13 @@ import extra/term_ui as ui
 import extra/tui { Key, Style }
 import ./app { App, Question }
 import ./folder { Folder }
+import ./follow { Reason }
 import ./page_view
 import ./picker { Picker }
 
 const page_lines = 15
+const note_step = 2
+const quote_columns = 30
 
 const faint = Style { dim: true }
 const alarming = Style { color: :red, bold: true }
@@ -63,12 +66,19 @@ fn book_screen(edit app: App) {
     figure_list(edit app)
     ui.separator()
     ui.canvas((edit frame) => page_view.draw(edit frame, app))
-    status_bar(app, "Enter open  n new  t title  d delete  u undo  q quit")
+    status_bar(app, "Enter open  n new  t title  R reload all  q quit")
     if ui.is_pressed(:enter) { app.open_figure() }
     if typed('j') { app.select(app.selected + 1) }
     if typed('k') { app.select(app.selected - 1) }
     if typed('J') { app.move_figure(1) }
     if typed('K') { app.move_figure(-1) }
+    if typed('r') { app.ask_for_newer() }
+    if typed('R') { app.reload_all() }
+    if typed('p') {
+      app.open_figure()
+      app.next_flag()
+    }
+
     if typed('t') { app.ask(:title) }
     if typed('d') { app.delete_figure() }
   }
@@ -81,6 +91,10 @@ fn figure_list(edit app: App) {
     entry = app.book.entries[index]
     ui.row(gap: 2, padding: (1, 0), () => {
       ui.label("{index + 1}. {entry.title}", width: :fill)
+      if not entry.figure.flags.is_empty() {
+        ui.label("⚑ {entry.figure.flags.size} to place", style: alarming)
+      }
+
       ui.label(entry.source, style: faint, width: :at_most(28))
       ui.label(
         entry.figure.callouts.size.with_noun("callout", "callouts"),
@@ -96,8 +110,93 @@ fn figure_list(edit app: App) {
 fn figure_screen(edit app: App) {
   title_bar(app, "Figure {app.selected + 1}. {app.book.entries[app.selected].title}")
   ui.canvas((edit frame) => page_view.draw(edit frame, app))
-  status_bar(app, "v select  Esc book")
+  flag_banner(app)
+  status_bar(app, figure_hints(app))
   cursor_keys(edit app)
+  if app.placing is none { callout_keys(edit app) } else { placing_keys(edit app) }
+}
+
+table describe(reason: Reason) -> Str {
+  :vanished  => "has vanished"
+  :changed   => "has changed"
+  :ambiguous => "is now ambiguous"
+}
+
+fn flag_banner(app: App) {
+  flags = app.figure().flags
+  placing = app.placing else {
+    if not flags.is_empty() {
+      ui.label(
+        "⚑ {flags.size} to place before this figure can be exported: press p",
+        style: alarming,
+      )
+    }
+
+    return
+  }
+
+  match placing.subject {
+    :callout(index) => ui.label("Moving callout {index + 1}", style: Style { bold: true })
+    :flag(index) => {
+      flag = flags[index]
+      quote = tui.truncate(flag.quote.join(" / "), quote_columns)
+      offer: Text = if placing.suggestion is some(at) {
+        " Suggestion {at + 1} of {flag.suggestions.size}."
+      } else {
+        ""
+      }
+
+      ui.text(
+        "⚑ {index + 1} of {flags.size}: “{quote}” {describe(flag.reason)}.{offer}",
+        style: alarming,
+      )
+      ui.label(
+        "  {flag.mark.shape.name}: {if flag.mark.note.is_empty() { flag.mark.caption } else { flag.mark.note }}"
+      )
+    }
+  }
+}
+
+fn placing_keys(edit app: App) {
+  if ui.is_pressed(:enter) { app.put_down() }
+  if ui.is_pressed(:tab) { app.step_suggestion(1) }
+  if ui.is_pressed(:tab, mods: :shift) { app.step_suggestion(-1) }
+  if typed('p') { app.next_flag() }
+  if typed('d', :delete) { app.drop_flag() }
+}
+
+fn figure_hints(app: App) -> Str {
+  if app.placing?.subject is some(:flag(_)) {
+    "Enter place  Tab next suggestion  v select  p skip  d delete  Esc later"
+  } else if app.placing is not none {
+    "Enter place  v select  V select lines  Esc cancel"
+  } else if app.cursor.selection(app.figure()) is not none {
+    "b box  a arrow  [ bracket  f fold  w next word  Esc cancel"
+  } else if app.cursor.callout(app.figure()) is not none {
+    "n note  c caption  HJKL move note  s shape  d delete  Tab next"
+  } else {
+    "v select  b box  a arrow  [ bracket  f fold  r reload  Esc book"
+  }
+}
+
+fn callout_keys(edit app: App) {
+  if typed('b') { app.start_callout(:box) }
+  if typed('a') { app.start_callout(:arrow) }
+  if typed('[') { app.start_callout(:bracket) }
+  if typed('n', :enter) { app.edit_note() }
+  if typed('c') { app.edit_caption() }
+  if typed('s') { app.next_shape() }
+  if typed('d', :delete) { app.delete_callout() }
+  if typed('H') { app.shift_note(-note_step) }
+  if typed('L') { app.shift_note(note_step) }
+  if typed('K') { app.lower_note(-1) }
+  if typed('J') { app.lower_note(1) }
+  if ui.is_pressed(:tab) { app.step_callout(1) }
+  if ui.is_pressed(:tab, mods: :shift) { app.step_callout(-1) }
+  if typed('m') { app.pick_up_callout() }
+  if typed('f') { app.toggle_fold() }
+  if typed('r') { app.ask_for_newer() }
+  if typed('p') { app.next_flag() }
 }
 
 fn cursor_keys(edit app: App) {
@@ -137,8 +236,10 @@ fn dialog(edit app: App) {
 }
 
 table title_of(question: Question) -> Str {
-  :title => "The figure's title"
-  :width => "The book's width, in columns"
+  :title                   => "The figure's title"
+  :width                   => "The book's width, in columns"
+  :new_note(_) or :note(_) => "Note (leave it empty for just a number)"
+  :caption(_)              => "Caption (leave it empty to repeat the note)"
 }
 
 // Returns true at Enter.

@@ -1,3 +1,4 @@
+import io
 import system { FakeDisk }
 import ./author { Author, clear_line, down, escape, write }
 
@@ -61,4 +62,109 @@ test "going down from the last line scrolls on to the end of the captions" {
   expect not author.screen_after("n\r{escape}t{" and on".repeat(90)} finis\r\r").contains("finis")
   expect author.screen_after("j".repeat(40)).contains("finis")
   expect author.screen_after("k").contains("alpha")
+}
+
+fn editing(text: Str) -> Author {
+  write("a.txt", text)
+  var author = Author()
+  author.press("na\r")
+  author
+}
+
+fn exported(author: Author) -> Text { author.app.page?.as_text() else panic("there's no figure") }
+
+test "text is marked, annotated and folded from the keyboard" {
+  var author = editing("make all\ncc one\ncc two\nbuilt 2 files\ndone")
+  author.press("jjjwvwbcount\rcHow many were built.\rJG0a\rgVj[command\rKJVjjf")
+  expect exported(author) == """
+      make all ┬───(1) command
+      cc one   ┘
+      ⋯ 1 line ⋯
+           ┌───────┐
+      built│2 files│
+           └───┬───┘
+              (2) count
+      done ◀────(3)
+
+      Figure 1. a
+      (1) command
+      (2) How many were built.
+      (3) done
+
+    """
+
+  author.press("\tdgjjf")
+  expect exported(author).contains("cc two") and exported(author).contains("(2) done")
+}
+
+test "Esc drops a new callout, and one undo takes back a finished one" {
+  var author = editing("word")
+  author.press(each("bnote{escape}", "bnote\ru"))
+  expect author.app.figure().callouts.is_empty()
+}
+
+test "a note that was pushed against the edge comes straight back" {
+  var author = editing("word")
+  author.press("ahi\r" + "L".repeat(60))
+  expect exported(author).lines()[0].char_count() == 71
+  author.press("H")
+  expect exported(author).lines()[0].char_count() == 69
+}
+
+test "Tab reaches each of two callouts on the same text" {
+  var author = editing("word")
+  author.press("bone\ratwo\r\tn!\r\ts")
+  expect author.app.figure().callouts.map(each => (each.mark.note, each.mark.shape))
+    == [("one!", :box), ("two", :box)]
+}
+
+// Returns each callout's note and the text that it's on.
+fn attached(author: Author) -> List<Text> {
+  figure = author.app.figure()
+  figure.callouts.map(each => "{each.mark.note}: {figure.capture.quote(each.target).join("/")}")
+}
+
+fn after_release() -> Author {
+  var author = editing("tool 1.4\nretry\nwait\nwarning\nstatus ok\nfirst\nsecond")
+  author.press("wbversion\rj0aagain\rjjacareful\rjwbresult\rjVjf")
+  write("a.txt", "tool 1.5\nretry\nretry\nwait\nstatus   ok\nfirst\nsecond")
+  expect author.screen_after("r\r").contains("1 callout followed the text. 3 to place")
+  author
+}
+
+test "after a newer capture, each flag is placed in turn" {
+  var author = after_release()
+  expect attached(author) == ["result: ok"]
+  expect author.screen_after("p").contains("“1.4” has changed. Suggestion 1 of 1.")
+  expect author.screen_after("\r\t").contains("“retry” is now ambiguous. Suggestion 2 of 2.")
+  expect author.screen_after("\r").contains("“warning” has vanished.")
+
+  // This line was folded.
+  author.press("G\r")
+  expect attached(author) == ["version: 1.5", "again: retry", "result: ok", "careful: second"]
+  expect author.app.figure().callouts[1].target.first == 2
+  expect author.app.figure().folded[5..] == [true, false]
+}
+
+test "a flag can be skipped, deleted or left for later, and the reload undone" {
+  var author = after_release()
+  author.press("ppd{escape}")
+  expect author.app.figure().flags.map(flag => flag.mark.note) == ["version", "careful"]
+  expect author.app.figure().folded[5..] == [true, true]
+  author.press("uu")
+  expect attached(author) == ["version: 1.4", "again: retry", "careful: warning", "result: ok"]
+}
+
+test "a callout can be moved to other text" {
+  var author = editing("one two")
+  author.press("bnote\rmw\r")
+  expect attached(author) == ["note: two"]
+}
+
+test "reloading the whole book goes on past a file that's missing" {
+  var author = with_two_figures()
+  io.remove("book/a.txt")
+  write("v2/b.txt", "gamma")
+  expect author.screen_after("R").contains("1 figure changed, with 0 to place. 1 not read")
+  expect author.app.book.entries.map(entry => entry.figure.capture.lines[0]) == ["alpha", "gamma"]
 }
