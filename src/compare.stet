@@ -155,9 +155,12 @@ pub fn Comparison.counterpart(self, line: Int) -> Counterpart {
   unchanged = @choose(line, @newer.same_as(was), _ => @older.same_as(was))
   if unchanged is not :gone { return unchanged }
 
-  edited = @newer.most_like(was).filter(candidate => @could_replace(line, candidate))
+  edited = @look_alikes(line).filter(candidate => @could_replace(line, candidate))
   @choose(line, edited, chosen => @older.most_like(@newer.lines[chosen], also: was.text))
 }
+
+// Returns the new lines that are most like an older one, wherever they are.
+pub fn Comparison.look_alikes(self, line: Int) -> List<Int> { @newer.most_like(@older.lines[line]) }
 
 // Says whether a line of the newer capture is new text, in about the place of an older line.
 pub fn Comparison.could_replace(self, was: Int, now: Int) -> Bool {

@@ -154,7 +154,9 @@ fn find_words(older: Capture, newer: Capture, comparison: Comparison, phrase: Ph
         return :found(only)
       }
 
-      :lost(:vanished, places)
+      guesses =
+        comparison.look_alikes(phrase.line).flat_map(line => places_in_line(phrase, newer, line))
+      if guesses.is_empty() { :lost(:vanished, places) } else { :lost(:changed, guesses) }
     }
   }
 }

@@ -34,6 +34,7 @@ test "words are followed as their line moves, is realigned or is edited" {
 }
 
 test "words that changed are flagged, with what replaced them" {
+  expect words_go("tool 1.4/ok", 0, "1.4", "ok/tool 1.5") == "changed (1:5 1.5)"
   expect words_go("tool v1.4.0 (stable)", 0, "v1.4.0", "tool v1.10.2 (stable)")
     == "changed (0:5 v1.10.2)"
 }

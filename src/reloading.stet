@@ -3,8 +3,12 @@ part of app
 
 pub type Subject = flag(Int) | callout(Int)
 
-// A marker that the author has picked up. `suggestion` is none once she chooses a place herself.
-pub data Placing { subject: Subject, suggestion: Int? = none }
+// A flag with no suggestion starts nowhere, so that one Enter too many can't put it on any old
+// word.
+pub type Destination = nowhere | suggestion(Int) | cursor
+
+// A marker that the author has picked up.
+pub data Placing { subject: Subject, destination: Destination = :nowhere }
 
 pub fn App.ask_for_newer(edit self) {
   @dialog = :file(:newer_capture, Picker(@folder, @book.entries[@selected].source))
@@ -81,23 +85,28 @@ pub fn App.step_suggestion(edit self, step: Int) {
   placing = @placing else return
   if @suggestions().is_empty() { return }
 
-  next = (placing.suggestion.map(current => current + step) else 0).floor_mod(@suggestions().size)
-  @placing = Placing { ..placing, suggestion: next }
+  wanted = if placing.destination is :suggestion(current) { current + step } else { 0 }
+  next = wanted.floor_mod(@suggestions().size)
+  @placing = Placing { ..placing, destination: :suggestion(next) }
   (@cursor, @rows_past_end) = (Cursor.at(@suggestions()[next]), 0)
 }
 
 fn App.leave_suggestion(edit self) {
-  if edit @placing is some(placing) { placing.suggestion = none }
+  if edit @placing is some(placing) { placing.destination = :cursor }
 }
 
 // Returns the selection, or where Enter would put the marker that she has picked up.
 pub fn App.highlighted(self) -> Target? {
   placing = @placing else return @cursor.selection(@figure())
-  if placing.suggestion is some(index) { @suggestions()[index] } else { @cursor.target(@figure()) }
+  match placing.destination {
+    :nowhere => none
+    :suggestion(index) => @suggestions()[index]
+    :cursor => @cursor.target(@figure())
+  }
 }
 
 pub fn App.put_down(edit self) {
-  target = @highlighted() else return @warn("There's no text here to mark.")
+  target = @highlighted() else return @warn("Move to a word, or select some text, first.")
   placing = @placing.take() else return
 
   var placed = 0

@@ -140,7 +140,7 @@ fn flag_banner(app: App) {
     :flag(index) => {
       flag = flags[index]
       quote = tui.truncate(flag.quote.join(" / "), quote_columns)
-      offer: Text = if placing.suggestion is some(at) {
+      offer: Text = if placing.destination is :suggestion(at) {
         " Suggestion {at + 1} of {flag.suggestions.size}."
       } else {
         ""

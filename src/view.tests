@@ -138,6 +138,7 @@ test "after a newer capture, each flag is placed in turn" {
   expect author.screen_after("p").contains("“1.4” has changed. Suggestion 1 of 1.")
   expect author.screen_after("\r\t").contains("“retry” is now ambiguous. Suggestion 2 of 2.")
   expect author.screen_after("\r").contains("“warning” has vanished.")
+  expect author.screen_after("\r").contains("Move to a word")
 
   // This line was folded.
   author.press("G\r")
