@@ -5,7 +5,7 @@ import ./book { Book, Entry }
 import ./capture { Capture, Target }
 import ./cursor { Cursor, Motion }
 import ./figure { Callout, Figure, Mark, Shape, Side }
-import ./folder { Folder }
+import ./folder { Folder, export_folder }
 import ./listing { Width, max_width, min_width }
 import ./page { Page }
 import ./picker { Picker }
@@ -18,7 +18,10 @@ pub table Purpose | title: Str {
   newer_capture   | "Newer capture for this figure"
 }
 
-pub type Dialog = prompt(question: Question, answer: Text) | file(purpose: Purpose, picker: Picker)
+pub type Dialog =
+  | prompt(question: Question, answer: Text)
+  | file(purpose: Purpose, picker: Picker)
+  | help
 
 pub data Message { text: Text, is_warning: Bool = false }
 
@@ -114,6 +117,16 @@ pub fn App.save(edit self) {
   (@is_saved, @save_problem) = (true, none)
 }
 
+pub fn App.export(edit self) {
+  held_back = @folder.export(@book) catch e { return @warn("The export didn't finish: {e}") }
+  count = @book.entries.size - held_back.size
+  summary = "Exported {count.with_noun("figure", "figures")} to {export_folder}/."
+  if held_back.is_empty() { return @say(summary) }
+
+  numbers = held_back.map(number => "{number}").join(", ")
+  @warn("{summary} Not updated, with flags still to place: figure {numbers}.")
+}
+
 pub fn App.select(edit self, index: Int) {
   if not (0 <= index < @book.entries.size) { return }
   @selected = index
@@ -153,6 +166,7 @@ pub fn App.submit(edit self) {
   dialog = @dialog.take() else return
   match dialog {
     :prompt(question, answer) => @answer(question, answer.trim())
+    :help => {}
     :file(purpose, picker) => {
       var next = picker
       source = next.choose(@folder) else {

@@ -3,9 +3,12 @@
 import io
 import ./book { Book }
 import ./capture { Capture }
+import ./page { Page }
 import ./saved
+import ./svg
 
 pub const book_file = "callouts.json"
+pub const export_folder = "exported"
 
 pub type Folder { path: Path }
 
@@ -21,13 +24,14 @@ pub fn Folder.load(self) -> Book {
 
 pub fn Folder.save(self, book: Book) { io.save("{@path}/{book_file}", saved.encode(book)) }
 
-pub type Refusal = outside | not_a_file
+pub type Refusal = outside | not_a_file | exported
 
 pub Refusal is Shown {
   fn text(self) -> LogLine {
     match self {
       :outside => "a capture has to be inside the book's folder"
       :not_a_file => "that isn't an ordinary file"
+      :exported => "a capture can't be among the exported figures, which get overwritten"
     }
   }
 }
@@ -58,5 +62,26 @@ pub fn Folder.read_capture(self, source: Str) -> Capture {
 
   // Reading a named pipe would freeze the screen.
   if io.stat(path) is some(stat) and stat.kind is not :file { fail Refusal.not_a_file }
+  exports: Path = "{@path}/{export_folder}"
+  if io.exists(exports) and io.is_within(path, exports) { fail Refusal.exported }
+
   Capture(io.read_text(path))
+}
+
+// Writes each figure that's fit to print, and returns the numbers of the others.
+pub fn Folder.export(self, book: Book) -> List<Int> {
+  exports: Path = "{@path}/{export_folder}"
+  io.make_folders(exports)
+
+  var held_back = List<Int>()
+  for index, entry in book.entries {
+    if Page.for_export(book, index) is some(page) {
+      io.save("{exports}/{entry.name}.svg", svg.draw(page))
+      io.save("{exports}/{entry.name}.txt", page.as_text())
+    } else {
+      held_back.push(index + 1)
+    }
+  }
+
+  held_back
 }

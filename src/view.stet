@@ -14,10 +14,34 @@ const quote_columns = 30
 const faint = Style { dim: true }
 const alarming = Style { color: :red, bold: true }
 
+const key_help = """
+  IN A FIGURE                            IN THE BOOK
+  hjkl, arrows  move the cursor          Enter  open the figure
+  w W           next, previous word      n      new figure from a capture
+  0 $ g G       line's ends, top, end    t      change its title
+  v V           select text, or lines    J K    move it down, or up
+  b a [         box, arrow, bracket      d      delete it
+  f             fold lines, or unfold    R      reload every figure's file
+  Tab           next callout
+  Esc           back to the book         IN BOTH
+                                         r      load a newer capture
+  ON A CALLOUT                           p      place the flagged markers
+  n c           write its note, caption  e      export the figures
+  K J           note above/beside/below  =      set the book's width
+  H L           note left, or right      u U    undo, redo
+  s             change its shape         q      quit (it saves as you work)
+  m             move it to other text
+  d             delete it
+
+  PLACING A FLAGGED MARKER
+  Tab           next suggestion          Enter  put it on what's lit
+  p             skip to the next flag    d      delete the marker
+  """
+
 pub fn show(edit app: App) {
-  // A message lasts until the next key.
-  ui.intercept_keys(_ => {
-    app.message = none
+  // A message lasts until the next key, unless that only redraws the screen.
+  ui.intercept_keys(event => {
+    if event is not :key(:char('l'), :ctrl) { app.message = none }
     false
   })
 
@@ -25,6 +49,8 @@ pub fn show(edit app: App) {
   if typed('u') { app.undo() }
   if typed('U') { app.redo() }
   if typed('=') { app.ask(:width) }
+  if typed('e') { app.export() }
+  if typed('?') { app.dialog = :help }
   if typed('q') { ui.quit() }
   dialog(edit app)
 }
@@ -61,12 +87,12 @@ fn book_screen(edit app: App) {
       padding: (2, 1),
       () => ui.text("This book has no figures yet. Press n to load a capture."),
     )
-    status_bar(app, "n new figure  q quit")
+    status_bar(app, "n new figure  ? keys  q quit")
   } else {
     figure_list(edit app)
     ui.separator()
     ui.canvas((edit frame) => page_view.draw(edit frame, app))
-    status_bar(app, "Enter open  n new  t title  R reload all  q quit")
+    status_bar(app, "Enter open  n new  t title  R reload all  e export  ? keys  q quit")
     if ui.is_pressed(:enter) { app.open_figure() }
     if typed('j') { app.select(app.selected + 1) }
     if typed('k') { app.select(app.selected - 1) }
@@ -173,9 +199,9 @@ fn figure_hints(app: App) -> Str {
   } else if app.cursor.selection(app.figure()) is not none {
     "b box  a arrow  [ bracket  f fold  w next word  Esc cancel"
   } else if app.cursor.callout(app.figure()) is not none {
-    "n note  c caption  HJKL move note  s shape  d delete  Tab next"
+    "n note  c caption  HJKL move note  s shape  d delete  Tab next  ? keys"
   } else {
-    "v select  b box  a arrow  [ bracket  f fold  r reload  Esc book"
+    "v select  b box  a arrow  [ bracket  f fold  r reload  Esc book  ? keys"
   }
 }
 
@@ -224,6 +250,10 @@ fn dialog(edit app: App) {
     :prompt(question, answer) => ui.dialog("prompt", title_of(question), () => {
       is_submitted = ui.text_input("answer", edit answer, max_rows: 5)
       is_canceled = ui.is_pressed(:escape)
+    })
+    :help => ui.dialog("help", "Keys (Esc closes)", width: :fixed(78), height: :fixed(23), () => {
+      ui.scroll("keys", () => for line in key_help.lines() { ui.label(line) })
+      is_canceled = typed('?', :escape) or typed('q')
     })
     :file(purpose, picker) => ui.dialog("file", purpose.title, () => {
       is_submitted = file_chooser(edit picker, app.folder)

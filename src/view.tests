@@ -1,6 +1,7 @@
 import io
 import system { FakeDisk }
 import ./author { Author, clear_line, down, escape, write }
+import ./saved
 
 with Fs, Disk, FileInfo, FileControl = FakeDisk.new()
 
@@ -168,4 +169,62 @@ test "reloading the whole book goes on past a file that's missing" {
   write("v2/b.txt", "gamma")
   expect author.screen_after("R").contains("1 figure changed, with 0 to place. 1 not read")
   expect author.app.book.entries.map(entry => entry.figure.capture.lines[0]) == ["alpha", "gamma"]
+}
+
+test "a figure with a flag isn't exported until that's placed" {
+  var author = with_two_figures()
+  author.press("\rbnote\r")
+  write("v2/b.txt", "gamma")
+  expect author.screen_after("r\re").contains("flags still to place")
+  expect io.list_names("book/exported") == ["a.svg", "a.txt"]
+
+  expect author.screen_after("p0\re").contains("Exported 2 figures")
+  expect io.read_text("book/exported/b.txt") == """
+     ┌─────┐
+     │gamma├───(1) note
+     └─────┘
+
+      Figure 2. b
+      (1) note
+
+    """
+}
+
+test "an export can't overwrite a capture, and says so if it fails" {
+  var author = with_two_figures()
+  expect author.screen_after("enexported/a.txt\r").contains("Can't load it")
+  Fs.free_bytes = 0
+  expect author.screen_after("e").contains("didn't finish")
+}
+
+test "the list of keys fits on a standard screen" {
+  var author = Author()
+  expect author.screen_after("?").contains("delete the marker")
+  expect not author.screen_after(escape).contains("delete the marker")
+}
+
+const key_groups =
+  "j k l h w W $ G g v V b\r anote\r [\r f s d m p H J K L u U r\r R \t \x1b[Z \r \x1b n\r"
+
+const releases: List<Text> = [
+  "tool 1.4\n\nretry\n  日本 ok",
+  "retry\nretry\ntool 1.5 with a line that has to be wrapped\n\n日本 ok\n\n",
+  "",
+]
+
+// Each change lays the figure out again, so thousands of them would make the test slow.
+type Choices = List<u8> where it.size <= 100
+
+test "whatever is pressed, the book can be saved, and undone to the start" (choices: Choices) {
+  var author = editing(releases[0])
+  author.press("={clear_line}32\rwb\rjj0a\r")
+  keys = key_groups.split(' ').list()
+  for choice in choices {
+    if choice % 7 == 0 { write("a.txt", releases[choice % releases.size]) }
+    author.press(keys[choice % keys.size])
+  }
+
+  expect saved.decode(saved.encode(author.app.book)) == author.app.book
+  author.press(escape + "u".repeat(choices.size + 4))
+  expect author.app.book.entries.is_empty()
 }
