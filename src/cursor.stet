@@ -78,13 +78,21 @@ fn Cursor.step_line(edit self, figure: Figure, step: Int) -> Bool {
 }
 
 // The cursor stops at the start of each word, or at its end if a selection is growing forward.
+// It stops on punctuation only next to a space.
 fn Cursor.word_stops(self, figure: Figure) -> List<Int> {
   if figure.folded[@line] { return [] }
 
-  tokens.split(figure.capture.lines[@line]).map(token => {
-    is_forward = @anchor is some(anchor) and (anchor.line, anchor.cell) < (@line, token.end)
-    if is_forward { token.end - 1 } else { token.start }
-  })
+  all = tokens.split(figure.capture.lines[@line])
+  var stops = List<Int>()
+  for at, token in all {
+    if @anchor is some(anchor) and (anchor.line, anchor.cell) < (@line, token.end) {
+      if token.is_word() or all.get(at + 1)?.start != token.end { stops.push(token.end - 1) }
+    } else if token.is_word() or all.get(at - 1)?.end != token.start {
+      stops.push(token.start)
+    }
+  }
+
+  stops
 }
 
 pub fn Cursor.toggle_selection(edit self, figure: Figure, is_on_lines: Bool) {

@@ -28,6 +28,14 @@ test "a selection grows by whole words, and then by whole lines" {
   expect quoted(figure, moved(figure, [:lines(2)], cursor)) == "one two three//four"
 }
 
+test "moving by words passes over punctuation, and a selection can take it in" {
+  figure = Figure(Capture("error: f(x);"))
+  var cursor = moved(figure, [:next_word])
+  expect quoted(figure, cursor) == "f"
+  cursor.toggle_selection(figure, false)
+  expect quoted(figure, moved(figure, [:next_word, :next_word], cursor)) == "f(x);"
+}
+
 test "blank space can't be marked" {
   figure = sample()
   var cursor = moved(figure, [each(Motion.cells(3), Motion.lines(1))])

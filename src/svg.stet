@@ -92,8 +92,8 @@ fn spelled(points: [(Int, Int)]) -> Text { points.map(((x, y)) => "{x},{y}").joi
 
 fn draw_marker(marker: Marker, rows: Rows) -> List<Html> {
   // A box's sides go between the letters, and not through the ones next to its target.
-  inset = if marker.form is :box { 3 } else { 0 }
-  (left, right) = (center(marker.area.left) + inset, center(marker.area.right) - inset)
+  (left_inset, right_inset) = if marker.form is :box { (3, 2) } else { (0, 0) }
+  (left, right) = (center(marker.area.left) + left_inset, center(marker.area.right) - right_inset)
   (top, bottom) = (rows.middle(marker.area.top), rows.middle(marker.area.bottom))
   shape: List<Html> = match marker.form {
     :box => [polyline([(left, top), (right, top), (right, bottom), (left, bottom), (left, top)])]

@@ -290,5 +290,6 @@ fn file_chooser(edit picker: Picker, folder: Folder) -> Bool {
     )
   }
 
+  ui.label("Enter open  Ctrl-U top folder  Esc cancel", style: faint)
   is_submitted
 }
