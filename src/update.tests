@@ -64,3 +64,27 @@ test "a fold opens where a target lands in it" {
   figure = update(older, lines("w/x/y/top/ok/z/ok"))
   expect figure.folded == [true, true, true, false, false, true, false]
 }
+
+type Tree = ash | beech | cedar | elm | fir | oak
+
+test "text that appears once is always followed, and text that's gone is always flagged" (
+  after: List<Tree>,
+) {
+  var older = Figure(lines(Tree.all.map(tree => tree.name).join("/")))
+  for line, tree in Tree.all {
+    mark_text(edit older, line, tree.name, Mark { note: tree.name })
+    mark_lines(edit older, line, line, Mark { note: tree.name })
+  }
+
+  figure = update(older, lines(after.map(tree => tree.name).join("/")))
+  for tree in Tree.all {
+    placed = figure.callouts.filter(each => each.mark.note == tree.name)
+    flags = figure.flags.filter(each => each.mark.note == tree.name)
+    expect placed.all(each => after[each.target.first] == tree)
+    match after.count(each => each == tree) {
+      0 => expect flags.map(flag => flag.reason) == [:vanished, :vanished]
+      1 => expect placed.size == 2
+      else => expect flags.all(flag => flag.reason is :ambiguous)
+    }
+  }
+}

@@ -1,0 +1,48 @@
+#!/usr/bin/env python3
+"""Reloads and exports a large book: a hundred figures, a very long log and some awkward captures."""
+import json, time
+from pathlib import Path
+from terminal import Terminal
+
+
+def log(lines, release):
+    return [f"step {n} finished in {release}.{n % 97}s with status ok" for n in range(lines)]
+
+
+def figure(name, before, after, callouts):
+    Path(f"book/{name}.txt").write_text("\n".join(after))
+    marks = [
+        {
+            "target": {"first": line, "last": line, "span": {"start": 0, "end": 4}},
+            "mark": {"note": f"about step {line}", "side": ["above", "right", "below"][at % 3]},
+        }
+        for at, line in enumerate(range(0, len(before), len(before) // callouts))
+    ]
+    return dict(name=name, title=name, source=f"{name}.txt", lines=before, folds=[], callouts=marks, flags=[])
+
+
+Path("book").mkdir()
+figures = [figure(f"f{n}", log(200, 1), ["banner"] + log(200, 2), 20) for n in range(100)]
+figures += [
+    figure("same", ["same"] * 20_000, ["same"] * 20_001, 5),
+    figure("wide", ["word " * 20_000], ["word " * 20_001], 1),
+    figure("long", log(50_000, 1), ["banner"] + log(50_000, 2), 100),
+]
+Path("book/callouts.json").write_text(json.dumps({"width": 72, "figures": figures}))
+
+terminal = Terminal("book")
+for keys, until in [
+    ("R", "103 figures changed, with 4 to place"),
+    ("e", "Exported 102 figures"),
+    ("\x1b[F\rG", "step 49999"),
+    ("blast\r", "(101) last"),
+]:
+    start = time.monotonic()
+    terminal.press(keys, until)
+    print(f"{until}: {time.monotonic() - start:.2f} s")
+terminal.quit()
+
+for saved in json.loads(Path("book/callouts.json").read_text())["figures"]:
+    if saved["lines"][0] == "banner":
+        for callout in saved["callouts"][:100]:
+            assert callout["mark"]["note"] == f"about step {callout['target']['first'] - 1}"
