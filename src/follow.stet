@@ -143,8 +143,10 @@ fn find_words(older: Capture, newer: Capture, comparison: Comparison, phrase: Ph
   match comparison.counterpart(phrase.line) {
     :one(line) =>
       find_in_line(phrase, newer, line) else :lost(:vanished, search_words(newer, words))
-    :several(lines) =>
-      :lost(:ambiguous, lines.flat_map(line => places_in_line(phrase, newer, line)))
+    :several(lines) => {
+      places = lines.flat_map(line => places_in_line(phrase, newer, line))
+      :lost(if places.is_empty() { :vanished } else { :ambiguous }, places)
+    }
     :gone => {
       // The line may have been rewritten around words that nothing else has.
       places = search_words(newer, words)

@@ -49,6 +49,7 @@ test "a marker doesn't jump to the same words with another meaning" {
 }
 
 test "words that are gone or doubled are flagged" {
+  expect words_go("try it again", 0, "again", "try it/try it") == "vanished ()"
   expect words_go("a/warning/b", 1, "warning", "a/b") == "vanished ()"
   expect words_go("run it --fast now", 0, "--fast", "run it now") == "vanished ()"
   expect words_go("a/retry/b", 1, "retry", "a/retry/retry/b") == "ambiguous (1:0 retry, 2:0 retry)"

@@ -111,6 +111,7 @@ pub fn App.put_down(edit self) {
 
   var placed = 0
   @change_figure(figure => match placing.subject {
+    // allow(slow-guard): it checks one line, once for each key
     :flag(index) => placed = figure.place_flag(index, target)
     :callout(index) => {
       mark = figure.callouts[index].mark
