@@ -13,3 +13,19 @@
 5. Callout numbers run from 1 without gaps, in reading order, and match their captions.
 6. An exported figure is never wider than the book, and never lacks one of its callouts.
 7. My saved book is never damaged, or replaced because it couldn't be read.
+
+## Other rules
+- A capture is a UTF-8 file inside the book's folder, and not in exported/. The book keeps its own copy of the text.
+- Colors and other escape sequences are dropped, tabs stop every 8 columns, and a line that was written over shows as it ended. Cursor movement between lines is ignored.
+- A target is a part of one line, or whole lines. Blank space can't be marked.
+- An unchanged line is followed anywhere. An edited one has to keep half of its wording and stay among its old neighbors.
+- Of several copies of a line, one is chosen only if no other fits better above it or below it.
+- A flagged marker has no number. It stays flagged through later captures, until it's placed or deleted.
+- A fold follows its lines and takes in new ones in its middle. At its edges, it takes in only those that start with the same word as its own. Folds are shown open while a marker is being placed.
+- A note goes above, beside or below its target, and is shifted if something is in the way. With no room at the side, it goes below.
+- A callout with no note and no caption is captioned with its target's first line.
+- The book is 32 to 1000 columns wide, and starts at 72. Six are kept for markers, and a longer line wraps with a ↪.
+- A figure's files are named after its first capture, whatever its later title or number. An export removes nothing, so a flagged or deleted figure's old files stay as they were.
+- Undo covers every change since the program started, reloads included.
+- Only one copy of the program can have a book open. An edit that something else makes to callouts.json meanwhile is overwritten by the next save.
+- A save that fails is shown and tried again. If it still fails at the end, the book is printed and the exit code is 1.
