@@ -70,6 +70,28 @@ test "a block is flagged if it's gone, doubled or pulled apart, or an end has ch
   expect block_goes("x/a/b/y", 1, 2, "x/a/c/y") == "changed (1-2)"
 }
 
+const open_and_close = "fn open() \{/  lock();/}//fn close() \{/  unlock();/}"
+const longer_open = "fn open() \{/  lock();/  log();/}//"
+const flush = "fn flush() \{/  sync();/}//"
+const close = "fn close() \{/  unlock();/}"
+
+fn indented(text: Str, spaces: Str) -> Text { spaces + text.replace("/", "/{spaces}") }
+
+test "a block that grew follows, even if it's indented further" {
+  expect block_goes(open_and_close, 0, 2, indented(longer_open + close, each("", "    "))) == "0-3"
+}
+
+test "a block doesn't swallow the next function" {
+  after = indented(longer_open + flush + close, each("", "    "))
+  expect block_goes(open_and_close, 0, 2, after) == "changed (0-3, 0-7)"
+}
+
+test "a block doesn't stop at an inner brace" {
+  before = "fn a() \{/  one();/}/fn b() \{/}"
+  after = "fn a() \{/  if x \{/    one();/  }/}/fn c() \{/}"
+  expect block_goes(before, 0, 2, after) == "changed (0-4, 0-3)"
+}
+
 table Piece  | text: Str {
   line_break | "/"
   space      | " "
