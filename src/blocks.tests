@@ -1,0 +1,100 @@
+// Reloads drawn listings, and checks where each marker on whole lines ends up.
+import ./capture { Capture, Target }
+import ./figure { Figure, Mark, Shape }
+import ./samples { mark_lines }
+import ./update { update }
+
+// Returns where a figure's only marker followed to, or else what's suggested for it.
+fn reload(
+  before: [Text],
+  target: Target,
+  after: [Text],
+  shape: Shape = :bracket,
+) -> (Target?, List<Target>) {
+  mark = Mark { shape, note: "my note" }
+  var older = Figure(Capture.of_lines(before))
+  mark_lines(edit older, target.first, target.last, mark)
+  figure = update(older, Capture.of_lines(after))
+  expect figure.callouts.map(each => each.mark) + figure.flags.map(each => each.mark) == [mark]
+  if figure.flags is [flag] { (none, flag.suggestions) } else { (figure.callouts[0].target, []) }
+}
+
+table Statement | text: Str {
+  lock          | "  lock();"
+  log           | "  log();"
+  gap           | ""
+  branch        | "  if x \{/    log();/  }"
+  nest          | "  while y \{/    if x \{/      lock();/    }/  }"
+}
+
+type Name = open | close | flush | seek | sync
+type Body = List<Statement> where it.size <= 3
+type Function { name: Name, body: Body }
+type Functions = List<Function> where it.size <= 8
+
+// Returns a listing, and the lines that each function is really on.
+fn listing_of(functions: [Function], margin: Str) -> (List<Text>, Map<Name, Target>) {
+  var lines = List<Text>(), places = Map<Name, Target>()
+  for function in functions {
+    if places.has(function.name) { continue }
+    first = lines.size
+    lines.push("{margin}fn {function.name.name}() \{")
+    for statement in function.body {
+      for line in statement.text.split('/') { lines.push("{margin}{line}") }
+    }
+
+    lines.append(["{margin}}", ""])
+    places[function.name] = Target { first, last: lines.size - 2 }
+  }
+
+  (lines, places)
+}
+
+test "a marker on a function is on just that function, or is flagged with it as the suggestion" (
+  older: Functions,
+  newer: Functions,
+  is_indented: Bool,
+  shape: Shape,
+) {
+  (before, old_places) = listing_of(older, "")
+  (after, new_places) = listing_of(newer, if is_indented { "    " } else { "" })
+  for name, target in old_places {
+    place = new_places.get(name) else continue
+    (followed, suggestions) = reload(before, target, after, shape)
+    expect (followed else suggestions.first()) == place
+  }
+}
+
+// A line is one of two words, at one of three depths.
+type Word = item | end
+type Depth = Int where 0 <= it <= 2
+type Line { depth: Depth, word: Word }
+type Lines = List<Line> where 1 <= it.size <= 7
+
+fn texts_of(lines: [Line]) -> List<Text> {
+  lines.map(line => " ".repeat(line.depth) + line.word.name)
+}
+
+fn is_unchanged(was: [Line], now: [Line]) -> Bool {
+  was.map(line => line.word) == now.map(line => line.word)
+}
+
+// The rule for blocks, as README.md gives it.
+fn is_allowed(was: [Line], now: [Line]) -> Bool {
+  (old_top, old_bottom, top, bottom) = (was[0], was[was.size - 1], now[0], now[now.size - 1])
+  top.word == old_top.word
+    and bottom.word == old_bottom.word
+    and bottom.depth - top.depth == old_bottom.depth - old_top.depth
+    and now.count(line => line == top) <= was.count(line => line == old_top)
+    and now.count(line => line == bottom) <= was.count(line => line == old_bottom)
+}
+
+test "a block that changed only follows to a place that the rule allows" (was: Lines, now: Lines) {
+  for last in 0..was.size {
+    for first in 0..=last {
+      place = reload(texts_of(was), Target { first, last }, texts_of(now)).0 else continue
+      (marked, landed) = (was[first..last + 1], now[place.first..place.last + 1])
+      expect is_unchanged(marked, landed) or is_allowed(marked, landed)
+    }
+  }
+}
