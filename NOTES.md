@@ -4,6 +4,7 @@
 - **Has a target vanished when its own text changes,** as when a boxed `1.4.0` becomes `1.5.0`? We say yes, since the note may no longer be true. It's flagged, with the new text offered as its place.
 - **Is a caption the same as a note?** Each callout has a short note in the figure, and may have a longer caption below it. Without one, the caption repeats the note.
 - **What is the book's width measured in, and what is exported?** Columns of text. Each figure is written as SVG and as plain text.
+- **Has a block changed if only its spacing has,** as when a listing goes from two spaces of indentation to four? We say no, as for a single line. So it follows, even if its last line is now indented differently from its first.
 
 ## Rules that must always hold
 1. A marker only ever moves by itself onto the text that I marked. If that has vanished or become ambiguous, it's flagged for me to place.
@@ -13,6 +14,7 @@
 5. Callout numbers run from 1 without gaps, in reading order, and match their captions.
 6. An exported figure is never wider than the book, and never lacks one of its callouts.
 7. My saved book is never damaged, or replaced because it couldn't be read.
+8. A marker never moves by itself to a place that README.md's rule for blocks forbids. It's flagged, and keeps its note.
 
 ## Other rules
 - A capture is a UTF-8 file inside the book's folder, and not in exported/. The book keeps its own copy of the text.
@@ -20,6 +22,7 @@
 - A target is a part of one line, or whole lines. Blank space can't be marked.
 - An unchanged line is followed anywhere. An edited one has to keep half of its wording and stay among its old neighbors.
 - Of several copies of a line, one is chosen only if no other fits better above it or below it.
+- In the rule for blocks, a copy's text is compared apart from spacing, and a blank line has no indentation. An *end* is a line with the text of the block's old last line. Of several that pass, the furthest that takes in no lines from elsewhere is suggested first. If the last line was itself edited or rewritten, the place that ends there stays first, so long as it passes.
 - A flagged marker has no number. It stays flagged through later captures, until it's placed or deleted.
 - A fold follows its lines and takes in new ones in its middle. At its edges, it takes in only those that start with the same word as its own. Folds are shown open while a marker is being placed.
 - A note goes above, beside or below its target, and is shifted if something is in the way. With no room at the side, it goes below.

@@ -65,11 +65,11 @@ test "a marker on a function is on just that function, or is flagged with it as 
   }
 }
 
-// A line is one of two words, at one of three depths.
-type Word = item | end
+// A drawn line is one of two words, at one of three depths.
+type Word = item | end | title
 type Depth = Int where 0 <= it <= 2
 type Line { depth: Depth, word: Word }
-type Lines = List<Line> where 1 <= it.size <= 7
+type Lines = List<Line> where 1 <= it.size <= 7 and it.all(line => line.word != :title)
 
 fn texts_of(lines: [Line]) -> List<Text> {
   lines.map(line => " ".repeat(line.depth) + line.word.name)
@@ -79,12 +79,14 @@ fn is_unchanged(was: [Line], now: [Line]) -> Bool {
   was.map(line => line.word) == now.map(line => line.word)
 }
 
+fn has_same_ends(was: [Line], now: [Line]) -> Bool {
+  was.first()?.word == now.first()?.word and was.last()?.word == now.last()?.word
+}
+
 // The rule for blocks, as README.md gives it.
 fn is_allowed(was: [Line], now: [Line]) -> Bool {
   (old_top, old_bottom, top, bottom) = (was[0], was[was.size - 1], now[0], now[now.size - 1])
-  top.word == old_top.word
-    and bottom.word == old_bottom.word
-    and bottom.depth - top.depth == old_bottom.depth - old_top.depth
+  bottom.depth - top.depth == old_bottom.depth - old_top.depth
     and now.count(line => line == top) <= was.count(line => line == old_top)
     and now.count(line => line == bottom) <= was.count(line => line == old_bottom)
 }
@@ -94,7 +96,24 @@ test "a block that changed only follows to a place that the rule allows" (was: L
     for first in 0..=last {
       place = reload(texts_of(was), Target { first, last }, texts_of(now)).0 else continue
       (marked, landed) = (was[first..last + 1], now[place.first..place.last + 1])
+      expect has_same_ends(marked, landed)
       expect is_unchanged(marked, landed) or is_allowed(marked, landed)
+    }
+  }
+}
+
+test "if some end would pass the rule, so does the first suggestion" (was: Lines, now: Lines) {
+  // Each starts with a line that's in no doubt.
+  top = Line { depth: 0, word: :title }
+  (before, after) = (texts_of([top] + was), texts_of([top] + now))
+  for last in 1..=was.size {
+    (followed, suggestions) = reload(before, Target { first: 0, last }, after)
+    marked = [top] + was[..last]
+    blocks = List.filled_by(now.size, end => [top] + now[..end + 1])
+    has_end = blocks.any(block => has_same_ends(marked, block) and is_allowed(marked, block))
+
+    if followed is none and has_end {
+      expect suggestions[0].first == 0 and is_allowed(marked, [top] + now[..suggestions[0].last])
     }
   }
 }

@@ -3,17 +3,31 @@ import diff
 import ./capture { Capture, Span, Target }
 import ./cells
 import ./compare { Comparison, Counterpart }
+import ./outline
 import ./tokens { Token }
 
 pub type Reason = vanished | changed | ambiguous
 
 pub type Outcome = found(Target) | lost(reason: Reason, suggestions: List<Target>)
 
+// Says whether a marker may move by itself to a place that has its text.
+pub spec fn is_allowed(older: Capture, target: Target, newer: Capture, place: Target) -> Bool {
+  target.span is not none
+    or texts_at(newer, place) == texts_at(older, target)
+    or outline.is_kept(older, target, newer, place)
+}
+
+spec fn texts_at(capture: Capture, block: Target) -> [Text] {
+  capture.lines[block.first..block.last + 1].map(line => cells.squeeze(line))
+}
+
 // The search proposes a place, and it's accepted only if it has the text that was marked.
 pub fn follow(older: Capture, newer: Capture, comparison: Comparison, target: Target) -> Outcome {
   claim if result is :found(place) {
     newer.holds(place) and ends_of(newer, place) == ends_of(older, target)
   }
+
+  claim if result is :found(place) { is_allowed(older, target, newer, place) }
 
   outcome = if target.span is some(span) {
     find_words(older, newer, comparison, Phrase(older, target.first, span))
@@ -37,6 +51,10 @@ pub fn ends_of(capture: Capture, target: Target) -> (Text, Text) {
 
 // Returns every place that has these whole lines.
 pub fn search_lines(capture: Capture, quote: [Text]) -> List<Target> {
+  claim every place in result {
+    capture.holds(place) and place.span is none and texts_at(capture, place) == quote
+  }
+
   lines = capture.lines.map(line => cells.squeeze(line))
   starts_of(lines, quote).map(first => Target { first, last: first + quote.size - 1 })
 }
@@ -57,6 +75,10 @@ pub fn search_words(capture: Capture, words: Str) -> List<Target> {
 }
 
 fn starts_of(all: [Text], wanted: [Text]) -> List<Int> {
+  claim every start in result {
+    0 <= start <= all.size - wanted.size and all[start..start + wanted.size] == wanted
+  }
+
   var starts = List<Int>()
   if wanted.is_empty() { return starts }
   for start in 0..all.size - wanted.size + 1 {
@@ -77,6 +99,8 @@ fn lines_of(counterpart: Counterpart) -> List<Int> {
 }
 
 fn find_lines(older: Capture, newer: Capture, comparison: Comparison, target: Target) -> Outcome {
+  claim if result is :found(place) { is_allowed(older, target, newer, place) }
+
   top = comparison.counterpart(target.first)
   bottom = comparison.counterpart(target.last)
 
@@ -88,20 +112,40 @@ fn find_lines(older: Capture, newer: Capture, comparison: Comparison, target: Ta
 
   if (top, bottom) is (:one(first), :one(last)) and first <= last {
     place = Target { first, last }
-    return if comparison.takes_in_others(target, place) {
-      :lost(:changed, [place])
-    } else {
-      :found(place)
-    }
-  }
-
-  if not copies.is_empty() {
+    is_same_block =
+      outline.is_kept(older, target, newer, place) and not comparison.takes_in_others(target, place)
+    if is_same_block { return :found(place) }
+  } else if not copies.is_empty() {
     return :lost(if top is :gone or bottom is :gone { :vanished } else { :ambiguous }, copies)
   }
 
-  guesses =
-    guess_blocks(lines_of(top), lines_of(bottom), target.last - target.first, newer.lines.size)
-  :lost(if guesses.is_empty() { :vanished } else { :changed }, guesses)
+  blocks = suggest_blocks(older, newer, comparison, target, lines_of(top), lines_of(bottom))
+  :lost(if blocks.is_empty() { :vanished } else { :changed }, blocks)
+}
+
+// Returns places for a block that has changed. If any keeps its outline, so does the first.
+fn suggest_blocks(
+  older: Capture,
+  newer: Capture,
+  comparison: Comparison,
+  target: Target,
+  tops: [Int],
+  bottoms: [Int],
+) -> List<Target> {
+  guesses = guess_blocks(tops, bottoms, target.last - target.first, newer.lines.size)
+
+  // The best is the longest that takes in no lines from elsewhere, or else the shortest.
+  places = outline.places_from(older, target, newer, tops)
+  clean_count = places.partition_point(place => not comparison.takes_in_others(target, place))
+  best = places.get(max(clean_count - 1, 0)) else return guesses
+
+  // Those end with the old last line, which is wrong if that has been edited or rewritten.
+  guess = guesses[0]
+  is_likelier =
+    bottoms.has(guess.last) or (clean_count == 0 and not comparison.takes_in_others(target, guess))
+  if is_likelier and outline.is_kept(older, target, newer, guess) { return guesses }
+
+  [best] + guesses.filter(other => other != best)
 }
 
 // Makes blocks of the possible ends. Where an end is missing, the block keeps its old length.

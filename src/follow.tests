@@ -92,6 +92,25 @@ test "a block doesn't stop at an inner brace" {
   expect block_goes(before, 0, 2, after) == "changed (0-4, 0-3)"
 }
 
+test "a block doesn't take in a copy of its first line, but may take in one that's deeper" {
+  expect block_goes("x/try/a/done", 1, 3, "x/try/a/try/b/done") == "changed (1-5)"
+  expect block_goes("x/try/a/done", 1, 3, "x/try/a/  try/b/done") == "1-5"
+}
+
+test "a block that only changed in its spacing follows" {
+  expect block_goes("def f():/  pass/x", 0, 1, "x/def f():/    pass") == "1-2"
+}
+
+test "the end that's suggested first is the last that takes in nothing from elsewhere" {
+  expect block_goes("f/end/g/a/end/h", 0, 4, "f/end/g/a/b/end/new/end/h") == "changed (0-5, 0-7)"
+  expect block_goes("h/f/end/g/a/end/k", 1, 5, "f/end/h/end/a/end/k") == "changed (0-1, 0-5)"
+}
+
+test "a block whose last line was rewritten isn't stretched to that line's twin" {
+  expect block_goes("a/ok/b/ok", 0, 1, "a/failed/b/ok") == "changed (0-1)"
+  expect block_goes("a/took 1s/b/took 1s", 0, 1, "a/took 2s/b/took 1s") == "changed (0-1)"
+}
+
 table Piece  | text: Str {
   line_break | "/"
   space      | " "

@@ -16,6 +16,7 @@ spec fn is_still_attached(older: Figure, newer: Capture, callout: Callout) -> Bo
   any was in older.callouts {
     was.mark == callout.mark
       and follow.ends_of(newer, callout.target) == follow.ends_of(older.capture.value, was.target)
+      and follow.is_allowed(older.capture.value, was.target, newer, callout.target)
   }
 }
 
