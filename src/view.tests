@@ -190,6 +190,16 @@ test "a figure with a flag isn't exported until that's placed" {
     """
 }
 
+test "a bracket that would swallow the next function is flagged, and Enter puts it on its own" {
+  close = "fn close() \{\n  unlock();\n}"
+  var author = editing("fn open() \{\n  lock();\n}\n\n{close}")
+  author.press("Vjj[opens\r")
+  write("a.txt", "fn open() \{\n  lock();\n  log();\n}\n\nfn flush() \{\n  sync();\n}\n\n{close}")
+  expect author.screen_after(each("r\r", "{escape}R")).contains("1 to place")
+  author.press("p\r")
+  expect attached(author) == ["opens: fn open() \{/lock();/log();/}"]
+}
+
 test "an export can't overwrite a capture, and says so if it fails" {
   var author = with_two_figures()
   expect author.screen_after("enexported/a.txt\r").contains("Can't load it")
