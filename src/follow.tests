@@ -29,7 +29,6 @@ test "words are followed as their line moves, is realigned or is edited" {
   expect words_go("a/size big cat", 1, "big cat", "z/a/  size  big   cat") == "2:8 big cat"
   expect words_go("ran 3 tests: ok", 0, "ok", "ran 120 tests: ok") == "0:15 ok"
   expect words_go("x = unwrap(y)", 0, "wrap", "let x = unwrap(y)") == "0:10 wrap"
-  expect words_go("a/one needle two", 1, "needle", "a/quite another needle here") == "1:14 needle"
   expect words_go("on port 8080", 0, "8080", "on port 8080 with TLS") == "0:8 8080"
 }
 
@@ -46,6 +45,46 @@ test "a marker doesn't jump to the same words with another meaning" {
     == "changed (0:7 ok)"
   expect words_go("a/disk error/b/no error", 1, "error", "a/b/no error") == "vanished (2:3 error)"
   expect words_go("status is ok", 0, "ok", "status is broken") == "changed (0:10 broken)"
+}
+
+fn test_run(name: Str) -> Text {
+  "running 3 tests/test parse_header ... ok/test {name} ... FAILED/test numbers ... ok/done"
+}
+
+const older_files = """
+  total 12
+  -rw-r--r-- 1 ann ann 120 Jan 3 10:00 a.txt
+  -rwxr-xr-x 1 ann ann 300 Jan 3 10:00 run.sh
+  -rw-r--r-- 1 ann ann 80 Jan 3 10:01 z.txt
+  """
+
+fn newer_files(scripts: [Str]) -> Text {
+  """
+    total 16
+    -rw-r--r-- 1 ann ann 125 Feb 9 11:00 a.txt
+    {scripts.join("/")}
+    -rw-r--r-- 1 ann ann 80 Feb 9 11:01 z.txt
+    """
+}
+
+const build_script = "-rwxr-xr-x 1 ann ann 90 Feb 9 11:00 build.sh"
+const run_script = "-rwxr-xr-x 1 ann ann 310 Feb 9 11:00 run.sh"
+
+test "a marker doesn't jump from a row that's gone to a new row like it" {
+  expect words_go(test_run("keeps_widows"), 2, "FAILED", test_run("loads_fonts"))
+    == "line_changed (2:21 FAILED)"
+  expect words_go(older_files, 2, "-rwxr-xr-x", newer_files([build_script]))
+    == "line_changed (2:0 -rwxr-xr-x)"
+}
+
+test "a marker stays with its row when only the numbers and the date have changed" {
+  expect words_go(older_files, 2, "-rwxr-xr-x", newer_files([build_script, run_script]))
+    == "3:0 -rwxr-xr-x"
+}
+
+test "a marker is flagged if its line was rewritten around it" {
+  expect words_go("a/one needle two", 1, "needle", "a/quite another needle here")
+    == "line_changed (1:14 needle)"
 }
 
 test "words that are gone or doubled are flagged" {

@@ -190,6 +190,23 @@ test "a figure with a flag isn't exported until that's placed" {
     """
 }
 
+test "a marker whose row was replaced holds up the export, until Enter accepts the new row" {
+  older = "running 3 tests\ntest parse_header ... ok\ntest keeps_widows ... FAILED\n"
+  rest = "test numbers ... ok\ndone"
+  var author = editing(older + rest)
+  author.press("jj$bwidows\r")
+  write("a.txt", older.replace("keeps_widows", "loads_fonts") + rest)
+  expect author.screen_after(each("r\r", "{escape}R")).contains("1 to place")
+  expect author.screen_after("e").contains("flags still to place")
+  expect not io.exists("book/exported/a.txt")
+  expect saved.decode(saved.encode(author.app.book)) == author.app.book
+
+  expect author.screen_after("p").contains("“FAILED” is on a line that has changed. Suggestion 1")
+  expect author.screen_after("\re").contains("Exported 1 figure")
+  expect attached(author) == ["widows: FAILED"]
+    and author.app.figure().callouts[0].target.first == 2
+}
+
 test "a bracket that would swallow the next function is flagged, and Enter puts it on its own" {
   close = "fn close() \{\n  unlock();\n}"
   var author = editing("fn open() \{\n  lock();\n}\n\n{close}")
