@@ -1,0 +1,74 @@
+// Reloads drawn rows of output, and checks where each marker on part of a line ends up.
+import ./capture { Capture }
+import ./figure { Figure, Mark }
+import ./samples { find, mark_text }
+import ./update { update }
+
+const mark = Mark { note: "my note" }
+
+fn reload(before: [Text], line: Int, text: Str, after: [Text]) -> Figure {
+  var older = Figure(Capture.of_lines(before))
+  mark_text(edit older, line, text, mark)
+  figure = update(older, Capture.of_lines(after))
+  expect figure.callouts.map(each => each.mark) + figure.flags.map(each => each.mark) == [mark]
+  figure
+}
+
+type Name = widows | fonts | header | numbers
+type Status = ok | failed
+type Row { name: Name, status: Status, millis: u8 }
+type Rows = List<Row> where it.size <= 5
+
+fn texts_of(rows: [Row]) -> List<Text> {
+  rows.map(row => "test {row.name.name} ... {row.status.name} in {row.millis} ms")
+}
+
+test "a note about one row never moves to another" (was: Rows, now: Rows) {
+  for line, row in was {
+    text = each("test", row.status.name, "{row.millis}")
+    for callout in reload(texts_of(was), line, text, texts_of(now)).callouts {
+      expect now[callout.target.first].name == row.name
+    }
+  }
+}
+
+table Word | text: Str | counts: Bool {
+  run      | "run"     | true
+  build    | "build"   | true
+  almost   | "Janet"   | true
+  clipped  | "Sept"    | true
+  wide     | "日"      | true
+  number   | "300"     | false
+  version  | "v1.4b"   | false
+  arabic   | "x٣"      | false
+  month    | "Jan"     | false
+  whole    | "August"  | false
+  weekday  | "TUE"     | false
+  lower    | "friday"  | false
+  dots     | "..."     | false
+}
+
+type Words = List<Word> where it.size <= 3
+
+fn line_of(left: [Word], right: [Word]) -> Text {
+  (left.map(word => word.text) + ["needle"] + right.map(word => word.text)).join(" ")
+}
+
+fn has_lost_word(was: [Word], now: [Word]) -> Bool {
+  was.any(word => word.counts and was.count(each => each == word) > now.count(each => each == word))
+}
+
+test "a marker is stopped exactly when its line has both lost a word and gained one" (
+  was: (Words, Words),
+  now: (Words, Words),
+) {
+  figure = reload([line_of(was.0, was.1)], 0, "needle", [line_of(now.0, now.1)])
+  place = find(figure.capture.value, 0, "needle")
+  (before, after) = (was.0 + was.1, now.0 + now.1)
+  if has_lost_word(before, after) and has_lost_word(after, before) {
+    expect figure.flags.map(flag => (flag.reason.name, flag.suggestions))
+      == [("line_changed", [place])]
+  } else {
+    expect figure.callouts.map(callout => callout.target) == [place]
+  }
+}
