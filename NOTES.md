@@ -14,7 +14,7 @@
 5. Callout numbers run from 1 without gaps, in reading order, and match their captions.
 6. An exported figure is never wider than the book, and never lacks one of its callouts.
 7. My saved book is never damaged, or replaced because it couldn't be read.
-8. A marker never moves by itself to a place that README.md's rule for blocks forbids. It's flagged, and keeps its note.
+8. A marker never moves by itself to a place that README.md's rule for blocks, or its rule for parts of a line, forbids. It's flagged, and keeps its note.
 
 ## Other rules
 - A capture is a UTF-8 file inside the book's folder, and not in exported/. The book keeps its own copy of the text.
@@ -23,6 +23,7 @@
 - An unchanged line is followed anywhere. An edited one has to keep half of its wording and stay among its old neighbors.
 - Of several copies of a line, one is chosen only if no other fits better above it or below it.
 - In the rule for blocks, a copy's text is compared apart from spacing, and a blank line has no indentation. An *end* is a line with the text of the block's old last line. Of several that pass, the furthest that takes in no lines from elsewhere is suggested first. If the last line was itself edited or rewritten, the place that ends there stays first, so long as it passes.
+- In the rule for parts of a line, a word is a run of letters, digits and underscores, or one wide letter, so `run.sh` is two. Words are counted, so `ann ann` to `ann bob` loses one and gains one. Their order doesn't matter, and their capitals do, except in the names of months and weekdays.
 - A flagged marker has no number. It stays flagged through later captures, until it's placed or deleted.
 - A fold follows its lines and takes in new ones in its middle. At its edges, it takes in only those that start with the same word as its own. Folds are shown open while a marker is being placed.
 - A note goes above, beside or below its target, and is shifted if something is in the way. With no room at the side, it goes below.

@@ -5,23 +5,30 @@ import ./cells
 import ./compare { Comparison, Counterpart }
 import ./outline
 import ./tokens { Token }
+import ./wording
 
-pub type Reason = vanished | changed | ambiguous
+// With `line_changed`, the marked words are as they were, but the line around them isn't.
+pub type Reason = vanished | changed | ambiguous | line_changed
 
 pub type Outcome = found(Target) | lost(reason: Reason, suggestions: List<Target>)
 
 // Says whether a marker may move by itself to a place that has its text.
 pub spec fn is_allowed(older: Capture, target: Target, newer: Capture, place: Target) -> Bool {
-  target.span is not none
-    or texts_at(newer, place) == texts_at(older, target)
-    or outline.is_kept(older, target, newer, place)
+  if target.span is none {
+    texts_at(newer, place) == texts_at(older, target)
+      or outline.is_kept(older, target, newer, place)
+  } else {
+    (was, now) = (older.lines[target.first], newer.lines[place.first])
+    was == now or not wording.has_traded_words(was, now)
+  }
 }
 
 spec fn texts_at(capture: Capture, block: Target) -> [Text] {
   capture.lines[block.first..block.last + 1].map(line => cells.squeeze(line))
 }
 
-// The search proposes a place, and it's accepted only if it has the text that was marked.
+// The search proposes a place, and it's accepted only if it has the text that was marked and the
+// rules allow it.
 pub fn follow(older: Capture, newer: Capture, comparison: Comparison, target: Target) -> Outcome {
   claim if result is :found(place) {
     newer.holds(place) and ends_of(newer, place) == ends_of(older, target)
@@ -40,7 +47,11 @@ pub fn follow(older: Capture, newer: Capture, comparison: Comparison, target: Ta
     panic("the search only proposes places in the newer capture")
   }
 
-  if ends_of(newer, place) == ends_of(older, target) { outcome } else { :lost(:changed, [place]) }
+  if ends_of(newer, place) != ends_of(older, target) { return :lost(:changed, [place]) }
+
+  may_be_another_row = target.span is not none
+    and wording.has_traded_words(older.lines[target.first], newer.lines[place.first])
+  if may_be_another_row { :lost(:line_changed, [place]) } else { outcome }
 }
 
 // A block is known by its first and last lines, so it may grow or shrink between them.
@@ -99,6 +110,7 @@ fn lines_of(counterpart: Counterpart) -> List<Int> {
 }
 
 fn find_lines(older: Capture, newer: Capture, comparison: Comparison, target: Target) -> Outcome {
+  require target.span is none
   claim if result is :found(place) { is_allowed(older, target, newer, place) }
 
   top = comparison.counterpart(target.first)

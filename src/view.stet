@@ -143,9 +143,10 @@ fn figure_screen(edit app: App) {
 }
 
 table describe(reason: Reason) -> Str {
-  :vanished  => "has vanished"
-  :changed   => "has changed"
-  :ambiguous => "is now ambiguous"
+  :vanished     => "has vanished"
+  :changed      => "has changed"
+  :ambiguous    => "is now ambiguous"
+  :line_changed => "is on a line that has changed"
 }
 
 fn flag_banner(app: App) {
