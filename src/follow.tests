@@ -87,6 +87,13 @@ test "a marker is flagged if its line was rewritten around it" {
     == "line_changed (1:14 needle)"
 }
 
+test "a flag doesn't say that the marked words changed when only their line did" {
+  expect words_go("a/test x failed/b/c/d", 1, "failed", "a/b/c/test y failed/d")
+    == "line_changed (3:7 failed)"
+  expect words_go("a/one unwrap two", 1, "wrap", "a/quite another unwrap here")
+    == "line_changed (1:16 wrap)"
+}
+
 test "words that are gone or doubled are flagged" {
   expect words_go("try it again", 0, "again", "try it/try it") == "vanished ()"
   expect words_go("a/warning/b", 1, "warning", "a/b") == "vanished ()"
