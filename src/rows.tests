@@ -32,6 +32,21 @@ test "a note about one row never moves to another" (was: Rows, now: Rows) {
   }
 }
 
+test "a flag blames the marked words only if its suggestion lacks them" (was: Rows, now: Rows) {
+  // With other lines around them, rows can turn up away from their old neighbors.
+  before = ["a"] + texts_of(was) + ["b", "c", "d"]
+  after = each(["a"] + texts_of(now) + ["b", "c", "d"], ["a", "b", "c"] + texts_of(now) + ["d"])
+  for line, row in was {
+    text = each(row.status.name, row.name.name[1..])
+    figure = reload(before, line + 1, text, after)
+    for flag in figure.flags {
+      offered = figure.capture.quote(flag.suggestions.first() else continue)[0]
+      if flag.reason is :changed { expect not offered.contains(text) }
+      if flag.reason is :line_changed { expect offered == text }
+    }
+  }
+}
+
 table Word | text: Str | counts: Bool {
   run      | "run"     | true
   build    | "build"   | true
