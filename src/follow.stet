@@ -186,10 +186,16 @@ fn Phrase.words(self) -> List<Text> { texts_of(@tokens[@first..@end]) }
 
 // Returns the place of this phrase in another line, where its tokens start at `first`.
 fn Phrase.placed(self, line: Int, all: [Token], first: Int) -> Target {
+  last = first + @end - @first - 1
+  @within(Target.in_line(line, all[first].start, all[last].end))
+}
+
+// Narrows a place that has this phrase's tokens to the part of them that was marked.
+fn Phrase.within(self, place: Target) -> Target {
+  span = place.span else panic("tokens are on part of a line")
   cut_from_start = max(@span.start - @tokens[@first].start, 0)
   cut_from_end = max(@tokens[@end - 1].end - @span.end, 0)
-  last = first + @end - @first - 1
-  Target.in_line(line, all[first].start + cut_from_start, all[last].end - cut_from_end)
+  Target.in_line(place.first, span.start + cut_from_start, span.end - cut_from_end)
 }
 
 fn find_words(older: Capture, newer: Capture, comparison: Comparison, phrase: Phrase) -> Outcome {
@@ -209,12 +215,19 @@ fn find_words(older: Capture, newer: Capture, comparison: Comparison, phrase: Ph
       if places is [only]
           and comparison.could_replace(phrase.line, only.first)
           and search_words(older, words).size == 1 {
-        return :found(only)
+        // A piece of a word is too little to go by.
+        place = phrase.within(only)
+        return if place == only { :found(place) } else { :lost(:line_changed, [place]) }
       }
 
       guesses =
         comparison.look_alikes(phrase.line).flat_map(line => places_in_line(phrase, newer, line))
-      if guesses.is_empty() { :lost(:vanished, places) } else { :lost(:changed, guesses) }
+      guess = guesses.first() else return :lost(:vanished, places)
+      marked = Target { first: phrase.line, last: phrase.line, span: phrase.span }
+      :lost(
+        if newer.quote(guess) == older.quote(marked) { :line_changed } else { :changed },
+        guesses,
+      )
     }
   }
 }
