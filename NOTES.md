@@ -1,9 +1,6 @@
 # Notes
 
 ## Open questions about the spec
-- **Has a target vanished when its own text changes,** as when a boxed `1.4.0` becomes `1.5.0`? We say yes, since the note may no longer be true. It's flagged, with the new text offered as its place.
-- **Is a caption the same as a note?** Each callout has a short note in the figure, and may have a longer caption below it. Without one, the caption repeats the note.
-- **What is the book's width measured in, and what is exported?** Columns of text. Each figure is written as SVG and as plain text.
 - **Has a block changed if only its spacing has,** as when a listing goes from two spaces of indentation to four? We say no, as for a single line. So it follows, even if its last line is now indented differently from its first.
 
 ## Rules that must always hold
@@ -20,15 +17,17 @@
 - A capture is a UTF-8 file inside the book's folder, and not in exported/. The book keeps its own copy of the text.
 - Colors and other escape sequences are dropped, tabs stop every 8 columns, and a line that was written over shows as it ended. Cursor movement between lines is ignored.
 - A target is a part of one line, or whole lines. Blank space can't be marked.
-- An unchanged line is followed anywhere. An edited one has to keep half of its wording and stay among its old neighbors.
+- A target whose own text changes, as when a boxed `1.4.0` becomes `1.5.0`, is flagged, with the new text offered as its place.
+- An unchanged line is followed anywhere. An edited one has to stay among its old neighbors, and keep half of its wording unless the marked words are nowhere else.
 - Of several copies of a line, one is chosen only if no other fits better above it or below it.
 - In the rule for blocks, a copy's text is compared apart from spacing, and a blank line has no indentation. An *end* is a line with the text of the block's old last line. Of several that pass, the furthest that takes in no lines from elsewhere is suggested first. If the last line was itself edited or rewritten, the place that ends there stays first, so long as it passes.
 - In the rule for parts of a line, a word is a run of letters, digits and underscores, or one wide letter, so `run.sh` is two. Words are counted, so `ann ann` to `ann bob` loses one and gains one. Their order doesn't matter, and their capitals do, except in the names of months and weekdays.
-- A flagged marker has no number. It stays flagged through later captures, until it's placed or deleted.
+- A flagged marker has no number. It stays flagged through later captures, until it's placed or deleted. After one of those, it's only offered places that have exactly its old text.
 - A fold follows its lines and takes in new ones in its middle. At its edges, it takes in only those that start with the same word as its own. Folds are shown open while a marker is being placed.
 - A note goes above, beside or below its target, and is shifted if something is in the way. With no room at the side, it goes below.
+- Each callout has a short note in the figure, and may have a longer caption below it. Without one, the caption repeats the note.
 - A callout with no note and no caption is captioned with its target's first line.
-- The book is 32 to 1000 columns wide, and starts at 72. Six are kept for markers, and a longer line wraps with a ↪.
+- The book is 32 to 1000 columns of text wide, and starts at 72. Six are kept for markers, and a longer line wraps with a ↪.
 - A figure's files are named after its first capture, whatever its later title or number. An export removes nothing, so a flagged or deleted figure's old files stay as they were.
 - Undo covers every change since the program started, reloads included.
 - Only one copy of the program can have a book open. An edit that something else makes to callouts.json meanwhile is overwritten by the next save.
