@@ -42,9 +42,24 @@ pub fn Capture.holds(self, target: Target) -> Bool {
 // Returns the text at a target, line by line. Spacing is evened out, since output is often
 // realigned from one release to the next.
 pub fn Capture.quote(self, target: Target) -> List<Text> {
+  claim result == @text_at(target)
+
   span =
     target.span else return @lines[target.first..target.last + 1].map(line => cells.squeeze(line))
   [cells.squeeze(cells.split(@lines[target.first])[span.start..span.end].join(""))]
+}
+
+pub spec fn Capture.texts(self) -> List<List<u8>> { @lines.map(line => cells.squeezed(line)) }
+
+// What a reader sees at a target, apart from spacing. Outside the capture, that's nothing.
+pub spec fn Capture.text_at(self, target: Target) -> List<List<u8>> {
+  span = target.span else return part_of(@texts(), target.first, target.last + 1)
+  line = @lines.get(target.first) else return []
+  [cells.squeezed(part_of(cells.split(line), span.start, span.end).join(""))]
+}
+
+spec fn part_of<T: Exact>(items: [T], start: Int, end: Int) -> List<T> {
+  if 0 <= start <= end <= items.size { items[start..end] } else { [] }
 }
 
 // One line of a terminal, where a progress bar may go back and write over itself. The second

@@ -2,7 +2,22 @@
 // and takes one column or two.
 import unicode
 
-pub fn split(text: Str) -> List<Str> { unicode.graphemes(text).list() }
+pub fn split(text: Str) -> List<Str> {
+  // Nothing is lost, added or reordered.
+  claim result.join("") == text
+  claim every cell in result { cell.size > 0 }
+
+  var graphemes = unicode.graphemes(text), found = List<Str>(), start = 0
+  while start < text.size {
+    invariant found.join("") == text.bytes[..start]
+
+    grapheme = graphemes.next() else panic("all of a text is in its graphemes")
+    found.push(text[start..start + grapheme.size])
+    start += grapheme.size
+  }
+
+  found
+}
 
 // A cell takes at least a column, so that the cursor can always be seen on it.
 pub fn cell_width(cell: Str) -> Int {
@@ -18,7 +33,16 @@ pub fn is_visible(cell: Str) -> Bool {
 }
 
 // Returns the words of the text, with one space between them.
-pub fn squeeze(text: Str) -> Text { text.words().list().join(" ") }
+pub fn squeeze(text: Str) -> Text {
+  claim result == squeezed(text)
+
+  // So texts that differ in more than their spacing never come out the same.
+  claim result.word_list() == text.word_list()
+
+  text.words().list().join(" ")
+}
+
+pub spec fn squeezed(text: [u8]) -> List<u8> { text.word_list().join(" ") }
 
 // Breaks prose into rows at its spaces, and inside any word that's wider than a row.
 pub fn wrap(text: Str, columns: Int) -> List<Text> {

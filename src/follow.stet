@@ -15,23 +15,26 @@ pub type Outcome = found(Target) | lost(reason: Reason, suggestions: List<Target
 // Says whether a marker may move by itself to a place that has its text.
 pub spec fn is_allowed(older: Capture, target: Target, newer: Capture, place: Target) -> Bool {
   if target.span is none {
-    texts_at(newer, place) == texts_at(older, target)
-      or outline.is_kept(older, target, newer, place)
+    newer.text_at(place) == older.text_at(target) or outline.is_kept(older, target, newer, place)
   } else {
     (was, now) = (older.lines[target.first], newer.lines[place.first])
     was == now or not wording.has_traded_words(was, now)
   }
 }
 
-spec fn texts_at(capture: Capture, block: Target) -> [Text] {
-  capture.lines[block.first..block.last + 1].map(line => cells.squeeze(line))
+// For a block, this compares just the first and last lines.
+pub spec fn has_same_text(older: Capture, target: Target, newer: Capture, place: Target) -> Bool {
+  (was, now) = (older.text_at(target), newer.text_at(place))
+  (place.span is none) == (target.span is none)
+    and now.first() == was.first()
+    and now.last() == was.last()
 }
 
 // The search proposes a place, and it's accepted only if it has the text that was marked and the
 // rules allow it.
 pub fn follow(older: Capture, newer: Capture, comparison: Comparison, target: Target) -> Outcome {
   claim if result is :found(place) {
-    newer.holds(place) and ends_of(newer, place) == ends_of(older, target)
+    newer.holds(place) and has_same_text(older, target, newer, place)
   }
 
   claim if result is :found(place) { is_allowed(older, target, newer, place) }
@@ -55,7 +58,7 @@ pub fn follow(older: Capture, newer: Capture, comparison: Comparison, target: Ta
 }
 
 // A block is known by its first and last lines, so it may grow or shrink between them.
-pub fn ends_of(capture: Capture, target: Target) -> (Text, Text) {
+fn ends_of(capture: Capture, target: Target) -> (Text, Text) {
   quote = capture.quote(target)
   (quote[0], quote[quote.size - 1])
 }
@@ -63,7 +66,7 @@ pub fn ends_of(capture: Capture, target: Target) -> (Text, Text) {
 // Returns every place that has these whole lines.
 pub fn search_lines(capture: Capture, quote: [Text]) -> List<Target> {
   claim every place in result {
-    capture.holds(place) and place.span is none and texts_at(capture, place) == quote
+    capture.holds(place) and place.span is none and capture.text_at(place) == quote
   }
 
   lines = capture.lines.map(line => cells.squeeze(line))

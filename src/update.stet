@@ -15,7 +15,7 @@ spec fn count_of(figure: Figure, mark: Mark) -> Int {
 spec fn is_still_attached(older: Figure, newer: Capture, callout: Callout) -> Bool {
   any was in older.callouts {
     was.mark == callout.mark
-      and follow.ends_of(newer, callout.target) == follow.ends_of(older.capture.value, was.target)
+      and follow.has_same_text(older.capture.value, was.target, newer, callout.target)
       and follow.is_allowed(older.capture.value, was.target, newer, callout.target)
   }
 }
