@@ -51,6 +51,10 @@ pub fn Capture.quote(self, target: Target) -> List<Text> {
 
 pub spec fn Capture.texts(self) -> List<List<u8>> { @lines.map(line => cells.squeezed(line)) }
 
+pub spec fn Capture.lines_of(self, block: Target) -> List<Text> {
+  part_of(@lines, block.first, block.last + 1)
+}
+
 // What a reader sees at a target, apart from spacing. Outside the capture, that's nothing.
 pub spec fn Capture.text_at(self, target: Target) -> List<List<u8>> {
   span = target.span else return part_of(@texts(), target.first, target.last + 1)

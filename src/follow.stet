@@ -15,7 +15,8 @@ pub type Outcome = found(Target) | lost(reason: Reason, suggestions: List<Target
 // Says whether a marker may move by itself to a place that has its text.
 pub spec fn is_allowed(older: Capture, target: Target, newer: Capture, place: Target) -> Bool {
   if target.span is none {
-    newer.text_at(place) == older.text_at(target) or outline.is_kept(older, target, newer, place)
+    newer.text_at(place) == older.text_at(target)
+      or outline.keeps_outline(older.lines_of(target), newer.lines_of(place))
   } else {
     (was, now) = (older.lines[target.first], newer.lines[place.first])
     was == now or not wording.has_traded_words(was, now)
