@@ -18,8 +18,7 @@ pub spec fn is_allowed(older: Capture, target: Target, newer: Capture, place: Ta
     newer.text_at(place) == older.text_at(target)
       or outline.keeps_outline(older.lines_of(target), newer.lines_of(place))
   } else {
-    (was, now) = (older.lines[target.first], newer.lines[place.first])
-    was == now or not wording.has_traded_words(was, now)
+    not wording.is_reworded(older.lines[target.first], newer.lines[place.first])
   }
 }
 

@@ -25,10 +25,36 @@ fn is_in_word(line: [Str], at: Int) -> Bool {
   is_letter_or_digit(line[at]) and cells.cell_width(line[at]) == 1
 }
 
+// The tokens are in order, and have every cell but the spaces.
+pub spec fn are_tokens_of(line: [Str], all: [Token]) -> Bool {
+  (every token in all {
+    0 <= token.start < token.end <= line.size
+      and token.text == line[token.start..token.end].join("")
+  })
+    and (every later in 0..all.size {
+      every earlier in 0..later { all[earlier].end <= all[later].start }
+    })
+    and (every at, cell in line {
+      cell == " " or any token in all { token.start <= at < token.end }
+    })
+}
+
 pub fn split(text: Str) -> List<Token> {
+  claim are_tokens_of(cells.split(text), result)
+
+  // Each is a whole word, or else one cell.
+  claim every token in result {
+    line = cells.split(text)
+    every at in token.start + 1..min(token.end + 1, line.size) {
+      (at < token.end) == (is_in_word(line, at - 1) and is_in_word(line, at))
+    }
+  }
+
   line = cells.split(text)
   var found = List<Token>(), start = 0
   while start < line.size {
+    invariant are_tokens_of(line[..start], found)
+
     var end = start + 1
     if is_in_word(line, start) {
       while end < line.size and is_in_word(line, end) { end += 1 }

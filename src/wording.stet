@@ -1,7 +1,7 @@
 // The text can't tell a renamed row from another row, so a line that has traded one word for
 // another isn't taken for the same line.
 import unicode
-import ./tokens
+import ./tokens { Token }
 
 const months =
   "january february march april may june july august september october november december"
@@ -11,20 +11,68 @@ const weekdays = "monday tuesday wednesday thursday friday saturday sunday"
 const date_names =
   Set.of("{months} {weekdays}".words().list().flat_map(name => [copy name, copy name[..3]]))
 
+// The rule for parts of a line, as README.md gives it. It shares only `tokens.split` with the code
+// below, so that one slip can't change both.
+pub spec fn is_reworded(before: Str, after: Str) -> Bool {
+  (was, now) = (counted_words(before), counted_words(after))
+  was.any(word => now.count_of(word) < was.count_of(word))
+    and now.any(word => was.count_of(word) < now.count_of(word))
+}
+
+spec fn counted_words(line: Str) -> List<Text> {
+  tokens.split(line).filter(token => is_counted(token.text)).map(token => token.text)
+}
+
+spec fn is_counted(word: Str) -> Bool {
+  (any char in word.chars { unicode.is_letter(char) or char == '_' })
+    and (every char in word.chars { not unicode.is_digit(char) })
+    and not is_date_name(word.lower_ascii())
+}
+
+spec fn is_date_name(word: [u8]) -> Bool {
+  word is "january" | "february" | "march" | "april" | "may" | "june" | "july" | "august"
+    or word is "september" | "october" | "november" | "december"
+    or word is "jan" | "feb" | "mar" | "apr" | "jun" | "jul" | "aug" | "sep" | "oct" | "nov" | "dec"
+    or word is "monday" | "tuesday" | "wednesday" | "thursday" | "friday" | "saturday" | "sunday"
+    or word is "mon" | "tue" | "wed" | "thu" | "fri" | "sat" | "sun"
+}
+
 // Says whether a line has both lost a word and gained one.
 pub fn has_traded_words(before: Str, after: Str) -> Bool {
+  claim result == is_reworded(before, after)
+
+  (was, now) = (lasting_words(before), lasting_words(after))
   var gains = Map<Text, Int>()
-  for word in lasting_words(before) { gains.get_or_insert(word, 0) -= 1 }
-  for word in lasting_words(after) { gains.get_or_insert(word, 0) += 1 }
+  for at, word in was {
+    invariant every other: Text { (gains.get(other) else 0) == -was[..at].count_of(other) }
+
+    gains.get_or_insert(word, 0) -= 1
+  }
+
+  for at, word in now {
+    invariant every other: Text {
+      (gains.get(other) else 0) == now[..at].count_of(other) - was.count_of(other)
+    }
+
+    gains.get_or_insert(word, 0) += 1
+  }
+
   gains.any((_, gain) => gain < 0) and gains.any((_, gain) => gain > 0)
 }
 
-// Leaves out numbers and dates, which change with every release.
 fn lasting_words(line: Str) -> List<Text> {
-  words = tokens.split(line).filter(token => token.is_word()).map(token => token.text)
-  words.filter(word => {
-    not word.chars.any(char => unicode.is_digit(char)) and not date_names.has(word.lower_ascii())
-  })
+  claim result == counted_words(line)
+
+  tokens.split(line).filter(token => is_lasting(token)).map(token => token.text)
+}
+
+// Numbers and dates change with every release.
+fn is_lasting(token: Token) -> Bool {
+  claim result == is_counted(token.text)
+
+  token.is_word()
+    and not token.text.chars.any(char => unicode.is_digit(char))
+    and not date_names.has(token.text.lower_ascii())
 }
 
 test has_traded_words {
