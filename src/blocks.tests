@@ -65,6 +65,21 @@ test "a marker on a function is on just that function, or is flagged with it as 
   }
 }
 
+type Id = Int where 1 <= it <= 5
+type Ids = List<Id> where it.size <= 6
+
+// Each record takes three lines, as in a JSON array.
+fn records(ids: [Id]) -> List<Text> { ids.flat_map(id => ["\{", "  id: {id}", "}"]) }
+
+test "a marker on a record that appears once follows it" (was: Ids, now: Ids) {
+  for at, id in was {
+    if was.count(each => each == id) > 1 or now.count(each => each == id) > 1 { continue }
+    first = 3 * (now.find(id) else continue)
+    (followed, _) = reload(records(was), Target { first: 3 * at, last: 3 * at + 2 }, records(now))
+    expect followed == Target { first, last: first + 2 }
+  }
+}
+
 // A drawn line is one of two words, at one of three depths.
 type Word = item | end | title
 type Depth = Int where 0 <= it <= 2

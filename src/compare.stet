@@ -167,6 +167,12 @@ pub fn Comparison.could_replace(self, was: Int, now: Int) -> Bool {
   not @newer.lines[now].is_in_both and fit(@older, was, @newer, now) != Fit { above: 0, below: 0 }
 }
 
+pub fn Comparison.has_landmark(self, was: Target) -> Bool {
+  @older.lines[was.first..was.last + 1].any(line => {
+    @older.only(line.text) is not none and @newer.only(line.text) is not none
+  })
+}
+
 // Says whether a block of the newer capture has a landmark that was outside the older block.
 pub fn Comparison.takes_in_others(self, was: Target, now: Target) -> Bool {
   @newer.lines[now.first..now.last + 1].any(line => {

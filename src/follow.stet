@@ -116,11 +116,13 @@ fn find_lines(older: Capture, newer: Capture, comparison: Comparison, target: Ta
   require target.span is none
   claim if result is :found(place) { is_allowed(older, target, newer, place) }
 
+  copies = search_lines(newer, older.quote(target))
+  if copies is [place] and comparison.has_landmark(target) { return :found(place) }
+
   top = comparison.counterpart(target.first)
   bottom = comparison.counterpart(target.last)
 
   // If the block is unchanged, either end can say which copy it is. The other is often a mere "}".
-  copies = search_lines(newer, older.quote(target))
   anchored = copies.filter(place => top == :one(place.first) or bottom == :one(place.last))
   if anchored is [place] { return :found(place) }
   if anchored.size > 1 { return :lost(:ambiguous, anchored) }

@@ -108,6 +108,12 @@ test "a block moves, grows and shrinks with its ends" {
   expect block_goes("x/f/a/end/y", 1, 3, "f/end/y") == "0-1"
 }
 
+test "an unchanged block is known by a line in its middle, if both of its ends are common" {
+  expect block_goes("a/(/x/)/(/y/)/b", 1, 3, "a/(/y/)/(/x/)/b") == "4-6"
+  expect block_goes("(/x/)/(/y/)/(/z/)", 3, 5, "(/y/)") == "0-2"
+  expect block_goes("a/(/id 1/)/b", 1, 3, "a/(/id 2/)/(/id 1/)/(/id 3/)/b") == "4-6"
+}
+
 test "a block is flagged if it's gone, doubled or pulled apart, or an end has changed" {
   expect block_goes("x/a/b/y", 1, 2, "x/y") == "vanished ()"
   expect block_goes("x/a/b/y", 1, 2, "x/a/b/a/b/y") == "ambiguous (1-2, 3-4)"
