@@ -14,8 +14,18 @@ const min_percent_alike = 50
 
 pub type Counterpart = one(Int) | several(List<Int>) | gone
 
-// A *landmark* is a line that appears exactly once in each capture. It's known by its number in the
-// older one.
+// A *landmark* is a line that appears exactly once in each capture, and isn't blank.
+pub spec fn is_landmark(before: [List<u8>], was: Int, after: [List<u8>], now: Int) -> Bool {
+  is_unique(before, was) and is_unique(after, now) and before[was] == after[now]
+}
+
+spec fn is_unique(texts: [List<u8>], at: Int) -> Bool {
+  0 <= at < texts.size
+    and texts[at].size > 0
+    and every other, text in texts { other == at or text != texts[at] }
+}
+
+// A landmark is known by its number in the older capture.
 type Line {
   text: Text,
   pattern: Text,
@@ -52,20 +62,57 @@ fn percent_alike(a: [Text], b: [Text]) -> Int {
 }
 
 type Version { lines: List<Line>, by_text: Map<Text, List<Int>> }
+  claim is_index(@by_text, @texts())
+
+spec fn Version.texts(self) -> List<List<u8>> { @lines.map(line => line.text.bytes) }
+
+// Each text has the numbers of all of its lines, in order.
+spec fn is_index(by_text: Map<Text, List<Int>>, texts: [List<u8>]) -> Bool {
+  every text: Text { (by_text.get(text) else []) == lines_with(texts, text) }
+}
+
+spec fn lines_with(texts: [List<u8>], text: [u8]) -> List<Int> {
+  claim every at in result { 0 <= at < texts.size and texts[at] == text }
+  claim every at, other in texts { other != text or result.has(at) }
+  claim every later in 0..result.size {
+    every earlier in 0..later { result[earlier] < result[later] }
+  }
+
+  claim every at, other in texts {
+    if other == text and is_unique(texts, at) { result == [at] }
+  }
+
+  last = texts.last() else return []
+  lines_with(texts[..texts.size - 1], text) + if last == text { [texts.size - 1] } else { [] }
+}
 
 fn Version.new(capture: Capture) -> Version {
+  claim result.texts() == capture.texts()
+
   lines = capture.lines.map(text => Line(text))
   var by_text = Map<Text, List<Int>>()
-  for at, line in lines { by_text.get_or_insert(line.text, []).push(at) }
+  for at, line in lines {
+    invariant is_index(by_text, capture.texts()[..at])
+
+    by_text.get_or_insert(line.text, []).push(at)
+  }
+
   Version { lines, by_text }
 }
 
 fn Version.only(self, text: Str) -> Int? {
+  claim if result is some(at) { is_unique(@texts(), at) and @lines[at].text == text }
+  claim every at, line in @lines {
+    if line.text == text and is_unique(@texts(), at) { result == at }
+  }
+
   found = try @by_text.get(text)
   if found.size == 1 and not text.is_empty() { found[0] } else { none }
 }
 
 fn Version.set_landmarks(edit self, landmarks: [Int?]) {
+  claim @texts() == (old self).texts()
+
   for at in 1..@lines.size {
     @lines[at].landmark_above = landmarks[at - 1] else @lines[at - 1].landmark_above
   }
@@ -76,6 +123,8 @@ fn Version.set_landmarks(edit self, landmarks: [Int?]) {
 }
 
 fn Version.same_as(self, line: Line) -> List<Int> {
+  claim result == lines_with(@texts(), line.text)
+
   if @by_text.get(line.text) is some(found) { found } else { [] }
 }
 
@@ -125,6 +174,8 @@ fn fit(a: Version, in_a: Int, b: Version, in_b: Int) -> Fit {
 
 // Returns the candidate whose surroundings fit best, along with all that it doesn't clearly beat.
 fn best_fitting(from: Version, line: Int, to: Version, candidates: [Int]) -> List<Int> {
+  claim if candidates.size == 1 { result == candidates }
+
   fits = candidates.map(candidate => (candidate, fit(from, line, to, candidate)))
   (_, best) = fits.max_by(((_, each)) => each.above + each.below) else return []
   fits.filter(((_, each)) => not best.beats(each)).map(((candidate, _)) => candidate)
@@ -132,7 +183,13 @@ fn best_fitting(from: Version, line: Int, to: Version, candidates: [Int]) -> Lis
 
 pub type Comparison { older: Version, newer: Version }
 
+pub spec fn Comparison.is_between(self, before: Capture, after: Capture) -> Bool {
+  @older.texts() == before.texts() and @newer.texts() == after.texts()
+}
+
 pub fn Comparison.new(before: Capture, after: Capture) -> Comparison {
+  claim result.is_between(before, after)
+
   var older = Version(before), newer = Version(after)
   var in_older = List.filled<Int?>(older.lines.size, none)
   var in_newer = List.filled<Int?>(newer.lines.size, none)
@@ -151,6 +208,10 @@ pub fn Comparison.new(before: Capture, after: Capture) -> Comparison {
 
 // An unchanged line may have moved anywhere, but an edited one has to be among its old neighbors.
 pub fn Comparison.counterpart(self, line: Int) -> Counterpart {
+  claim every now in 0..@newer.lines.size {
+    if is_landmark(@older.texts(), line, @newer.texts(), now) { result == :one(now) }
+  }
+
   was = @older.lines[line]
   unchanged = @choose(line, @newer.same_as(was), _ => @older.same_as(was))
   if unchanged is not :gone { return unchanged }
@@ -168,6 +229,10 @@ pub fn Comparison.could_replace(self, was: Int, now: Int) -> Bool {
 }
 
 pub fn Comparison.has_landmark(self, was: Target) -> Bool {
+  claim result == any line in was.first..was.last + 1 {
+    any now in 0..@newer.lines.size { is_landmark(@older.texts(), line, @newer.texts(), now) }
+  }
+
   @older.lines[was.first..was.last + 1].any(line => {
     @older.only(line.text) is not none and @newer.only(line.text) is not none
   })

@@ -2,7 +2,7 @@
 import diff
 import ./capture { Capture, Span, Target }
 import ./cells
-import ./compare { Comparison, Counterpart }
+import ./compare { Comparison, Counterpart, is_landmark }
 import ./outline
 import ./tokens { Token }
 import ./wording
@@ -30,14 +30,38 @@ pub spec fn has_same_text(older: Capture, target: Target, newer: Capture, place:
     and now.last() == was.last()
 }
 
+// Says whether there's no doubt where a target went: its lines are as they were, and one of them
+// appears just once in each capture.
+pub spec fn is_plainly_at(older: Capture, target: Target, newer: Capture, place: Target) -> Bool {
+  if not (older.holds(target) and newer.holds(place) and place.span == target.span) { return false }
+
+  span = target.span
+    else return newer.text_at(place) == older.text_at(target)
+      and any line in target.first..target.last + 1 {
+        is_landmark(older.texts(), line, newer.texts(), place.first + line - target.first)
+      }
+
+  // A target with a space at either end follows too, but without that space.
+  line = cells.split(older.lines[target.first])
+  newer.lines[place.first] == older.lines[target.first]
+    and is_landmark(older.texts(), target.first, newer.texts(), place.first)
+    and span.end <= line.size
+    and line[span.start] != " "
+    and line[span.end - 1] != " "
+}
+
 // The search proposes a place, and it's accepted only if it has the text that was marked and the
 // rules allow it.
 pub fn follow(older: Capture, newer: Capture, comparison: Comparison, target: Target) -> Outcome {
+  proved require comparison.is_between(older, newer)
   claim if result is :found(place) {
     newer.holds(place) and has_same_text(older, target, newer, place)
   }
 
   claim if result is :found(place) { is_allowed(older, target, newer, place) }
+  claim every place: Target {
+    if is_plainly_at(older, target, newer, place) { result == :found(place) }
+  }
 
   outcome = if target.span is some(span) {
     find_words(older, newer, comparison, Phrase(older, target.first, span))
@@ -69,6 +93,14 @@ pub fn search_lines(capture: Capture, quote: [Text]) -> List<Target> {
     capture.holds(place) and place.span is none and capture.text_at(place) == quote
   }
 
+  claim every place: Target {
+    if capture.holds(place) and place.span is none and capture.text_at(place) == quote {
+      result.has(place)
+    }
+  }
+
+  claim every at in 1..result.size { result[at - 1].first < result[at].first }
+
   lines = capture.lines.map(line => cells.squeeze(line))
   starts_of(lines, quote).map(first => Target { first, last: first + quote.size - 1 })
 }
@@ -93,6 +125,12 @@ fn starts_of(all: [Text], wanted: [Text]) -> List<Int> {
     0 <= start <= all.size - wanted.size and all[start..start + wanted.size] == wanted
   }
 
+  claim every start in 0..all.size - wanted.size + 1 {
+    if wanted.size > 0 and all[start..start + wanted.size] == wanted { result.has(start) }
+  }
+
+  claim every at in 1..result.size { result[at - 1] < result[at] }
+
   var starts = List<Int>()
   if wanted.is_empty() { return starts }
   for start in 0..all.size - wanted.size + 1 {
@@ -114,6 +152,11 @@ fn lines_of(counterpart: Counterpart) -> List<Int> {
 
 fn find_lines(older: Capture, newer: Capture, comparison: Comparison, target: Target) -> Outcome {
   require target.span is none
+  proved require comparison.is_between(older, newer)
+  claim every place: Target {
+    if is_plainly_at(older, target, newer, place) { result == :found(place) }
+  }
+
   claim if result is :found(place) { is_allowed(older, target, newer, place) }
 
   copies = search_lines(newer, older.quote(target))
@@ -180,11 +223,45 @@ fn guess_blocks(tops: [Int], bottoms: [Int], length: Int, line_count: Int) -> Li
 // A target inside a line. It touches the line's tokens from `first` up to `end`.
 type Phrase { line: Int, span: Span, tokens: List<Token>, first: Int, end: Int }
 
+spec fn Phrase.is_inside_tokens(self) -> Bool {
+  0 <= @first < @end <= @tokens.size
+    and @tokens[@first].text.size > 0
+    and @tokens[@first].start <= @span.start
+    and @span.end <= @tokens[@end - 1].end
+}
+
 fn Phrase.new(capture: Capture, line: Int, span: Span) -> Phrase {
+  claim result.line == line, result.span == span, result.tokens == tokens.split(capture.lines[line])
+  claim {
+    all = cells.split(capture.lines[line])
+    if 0 <= span.start < span.end <= all.size
+        and all[span.start] != " "
+        and all[span.end - 1] != " " {
+      result.is_inside_tokens()
+    }
+  }
+
   all = tokens.split(capture.lines[line])
   first = all.count(token => token.end <= span.start)
   end = all.count(token => token.start < span.end)
+  prove every at, token in all {
+    if token.start <= span.start < token.end { first == at }
+  } by {
+    counts_prefix(all, at, each => each.end <= span.start)
+  }
+
+  prove every at, token in all {
+    if token.start < span.end <= token.end { end == at + 1 }
+  } by {
+    counts_prefix(all, at + 1, each => each.start < span.end)
+  }
+
   Phrase { line, span, tokens: all, first, end }
+}
+
+proof fn counts_prefix(all: [Token], size: Int, is_counted: fn(Token) -> Bool) {
+  require 0 <= size <= all.size, every at, token in all { is_counted(token) == (at < size) }
+  claim all.count(is_counted) == size
 }
 
 fn Phrase.words(self) -> List<Text> { texts_of(@tokens[@first..@end]) }
@@ -204,6 +281,12 @@ fn Phrase.within(self, place: Target) -> Target {
 }
 
 fn find_words(older: Capture, newer: Capture, comparison: Comparison, phrase: Phrase) -> Outcome {
+  claim if phrase.is_inside_tokens()
+      and comparison.counterpart(phrase.line) is :one(line)
+      and tokens.split(newer.lines[line]) == phrase.tokens {
+    result == :found(Target { first: line, last: line, span: phrase.span })
+  }
+
   words = phrase.words().join(" ")
   if words.is_empty() { return :lost(:vanished, []) }
 

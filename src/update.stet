@@ -20,6 +20,19 @@ spec fn is_still_attached(older: Figure, newer: Capture, callout: Callout) -> Bo
   }
 }
 
+spec fn follows_if_plain(
+  older: Capture,
+  was: Callout,
+  newer: Capture,
+  callouts: [Callout],
+) -> Bool {
+  every place: Target {
+    if follow.is_plainly_at(older, was.target, newer, place) {
+      callouts.has(Callout { target: place, mark: was.mark })
+    }
+  }
+}
+
 pub fn update(older: Figure, newer: Capture) -> Figure {
   claim result.capture.value == newer
 
@@ -28,6 +41,11 @@ pub fn update(older: Figure, newer: Capture) -> Figure {
 
   // No note ends up on text that it wasn't written about.
   claim every callout in result.callouts { is_still_attached(older, newer, callout) }
+
+  // A marker isn't flagged if there's no doubt where its text went.
+  claim every was in older.callouts {
+    follows_if_plain(older.capture.value, was, newer, result.callouts)
+  }
 
   before = older.capture.value
   if newer == before { return older }
@@ -48,6 +66,10 @@ pub fn update(older: Figure, newer: Capture) -> Figure {
       count_of(figure, mark)
         == older.flags.count(each => each.mark == mark)
           + older.callouts[..at].count(each => each.mark == mark)
+    }
+
+    invariant every was in older.callouts[..at] {
+      follows_if_plain(before, was, newer, figure.callouts)
     }
 
     match follow.follow(before, newer, comparison, callout.target) {
