@@ -20,7 +20,7 @@
 - A target whose own text changes, as when a boxed `1.4.0` becomes `1.5.0`, is flagged, with the new text offered as its place.
 - An unchanged line is followed anywhere. An edited one has to stay among its old neighbors, and keep half of its wording unless the marked words are nowhere else.
 - An unchanged block is followed anywhere if any of its lines appears just once in each capture.
-- Of several copies of a line, one is chosen only if no other fits better above it or below it.
+- Of several copies of a line, one is chosen only if it fits better than each of the others above or below, and no worse on the other side.
 - In the rule for blocks, a copy's text is compared apart from spacing, and a blank line has no indentation. An *end* is a line with the text of the block's old last line. Of several that pass, the furthest that takes in no lines from elsewhere is suggested first. If the last line was itself edited or rewritten, the place that ends there stays first, so long as it passes.
 - In the rule for parts of a line, a word is a run of letters, digits and underscores, or one wide letter, so `run.sh` is two. Words are counted, so `ann ann` to `ann bob` loses one and gains one. Their order doesn't matter, and their capitals do, except in the names of months and weekdays.
 - A flagged marker has no number. It stays flagged through later captures, until it's placed or deleted. After a later capture, it's only offered places that have exactly its old text.

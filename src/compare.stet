@@ -2,8 +2,11 @@
 //
 // A diff won't do for this. It can't follow a line that moved, and where lines repeat it picks one
 // without saying that it had to guess.
+part proofs/compare
+
 import ./capture { Capture, Target }
 import ./cells
+import ./choice { is_clear_choice, is_landmark, is_unique, landmarks_in, matching_run, nearest }
 import ./tokens
 
 // How many neighbors on each side are compared, to tell lines that are alike apart.
@@ -14,18 +17,8 @@ const min_percent_alike = 50
 
 pub type Counterpart = one(Int) | several(List<Int>) | gone
 
-// A *landmark* is a line that appears exactly once in each capture, and isn't blank.
-pub spec fn is_landmark(before: [List<u8>], was: Int, after: [List<u8>], now: Int) -> Bool {
-  is_unique(before, was) and is_unique(after, now) and before[was] == after[now]
-}
-
-spec fn is_unique(texts: [List<u8>], at: Int) -> Bool {
-  0 <= at < texts.size
-    and texts[at].size > 0
-    and every other, text in texts { other == at or text != texts[at] }
-}
-
-// A landmark is known by its number in the older capture.
+// A *landmark* is a line that appears exactly once in each capture. It's known by its number in the
+// older one.
 type Line {
   text: Text,
   pattern: Text,
@@ -36,6 +29,9 @@ type Line {
 }
 
 fn Line.new(text: Str) -> Line {
+  claim result.text == cells.squeezed(text), result.pattern == choice.pattern_of(text)
+  claim result.landmark_above is none, result.landmark_below is none
+
   all = tokens.split(text)
   var features = List<Text>()
   for token in all {
@@ -64,30 +60,8 @@ fn percent_alike(a: [Text], b: [Text]) -> Int {
 type Version { lines: List<Line>, by_text: Map<Text, List<Int>> }
   claim is_index(@by_text, @texts())
 
-spec fn Version.texts(self) -> List<List<u8>> { @lines.map(line => line.text.bytes) }
-
-// Each text has the numbers of all of its lines, in order.
-spec fn is_index(by_text: Map<Text, List<Int>>, texts: [List<u8>]) -> Bool {
-  every text: Text { (by_text.get(text) else []) == lines_with(texts, text) }
-}
-
-spec fn lines_with(texts: [List<u8>], text: [u8]) -> List<Int> {
-  claim every at in result { 0 <= at < texts.size and texts[at] == text }
-  claim every at, other in texts { other != text or result.has(at) }
-  claim every later in 0..result.size {
-    every earlier in 0..later { result[earlier] < result[later] }
-  }
-
-  claim every at, other in texts {
-    if other == text and is_unique(texts, at) { result == [at] }
-  }
-
-  last = texts.last() else return []
-  lines_with(texts[..texts.size - 1], text) + if last == text { [texts.size - 1] } else { [] }
-}
-
 fn Version.new(capture: Capture) -> Version {
-  claim result.texts() == capture.texts()
+  claim result.is_of(capture), result.has_no_landmarks()
 
   lines = capture.lines.map(text => Line(text))
   var by_text = Map<Text, List<Int>>()
@@ -111,13 +85,25 @@ fn Version.only(self, text: Str) -> Int? {
 }
 
 fn Version.set_landmarks(edit self, landmarks: [Int?]) {
-  claim @texts() == (old self).texts()
+  proved require landmarks.size == @lines.size, @has_no_landmarks()
+  claim @texts() == (old self).texts(), @patterns() == (old self).patterns()
+  claim @has_landmarks(landmarks)
 
   for at in 1..@lines.size {
+    invariant every done, line in @lines {
+      line.landmark_below is none
+        and (done >= at or line.landmark_above == nearest(landmarks, done, -1))
+    }
+
     @lines[at].landmark_above = landmarks[at - 1] else @lines[at - 1].landmark_above
   }
 
   for at in reverse 1..@lines.size {
+    invariant every done, line in @lines {
+      line.landmark_above == nearest(landmarks, done, -1)
+        and (done < at - 1 or line.landmark_below == nearest(landmarks, done, 1))
+    }
+
     @lines[at - 1].landmark_below = landmarks[at] else @lines[at].landmark_below
   }
 }
@@ -151,7 +137,20 @@ fn Fit.beats(self, other: Fit) -> Bool {
 }
 
 fn matching_neighbors(a: Version, in_a: Int, b: Version, in_b: Int, step: Int) -> Int {
+  require step is -1 | 1
+  claim result == matching_run(a.patterns(), in_a, b.patterns(), in_b, step, context_lines)
+
   for count in 0..context_lines {
+    invariant matching_run(a.patterns(), in_a, b.patterns(), in_b, step, context_lines)
+      == count + matching_run(
+        a.patterns(),
+        in_a + count * step,
+        b.patterns(),
+        in_b + count * step,
+        step,
+        context_lines - count,
+      )
+
     distance = (count + 1) * step
     other: read Line? = b.lines.get(in_b + distance)
 
@@ -165,6 +164,8 @@ fn matching_neighbors(a: Version, in_a: Int, b: Version, in_b: Int, step: Int) -
 
 // Sharing a landmark counts for more than any number of neighbors.
 fn fit(a: Version, in_a: Int, b: Version, in_b: Int) -> Fit {
+  claim result.above == a.score(in_a, b, in_b, -1), result.below == a.score(in_a, b, in_b, 1)
+
   var above = matching_neighbors(a, in_a, b, in_b, -1)
   var below = matching_neighbors(a, in_a, b, in_b, 1)
   if a.lines[in_a].landmark_above == b.lines[in_b].landmark_above { above += context_lines + 1 }
@@ -175,6 +176,11 @@ fn fit(a: Version, in_a: Int, b: Version, in_b: Int) -> Fit {
 // Returns the candidate whose surroundings fit best, along with all that it doesn't clearly beat.
 fn best_fitting(from: Version, line: Int, to: Version, candidates: [Int]) -> List<Int> {
   claim if candidates.size == 1 { result == candidates }
+  claim if result is [chosen] {
+    candidates.has(chosen) and every other in candidates {
+      other == chosen or fit(from, line, to, chosen).beats(fit(from, line, to, other))
+    }
+  }
 
   fits = candidates.map(candidate => (candidate, fit(from, line, to, candidate)))
   (_, best) = fits.max_by(((_, each)) => each.above + each.below) else return []
@@ -182,9 +188,14 @@ fn best_fitting(from: Version, line: Int, to: Version, candidates: [Int]) -> Lis
 }
 
 pub type Comparison { older: Version, newer: Version }
+  claim @older.has_landmarks(landmarks_in(@older.texts(), @older.texts(), @newer.texts()))
+  claim @newer.has_landmarks(landmarks_in(@newer.texts(), @older.texts(), @newer.texts()))
+  claim every line in @newer.lines {
+    if @older.texts().has(line.text.bytes) { line.is_in_both }
+  }
 
 pub spec fn Comparison.is_between(self, before: Capture, after: Capture) -> Bool {
-  @older.texts() == before.texts() and @newer.texts() == after.texts()
+  @older.is_of(before) and @newer.is_of(after)
 }
 
 pub fn Comparison.new(before: Capture, after: Capture) -> Comparison {
@@ -193,7 +204,12 @@ pub fn Comparison.new(before: Capture, after: Capture) -> Comparison {
   var older = Version(before), newer = Version(after)
   var in_older = List.filled<Int?>(older.lines.size, none)
   var in_newer = List.filled<Int?>(newer.lines.size, none)
-  for line in older.lines {
+  spec old_landmarks = landmarks_in(before.texts(), before.texts(), after.texts())
+  spec new_landmarks = landmarks_in(after.texts(), before.texts(), after.texts())
+  for done, line in older.lines {
+    invariant is_filled_in(in_older, old_landmarks, done),
+      is_filled_in(in_newer, new_landmarks, done)
+
     if older.only(line.text) is some(was) and newer.only(line.text) is some(now) {
       (in_older[was], in_newer[now]) = (was, was)
     }
@@ -210,6 +226,16 @@ pub fn Comparison.new(before: Capture, after: Capture) -> Comparison {
 pub fn Comparison.counterpart(self, line: Int) -> Counterpart {
   claim every now in 0..@newer.lines.size {
     if is_landmark(@older.texts(), line, @newer.texts(), now) { result == :one(now) }
+  }
+
+  claim if result is :one(now) and @newer.texts().get(now) == @older.texts().get(line) {
+    is_clear_choice(@older.as_lines(), line, @newer.as_lines(), now)
+  }
+
+  prove every was in 0..@older.lines.size {
+    every now in 0..@newer.lines.size { @fits_as_defined(was, now) }
+  } by {
+    fit_is_agreement(self, was, now)
   }
 
   was = @older.lines[line]

@@ -2,7 +2,8 @@
 import diff
 import ./capture { Capture, Span, Target }
 import ./cells
-import ./compare { Comparison, Counterpart, is_landmark }
+import ./compare { Comparison, Counterpart }
+import ./choice { is_clear_choice, is_landmark }
 import ./outline
 import ./tokens { Token }
 import ./wording
@@ -50,10 +51,26 @@ pub spec fn is_plainly_at(older: Capture, target: Target, newer: Capture, place:
     and line[span.end - 1] != " "
 }
 
+// Says whether a place wasn't just a guess among several copies of the target's lines. For a block,
+// either end can settle that. This says nothing about part of a line that was edited.
+pub spec fn is_no_guess(older: Capture, target: Target, newer: Capture, place: Target) -> Bool {
+  (before, after) = (choice.lines_in(older), choice.lines_in(newer))
+  if newer == older and place == target { return true }
+  if is_clear_choice(before, target.first, after, place.first) { return true }
+
+  if target.span is none {
+    is_clear_choice(before, target.last, after, place.last)
+      or is_plainly_at(older, target, newer, place)
+  } else {
+    after.texts.get(place.first) != before.texts.get(target.first)
+  }
+}
+
 // The search proposes a place, and it's accepted only if it has the text that was marked and the
 // rules allow it.
 pub fn follow(older: Capture, newer: Capture, comparison: Comparison, target: Target) -> Outcome {
   proved require comparison.is_between(older, newer)
+  claim if result is :found(place) { is_no_guess(older, target, newer, place) }
   claim if result is :found(place) {
     newer.holds(place) and has_same_text(older, target, newer, place)
   }
@@ -153,6 +170,10 @@ fn lines_of(counterpart: Counterpart) -> List<Int> {
 fn find_lines(older: Capture, newer: Capture, comparison: Comparison, target: Target) -> Outcome {
   require target.span is none
   proved require comparison.is_between(older, newer)
+  claim if result is :found(place) and has_same_text(older, target, newer, place) {
+    is_no_guess(older, target, newer, place)
+  }
+
   claim every place: Target {
     if is_plainly_at(older, target, newer, place) { result == :found(place) }
   }
@@ -285,6 +306,12 @@ fn find_words(older: Capture, newer: Capture, comparison: Comparison, phrase: Ph
       and comparison.counterpart(phrase.line) is :one(line)
       and tokens.split(newer.lines[line]) == phrase.tokens {
     result == :found(Target { first: line, last: line, span: phrase.span })
+  }
+
+  claim if result is :found(place) {
+    place.span is not none
+      and (comparison.counterpart(phrase.line) == :one(place.first)
+        or comparison.could_replace(phrase.line, place.first))
   }
 
   words = phrase.words().join(" ")

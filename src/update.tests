@@ -67,6 +67,28 @@ test "a fold opens where a target lands in it" {
 
 type Tree = ash | beech | cedar | elm | fir | oak
 
+type Position = Int where 0 <= it <= 5
+
+// Nothing in the text can say which of the two is the original.
+test "a marker is flagged if its lines are printed twice" (
+  a: Position,
+  b: Position,
+  is_edited: Bool,
+) {
+  (first, last) = (min(a, b), max(a, b))
+  before = Tree.all.map(tree => "{tree.name} took 1s")
+  after = if is_edited { Tree.all.map(tree => "{tree.name} took 2s") } else { before }
+
+  var older = Figure(Capture.of_lines(before))
+  for line in first..=last {
+    mark_text(edit older, line, "took")
+    mark_text(edit older, line, Tree.all[line].name)
+    for top in first..=line { mark_lines(edit older, top, line) }
+  }
+
+  expect update(older, Capture.of_lines(after[..last + 1] + after[first..])).callouts == []
+}
+
 test "text that appears once is always followed, and text that's gone is always flagged" (
   after: List<Tree>,
 ) {

@@ -1,0 +1,105 @@
+// Says when a line is unique, and which of several copies it may be taken for. Only claims use
+// this, and it shares no code with the search in compare.stet.
+import ./capture { Capture }
+import ./tokens
+
+// A line's pattern is its tokens, with all that have a digit made alike.
+pub spec data Lines { texts: List<List<u8>>, patterns: List<List<u8>> }
+
+pub spec fn lines_in(capture: Capture) -> Lines {
+  Lines { texts: capture.texts(), patterns: capture.lines.map(line => pattern_of(line)) }
+}
+
+pub spec fn pattern_of(line: Str) -> List<u8> {
+  tokens.split(line).map(token => token.pattern()).join(" ")
+}
+
+// A *landmark* is a line that appears exactly once in each capture, and isn't blank.
+pub spec fn is_landmark(before: [List<u8>], was: Int, after: [List<u8>], now: Int) -> Bool {
+  is_unique(before, was) and is_unique(after, now) and before[was] == after[now]
+}
+
+pub spec fn is_unique(texts: [List<u8>], at: Int) -> Bool {
+  0 <= at < texts.size
+    and texts[at].size > 0
+    and every other, text in texts { other == at or text != texts[at] }
+}
+
+// These two lines fit each other better than either fits any other copy.
+pub spec fn is_clear_choice(older: Lines, was: Int, newer: Lines, now: Int) -> Bool {
+  opaque
+
+  (before, after) = (older.texts, newer.texts)
+  (every other, text in after {
+    if other != now and after.get(now) == some(text) {
+      fits_better(older, newer, (was, now), (was, other))
+    }
+  })
+    and (every twin, text in before {
+      if twin != was and before.get(was) == some(text) {
+        fits_better(older, newer, (was, now), (twin, now))
+      }
+    })
+}
+
+// One pair of lines has to be better on one side, and no worse on the other.
+spec fn fits_better(older: Lines, newer: Lines, pair: (Int, Int), rival: (Int, Int)) -> Bool {
+  lead_above =
+    agreement(older, pair.0, newer, pair.1, -1) - agreement(older, rival.0, newer, rival.1, -1)
+  lead_below =
+    agreement(older, pair.0, newer, pair.1, 1) - agreement(older, rival.0, newer, rival.1, 1)
+  min(lead_above, lead_below) >= 0 and max(lead_above, lead_below) > 0
+}
+
+// Scores what's above two lines if `step` is -1, or what's below them if it's 1. Having the same
+// nearest landmark outweighs the 20 neighbors that are compared.
+pub spec fn agreement(older: Lines, was: Int, newer: Lines, now: Int, step: Int) -> Int {
+  opaque
+
+  (before, after) = (older.texts, newer.texts)
+  old_landmark = nearest(landmarks_in(before, before, after), was, step)
+  new_landmark = nearest(landmarks_in(after, before, after), now, step)
+  neighbors = matching_run(older.patterns, was, newer.patterns, now, step, 20)
+  if old_landmark == new_landmark { 21 + neighbors } else { neighbors }
+}
+
+// Gives each of these lines its number in the older capture, if it's a landmark.
+pub spec fn landmarks_in(texts: [List<u8>], before: [List<u8>], after: [List<u8>]) -> List<Int?> {
+  texts.map(text => landmark_number(before, after, text))
+}
+
+spec fn landmark_number(before: [List<u8>], after: [List<u8>], text: [u8]) -> Int? {
+  (was, now) = (try before.find(text), try after.find(text))
+  if is_landmark(before, was, after, now) { was } else { none }
+}
+
+pub spec fn nearest(landmarks: [Int?], line: Int, step: Int) -> Int? {
+  decreases if step < 0 { line } else { landmarks.size - line }
+
+  next = if step < 0 { line - 1 } else { line + 1 }
+  if 0 <= next < landmarks.size {
+    landmarks[next] else nearest(landmarks, next, step)
+  } else {
+    none
+  }
+}
+
+// The edge of one capture matches the edge of the other.
+pub spec fn matching_run(
+  a: [List<u8>],
+  in_a: Int,
+  b: [List<u8>],
+  in_b: Int,
+  step: Int,
+  limit: Int,
+) -> Int {
+  decreases limit
+
+  (line, other) = (a.get(in_a + step), b.get(in_b + step))
+  if limit <= 0 or line != other { return 0 }
+  if line is none {
+    1
+  } else {
+    1 + matching_run(a, in_a + step, b, in_b + step, step, limit - 1)
+  }
+}

@@ -1,0 +1,105 @@
+// Ties what a Comparison stores to the definitions in choice.stet.
+part of compare
+
+spec fn Version.texts(self) -> List<List<u8>> { @lines.map(line => line.text.bytes) }
+
+spec fn Version.patterns(self) -> List<List<u8>> { @lines.map(line => line.pattern.bytes) }
+
+spec fn Version.as_lines(self) -> choice.Lines {
+  choice.Lines { texts: @texts(), patterns: @patterns() }
+}
+
+spec fn Version.is_of(self, capture: Capture) -> Bool { @as_lines() == choice.lines_in(capture) }
+
+spec fn Version.has_landmarks(self, landmarks: [Int?]) -> Bool {
+  every at, line in @lines {
+    line.landmark_above == nearest(landmarks, at, -1)
+      and line.landmark_below == nearest(landmarks, at, 1)
+  }
+}
+
+spec fn Version.has_no_landmarks(self) -> Bool {
+  every line in @lines { line.landmark_above is none and line.landmark_below is none }
+}
+
+// Each text has the numbers of all of its lines, in order.
+spec fn is_index(by_text: Map<Text, List<Int>>, texts: [List<u8>]) -> Bool {
+  every text: Text { (by_text.get(text) else []) == lines_with(texts, text) }
+}
+
+spec fn lines_with(texts: [List<u8>], text: [u8]) -> List<Int> {
+  claim every at in result { 0 <= at < texts.size and texts[at] == text }
+  claim every at, other in texts { other != text or result.has(at) }
+  claim every later in 0..result.size {
+    every earlier in 0..later { result[earlier] < result[later] }
+  }
+
+  claim every at, other in texts {
+    if other == text and is_unique(texts, at) { result == [at] }
+  }
+
+  last = texts.last() else return []
+  lines_with(texts[..texts.size - 1], text) + if last == text { [texts.size - 1] } else { [] }
+}
+
+spec fn Version.score(self, at: Int, other: Version, in_other: Int, step: Int) -> Int {
+  opaque
+
+  (line, other_line) = (@lines.get(at), other.lines.get(in_other))
+  shares_landmark = if step < 0 {
+    line?.landmark_above == other_line?.landmark_above
+  } else {
+    line?.landmark_below == other_line?.landmark_below
+  }
+
+  matching_run(@patterns(), at, other.patterns(), in_other, step, context_lines)
+    + if shares_landmark { context_lines + 1 } else { 0 }
+}
+
+// It has the landmarks whose numbers are below `end`, and no others.
+spec fn is_filled_in(found: [Int?], landmarks: [Int?], end: Int) -> Bool {
+  found.size == landmarks.size and every at, landmark in landmarks {
+    found[at] == if landmark is some(number) and number < end { landmark } else { none }
+  }
+}
+
+spec fn Comparison.fits_as_defined(self, was: Int, now: Int) -> Bool {
+  (older, newer) = (@older.as_lines(), @newer.as_lines())
+  @older.score(was, @newer, now, -1) == choice.agreement(older, was, newer, now, -1)
+    and @older.score(was, @newer, now, 1) == choice.agreement(older, was, newer, now, 1)
+    and @newer.score(now, @older, was, -1) == choice.agreement(older, was, newer, now, -1)
+    and @newer.score(now, @older, was, 1) == choice.agreement(older, was, newer, now, 1)
+}
+
+proof fn fit_is_agreement(comparison: Comparison, was: Int, now: Int) {
+  require 0 <= was < comparison.older.lines.size, 0 <= now < comparison.newer.lines.size
+  claim comparison.fits_as_defined(was, now)
+
+  runs_match_both_ways(
+    comparison.older.patterns(),
+    was,
+    comparison.newer.patterns(),
+    now,
+    -1,
+    context_lines,
+  )
+  runs_match_both_ways(
+    comparison.older.patterns(),
+    was,
+    comparison.newer.patterns(),
+    now,
+    1,
+    context_lines,
+  )
+}
+
+proof fn runs_match_both_ways(
+  a: [List<u8>],
+  in_a: Int,
+  b: [List<u8>],
+  in_b: Int,
+  step: Int,
+  limit: Int,
+) {
+  claim matching_run(a, in_a, b, in_b, step, limit) == matching_run(b, in_b, a, in_a, step, limit)
+}
