@@ -254,6 +254,15 @@ pub fn Comparison.could_replace(self, was: Int, now: Int) -> Bool {
   not @newer.lines[now].is_in_both and fit(@older, was, @newer, now) != Fit { above: 0, below: 0 }
 }
 
+// If a line of the newer capture is a landmark, returns its number in the older one.
+pub fn Comparison.origin(self, now: Int) -> Int? {
+  text = @newer.lines[now].text
+  if @newer.only(text) is none { none } else { @older.only(text) }
+}
+
+// Returns the nearest landmark below a line of the newer capture.
+pub fn Comparison.next_landmark(self, now: Int) -> Int? { @newer.lines[now].landmark_below }
+
 pub fn Comparison.has_landmark(self, was: Target) -> Bool {
   claim result == any line in was.first..was.last + 1 {
     any now in 0..@newer.lines.size { is_landmark(@older.texts(), line, @newer.texts(), now) }

@@ -1,11 +1,9 @@
 // Carries a figure's callouts and folds over to a newer capture.
-import diff
 import ./capture { Capture, Target }
-import ./cells
 import ./compare { Comparison }
 import ./figure { Callout, Figure, Flag, Mark }
 import ./follow
-import ./tokens
+import ./folds
 
 spec fn count_of(figure: Figure, mark: Mark) -> Int {
   figure.callouts.count(each => each.mark == mark) + figure.flags.count(each => each.mark == mark)
@@ -86,7 +84,7 @@ pub fn update(older: Figure, newer: Capture) -> Figure {
     }
   }
 
-  for line, is_folded in carried_folds(older, newer) {
+  for line, is_folded in folds.carried_folds(older, newer, comparison) {
     invariant every mark: Mark { count_of(figure, mark) == count_of(older, mark) }
 
     if is_folded { figure.fold(line, line) }
@@ -98,62 +96,4 @@ pub fn update(older: Figure, newer: Capture) -> Figure {
 fn suggestions_for(flag: Flag, capture: Capture) -> List<Target> {
   if flag.is_on_lines { return follow.search_lines(capture, flag.quote) }
   follow.search_words(capture, flag.quote.join(" "))
-}
-
-// Says whether each line of the newer capture is one of those that the author found dull.
-fn carried_folds(older: Figure, newer: Capture) -> List<Bool> {
-  before = older.capture.lines.map(line => cells.squeeze(line))
-  after = newer.lines.map(line => cells.squeeze(line))
-
-  // This decides for a line that has moved.
-  var was_folded = Map<Text, Bool?>()
-  for at, line in before {
-    was_folded[line] = if was_folded.has(line) { none } else { older.folded[at] }
-  }
-
-  var kept = List<(Int, Int)>()
-  for change in diff.items(before, after) {
-    if change is :same(was, now) { kept.push((was, now)) }
-  }
-
-  kept.push((before.size, after.size))
-
-  // Each turn handles the new lines that replace `before[start..end]`, and the kept line after
-  // them.
-  var folded = List<Bool>(), start = 0
-  for (end, next_kept) in kept {
-    (first, last) = (max(start - 1, 0), min(end, before.size - 1))
-    is_inside_fold =
-      start > 0 and end < before.size and not older.folded[first..last + 1].has(false)
-    var dull_words = Set<Text>()
-    for at in first..=last {
-      if older.folded[at] { dull_words.add(first_word(before[at])) }
-    }
-
-    for at in start..end {
-      if not older.folded[at] { _ = dull_words.swap_remove(first_word(before[at])) }
-    }
-
-    added = after[folded.size..next_kept]
-    for at, line in added {
-      folded.push(
-        if was_folded.get(line) is some(some(known)) {
-          known
-        } else if added.size == end - start and first_word(line) == first_word(before[start + at]) {
-          older.folded[start + at]
-        } else {
-          is_inside_fold or dull_words.has(first_word(line))
-        }
-      )
-    }
-
-    if end < before.size { folded.push(older.folded[end]) }
-    start = end + 1
-  }
-
-  folded
-}
-
-fn first_word(line: Str) -> Text {
-  tokens.split(line).first_where(token => token.is_word())?.pattern() else ""
 }

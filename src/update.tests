@@ -57,6 +57,25 @@ test "at its edge, a fold takes in only the new lines that begin like its own" {
   expect still_shown("a/x/y", 1, 2, "a/x/y/error") == "a/error"
 }
 
+test "a new line elsewhere isn't hidden just because a folded one has its text" {
+  expect still_shown("f/x/end/main/run", 1, 2, "f/x/end/main/run/g/y/end") == "f/main/run/g/y/end"
+}
+
+test "a new line in a fold's middle is taken in, even if a shown one has its text" {
+  expect still_shown("a/x/y/b/ok/c", 1, 2, "a/x/ok/y/b/ok/c") == "a/b/ok/c"
+}
+
+test "at a fold's edge, a line with no words is taken in only if it begins with the same sign" {
+  expect still_shown("a/x//b", 1, 2, "a/x//^^^/b") == "a/^^^/b"
+  expect still_shown("a/.../b", 1, 1, "a/..././!/b") == "a/!/b"
+}
+
+test "a fold that moves past other lines keeps its repeated ones, and takes in new ones" {
+  rest = "a/b/c/d/e/g/h/i"
+  expect still_shown("f/ok/x/ok/y/ok/{rest}", 1, 5, "{rest}/f/ok/x/ok/y/ok") == "{rest}/f"
+  expect still_shown("f/x/y/{rest}", 1, 2, "{rest}/f/x/new/y") == "{rest}/f"
+}
+
 test "a fold opens where a target lands in it" {
   var older = Figure(lines("top/ok/w/x/y/z/ok"))
   mark_text(edit older, 1, "ok")
@@ -108,5 +127,31 @@ test "text that appears once is always followed, and text that's gone is always 
       1 => expect placed.size == 2
       else => expect flags.all(flag => flag.reason is :ambiguous)
     }
+  }
+}
+
+// Each part has a heading of its own, and lines that all of the parts have.
+fn report(trees: [Tree]) -> Capture {
+  lines(trees.map(tree => "{tree.name}/ok/checked {tree.name}/ok/done with {tree.name}").join("/"))
+}
+
+fn without_repeats(trees: [Tree]) -> List<Tree> { Set.of(trees).keys() }
+
+test "however the parts of a report are shuffled, just the ones that were folded stay so" (
+  was: List<Tree>,
+  now: List<Tree>,
+  dull: List<Tree>,
+) {
+  (before, after) = (without_repeats(was), without_repeats(now))
+  var older = Figure(report(before))
+  for at, tree in before {
+    if dull.has(tree) { older.fold(5 * at + 1, 5 * at + 3) }
+  }
+
+  folded = update(older, report(after)).folded
+  for at, tree in after {
+    if not before.has(tree) { continue }
+    is_dull = dull.has(tree)
+    expect folded[5 * at..5 * at + 5] == [false, is_dull, is_dull, is_dull, false]
   }
 }
