@@ -75,6 +75,9 @@ spec fn landmark_number(before: [List<u8>], after: [List<u8>], text: [u8]) -> In
 
 pub spec fn nearest(landmarks: [Int?], line: Int, step: Int) -> Int? {
   decreases if step < 0 { line } else { landmarks.size - line }
+  claim result is none or any at, landmark in landmarks {
+    landmark == result and if step < 0 { at < line } else { at > line }
+  }
 
   next = if step < 0 { line - 1 } else { line + 1 }
   if 0 <= next < landmarks.size {

@@ -198,6 +198,10 @@ pub spec fn Comparison.is_between(self, before: Capture, after: Capture) -> Bool
   @older.is_of(before) and @newer.is_of(after)
 }
 
+pub spec fn Comparison.new_landmarks(self) -> List<Int?> {
+  landmarks_in(@newer.texts(), @older.texts(), @newer.texts())
+}
+
 pub fn Comparison.new(before: Capture, after: Capture) -> Comparison {
   claim result.is_between(before, after)
 
@@ -256,12 +260,18 @@ pub fn Comparison.could_replace(self, was: Int, now: Int) -> Bool {
 
 // If a line of the newer capture is a landmark, returns its number in the older one.
 pub fn Comparison.origin(self, now: Int) -> Int? {
+  claim result == @new_landmarks()[now]
+
   text = @newer.lines[now].text
   if @newer.only(text) is none { none } else { @older.only(text) }
 }
 
 // Returns the nearest landmark below a line of the newer capture.
-pub fn Comparison.next_landmark(self, now: Int) -> Int? { @newer.lines[now].landmark_below }
+pub fn Comparison.next_landmark(self, now: Int) -> Int? {
+  claim result == nearest(@new_landmarks(), now, 1)
+
+  @newer.lines[now].landmark_below
+}
 
 pub fn Comparison.has_landmark(self, was: Target) -> Bool {
   claim result == any line in was.first..was.last + 1 {

@@ -52,6 +52,10 @@ pub type Figure {
 
 spec fn is_on(target: Target, line: Int) -> Bool { target.first <= line <= target.last }
 
+pub spec fn Figure.has_target_on(self, line: Int) -> Bool {
+  any callout in @callouts { is_on(callout.target, line) }
+}
+
 spec fn is_in_order(a: Target, b: Target) -> Bool {
   a.first < b.first or (a.first == b.first and (a.span?.start else 0) <= (b.span?.start else 0))
 }
@@ -66,6 +70,9 @@ pub fn Figure.add(edit self, take callout: Callout) -> Size {
   require @capture.holds(callout.target)
   claim result <= old @callouts.size
   claim @callouts == (old @callouts)[..result] + [old callout] + (old @callouts)[result..]
+  claim every line, is_folded in @folded {
+    is_folded == ((old @folded)[line] and not is_on((old callout).target, line))
+  }
 
   target = callout.target
   for line in target.first..target.last + 1 { @folded[line] = false }
@@ -114,8 +121,8 @@ pub fn Figure.drop_flag(edit self, index: Size) {
 // Folds the lines from `first` to `last`, apart from those that have a target.
 pub fn Figure.fold(edit self, first: Int, last: Int) {
   require 0 <= first <= last < @folded.size
-  claim every line in first..last + 1 {
-    @folded[line] or any callout in @callouts { is_on(callout.target, line) }
+  claim every line, is_folded in @folded {
+    is_folded == if first <= line <= last { not @has_target_on(line) } else { (old @folded)[line] }
   }
 
   for line in first..last + 1 {

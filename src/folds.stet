@@ -1,22 +1,62 @@
 // Works out which lines of a newer capture are folded.
 import diff
-import ./capture
+import ./capture { Capture }
 import ./cells
-import ./compare
-import ./figure
+import ./choice { landmarks_in, nearest }
+import ./compare { Comparison }
+import ./figure { Figure }
 import ./tokens
 
+// Says whether a line has to be folded or shown, unless it has a target. A landmark stays as it
+// was, and all that's between two landmarks of one fold is folded. For other lines, this is none.
+pub spec fn must_be_folded(older: Figure, newer: Capture, line: Int) -> Bool? {
+  landmarks = landmarks_in(newer.texts(), older.capture.texts(), newer.texts())
+  if landmarks.get(line) is some(some(was)) { return older.folded.get(was) }
+  if are_in_one_fold(older, nearest(landmarks, line, -1), nearest(landmarks, line, 1)) {
+    true
+  } else {
+    none
+  }
+}
+
+spec fn are_in_one_fold(older: Figure, above: Int?, below: Int?) -> Bool {
+  above is some(first)
+    and below is some(last)
+    and 0 <= first < last < older.folded.size
+    and every line in first..last + 1 { older.folded[line] }
+}
+
+pub proof fn same_capture_keeps_folds(older: Figure) {
+  claim every line, is_folded in older.folded {
+    must_be_folded(older, older.capture.value, line) != some(not is_folded)
+  }
+
+  texts = older.capture.texts()
+  prove every line, landmark in landmarks_in(texts, texts, texts) { (landmark else line) == line }
+}
+
 // Says whether each line of the newer capture is one of those that the author found dull.
-pub fn carried_folds(
-  older: figure.Figure,
-  newer: capture.Capture,
-  comparison: compare.Comparison,
-) -> List<Bool> {
+pub fn carried_folds(older: Figure, newer: Capture, comparison: Comparison) -> List<Bool> {
+  proved require comparison.is_between(older.capture.value, newer)
+  claim result.size == newer.lines.size
+  claim every line, is_folded in result {
+    must_be_folded(older, newer, line) != some(not is_folded)
+  }
+
+  claim if result.has(true) { older.folded.has(true) }
+
   before = older.capture.lines.map(line => cells.squeeze(line))
   after = newer.lines.map(line => cells.squeeze(line))
 
   var folded = guess_folds(older, before, after), is_inside_fold = false
   for line, origin in origins_of(before, after, comparison) {
+    invariant every done in 0..line { must_be_folded(older, newer, done) != some(not folded[done]) }
+    invariant is_inside_fold == are_in_one_fold(
+      older,
+      nearest(comparison.new_landmarks(), line, -1),
+      nearest(comparison.new_landmarks(), line - 1, 1),
+    )
+
     if comparison.origin(line) is some(was) {
       folded[line] = older.folded[was]
       is_inside_fold = comparison.next_landmark(line) is some(next)
@@ -33,7 +73,10 @@ pub fn carried_folds(
 }
 
 // Goes by a diff, for the lines that the landmarks don't settle.
-fn guess_folds(older: figure.Figure, before: [Text], after: [Text]) -> List<Bool> {
+fn guess_folds(older: Figure, before: [Text], after: [Text]) -> List<Bool> {
+  claim result.size == after.size
+  claim if result.has(true) { older.folded.has(true) }
+
   var kept = List<(Int, Int)>()
   for change in diff.items(before, after) {
     if change is :same(was, now) { kept.push((was, now)) }
@@ -45,20 +88,27 @@ fn guess_folds(older: figure.Figure, before: [Text], after: [Text]) -> List<Bool
   // them.
   var folded = List<Bool>(), start = 0
   for (end, next_kept) in kept {
+    invariant if folded.has(true) { older.folded.has(true) }
+
     (first, last) = (max(start - 1, 0), min(end, before.size - 1))
-    is_inside_fold =
-      start > 0 and end < before.size and not older.folded[first..last + 1].has(false)
+    is_inside_fold = 0 < start <= end < before.size and not older.folded[first..last + 1].has(false)
     var dull_words = Set<Text>()
-    for at in first..=last {
+    for at in first..last + 1 {
+      invariant dull_words.is_empty() or older.folded.has(true)
+
       if older.folded[at] { dull_words.add(first_word(before[at])) }
     }
 
     for at in start..end {
+      invariant dull_words.is_empty() or older.folded.has(true)
+
       if not older.folded[at] { _ = dull_words.swap_remove(first_word(before[at])) }
     }
 
     added = after[folded.size..next_kept]
     for at, line in added {
+      invariant if folded.has(true) { older.folded.has(true) }
+
       folded.push(
         if added.size == end - start and first_word(line) == first_word(before[start + at]) {
           older.folded[start + at]
@@ -77,7 +127,7 @@ fn guess_folds(older: figure.Figure, before: [Text], after: [Text]) -> List<Bool
 
 // A diff loses the lines that moved. This finds the landmarks among them, and the repeated lines
 // that moved along with one.
-fn origins_of(before: [Text], after: [Text], comparison: compare.Comparison) -> List<Int?> {
+fn origins_of(before: [Text], after: [Text], comparison: Comparison) -> List<Int?> {
   var origins = List.filled_by(after.size, line => comparison.origin(line))
   for line in 1..after.size {
     if origins[line - 1] is some(above) and before.get(above + 1) == after[line] {

@@ -46,7 +46,17 @@ pub fn update(older: Figure, newer: Capture) -> Figure {
     follows_if_plain(older.capture.value, was, newer, result.callouts)
   }
 
+  // Folds follow their lines, and open only for a target. With none before, nothing is hidden.
+  claim every line, is_folded in result.folded {
+    if folds.must_be_folded(older, newer, line) is some(is_dull) {
+      is_folded == (is_dull and not result.has_target_on(line))
+    }
+  }
+
+  claim if result.folded.has(true) { older.folded.has(true) }
+
   before = older.capture.value
+  proof folds.same_capture_keeps_folds(older)
   if newer == before { return older }
 
   var figure = Figure(newer)
@@ -54,6 +64,8 @@ pub fn update(older: Figure, newer: Capture) -> Figure {
     invariant every mark: Mark {
       count_of(figure, mark) == older.flags[..at].count(each => each.mark == mark)
     }
+
+    invariant not figure.folded.has(true)
 
     // allow(slow-guard): checking the suggestions costs less than finding them
     figure.add_flag(Flag { ..flag, suggestions: suggestions_for(flag, newer) })
@@ -71,6 +83,8 @@ pub fn update(older: Figure, newer: Capture) -> Figure {
       follows_if_plain(before, was, newer, figure.callouts)
     }
 
+    invariant not figure.folded.has(true)
+
     match follow.follow(before, newer, comparison, callout.target) {
       :found(target) => _ = figure.add(Callout { target, mark: callout.mark })
       // allow(slow-guard): checking the suggestions costs less than finding them
@@ -84,7 +98,12 @@ pub fn update(older: Figure, newer: Capture) -> Figure {
     }
   }
 
-  for line, is_folded in folds.carried_folds(older, newer, comparison) {
+  dull = folds.carried_folds(older, newer, comparison)
+  for line, is_folded in dull {
+    invariant every at in 0..dull.size {
+      figure.folded[at] == (at < line and dull[at] and not figure.has_target_on(at))
+    }
+
     invariant every mark: Mark { count_of(figure, mark) == count_of(older, mark) }
 
     if is_folded { figure.fold(line, line) }
