@@ -44,42 +44,92 @@ pub fn squeeze(text: Str) -> Text {
 
 pub spec fn squeezed(text: [u8]) -> List<u8> { text.word_list().join(" ") }
 
-// Breaks prose into rows at its spaces, and inside any word that's wider than a row.
-pub fn wrap(text: Str, columns: Int) -> List<Text> {
-  require columns >= 2
+// What's left of a text without its spaces.
+spec fn ink(text: [u8]) -> List<u8> { text.filter(byte => not byte.is_space()) }
 
-  var rows = List<Text>(), row = "", used = 0
-  for word in text.words() {
-    if used > 0 and used + 1 + width(word) <= columns {
+spec fn all_ink(parts: [[u8]]) -> List<u8> { parts.flat_map(part => ink(part)) }
+
+pub spec fn all_fit(rows: [Text], columns: Int) -> Bool {
+  every row in rows { width(row) <= columns }
+}
+
+// Breaks prose into rows at its spaces, and inside any word that's wider than a row. The first row
+// starts with `lead`, and the others with as many spaces.
+pub fn wrap(text: Str, columns: Int, lead: Str = "") -> List<Text> {
+  require width(lead) + 2 <= columns
+  claim all_fit(result, columns)
+  claim result.size > 0 and lead.bytes.is_prefix_of(result[0])
+  claim all_ink(result) == ink(lead) + ink(text)
+
+  // Whole rows are measured, since an accent can join the cell before it.
+  var rows = List<Text>(), row: Text = lead
+  prove ink(" ".repeat(lead.size)) == []
+  words = text.words().list()
+  for done, word in words {
+    invariant all_fit(rows, columns), width(row) <= columns
+    invariant lead.bytes.is_prefix_of(rows.first() else row)
+    invariant all_ink(rows) + ink(row) == ink(lead) + all_ink(words[..done])
+
+    if done > 0 and width("{row} {word}") <= columns {
       row.add(" {word}")
-      used += 1 + width(word)
       continue
     }
 
-    for at, cell in split(word) {
-      if used > 0 and (at == 0 or used + cell_width(cell) > columns) {
-        rows.push(replace(edit row, ""))
-        used = 0
-      }
+    letters = split(word)
+    proof joining_keeps_ink(letters)
+    for at, cell in letters {
+      invariant all_fit(rows, columns), width(row) <= columns
+      invariant lead.bytes.is_prefix_of(rows.first() else row)
+      invariant all_ink(rows) + ink(row)
+        == ink(lead) + all_ink(words[..done]) + all_ink(letters[..at])
 
-      row.add(cell)
-      used += cell_width(cell)
+      if (at == 0 and done > 0) or width("{row}{cell}") > columns {
+        rows.push(replace(edit row, " ".repeat(lead.size) + cell))
+        if width(row) > columns { panic("one cell takes at most two columns") }
+      } else {
+        row.add(cell)
+      }
     }
   }
 
+  proof words_have_all_ink(text)
   rows.push(row)
   rows
 }
 
+// The rows start with the label, and then have all that can be seen of the text, in order.
+pub spec fn is_labeled(rows: [Text], label: [u8], text: Str) -> Bool {
+  rows.size > 0 and label.is_prefix_of(rows[0]) and all_ink(rows) == ink(label) + visible_ink(text)
+}
+
+spec fn visible_ink(text: Str) -> List<u8> {
+  ink(split(text).map(cell => if is_visible(cell) { cell } else { " " }).join(""))
+}
+
 // Wraps prose after a label such as "(1)", and lines up the later rows with the first.
 pub fn hang(label: Str, text: Str, columns: Int) -> List<Text> {
-  indent = label.size + 1
-  printable = split(text).map(cell => if is_visible(cell) { cell } else { " " }).join("")
-  var rows = wrap(printable, columns - indent)
-  for at, edit row in rows {
-    lead = (if at == 0 { label } else { "" }).pad_end(indent)
-    row = (lead + row).trim_end()
-  }
+  require width(label) <= columns
+  claim all_fit(result, columns), is_labeled(result, label, text)
 
-  rows
+  printable = split(text).map(cell => if is_visible(cell) { cell } else { " " }).join("")
+  if printable.bytes.all(byte => byte.is_space()) {
+    [label]
+  } else {
+    wrap(printable, columns, "{label} ")
+  }
 }
+
+proof fn words_have_all_ink(text: [u8]) {
+  decreases text.size
+  claim all_ink(text.word_list()) == ink(text)
+
+  start = text.word_start(0)
+  prove ink(text[..start]) == []
+  if start < text.size {
+    end = text.word_end(start + 1)
+    words_have_all_ink(text[end..])
+    prove text == text[..start] + text[start..end] + text[end..]
+  }
+}
+
+proof fn joining_keeps_ink(parts: [[u8]]) { claim ink(parts.join("")) == all_ink(parts) }

@@ -1,5 +1,5 @@
 // A figure as it appears in the book: the annotated listing, then its heading and its captions.
-import ./book { Book }
+import ./book { Book, Entry }
 import ./cells
 import ./drawing
 import ./layout { Layout }
@@ -8,7 +8,24 @@ import ./notes
 // The heading and each caption are wrapped into rows.
 pub data Page { layout: Layout, heading: List<Text>, captions: List<List<Text>> }
 
+// A sheet's own claims keep its pieces inside it.
+spec fn Page.fits(self, width: Int) -> Bool {
+  @layout.sheet.width == width
+    and cells.all_fit(@heading, width - indent)
+    and every rows in @captions { cells.all_fit(rows, width - indent) }
+}
+
+spec fn Page.shows(self, entry: Entry, number: Int) -> Bool {
+  cells.is_labeled(@heading, "Figure {number}.", entry.title)
+    and @captions.size == entry.figure.callouts.size
+    and every at, caption in entry.figure.captions() {
+      cells.is_labeled(@captions[at], "({at + 1})", caption.text)
+    }
+}
+
 pub fn Page.new(book: Book, index: Int) -> Page {
+  claim result.fits(book.width), result.shows(book.entries[index], index + 1)
+
   entry = book.entries[index]
   columns = book.width - 2 * indent
   Page {
@@ -27,7 +44,7 @@ pub fn Page.for_export(book: Book, index: Int) -> Page? {
   require 0 <= index < book.entries.size
   claim (result is none) == (book.entries[index].figure.flags.size > 0)
   claim if result is some(page) {
-    page.captions.size == book.entries[index].figure.callouts.size
+    page.fits(book.width) and page.shows(book.entries[index], index + 1)
   }
 
   if book.entries[index].figure.flags.is_empty() { Page(book, index) } else { none }

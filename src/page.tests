@@ -1,7 +1,7 @@
 import ./capture { Capture }
 import ./figure { Mark }
 import ./listing { Width }
-import ./samples { mark_text }
+import ./samples { Awkward, mark_text, spell }
 
 fn sample(text: Str, width: Width) -> Page {
   var book = Book { width }
@@ -34,4 +34,11 @@ test "the captions follow the heading, with the numbers that the notes have" {
 
 test "no row is wider than the book" (text: Text, width: Width) {
   expect sample(text.repeat(5), width).as_text().lines().all(row => cells.width(row) <= width)
+}
+
+test "cells that join their neighbors don't make a row too wide" (bits: List<Awkward>) {
+  expect sample(spell(bits.first_items(20)).repeat(9), 32)
+    .as_text()
+    .lines()
+    .all(row => cells.width(row) <= 32)
 }

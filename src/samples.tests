@@ -3,6 +3,25 @@ import ./capture { Capture, Target }
 import ./cells
 import ./figure { Callout, Figure, Mark }
 
+// Bits of text that are hard to measure. Most of them join a neighbor to make one cell.
+pub table Awkward | text: Str {
+  letter          | "a"
+  space           | " "
+  markup          | "<&'"
+  wide            | "日"
+  accent          | "\u{301}"
+  skin_tone       | "\u{1f3fb}"
+  half_flag       | "\u{1f1f3}"
+  heart           | "\u{2764}"
+  as_emoji        | "\u{fe0f}"
+  joiner          | "\u{200d}"
+  thai_vowel      | "\u{e33}"
+  arabic_prefix   | "\u{600}"
+  tab             | "\t"
+}
+
+pub fn spell(bits: [Awkward]) -> Text { bits.map(bit => bit.text).join("") }
+
 // Returns the first place where some text appears in a line.
 pub fn find(capture: Capture, line: Int, text: Str) -> Target {
   (before, some(_)) = capture.lines[line].cut_text(text) else panic("{text} isn't in that line")
