@@ -132,6 +132,15 @@ pub fn Figure.fold(edit self, first: Int, last: Int) {
 
 // Returns the first and last lines of the fold that hides a line, or just that line if it's shown.
 pub fn Figure.fold_around(self, line: Int) -> (Int, Int) {
+  claim 0 <= result.0 <= line <= result.1 < @folded.size
+  claim if @folded[line] {
+    not @folded[result.0..result.1 + 1].has(false)
+      and @folded.get(result.0 - 1) != true
+      and @folded.get(result.1 + 1) != true
+  } else {
+    result == (line, line)
+  }
+
   if not @folded[line] { return (line, line) }
 
   var first = line, last = line

@@ -7,7 +7,15 @@ import ./sheet { Sheet }
 
 pub data Layout { sheet: Sheet, markers: List<Marker> }
 
+// It has all of the text that isn't folded, and every note.
+pub spec fn Layout.shows(self, figure: Figure) -> Bool {
+  listing.shows_lines(@sheet.listing(), figure, figure.capture.lines.size)
+    and notes.shows_notes(@sheet.notes(), figure.callouts)
+}
+
 pub fn Layout.new(figure: Figure, width: Width) -> Layout {
+  claim result.shows(figure), result.sheet.width == width
+
   var sheet = listing.set_text(figure, width)
   var placed = markers.place(edit sheet, figure.callouts)
   notes.place(edit sheet, edit placed, figure.callouts)

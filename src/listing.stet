@@ -3,7 +3,7 @@ import ./capture { Span, Target }
 import ./cells
 import ./figure { Figure }
 import ./geometry { Rect }
-import ./sheet { Piece, Sheet }
+import ./sheet { Content, Piece, Sheet }
 
 // The book's width in columns. Any narrower, and a fold's row might not fit.
 pub type Width = Int where min_width <= it <= max_width
@@ -18,9 +18,51 @@ const right_margin = 4
 pub const wrap_sign = "↪ "
 pub const wrap_sign_width = 2
 
+// Says whether these rows are exactly a figure's lines up to `end`, in order. Each line is either
+// all there, or is folded and counted in its fold's row.
+pub spec fn shows_lines(rows: [Content], figure: Figure, end: Int) -> Bool {
+  decreases end
+
+  last_row = rows.last() else return end == 0
+  if not (0 < end <= figure.capture.lines.size) { return false }
+
+  if last_row.role is :fold(first, last) {
+    return 0 <= first <= last
+      and last == end - 1
+      and not figure.folded[first..end].has(false)
+      and last_row.rows == ["⋯ {(end - first).with_noun("line", "lines")} ⋯"]
+      and shows_lines(rows[..rows.size - 1], figure, first)
+  }
+
+  line = end - 1
+  not figure.folded[line] and any top in 0..rows.size {
+    unwrapped(rows[top..], line) == figure.capture.lines[line].bytes
+      and shows_lines(rows[..top], figure, line)
+  }
+}
+
+// Joins a line's rows. It's none unless each after the first starts with the wrap sign.
+spec fn unwrapped(rows: [Content], line: Int) -> List<u8>? {
+  last_row = try rows.last()
+  if not (last_row.role is :text(own_line, _) and own_line == line) { return none }
+  [text] = last_row.rows else return none
+  if rows.size == 1 { return text.bytes }
+  if not wrap_sign.bytes.is_prefix_of(text) { return none }
+  (try unwrapped(rows[..rows.size - 1], line)) + text.bytes[wrap_sign.size..]
+}
+
 pub fn set_text(figure: Figure, width: Width) -> Sheet {
+  claim shows_lines(result.listing(), figure, figure.capture.lines.size)
+  claim result.notes() == [], result.width == width
+
   var sheet = Sheet(width), line = 0
   while line < figure.capture.lines.size {
+    invariant line == 0 or not figure.folded[line - 1] or figure.folded.get(line) != true
+    invariant line <= figure.capture.lines.size,
+      shows_lines(sheet.listing(), figure, line),
+      sheet.notes() == []
+
+    spec above = sheet.listing()
     (first, last) = figure.fold_around(line)
     if figure.folded[line] {
       sheet.append(
@@ -28,6 +70,7 @@ pub fn set_text(figure: Figure, width: Width) -> Sheet {
         "⋯ {(last - first + 1).with_noun("line", "lines")} ⋯",
         :fold(first, last),
       )
+      prove first == line and sheet.listing()[..above.size] == above
     } else {
       spans = figure.callouts.filter_map(each => if each.target.first == line {
         each.target.span
@@ -45,23 +88,44 @@ pub fn set_text(figure: Figure, width: Width) -> Sheet {
 }
 
 fn set_line(edit sheet: Sheet, line: Int, text: [Str], targets: [Span]) {
+  proved require sheet.width >= min_width
+  claim (old sheet).listing().is_prefix_of(sheet.listing())
+  claim unwrapped(sheet.listing()[(old sheet).listing().size..], line) == text.join("")
+  claim sheet.notes() == (old sheet).notes()
+
+  spec above = sheet.listing()
   var start = 0
   loop {
-    lead = if start == 0 { "" } else { wrap_sign }
-    end = row_end(
-      text,
-      start,
-      sheet.width - left_margin - right_margin - cells.width(lead),
-      targets,
-    )
-    sheet.append(left_margin, lead + text[start..end].join(""), :text(line, start))
+    invariant above.is_prefix_of(sheet.listing()), start <= text.size
+    invariant if start == 0 {
+      sheet.listing() == above
+    } else {
+      unwrapped(sheet.listing()[above.size..], line) == text[..start].join("")
+    }
+
+    (lead, lead_width) = if start == 0 { ("", 0) } else { (wrap_sign, wrap_sign_width) }
+    end = row_end(text, start, sheet.width - left_margin - right_margin - lead_width, targets)
+    spec so_far = sheet.listing()[above.size..]
+    row = lead + text[start..end].join("")
+    sheet.append(left_margin, row, :text(line, start))
+    prove sheet.listing()[above.size..]
+      == so_far + [Content { role: :text(line, start), rows: [row] }]
+    prove text[..end] == text[..start] + text[start..end]
+    proof joins_in_parts(text[..start], text[start..end])
+    prove lead.bytes.is_prefix_of(row) and row.bytes[lead.size..] == text[start..end].join("")
     if end == text.size { return }
     start = end
   }
 }
 
+proof fn joins_in_parts(left: [[u8]], right: [[u8]]) {
+  claim (left + right).join("") == left.join("") + right.join("")
+}
+
 // A row ends after a space if there's one near its end, and inside a target only if it has to.
 fn row_end(text: [Str], start: Int, columns: Int, targets: [Span]) -> Int {
+  claim if 0 <= start < text.size and columns >= 2 { start < result <= text.size }
+
   var limit = start, used = 0
   while limit < text.size and used + cells.cell_width(text[limit]) <= columns {
     used += cells.cell_width(text[limit])

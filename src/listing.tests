@@ -3,6 +3,8 @@ import ./samples { find, mark_text }
 
 fn rows(figure: Figure) -> List<Text> { set_text(figure, 32).pieces.map(piece => piece.rows[0]) }
 
+expect cells.width(wrap_sign) == wrap_sign_width
+
 test "a fold takes one row" {
   var figure = Figure(Capture("a\nb\nc\nd"))
   figure.fold(1, 2)

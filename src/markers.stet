@@ -65,6 +65,8 @@ pub fn Marker.side_ports(self) -> List<Point> {
 
 // Opens a blank row. The lines that pass through it get longer.
 pub fn open_row(edit sheet: Sheet, edit markers: [Marker], row: Int) {
+  claim sheet.says_same_as(old sheet)
+
   sheet.open_row(row)
   for edit marker in markers {
     marker.area.stretch(row)
@@ -77,6 +79,8 @@ pub fn open_row(edit sheet: Sheet, edit markers: [Marker], row: Int) {
 
 // Returns a marker for each callout, in their order.
 pub fn place(edit sheet: Sheet, callouts: [Callout]) -> List<Marker> {
+  claim sheet.says_same_as(old sheet)
+
   var by_row = Map<Int, List<Marker>>(), blocks = List<(Int, Int)>()
   for at, callout in callouts {
     area = text_area(sheet, callout)
@@ -139,6 +143,8 @@ fn columns_for(form: Form, text: Rect) -> Rect {
 
 // Opens lanes over and under a row of text. Where markers overlap, the wider takes an outer lane.
 fn place_on_row(edit sheet: Sheet, edit markers: List<Marker>, row: Int, waiting: [Marker]) {
+  claim sheet.says_same_as(old sheet)
+
   var laned = List<(Marker, Int)>(), lanes_over = 0, lanes_under = 0
   for marker in waiting.sorted_by(each => each.area.width()) {
     var lane = 1
@@ -194,6 +200,8 @@ fn band_around(sheet: Sheet, markers: [Marker], text: Rect) -> Rect {
 }
 
 fn place_block(edit sheet: Sheet, edit markers: List<Marker>, at: Int, callout: Callout) {
+  claim sheet.says_same_as(old sheet)
+
   text = text_area(sheet, callout)
   band = band_around(sheet, markers, text)
 

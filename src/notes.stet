@@ -4,7 +4,7 @@ import ./cells
 import ./figure { Callout, Mark }
 import ./geometry { Point, Rect }
 import ./markers { Marker, open_row }
-import ./sheet { Piece, Sheet }
+import ./sheet { Content, Piece, Sheet }
 
 // A note is wrapped at one of these widths.
 const note_widths = [44, 34, 28, 22, 16]
@@ -21,16 +21,62 @@ const cost_of_hiding_a_line = 10_000
 // `shift` is the mark's shift that would ask for exactly this spot.
 type Spot { rows: List<Text>, area: Rect, leader: [Point; 4], shift: Int, cost: Int }
 
+// Each callout has one note, with its number and all of its words, and there are no others.
+pub spec fn shows_notes(notes: [Content], callouts: [Callout]) -> Bool {
+  are_notes_of(notes, callouts) and every at in 0..callouts.size { count_for(notes, at) == 1 }
+}
+
+spec fn count_for(notes: [Content], callout: Int) -> Int {
+  notes.count(note => note.role is :note(own) and own == callout)
+}
+
+spec fn are_notes_of(notes: [Content], callouts: [Callout]) -> Bool {
+  every note in notes {
+    note.role is :note(at)
+      and 0 <= at < callouts.size
+      and reads_as(note.rows, at, callouts[at].mark.note)
+  }
+}
+
+spec fn reads_as(rows: [Text], callout: Int, words: Str) -> Bool {
+  cells.is_labeled(rows, "({callout + 1})", words)
+}
+
+spec fn adds_note(before: Sheet, after: Sheet, callout: Int, words: Str) -> Bool {
+  note = after.notes().last() else return false
+  after.listing() == before.listing()
+    and after.notes() == before.notes() + [note]
+    and note.role is :note(own)
+    and own == callout
+    and reads_as(note.rows, callout, words)
+    and every other: Int {
+      count_for(after.notes(), other) == count_for(before.notes(), other) + Int(other == callout)
+    }
+}
+
 pub fn place(edit sheet: Sheet, edit markers: [Marker], callouts: [Callout]) {
+  proved require sheet.notes() == []
+  claim sheet.listing() == (old sheet).listing(), shows_notes(sheet.notes(), callouts)
+
   // These open rows, so they go first. A note at the side could be left across such a gap.
   for at, callout in callouts {
+    invariant are_notes_of(sheet.notes(), callouts)
+    invariant every other, each in callouts {
+      count_for(sheet.notes(), other) == Int(other < at and each.mark.side is not :right)
+    }
+
     if callout.mark.side is not :right { place_in_gap(edit sheet, edit markers, at, callout.mark) }
   }
 
   for at, callout in callouts {
+    invariant are_notes_of(sheet.notes(), callouts)
+    invariant every other, each in callouts {
+      count_for(sheet.notes(), other) == Int(other < at or each.mark.side is not :right)
+    }
+
     if callout.mark.side is not :right { continue }
     if spot_beside(sheet, markers, at, callout.mark) is some(spot)
-        and settle(edit sheet, edit markers[at], spot) {
+        and settle(edit sheet, edit markers, at, spot) {
       continue
     }
 
@@ -42,6 +88,8 @@ pub fn label(number: Int) -> Text { "({number})" }
 
 // Returns the different ways to wrap a note that fit on the sheet, each with its width.
 fn wrappings(callout: Int, note: Str, sheet_width: Int) -> List<(List<Text>, Int)> {
+  claim every choice in result { reads_as(choice.0, callout, note) }
+
   var found = List<(List<Text>, Int)>()
   for width in note_widths {
     rows = cells.hang(label(callout + 1), note, min(width, sheet_width - 2))
@@ -51,13 +99,16 @@ fn wrappings(callout: Int, note: Str, sheet_width: Int) -> List<(List<Text>, Int
   found
 }
 
-fn settle(edit sheet: Sheet, edit marker: Marker, spot: Spot) -> Bool {
-  if not sheet.try_put(Piece(spot.area.left, spot.area.top, spot.rows, :note(marker.callout))) {
-    return false
-  }
+fn settle(edit sheet: Sheet, edit markers: [Marker], at: Int, spot: Spot) -> Bool {
+  claim sheet.listing() == (old sheet).listing()
+  claim sheet.notes()
+    == (old sheet).notes()
+      + if result { [Content { role: :note(at), rows: spot.rows }] } else { [] }
 
-  marker.leader = copy spot.leader[..]
-  marker.note_shift = spot.shift
+  if not sheet.try_put(Piece(spot.area.left, spot.area.top, spot.rows, :note(at))) { return false }
+
+  markers[at].leader = copy spot.leader[..]
+  markers[at].note_shift = spot.shift
   true
 }
 
@@ -78,6 +129,8 @@ fn spans_gap(line: Rect, row: Int) -> Bool { line.top < row <= line.bottom }
 
 // Puts the note above or below its marker, opening as many rows as that takes.
 fn place_in_gap(edit sheet: Sheet, edit markers: [Marker], at: Int, mark: Mark) {
+  claim adds_note(old sheet, sheet, at, mark.note)
+
   is_above = mark.side is :above
   var gap = if is_above { markers[at].band.top } else { markers[at].band.bottom + 1 }
   var spot = spot_in_gap(sheet, markers, at, mark, gap)
@@ -96,7 +149,7 @@ fn place_in_gap(edit sheet: Sheet, edit markers: [Marker], at: Int, mark: Mark) 
     if in_the_way.is_empty()
         and not is_by_text
         and not meets_line
-        and settle(edit sheet, edit markers[at], spot) {
+        and settle(edit sheet, edit markers, at, spot) {
       return
     }
 
@@ -109,6 +162,8 @@ fn place_in_gap(edit sheet: Sheet, edit markers: [Marker], at: Int, mark: Mark) 
 
 // Chooses the note's columns. Only what runs through the gap matters, since the rest can be moved.
 fn spot_in_gap(sheet: Sheet, markers: [Marker], at: Int, mark: Mark, gap: Int) -> Spot {
+  claim reads_as(result.rows, at, mark.note)
+
   var walls = markers.flat_map(marker => marker.lines()) + sheet.pieces.map(piece => piece.area)
   walls.retain(wall => spans_gap(wall, gap))
 
@@ -167,6 +222,8 @@ fn crosses(across: Rect, upright: Rect) -> Bool {
 
 // Looks for blank space to the right of the marker.
 fn spot_beside(sheet: Sheet, markers: [Marker], at: Int, mark: Mark) -> Spot? {
+  claim if result is some(spot) { reads_as(spot.rows, at, mark.note) }
+
   marker = markers[at]
   choices = wrappings(at, mark.note, sheet.width)
   tallest = choices[choices.size - 1].0.size

@@ -16,7 +16,8 @@ spec fn Page.fits(self, width: Int) -> Bool {
 }
 
 spec fn Page.shows(self, entry: Entry, number: Int) -> Bool {
-  cells.is_labeled(@heading, "Figure {number}.", entry.title)
+  @layout.shows(entry.figure.value)
+    and cells.is_labeled(@heading, "Figure {number}.", entry.title)
     and @captions.size == entry.figure.callouts.size
     and every at, caption in entry.figure.captions() {
       cells.is_labeled(@captions[at], "({at + 1})", caption.text)

@@ -10,10 +10,12 @@ pub type Role =
 
 pub type Piece { pub readonly area: Rect, pub readonly rows: List<Text>, pub readonly role: Role }
   // The words don't spill out of the area.
-  claim @rows.size == @area.bottom - @area.top + 1
+  claim 0 < @rows.size and @rows.size == @area.bottom - @area.top + 1
   claim every row in @rows { cells.width(row) <= @area.right - @area.left + 1 }
 
 pub fn Piece.new(left: Int, top: Int, take rows: List<Text>, role: Role) -> Piece {
+  require rows.size > 0
+
   var width = 1
   for row in rows { width = max(width, cells.width(row)) }
   Piece {
@@ -40,6 +42,31 @@ pub type Sheet {
   claim every later in 0..@pieces.size {
     every earlier in 0..later { are_apart(@pieces[earlier].area, @pieces[later].area) }
   }
+  // The listing's rows stay in their order.
+  claim every later, lower in @pieces {
+    every earlier in 0..later {
+      upper = @pieces[earlier]
+      upper.role is :note(_) or lower.role is :note(_) or upper.area.top < lower.area.top
+    }
+  }
+
+// What a piece says, wherever it has been moved to.
+pub spec data Content { role: Role, rows: List<Text> }
+
+spec fn Sheet.contents(self) -> List<Content> {
+  @pieces.map(piece => Content { role: piece.role, rows: piece.rows })
+}
+
+// The captured text and the folds, from top to bottom.
+pub spec fn Sheet.listing(self) -> List<Content> {
+  @contents().filter(each => each.role is not :note(_))
+}
+
+pub spec fn Sheet.notes(self) -> List<Content> { @contents().filter(each => each.role is :note(_)) }
+
+pub spec fn Sheet.says_same_as(self, other: Sheet) -> Bool {
+  @width == other.width and @contents() == other.contents()
+}
 
 spec fn are_apart(a: Rect, b: Rect) -> Bool {
   a.right < b.left or b.right < a.left or a.bottom < b.top or b.bottom < a.top
@@ -49,6 +76,10 @@ pub fn Sheet.new(width: Int) -> Sheet { Sheet { width } }
 
 // Adds a row below everything else.
 pub fn Sheet.append(edit self, left: Int, text: Str, role: Role) {
+  proved require role is not :note(_)
+  claim @listing() == (old self).listing() + [Content { role, rows: [text] }]
+  claim @notes() == (old self).notes()
+
   piece = Piece(left, @height, [text], role)
   if left < 0 or piece.area.right >= @width { panic("rows are wrapped to fit the page") }
 
@@ -59,6 +90,11 @@ pub fn Sheet.append(edit self, left: Int, text: Str, role: Role) {
 // Adds a piece, unless it would cover another or start above the page.
 pub fn Sheet.try_put(edit self, piece: Piece) -> Bool {
   require piece.area.left >= 0, piece.area.right < @width
+  proved require piece.role is :note(_)
+  claim @listing() == (old self).listing()
+  claim @notes()
+    == (old self).notes()
+      + if result { [Content { role: piece.role, rows: piece.rows }] } else { [] }
 
   if piece.area.top < 0 or @pieces.any(other => other.area.overlaps(piece.area)) { return false }
   @height = max(@height, piece.area.bottom + 1)
@@ -68,6 +104,8 @@ pub fn Sheet.try_put(edit self, piece: Piece) -> Bool {
 
 // Makes room, by moving down each piece that starts at this row or below it.
 pub fn Sheet.open_row(edit self, row: Int) {
+  claim @says_same_as(old self)
+
   for edit piece in @pieces {
     if piece.area.top >= row { piece.area = piece.area.lowered(1) }
   }
