@@ -11,6 +11,7 @@ pub data Layout { sheet: Sheet, markers: List<Marker> }
 pub spec fn Layout.shows(self, figure: Figure) -> Bool {
   listing.shows_lines(@sheet.listing(), figure, figure.capture.lines.size)
     and notes.shows_notes(@sheet.notes(), figure.callouts)
+    and markers.are_in_order(@markers, figure.callouts.size)
 }
 
 pub fn Layout.new(figure: Figure, width: Width) -> Layout {

@@ -1,4 +1,6 @@
 // Finds room on a sheet for each callout's box, bracket or arrow.
+part proofs/markers
+
 import ./figure { Callout, Side }
 import ./geometry { Point, Rect }
 import ./listing
@@ -63,9 +65,16 @@ pub fn Marker.side_ports(self) -> List<Point> {
   ports
 }
 
+spec fn owners(markers: [Marker]) -> List<Int> { markers.map(marker => marker.callout) }
+
+// There's one marker for each callout, in their order.
+pub spec fn are_in_order(markers: [Marker], count: Int) -> Bool {
+  owners(markers) == range_list(0, count)
+}
+
 // Opens a blank row. The lines that pass through it get longer.
 pub fn open_row(edit sheet: Sheet, edit markers: [Marker], row: Int) {
-  claim sheet.says_same_as(old sheet)
+  claim sheet.says_same_as(old sheet), owners(markers) == owners(old markers)
 
   sheet.open_row(row)
   for edit marker in markers {
@@ -77,12 +86,17 @@ pub fn open_row(edit sheet: Sheet, edit markers: [Marker], row: Int) {
   }
 }
 
-// Returns a marker for each callout, in their order.
 pub fn place(edit sheet: Sheet, callouts: [Callout]) -> List<Marker> {
-  claim sheet.says_same_as(old sheet)
+  claim sheet.says_same_as(old sheet), are_in_order(result, callouts.size)
 
   var by_row = Map<Int, List<Marker>>(), blocks = List<(Int, Int)>()
   for at, callout in callouts {
+    invariant every owner: Int {
+      by_row.values().sum(waiting => owners(waiting).count_of(owner))
+          + blocks.count(block => block.1 == owner)
+        == Int(0 <= owner < at)
+    }
+
     area = text_area(sheet, callout)
     if inline_form(sheet, callout, area) is some(form) {
       by_row.get_or_insert(area.top, [])
@@ -94,14 +108,40 @@ pub fn place(edit sheet: Sheet, callouts: [Callout]) -> List<Marker> {
 
   // Working upward leaves the rows that are still to do where they were.
   var markers = List<Marker>()
-  for row in by_row.keys().sorted().reversed() {
+  rows = by_row.keys().sorted().reversed()
+  for done, row in rows {
+    invariant every owner: Int {
+      owners(markers).count_of(owner)
+        == rows[..done].sum(each => owners(by_row.get(each) else []).count_of(owner))
+    }
+
     place_on_row(edit sheet, edit markers, row, by_row[row])
   }
 
   // Larger blocks go around smaller ones.
-  for (_, at) in blocks.sorted() { place_block(edit sheet, edit markers, at, callouts[at]) }
+  spec on_rows = owners(markers)
+  prove every owner: Int {
+    on_rows.count_of(owner) == by_row.values().sum(waiting => owners(waiting).count_of(owner))
+  } by {
+    counts_in_any_order(by_row, rows, owner)
+  }
+
+  blocks.sort()
+  for done, (_, at) in blocks {
+    invariant every owner: Int {
+      owners(markers).count_of(owner)
+        == on_rows.count_of(owner) + blocks[..done].count(block => block.1 == owner)
+    }
+
+    place_block(edit sheet, edit markers, at, callouts[at])
+  }
+
+  prove every owner: Int {
+    owners(markers).count_of(owner) == Int(0 <= owner < callouts.size)
+  }
 
   markers.sort_by(marker => marker.callout)
+  proof each_once_in_order(markers, callouts.size)
   markers
 }
 
@@ -144,9 +184,13 @@ fn columns_for(form: Form, text: Rect) -> Rect {
 // Opens lanes over and under a row of text. Where markers overlap, the wider takes an outer lane.
 fn place_on_row(edit sheet: Sheet, edit markers: List<Marker>, row: Int, waiting: [Marker]) {
   claim sheet.says_same_as(old sheet)
+  claim is_permutation(owners(markers), owners(old markers) + owners(waiting))
 
   var laned = List<(Marker, Int)>(), lanes_over = 0, lanes_under = 0
-  for marker in waiting.sorted_by(each => each.area.width()) {
+  by_width = waiting.sorted_by(each => each.area.width())
+  for done, marker in by_width {
+    invariant laned.map(each => each.0) == by_width[..done]
+
     var lane = 1
     for (other, other_lane) in laned {
       if would_clash(marker, other) { lane = max(lane, other_lane + 1) }
@@ -161,7 +205,9 @@ fn place_on_row(edit sheet: Sheet, edit markers: List<Marker>, row: Int, waiting
   for _ in 0..lanes_over { open_row(edit sheet, edit markers, row) }
 
   text_row = row + lanes_over
-  for (marker, lane) in laned {
+  for done, (marker, lane) in laned {
+    invariant owners(markers) == owners(old markers) + owners(by_width[..done])
+
     top = if marker.form.is_over { text_row - lane } else { text_row + lane }
     bottom = if marker.form.is_under { text_row + lane } else { text_row - lane }
     band = Rect { ..marker.area, top: row, bottom: text_row + lanes_under }
@@ -200,7 +246,7 @@ fn band_around(sheet: Sheet, markers: [Marker], text: Rect) -> Rect {
 }
 
 fn place_block(edit sheet: Sheet, edit markers: List<Marker>, at: Int, callout: Callout) {
-  claim sheet.says_same_as(old sheet)
+  claim sheet.says_same_as(old sheet), owners(markers) == owners(old markers) + [at]
 
   text = text_area(sheet, callout)
   band = band_around(sheet, markers, text)
