@@ -1,7 +1,8 @@
-import ./capture { Capture, Target }
+import ./capture { Capture }
 import ./cells
+import ./crowds { Few, Narrow, Wanted, crowded }
 import ./drawing
-import ./figure { Callout, Mark, Shape, Side }
+import ./figure { Mark, Shape, Side }
 import ./geometry { Rect }
 import ./samples { mark_lines, mark_text }
 
@@ -55,47 +56,6 @@ test "a note goes as far along as it was shifted" {
        ▼
       one two
     """
-}
-
-// These are small, so that the callouts crowd each other.
-type Few = Int where 0 <= it <= 12
-type Narrow = Int where 32 <= it <= 80
-
-data Wanted {
-  line: Few,
-  start: Few,
-  size: Few,
-  is_on_lines: Bool,
-  shape: Shape,
-  side: Side,
-  shift: i16,
-  words: Few,
-}
-
-fn crowded(line_lengths: [Few], wanted: [Wanted], fold: Few) -> Figure {
-  capture = Capture(line_lengths.map(length => "ab 日c(".repeat(length)).join("\n"))
-  count = capture.lines.size
-  var figure = Figure(capture)
-  figure.fold(fold % count, count - 1)
-  for each in wanted {
-    line = each.line % count
-    target = if each.is_on_lines {
-      Target { first: line, last: line + each.size % (count - line) }
-    } else {
-      Target.in_line(line, each.start * 2, each.start * 2 + each.size * 3 + 1)
-    }
-
-    mark = Mark {
-      shape: each.shape,
-      side: each.side,
-      shift: each.shift,
-      note: "note 本 ".repeat(each.words),
-    }
-
-    if capture.holds(target) { _ = figure.add(Callout { target, mark }) }
-  }
-
-  figure
 }
 
 test "however crowded a figure is, all of its text and every note can be read" (

@@ -31,10 +31,16 @@ fn Rows.middle(self, row: Int) -> Int { (@tops[row] + @tops[row + 1]) / 2 }
 
 fn center(column: Int) -> Int { column * column_width + column_width / 2 }
 
+// A space with an accent on it is one cell, and isn't blank.
+fn split_at_blanks(text: Str) -> List<Text> {
+  if text.is_ascii() { return text.split(' ').map(word => copy word) }
+  cells.split(text).split_where(cell => cell == " ").map(word => word.join(""))
+}
+
 // Each word is pinned to its own columns, so the markers line up in whatever font the reader has.
 fn words(text: Str, first_column: Int, top: Int) -> List<Html> {
   var elements = List<Html>(), column = first_column
-  for word in text.split(' ') {
+  for word in split_at_blanks(text) {
     width = cells.width(word)
     if width > 0 {
       (x, y, length) = (column * column_width, top + baseline, width * column_width)

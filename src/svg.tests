@@ -1,7 +1,11 @@
 import ./book { Book }
 import ./capture { Capture }
-import ./figure { Mark, Shape, Side }
-import ./samples { mark_lines, mark_text }
+import ./crowds { Few, Narrow, Wanted, crowded }
+import ./figure { Figure, Mark, Shape, Side }
+import ./geometry { Rect }
+import ./image { Image, Word, column_pixels, extent, is_inside, rows_of }
+import ./listing { Width }
+import ./samples { Awkward, mark_lines, mark_text, spell }
 
 test "an image has the book's width, escapes its text, and shows each number twice" {
   mark = Mark { shape: each(Shape.all), side: each(Side.all), note: "</svg>" }
@@ -18,4 +22,117 @@ test "an image has the book's width, escapes its text, and shows each number twi
     and image.contains(">&amp;&amp;<")
     and image.count("</svg>") == 1
   expect image.count(">1</text>") == 2 and image.count(">2</text>") == 2
+}
+
+fn page_of(figure: Figure, width: Width, title: Str = "a") -> Page {
+  var book = Book { width }
+  book.add("a.txt", figure.capture.value)
+  (book.entries[0].title, book.entries[0].figure) = (title, Frozen.of(figure))
+  Page(book, 0)
+}
+
+fn letters(words: [Word]) -> Text { rows_of(words).join("").replace(" ", "") }
+
+test "folded lines are left out of the image, and long ones are wrapped" {
+  var figure =
+    Figure(Capture("$ make\ndull\nduller\n  the quick  日本 fox jumps over the dog\ndull"))
+  figure.fold(1, 2)
+  figure.fold(4, 4)
+  mark_text(edit figure, 3, "dog", Mark {
+    note: "lazy",
+    caption: "It lies there all through the day.",
+  })
+
+  seen = Image(draw(page_of(figure, 32, "What make prints on a good day")))
+  expect rows_of(seen.listing)
+    == ["$ make", "⋯ 2 lines ⋯", "  the quick  日本 fox", "↪ jumps over the dog", "⋯ 1 line ⋯"]
+  expect rows_of(seen.heading) == ["Figure 1. What make prints", "          on a good day"]
+  expect seen.notes.map(note => "{note.number} {letters(note.words)}") == ["1 lazy"]
+  expect rows_of(seen.captions[0].words) == ["    It lies there all", "    through the day."]
+}
+
+fn expect_all_inside(seen: Image) {
+  expect is_inside(seen.panel, seen.bounds)
+  for word in seen.listing { expect is_inside(word.area, seen.panel) }
+  for stroke in seen.strokes { expect is_inside(extent(stroke), seen.panel) }
+  for note in seen.notes {
+    expect is_inside(note.area, seen.panel)
+    for word in note.words { expect is_inside(word.area, note.area) }
+  }
+
+  below = Rect { ..seen.bounds, top: seen.panel.bottom + 1 }
+  for area in areas_below(seen) { expect is_inside(area, below) }
+}
+
+fn areas_below(seen: Image) -> List<Rect> {
+  (seen.heading + seen.captions.flat_map(caption => caption.words)).map(word => word.area)
+    + seen.captions.map(caption => caption.area)
+}
+
+fn expect_nothing_covered(seen: Image) {
+  areas =
+    seen.listing.map(word => word.area) + seen.notes.map(note => note.area) + areas_below(seen)
+  for at, area in areas {
+    expect areas[..at].first_where(other => other.overlaps(area)) is none
+  }
+}
+
+fn expect_numbers_to_match(seen: Image, figure: Figure) {
+  expect seen.notes.size == figure.callouts.size and seen.captions.size == figure.callouts.size
+  expect seen.captions.map(caption => caption.area.top).is_sorted()
+  for at, caption in figure.captions() {
+    notes = seen.notes.filter(note => note.number == "{at + 1}")
+    expect notes.map(note => letters(note.words))
+      == [figure.callouts[at].mark.note.replace(" ", "")]
+    expect seen.captions[at].number == "{at + 1}"
+    expect letters(seen.captions[at].words)
+      == cells.split(caption.text).filter(cell => cells.is_visible(cell)).join("").replace(" ", "")
+  }
+}
+
+fn expect_fit_to_print(figure: Figure, width: Width, title: Str = "a") {
+  page = page_of(figure, width, title)
+  seen = Image(draw(page))
+  expect seen.bounds.width() == width * column_pixels
+  expect_all_inside(seen)
+  expect_nothing_covered(seen)
+  expect_numbers_to_match(seen, figure)
+
+  // It's proved that the layout's rows are the figure's lines.
+  rows = page.layout.sheet.pieces
+    .filter(piece => piece.role is not :note(_))
+    .map(piece => copy piece.rows[0].trim_end())
+  expect rows_of(seen.listing).map(row => copy row.trim_end())
+    == rows.filter(row => not row.is_empty())
+}
+
+type Lengths = List<Few> where it.size <= 8
+type Crowd = List<Wanted> where it.size <= 12
+type Bits = List<Awkward> where it.size <= 6
+
+test "however crowded a figure is, its image has everything inside it, and nothing covered" (
+  line_lengths: Lengths,
+  wanted: Crowd,
+  fold: Few,
+  width: Narrow,
+  bits: Bits,
+) {
+  figure = crowded(line_lengths, wanted, fold, "ab {spell(bits)}c(")
+  expect_fit_to_print(figure, width, spell(bits).repeat(9))
+}
+
+test "numbers of two and three digits have room in their badges" {
+  var figure = Figure(Capture("one two\n".repeat(101)))
+  for line in 0..101 {
+    mark_text(edit figure, line, "two", Mark {
+      side: Side.all[line % 3],
+      note: "a note ".repeat(line % 7),
+    })
+  }
+
+  expect_fit_to_print(figure, 32)
+}
+
+test "an accent on a space doesn't push the rest of its row out of the image" {
+  expect_fit_to_print(Figure(Capture("a \u{301} ".repeat(8) + "z")), 32)
 }
