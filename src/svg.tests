@@ -136,3 +136,90 @@ test "numbers of two and three digits have room in their badges" {
 test "an accent on a space doesn't push the rest of its row out of the image" {
   expect_fit_to_print(Figure(Capture("a \u{301} ".repeat(8) + "z")), 32)
 }
+
+// No two words are alike, so a target can be found in the image by its text.
+fn of_distinct_words(line_lengths: [Few], wanted: [Wanted]) -> Figure {
+  lines = List.filled_by(
+    line_lengths.size,
+    line => List.filled_by(line_lengths[line] + 1, at => "w{line}.{at};"),
+  )
+  var figure = Figure(Capture.of_lines(lines.map(line => line.join(" "))))
+  if lines.is_empty() { return figure }
+
+  for each in wanted {
+    line = each.line % lines.size
+    mark = Mark {
+      shape: each.shape,
+      side: each.side,
+      shift: each.shift,
+      note: "note ".repeat(each.words),
+    }
+
+    if each.is_on_lines {
+      mark_lines(edit figure, line, line + each.size % (lines.size - line), mark)
+    } else {
+      mark_text(edit figure, line, lines[line][each.start % lines[line].size], mark)
+    }
+  }
+
+  figure
+}
+
+fn expect_to_point_at(outline: Rect, form: markers.Form, targets: [Word], seen: Image) {
+  for word in targets {
+    match form {
+      :box => expect is_inside(word.area, outline)
+      :bracket_beside | :arrow_beside =>
+        expect outline.shares_rows(word.area) and outline.left > word.area.right
+      :bracket_over | :arrow_over =>
+        expect outline.shares_columns(word.area) and outline.bottom < word.area.top
+      :bracket_under | :arrow_under =>
+        expect outline.shares_columns(word.area) and outline.top > word.area.bottom
+    }
+  }
+
+  // It takes in no other row of text, and has none between it and its target.
+  reach = outline.union(targets[0].area)
+  for word in seen.listing {
+    expect word.area.shares_rows(reach) == targets.any(each => each.area.shares_rows(word.area))
+  }
+}
+
+test "each marker is drawn at its own text, with a leader to the note that has its number" (
+  line_lengths: Lengths,
+  wanted: Crowd,
+  width: Narrow,
+) {
+  figure = of_distinct_words(line_lengths, wanted)
+  page = page_of(figure, width)
+  seen = Image(draw(page))
+
+  var strokes = seen.strokes[..]
+  for at, callout in figure.callouts {
+    form = page.layout.markers[at].form
+    expect form.name.starts_with(callout.mark.shape.name)
+
+    count = if form is :arrow_beside { 3 } else { 1 }
+    (outline, leader) = (extent(strokes[..count].flat_map(points => points)), strokes[count])
+    strokes = strokes[count + 1..]
+
+    marked = figure.capture.quote(callout.target).join(" ")
+    targets = seen.listing.filter(word => marked.words().has(word.text))
+    expect targets.size == marked.words().count()
+    expect_to_point_at(outline, form, targets, seen)
+
+    reached = seen.notes.filter(note => is_inside(extent(leader.last_items(1)), note.area))
+    expect is_inside(extent(leader[..1]), outline)
+    expect reached.map(note => note.number) == ["{at + 1}"]
+  }
+
+  expect strokes.is_empty()
+
+  // No line strikes through a word of the capture.
+  for stroke in seen.strokes {
+    for end in 2..=stroke.size {
+      expect seen.listing.first_where(word => word.area.overlaps(extent(stroke[end - 2..end])))
+        is none
+    }
+  }
+}
