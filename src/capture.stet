@@ -28,6 +28,10 @@ pub type Capture { pub readonly lines: List<Text> } where lines.size > 0
 pub fn Capture.new(text: Str) -> Capture { Capture.of_lines(text.lines().map(line => copy line)) }
 
 pub fn Capture.of_lines(raw: [Text]) -> Capture {
+  // A saved book's lines go through here again, and mustn't change under its markers.
+  claim every line in result.lines { cleaned(line) == line }
+  claim if raw.size > 0 and every line in raw { cleaned(line) == line } { result.lines == raw }
+
   lines = raw.map(line => as_shown(line))
   Capture { lines: if lines.is_empty() { [""] } else { lines } }
 }
@@ -109,7 +113,20 @@ fn TerminalLine.obey(edit self, text: Str) -> Str {
   body[end..]
 }
 
+// Trimming a space can leave a sign that was only visible with it, so one pass may not be enough.
 fn as_shown(raw: Str) -> Text {
+  claim cleaned(result) == result
+  claim if cleaned(raw) == raw { result == raw }
+
+  var line: Text = raw
+  loop {
+    next = cleaned(line)
+    if next == line { return line }
+    line = next
+  }
+}
+
+fn cleaned(raw: Str) -> Text {
   if raw.bytes.all(byte => byte is ' '..='~') { return raw.trim_end() }
 
   var line = TerminalLine {}

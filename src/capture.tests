@@ -10,6 +10,10 @@ test "colors, titles, links and invisible characters are dropped" {
   expect Capture("\x1b]0;title\x07$ \x1b]8;;file:a\x1b\\ls\x1b]8;;\x1b\\").lines == ["$ ls"]
 }
 
+test "a sign that only shows with the space after it goes when that's trimmed" {
+  expect Capture("a \u{600} ").lines == ["a"]
+}
+
 test "a line that was written over shows as it ended" {
   expect Capture("10%\r100%\nworking...\r\x1b[Kdone\n_\x08a").lines == ["100%", "done", "a"]
   expect Capture("spinning\x1b[2K\x1b[1Gok").lines == ["ok"]

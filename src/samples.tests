@@ -18,6 +18,9 @@ pub table Awkward | text: Str {
   thai_vowel      | "\u{e33}"
   arabic_prefix   | "\u{600}"
   tab             | "\t"
+  zero_width      | "\u{200b}"
+  backspace       | "\x08"
+  line_start      | "\r"
 }
 
 pub fn spell(bits: [Awkward]) -> Text { bits.map(bit => bit.text).join("") }

@@ -1,5 +1,6 @@
+import ./cells
 import ./figure { Mark }
-import ./samples { mark_lines, mark_text }
+import ./samples { Awkward, mark_lines, mark_text, spell }
 import ./update { update }
 
 fn sample(extra: Str = "", mark: Mark = Mark {}) -> Book {
@@ -19,6 +20,20 @@ fn sample(extra: Str = "", mark: Mark = Mark {}) -> Book {
 
 test "a book reads back as it was saved" (extra: Text, mark: Mark) {
   expect decode(encode(sample(extra, mark))) == sample(extra, mark)
+}
+
+// Its lines are cleaned again as they're read, which mustn't move the text from under a marker.
+test "a book reads back with a marker at the very end of an awkward line" (bits: List<Awkward>) {
+  var book = Book {}
+  book.add("a.txt", Capture("a {spell(bits)}"))
+  book.entries[0].figure.edit_value(figure => {
+    end = cells.split(figure.capture.lines[0]).size
+    if end > 0 {
+      _ = figure.add(Callout { target: Target.in_line(0, end - 1, end), mark: Mark {} })
+    }
+  })
+
+  expect decode(encode(book)) == book
 }
 
 test "a file that breaks a rule, or has a field that would be dropped, is refused" {
