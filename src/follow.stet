@@ -222,8 +222,10 @@ fn suggest_blocks(
 
   // Those end with the old last line, which is wrong if that has been edited or rewritten.
   guess = guesses[0]
-  is_likelier =
-    bottoms.has(guess.last) or (clean_count == 0 and not comparison.takes_in_others(target, guess))
+  may_be_rewritten = clean_count == 0
+    and not newer.lines[guess.last].is_empty()
+    and not comparison.takes_in_others(target, guess)
+  is_likelier = bottoms.has(guess.last) or may_be_rewritten
   if is_likelier and outline.is_kept(older, target, newer, guess) { return guesses }
 
   [best] + guesses.filter(other => other != best)

@@ -163,6 +163,10 @@ test "a block whose last line was rewritten isn't stretched to that line's twin"
   expect block_goes("a/took 1s/b/took 1s", 0, 1, "a/took 2s/b/took 1s") == "changed (0-1)"
 }
 
+test "a blank line isn't taken for a block's rewritten last line" {
+  expect block_goes("f (/)//g (/  x/)/", 0, 1, "f (//  x/)/") == "changed (0-3, 0-1)"
+}
+
 table Piece  | text: Str {
   line_break | "/"
   space      | " "
