@@ -63,7 +63,8 @@ pub fn wrap(text: Str, columns: Int, lead: Str = "") -> List<Text> {
 
   // Whole rows are measured, since an accent can join the cell before it.
   var rows = List<Text>(), row: Text = lead
-  prove ink(" ".repeat(lead.size)) == []
+  margin = " ".repeat(width(lead))
+  prove ink(margin) == []
   words = text.words().list()
   for done, word in words {
     invariant all_fit(rows, columns), width(row) <= columns
@@ -84,7 +85,7 @@ pub fn wrap(text: Str, columns: Int, lead: Str = "") -> List<Text> {
         == ink(lead) + all_ink(words[..done]) + all_ink(letters[..at])
 
       if (at == 0 and done > 0) or width("{row}{cell}") > columns {
-        rows.push(replace(edit row, " ".repeat(lead.size) + cell))
+        rows.push(replace(edit row, margin + cell))
         if width(row) > columns { panic("one cell takes at most two columns") }
       } else {
         row.add(cell)
@@ -108,7 +109,7 @@ spec fn visible_ink(text: Str) -> List<u8> {
 
 // Wraps prose after a label such as "(1)", and lines up the later rows with the first.
 pub fn hang(label: Str, text: Str, columns: Int) -> List<Text> {
-  require width(label) <= columns
+  require width(label) <= columns, width("{label} ") + 2 <= columns
   claim all_fit(result, columns), is_labeled(result, label, text)
 
   printable = split(text).map(cell => if is_visible(cell) { cell } else { " " }).join("")
