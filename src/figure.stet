@@ -86,6 +86,7 @@ pub fn Figure.add(edit self, take callout: Callout) -> Size {
 
 pub fn Figure.remove(edit self, index: Size) {
   require index < @callouts.size
+  claim @callouts == (old @callouts).without(index), @flags == old @flags
 
   @callouts.remove(index)
 }

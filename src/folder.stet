@@ -18,6 +18,11 @@ pub fn Folder.new(take path: Path) -> Folder { Folder { path } }
 pub fn Folder.lock(self) -> io.Lock { io.lock("{@path}/", wait: 200ms) }
 
 pub fn Folder.load(self) -> Book {
+  // Only a missing file counts as an empty book.
+  claim if succeeds {
+    saved.decode returned _ or io.read failed io.Error { reason: :missing, .. }
+  }
+
   bytes = io.read("{@path}/{book_file}") catch io.Error { reason: :missing, .. } { return Book {} }
   saved.decode(bytes)
 }
@@ -70,6 +75,12 @@ pub fn Folder.read_capture(self, source: Str) -> Capture {
 
 // Writes each figure that's fit to print, and returns the numbers of the others.
 pub fn Folder.export(self, book: Book) -> List<Int> {
+  claim before svg.draw(page) { Page.for_export returned some(page) }
+  claim before Page.as_text(page) { Page.for_export returned some(page) }
+  claim if succeeds {
+    every index, entry in book.entries { result.has(index + 1) == (entry.figure.flags.size > 0) }
+  }
+
   exports: Path = "{@path}/{export_folder}"
   io.make_folders(exports)
 

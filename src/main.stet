@@ -21,6 +21,9 @@ Options is cli.Cli { folder as "FOLDER" }
 const time_to_stop = 5s
 const save_interval = 500ms
 
+// A book is never saved over one that couldn't be read, or without taking the folder's lock.
+claim before Folder.save(_, _) { Folder.lock returned _ and Folder.load returned _ }
+
 // Takes over the terminal, runs the view until it ends, and then puts the terminal back.
 fn run_on_screen(edit app: App) -> ui.Ending {
   options = ui.Options { uses_mouse: false, uses_alt: false }
