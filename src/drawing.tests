@@ -40,3 +40,13 @@ test "markers on lines go around the ones inside them" {
     └──────────────────────┘
     """
 }
+
+test "a long figure has all of its rows, with no seam in a marker" {
+  var figure =
+    Figure(Capture.of_lines(List.filled_by(2 * rows_at_once + 1, line => line.zero_pad(4))))
+  mark_lines(edit figure, rows_at_once - 2, rows_at_once + 1, Mark { shape: :bracket })
+
+  var expected = figure.capture.lines.map(line => "  {line}")
+  for at, bracket in [" ┐", " ├───(1)", " │", " ┘"] { expected[rows_at_once - 2 + at].add(bracket) }
+  expect drawn(figure) == expected.join("\n")
+}

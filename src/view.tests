@@ -98,6 +98,14 @@ test "text is marked, annotated and folded from the keyboard" {
   expect exported(author).contains("cc two") and exported(author).contains("(2) done")
 }
 
+test "the screen shows a figure just as it will be exported" {
+  var author = editing("日本 word\ndull\n" + "a long line ".repeat(8))
+  screen = author.screen_after("$bnote\rcA caption.\rjfj0atwo\r")
+  rows = exported(author).lines()
+  expect screen.lines()[1..rows.size + 1].map(row => row.trim_end().trim_suffix("┊").trim_end())
+    == rows
+}
+
 test "Esc drops a new callout, and one undo takes back a finished one" {
   var author = editing("word")
   author.press(each("bnote{escape}", "bnote\ru"))
