@@ -7,13 +7,15 @@ pub fn split(text: Str) -> List<Str> {
   claim result.join("") == text
   claim every cell in result { cell.size > 0 }
 
+  // In ASCII, only CR LF makes a cell of more than one byte.
+  is_plain = text.is_ascii() and not text.has('\r')
   var graphemes = unicode.graphemes(text), found = List<Str>(), start = 0
   while start < text.size {
     invariant found.join("") == text.bytes[..start]
 
-    grapheme = graphemes.next() else panic("all of a text is in its graphemes")
-    found.push(text[start..start + grapheme.size])
-    start += grapheme.size
+    size = if is_plain { 1 } else { graphemes.next()?.size else panic("a text is all graphemes") }
+    found.push(text[start..start + size])
+    start += size
   }
 
   found

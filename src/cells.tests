@@ -1,6 +1,7 @@
 type Columns = Int where 2 <= it <= 12
 
 expect width("a日本e\u{301}") == 6
+expect split("a\r\nb") == ["a", "\r\n", "b"]
 expect squeeze("  a   b ") == "a b"
 expect wrap("one two three", 7) == ["one two", "three"]
 expect wrap("a abcdefgh", 5) == ["a", "abcde", "fgh"]

@@ -45,6 +45,8 @@ pub fn carried_folds(older: Figure, newer: Capture, comparison: Comparison) -> L
 
   claim if result.has(true) { older.folded.has(true) }
 
+  if not older.folded.has(true) { return List.filled(newer.lines.size, false) }
+
   before = older.capture.lines.map(line => cells.squeeze(line))
   after = newer.lines.map(line => cells.squeeze(line))
 

@@ -32,9 +32,17 @@ fn Rows.middle(self, row: Int) -> Int { (@tops[row] + @tops[row + 1]) / 2 }
 fn center(column: Int) -> Int { column * column_width + column_width / 2 }
 
 // A space with an accent on it is one cell, and isn't blank.
-fn split_at_blanks(text: Str) -> List<Text> {
-  if text.is_ascii() { return text.split(' ').map(word => copy word) }
-  cells.split(text).split_where(cell => cell == " ").map(word => word.join(""))
+fn split_at_blanks(text: Str) -> List<Str> {
+  if text.is_ascii() { return text.split(' ').list() }
+
+  var found = List<Str>(), start = 0
+  for word in cells.split(text).split_where(cell => cell == " ") {
+    end = start + word.sum(cell => cell.size)
+    found.push(text[start..end])
+    start = end + 1
+  }
+
+  found
 }
 
 // Each word is pinned to its own columns, so the markers line up in whatever font the reader has.
