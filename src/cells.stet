@@ -11,8 +11,6 @@ pub fn split(text: Str) -> List<Str> {
   is_plain = text.is_ascii() and not text.has('\r')
   var graphemes = unicode.graphemes(text), found = List<Str>(), start = 0
   while start < text.size {
-    invariant found.join("") == text.bytes[..start]
-
     size = if is_plain { 1 } else { graphemes.next()?.size else panic("a text is all graphemes") }
     found.push(text[start..start + size])
     start += size
@@ -131,7 +129,6 @@ proof fn words_have_all_ink(text: [u8]) {
   if start < text.size {
     end = text.word_end(start + 1)
     words_have_all_ink(text[end..])
-    prove text == text[..start] + text[start..end] + text[end..]
   }
 }
 

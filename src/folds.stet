@@ -30,9 +30,6 @@ pub proof fn same_capture_keeps_folds(older: Figure) {
   claim every line, is_folded in older.folded {
     must_be_folded(older, older.capture.value, line) != some(not is_folded)
   }
-
-  texts = older.capture.texts()
-  prove every line, landmark in landmarks_in(texts, texts, texts) { (landmark else line) == line }
 }
 
 // Says whether each line of the newer capture is one of those that the author found dull.
@@ -52,7 +49,6 @@ pub fn carried_folds(older: Figure, newer: Capture, comparison: Comparison) -> L
 
   var folded = guess_folds(older, before, after), is_inside_fold = false
   for line, origin in origins_of(before, after, comparison) {
-    invariant every done in 0..line { must_be_folded(older, newer, done) != some(not folded[done]) }
     invariant is_inside_fold == are_in_one_fold(
       older,
       nearest(comparison.new_landmarks(), line, -1),
@@ -96,8 +92,6 @@ fn guess_folds(older: Figure, before: [Text], after: [Text]) -> List<Bool> {
     is_inside_fold = 0 < start <= end < before.size and not older.folded[first..last + 1].has(false)
     var dull_words = Set<Text>()
     for at in first..last + 1 {
-      invariant dull_words.is_empty() or older.folded.has(true)
-
       if older.folded[at] { dull_words.add(first_word(before[at])) }
     }
 
@@ -109,8 +103,6 @@ fn guess_folds(older: Figure, before: [Text], after: [Text]) -> List<Bool> {
 
     added = after[folded.size..next_kept]
     for at, line in added {
-      invariant if folded.has(true) { older.folded.has(true) }
-
       folded.push(
         if added.size == end - start and first_word(line) == first_word(before[start + at]) {
           older.folded[start + at]

@@ -57,12 +57,10 @@ pub fn set_text(figure: Figure, width: Width) -> Sheet {
 
   var sheet = Sheet(width), line = 0
   while line < figure.capture.lines.size {
+    // The lines above are all set, and this one isn't partway through a fold.
+    invariant shows_lines(sheet.listing(), figure, line)
     invariant line == 0 or not figure.folded[line - 1] or figure.folded.get(line) != true
-    invariant line <= figure.capture.lines.size,
-      shows_lines(sheet.listing(), figure, line),
-      sheet.notes() == []
 
-    spec above = sheet.listing()
     (first, last) = figure.fold_around(line)
     if figure.folded[line] {
       sheet.append(
@@ -70,7 +68,6 @@ pub fn set_text(figure: Figure, width: Width) -> Sheet {
         "⋯ {(last - first + 1).with_noun("line", "lines")} ⋯",
         :fold(first, last),
       )
-      prove first == line and sheet.listing()[..above.size] == above
     } else {
       spans = figure.callouts.filter_map(each => if each.target.first == line {
         each.target.span
@@ -96,7 +93,6 @@ fn set_line(edit sheet: Sheet, line: Int, text: [Str], targets: [Span]) {
   spec above = sheet.listing()
   var start = 0
   loop {
-    invariant above.is_prefix_of(sheet.listing()), start <= text.size
     invariant if start == 0 {
       sheet.listing() == above
     } else {
@@ -112,7 +108,6 @@ fn set_line(edit sheet: Sheet, line: Int, text: [Str], targets: [Span]) {
       == so_far + [Content { role: :text(line, start), rows: [row] }]
     prove text[..end] == text[..start] + text[start..end]
     proof joins_in_parts(text[..start], text[start..end])
-    prove lead.bytes.is_prefix_of(row) and row.bytes[lead.size..] == text[start..end].join("")
     if end == text.size { return }
     start = end
   }

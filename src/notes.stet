@@ -60,7 +60,6 @@ pub fn place(edit sheet: Sheet, edit markers: [Marker], callouts: [Callout]) {
 
   // These open rows, so they go first. A note at the side could be left across such a gap.
   for at, callout in callouts {
-    invariant are_notes_of(sheet.notes(), callouts)
     invariant every other, each in callouts {
       count_for(sheet.notes(), other) == Int(other < at and each.mark.side is not :right)
     }

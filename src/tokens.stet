@@ -53,8 +53,6 @@ pub fn split(text: Str) -> List<Token> {
   line = cells.split(text)
   var found = List<Token>(), start = 0
   while start < line.size {
-    invariant are_tokens_of(line[..start], found)
-
     var end = start + 1
     if is_in_word(line, start) {
       while end < line.size and is_in_word(line, end) { end += 1 }

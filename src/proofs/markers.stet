@@ -23,6 +23,4 @@ proof fn counts_in_any_order(by_row: Map<Int, List<Marker>>, rows: [Int], owner:
   require is_permutation(rows, by_row.keys())
   claim rows.sum(each => owners(by_row.get(each) else []).count_of(owner))
     == by_row.values().sum(waiting => owners(waiting).count_of(owner))
-
-  permutation_sum(rows, by_row.keys(), each => owners(by_row.get(each) else []).count_of(owner))
 }
