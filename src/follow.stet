@@ -180,6 +180,15 @@ fn find_lines(older: Capture, newer: Capture, comparison: Comparison, target: Ta
 
   claim if result is :found(place) { is_allowed(older, target, newer, place) }
 
+  // Neither end points to another copy of the block.
+  claim if result is :found(place) and not comparison.has_landmark(target) {
+    every other in search_lines(newer, older.quote(target)) {
+      other == place
+        or (comparison.counterpart(target.first) != :one(other.first)
+          and comparison.counterpart(target.last) != :one(other.last))
+    }
+  }
+
   copies = search_lines(newer, older.quote(target))
   if copies is [place] and comparison.has_landmark(target) { return :found(place) }
 

@@ -122,6 +122,11 @@ test "a block is flagged if it's gone, doubled or pulled apart, or an end has ch
   expect block_goes("x/a/b/y", 1, 2, "x/a/c/y") == "changed (1-2)"
 }
 
+test "a long block is flagged if its top fits one copy, and its bottom another" {
+  block = List.filled_by(25, at => "step {at}").join("/")
+  expect block_goes("x/{block}/y", 1, 25, "x/{block}/{block}/y") == "ambiguous (1-25, 26-50)"
+}
+
 const open_and_close = "fn open() \{/  lock();/}//fn close() \{/  unlock();/}"
 const longer_open = "fn open() \{/  lock();/  log();/}//"
 const flush = "fn flush() \{/  sync();/}//"
