@@ -1,5 +1,5 @@
 // Says when a line is unique, and which of several copies it may be taken for. Only claims use
-// this, and it shares no code with the search in compare.stet.
+// this, and it shares only the tokens with the search in compare.stet.
 import ./capture { Capture }
 import ./tokens
 

@@ -2,8 +2,8 @@
 import diff
 import ./capture { Capture, Span, Target }
 import ./cells
-import ./compare { Comparison, Counterpart }
 import ./choice { is_clear_choice, is_landmark }
+import ./compare { Comparison, Counterpart }
 import ./outline
 import ./tokens { Token }
 import ./wording

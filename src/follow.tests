@@ -32,6 +32,10 @@ test "words are followed as their line moves, is realigned or is edited" {
   expect words_go("on port 8080", 0, "8080", "on port 8080 with TLS") == "0:8 8080"
 }
 
+test "a marker with spaces at its ends follows, without them" {
+  expect words_go("a/one two three", 1, " two ", "b/a/one two three") == "2:4 two"
+}
+
 test "words that changed are flagged, with what replaced them" {
   expect words_go("tool 1.4/ok", 0, "1.4", "ok/tool 1.5") == "changed (1:5 1.5)"
   expect words_go("tool v1.4.0 (stable)", 0, "v1.4.0", "tool v1.10.2 (stable)")
