@@ -131,6 +131,12 @@ test "a long block is flagged if its top fits one copy, and its bottom another" 
   expect block_goes("x/{block}/y", 1, 25, "x/{block}/{block}/y") == "ambiguous (1-25, 26-50)"
 }
 
+test "a marker at either end of a long run is flagged if the run is printed twice" {
+  run = List.filled_by(25, at => "step {at}").join("/")
+  expect words_go("x/{run}/y", 1, "step", "x/{run}/{run}/y") == "ambiguous (1:0 step, 26:0 step)"
+  expect block_goes("x/{run}/y", 24, 25, "x/{run}/{run}/y") == "ambiguous (24-25, 49-50)"
+}
+
 const open_and_close = "fn open() \{/  lock();/}//fn close() \{/  unlock();/}"
 const longer_open = "fn open() \{/  lock();/  log();/}//"
 const flush = "fn flush() \{/  sync();/}//"
