@@ -52,15 +52,15 @@ spec fn fits_better(older: Lines, newer: Lines, pair: (Int, Int), rival: (Int, I
 }
 
 // Scores what's above two lines if `step` is -1, or what's below them if it's 1. Having the same
-// nearest landmark outweighs the 20 neighbors that are compared.
+// nearest landmark outweighs any number of matching neighbors.
 pub spec fn agreement(older: Lines, was: Int, newer: Lines, now: Int, step: Int) -> Int {
   opaque
 
   (before, after) = (older.texts, newer.texts)
   old_landmark = nearest(landmarks_in(before, before, after), was, step)
   new_landmark = nearest(landmarks_in(after, before, after), now, step)
-  neighbors = matching_run(older.patterns, was, newer.patterns, now, step, 20)
-  if old_landmark == new_landmark { 21 + neighbors } else { neighbors }
+  neighbors = matching_run(older.patterns, was, newer.patterns, now, step)
+  if old_landmark == new_landmark { before.size + after.size + neighbors } else { neighbors }
 }
 
 // Gives each of these lines its number in the older capture, if it's a landmark.
@@ -87,22 +87,12 @@ pub spec fn nearest(landmarks: [Int?], line: Int, step: Int) -> Int? {
   }
 }
 
-// The edge of one capture matches the edge of the other.
-pub spec fn matching_run(
-  a: [List<u8>],
-  in_a: Int,
-  b: [List<u8>],
-  in_b: Int,
-  step: Int,
-  limit: Int,
-) -> Int {
-  decreases limit
+// Counts the neighbors that match, however far they go. The edge of one capture matches the edge of
+// the other.
+pub spec fn matching_run(a: [List<u8>], in_a: Int, b: [List<u8>], in_b: Int, step: Int) -> Int {
+  decreases if step < 0 { in_a + 1 } else { a.size - in_a }
 
-  (line, other) = (a.get(in_a + step), b.get(in_b + step))
-  if limit <= 0 or line != other { return 0 }
-  if line is none {
-    1
-  } else {
-    1 + matching_run(a, in_a + step, b, in_b + step, step, limit - 1)
-  }
+  (next_a, next_b) = if step < 0 { (in_a - 1, in_b - 1) } else { (in_a + 1, in_b + 1) }
+  if a.get(next_a) != b.get(next_b) { return 0 }
+  if a.get(next_a) is none { 1 } else { 1 + matching_run(a, next_a, b, next_b, step) }
 }

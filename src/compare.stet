@@ -138,18 +138,12 @@ fn Fit.beats(self, other: Fit) -> Bool {
 
 fn matching_neighbors(a: Version, in_a: Int, b: Version, in_b: Int, step: Int) -> Int {
   require step is -1 | 1
-  claim result == matching_run(a.patterns(), in_a, b.patterns(), in_b, step, context_lines)
+  claim result == matching_run(a.patterns(), in_a, b.patterns(), in_b, step)
 
   for count in 0..context_lines {
-    invariant matching_run(a.patterns(), in_a, b.patterns(), in_b, step, context_lines)
-      == count + matching_run(
-        a.patterns(),
-        in_a + count * step,
-        b.patterns(),
-        in_b + count * step,
-        step,
-        context_lines - count,
-      )
+    invariant matching_run(a.patterns(), in_a, b.patterns(), in_b, step)
+      == count
+        + matching_run(a.patterns(), in_a + count * step, b.patterns(), in_b + count * step, step)
 
     distance = (count + 1) * step
     other: read Line? = b.lines.get(in_b + distance)

@@ -108,6 +108,26 @@ test "a marker is flagged if its lines are printed twice" (
   expect update(older, Capture.of_lines(after[..last + 1] + after[first..])).callouts == []
 }
 
+type RunLength = Int where 1 <= it <= 60
+
+test "however long a run is, all of its markers are flagged if it's printed twice" (
+  length: RunLength,
+  is_one_text: Bool,
+) {
+  run = List.filled_by(length, at => "step {if is_one_text { 0 } else { at }}").join("/")
+  var older = Figure(lines("top/{run}/bottom"))
+  for line in 1..=length {
+    mark_text(edit older, line, "step")
+    mark_lines(edit older, line, min(line + 1, length))
+  }
+
+  expect update(older, lines("top/{run}/{run}/bottom")).callouts == []
+
+  // While there's one copy, even a run of identical lines is in no doubt.
+  moved = update(older, lines("new/top/{run}/bottom")).callouts
+  expect moved.map(each => each.target.first) == older.callouts.map(each => each.target.first + 1)
+}
+
 test "text that appears once is always followed, and text that's gone is always flagged" (
   after: List<Tree>,
 ) {

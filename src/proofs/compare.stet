@@ -52,8 +52,8 @@ spec fn Version.score(self, at: Int, other: Version, in_other: Int, step: Int) -
     line?.landmark_below == other_line?.landmark_below
   }
 
-  matching_run(@patterns(), at, other.patterns(), in_other, step, context_lines)
-    + if shares_landmark { context_lines + 1 } else { 0 }
+  matching_run(@patterns(), at, other.patterns(), in_other, step)
+    + if shares_landmark { @lines.size + other.lines.size } else { 0 }
 }
 
 // It has the landmarks whose numbers are below `end`, and no others.
@@ -75,31 +75,11 @@ proof fn fit_is_agreement(comparison: Comparison, was: Int, now: Int) {
   require 0 <= was < comparison.older.lines.size, 0 <= now < comparison.newer.lines.size
   claim comparison.fits_as_defined(was, now)
 
-  runs_match_both_ways(
-    comparison.older.patterns(),
-    was,
-    comparison.newer.patterns(),
-    now,
-    -1,
-    context_lines,
-  )
-  runs_match_both_ways(
-    comparison.older.patterns(),
-    was,
-    comparison.newer.patterns(),
-    now,
-    1,
-    context_lines,
-  )
+  (before, after) = (comparison.older.patterns(), comparison.newer.patterns())
+  runs_match_both_ways(before, was, after, now, -1)
+  runs_match_both_ways(before, was, after, now, 1)
 }
 
-proof fn runs_match_both_ways(
-  a: [List<u8>],
-  in_a: Int,
-  b: [List<u8>],
-  in_b: Int,
-  step: Int,
-  limit: Int,
-) {
-  claim matching_run(a, in_a, b, in_b, step, limit) == matching_run(b, in_b, a, in_a, step, limit)
+proof fn runs_match_both_ways(a: [List<u8>], in_a: Int, b: [List<u8>], in_b: Int, step: Int) {
+  claim matching_run(a, in_a, b, in_b, step) == matching_run(b, in_b, a, in_a, step)
 }
