@@ -2,7 +2,6 @@
 
 ## Open questions about the spec
 - **Has a block changed if only its spacing has,** as when a listing goes from two spaces of indentation to four? We say no, as for a single line. So it follows, even if its last line is now indented differently from its first.
-- **Is a marker ambiguous if a run of more than 20 lines is now printed twice?** Only 20 neighbors are compared, so today one near the run's top follows to the first copy, and one near its bottom to the second. A shorter run is flagged.
 
 ## Rules that must always hold
 1. A marker only ever moves by itself onto the text that I marked. If that has vanished or become ambiguous, it's flagged for me to place.

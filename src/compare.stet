@@ -7,10 +7,8 @@ part proofs/compare
 import ./capture { Capture, Target }
 import ./cells
 import ./choice { is_clear_choice, is_landmark, is_unique, landmarks_in, matching_run, nearest }
+import ./prefixes
 import ./tokens
-
-// How many neighbors on each side are compared, to tell lines that are alike apart.
-const context_lines = 20
 
 // An edited line has to keep this much of its wording to count as the same line.
 const min_percent_alike = 50
@@ -136,47 +134,68 @@ fn Fit.beats(self, other: Fit) -> Bool {
   self != other and @above >= other.above and @below >= other.below
 }
 
-fn matching_neighbors(a: Version, in_a: Int, b: Version, in_b: Int, step: Int) -> Int {
-  require step is -1 | 1
-  claim result == matching_run(a.patterns(), in_a, b.patterns(), in_b, step)
+// Returns the lines' patterns from the top down if `step` is 1, or from the bottom up if it's -1.
+fn Version.walk(self, step: Int) -> List<Str> {
+  claim is_walk(result, @patterns(), step)
 
-  for count in 0..context_lines {
-    invariant matching_run(a.patterns(), in_a, b.patterns(), in_b, step)
-      == count
-        + matching_run(a.patterns(), in_a + count * step, b.patterns(), in_b + count * step, step)
-
-    distance = (count + 1) * step
-    other: read Line? = b.lines.get(in_b + distance)
-
-    // The edge of one capture matches the edge of the other.
-    line = a.lines.get(in_a + distance) else return if other is none { count + 1 } else { count }
-    if not (other is some(neighbor) and neighbor.pattern == line.pattern) { return count }
-  }
-
-  context_lines
+  List.filled_by(
+    @lines.size,
+    at => @lines[if step < 0 { @lines.size - 1 - at } else { at }].pattern[..],
+  )
 }
 
-// Sharing a landmark counts for more than any number of neighbors.
-fn fit(a: Version, in_a: Int, b: Version, in_b: Int) -> Fit {
-  claim result.above == a.score(in_a, b, in_b, -1), result.below == a.score(in_a, b, in_b, 1)
+// Returns where a line's neighbors start in that walk.
+fn Version.past(self, line: Int, step: Int) -> Int {
+  if step < 0 { @lines.size - line } else { line + 1 }
+}
 
-  var above = matching_neighbors(a, in_a, b, in_b, -1)
-  var below = matching_neighbors(a, in_a, b, in_b, 1)
-  if a.lines[in_a].landmark_above == b.lines[in_b].landmark_above { above += context_lines + 1 }
-  if a.lines[in_a].landmark_below == b.lines[in_b].landmark_below { below += context_lines + 1 }
-  Fit { above, below }
+fn Line.landmark(self, step: Int) -> Int? {
+  if step < 0 { @landmark_above } else { @landmark_below }
+}
+
+// Scores how well each candidate's surroundings agree with a line's, on one side. Sharing a
+// landmark counts for more than any number of neighbors.
+fn scores(from: Version, line: Int, to: Version, candidates: [Int], step: Int) -> List<Int> {
+  claim result.size == candidates.size
+  claim every at, candidate in candidates { result[at] == from.score(line, to, candidate, step) }
+
+  (own, others) = (from.walk(step), to.walk(step))
+  neighbors = own[from.past(line, step)..]
+  sizes = prefixes.match_sizes(neighbors, others)
+
+  var found = List<Int>()
+  for candidate in candidates {
+    start = to.past(candidate, step)
+    var score = sizes[start]
+    proof walks_give_run(own, from.patterns(), line, others, to.patterns(), candidate, step, score)
+
+    // The edge of one capture matches the edge of the other.
+    if score == neighbors.size and start + score == others.size { score += 1 }
+    if from.lines[line].landmark(step) == to.lines[candidate].landmark(step) {
+      score += from.lines.size + to.lines.size
+    }
+
+    found.push(score)
+  }
+
+  found
 }
 
 // Returns the candidate whose surroundings fit best, along with all that it doesn't clearly beat.
 fn best_fitting(from: Version, line: Int, to: Version, candidates: [Int]) -> List<Int> {
   claim if candidates.size == 1 { result == candidates }
   claim if result is [chosen] {
-    candidates.has(chosen) and every other in candidates {
-      other == chosen or fit(from, line, to, chosen).beats(fit(from, line, to, other))
-    }
+    candidates.has(chosen)
+      and every other in candidates { other == chosen or from.fits_better(line, to, chosen, other) }
   }
 
-  fits = candidates.map(candidate => (candidate, fit(from, line, to, candidate)))
+  if candidates.size <= 1 { return candidates }
+
+  (above, below) = (scores(from, line, to, candidates, -1), scores(from, line, to, candidates, 1))
+  fits = List.filled_by(
+    candidates.size,
+    at => (candidates[at], Fit { above: above[at], below: below[at] }),
+  )
   (_, best) = fits.max_by(((_, each)) => each.above + each.below) else return []
   fits.filter(((_, each)) => not best.beats(each)).map(((candidate, _)) => candidate)
 }
@@ -249,7 +268,10 @@ pub fn Comparison.look_alikes(self, line: Int) -> List<Int> { @newer.most_like(@
 
 // Says whether a line of the newer capture is new text, in about the place of an older line.
 pub fn Comparison.could_replace(self, was: Int, now: Int) -> Bool {
-  not @newer.lines[now].is_in_both and fit(@older, was, @newer, now) != Fit { above: 0, below: 0 }
+  not @newer.lines[now].is_in_both and [-1, 1].any(step => {
+    @older.lines[was].landmark(step) == @newer.lines[now].landmark(step)
+      or @older.lines.get(was + step)?.pattern == @newer.lines.get(now + step)?.pattern
+  })
 }
 
 // If a line of the newer capture is a landmark, returns its number in the older one.

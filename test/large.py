@@ -48,7 +48,7 @@ Path("book/callouts.json").write_text(json.dumps({"width": 72, "figures": figure
 
 terminal = Terminal("book")
 for keys, until in [
-    ("R", "104 figures changed, with 6 to place"),
+    ("R", "104 figures changed, with 7 to place"),
     ("e", "Exported 102 figures"),
     ("\x1b[F\rG", "step 49999"),
     ("blast\r", "(101) last"),
@@ -64,3 +64,5 @@ for saved in json.loads(Path("book/callouts.json").read_text())["figures"]:
             assert callout["mark"]["note"] == f"about step {callout['target']['first'] - 1}"
     if saved["name"] == "code":
         assert [flag["suggestions"][0]["last"] for flag in saved["flags"]] == [48_000, 48_000]
+    if saved["name"] == "same":
+        assert [len(flag["suggestions"]) for flag in saved["flags"]] == [2] * 5

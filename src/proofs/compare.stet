@@ -56,6 +56,46 @@ spec fn Version.score(self, at: Int, other: Version, in_other: Int, step: Int) -
     + if shares_landmark { @lines.size + other.lines.size } else { 0 }
 }
 
+spec fn Version.fits_better(self, line: Int, to: Version, chosen: Int, other: Int) -> Bool {
+  lead_above = @score(line, to, chosen, -1) - @score(line, to, other, -1)
+  lead_below = @score(line, to, chosen, 1) - @score(line, to, other, 1)
+  min(lead_above, lead_below) >= 0 and max(lead_above, lead_below) > 0
+}
+
+spec fn is_walk(walk: [[u8]], patterns: [List<u8>], step: Int) -> Bool {
+  walk.size == patterns.size and every at, pattern in walk {
+    pattern == patterns[if step < 0 { patterns.size - 1 - at } else { at }]
+  }
+}
+
+spec fn past(size: Int, line: Int, step: Int) -> Int {
+  if step < 0 { size - line } else { line + 1 }
+}
+
+// What two walks have in common past two lines is those lines' matching run, apart from the edge.
+proof fn walks_give_run(
+  own: [[u8]],
+  a: [List<u8>],
+  in_a: Int,
+  others: [[u8]],
+  b: [List<u8>],
+  in_b: Int,
+  step: Int,
+  size: Int,
+) {
+  require is_walk(own, a, step), is_walk(others, b, step)
+  require prefixes.agree_for(own, past(a.size, in_a, step), others, past(b.size, in_b, step), size)
+  decreases size
+  claim matching_run(a, in_a, b, in_b, step)
+    == size
+      + Int(past(a.size, in_a, step) + size == a.size and past(b.size, in_b, step) + size == b.size)
+
+  next = if step < 0 { -1 } else { 1 }
+  if size > 0 {
+    walks_give_run(own, a, in_a + next, others, b, in_b + next, step, size - 1)
+  }
+}
+
 // It has the landmarks whose numbers are below `end`, and no others.
 spec fn is_filled_in(found: [Int?], landmarks: [Int?], end: Int) -> Bool {
   found.size == landmarks.size and every at, landmark in landmarks {
