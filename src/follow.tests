@@ -51,6 +51,12 @@ test "a marker doesn't jump to the same words with another meaning" {
   expect words_go("status is ok", 0, "ok", "status is broken") == "changed (0:10 broken)"
 }
 
+test "a marker on a number doesn't jump to another column that now has that number" {
+  expect words_go("Mem: 7800 512 300 90", 0, "512", "Mem: 7800 640 512 80")
+    == "changed (0:10 640, 0:14 512)"
+  expect words_go("user 0% sys 5%", 0, "0%", "user 5% sys 0% (busy)") == "changed (0:5 5%, 0:12 0%)"
+}
+
 fn test_run(name: Str) -> Text {
   "running 3 tests/test parse_header ... ok/test {name} ... FAILED/test numbers ... ok/done"
 }
