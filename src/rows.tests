@@ -1,6 +1,6 @@
 // Reloads drawn rows of output, and checks where each marker on part of a line ends up.
-import ./capture { Capture }
-import ./figure { Figure, Mark }
+import ./capture { Capture, Target }
+import ./figure { Callout, Figure, Mark }
 import ./samples { find, mark_text }
 import ./update { update }
 
@@ -44,6 +44,55 @@ test "a flag blames the marked words only if its suggestion lacks them" (was: Ro
       if flag.reason is :changed { expect not offered.contains(text) }
       if flag.reason is :line_changed { expect offered == text }
     }
+  }
+}
+
+// A column's value goes in place of the star.
+table Style | form: Str {
+  bare      | "*"
+  percent   | "*%"
+  price     | "$*"
+  decimal   | "*.5s"
+}
+
+type Value = Int where 0 <= it <= 12
+type Column { style: Style, was: Value, now: Value }
+type Columns = List<Column> where it.size <= 5
+
+const labels: [Str; 5] = ["user ", "sys ", "idle ", "wait ", "steal "]
+
+// Returns a row of a table, and the place of each of its values.
+fn table_row(
+  columns: [Column],
+  has_labels: Bool,
+  value: fn(Column) -> Int,
+) -> (Text, List<Target>) {
+  var row = "the load of this machine:", places = List<Target>()
+  for at, column in columns {
+    row.add(" {if has_labels { labels[at] } else { "" }}")
+    start = row.size
+    row.add(column.style.form.replace("*", "{value(column)}"))
+    places.push(Target.in_line(0, start, row.size))
+  }
+
+  (row + " in all", places)
+}
+
+test "a marker on a value stays in its column, or is flagged if that value changed" (
+  columns: Columns,
+  has_labels: Bool,
+  gains_word: Bool,
+) {
+  (before, old_places) = table_row(columns, has_labels, column => column.was)
+  (row, new_places) = table_row(columns, has_labels, column => column.now)
+
+  // Without labels, a row has to keep its shape for its columns to be known.
+  after = if gains_word and has_labels { "{row} today" } else { row }
+  for at, column in columns {
+    var older = Figure(Capture(before))
+    _ = older.add(Callout { target: old_places[at], mark })
+    followed = update(older, Capture(after)).callouts.map(callout => callout.target)
+    expect followed == if column.was == column.now { [new_places[at]] } else { [] }
   }
 }
 
