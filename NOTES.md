@@ -18,6 +18,7 @@
 - Colors and other escape sequences are dropped, tabs stop every 8 columns, and a line that was written over shows as it ended. Cursor movement between lines is ignored.
 - A target is a part of one line, or whole lines. Blank space can't be marked.
 - A target whose own text changes, as when a boxed `1.4.0` becomes `1.5.0`, is flagged, with the new text offered as its place.
+- In a line that has changed only in its numbers, a marker keeps its column. In any other, a number, with any signs around it, is known by the words on each side.
 - An unchanged line is followed anywhere. An edited one has to stay among its old neighbors, and keep half of its wording unless the marked words are nowhere else.
 - An unchanged block is followed anywhere if any of its lines appears just once in each capture.
 - Of several copies of a line, one is chosen only if it fits better than each of the others above or below, and no worse on the other side.

@@ -130,7 +130,7 @@ pub fn search_words(capture: Capture, words: Str) -> List<Target> {
     if not wanted.all(word => text.contains(word)) { continue }
     all = tokens.split(text)
     for first in starts_of(texts_of(all), wanted) {
-      found.push(Target.in_line(line, all[first].start, all[first + wanted.size - 1].end))
+      found.push(place_of(line, all[first..first + wanted.size]))
     }
   }
 
@@ -158,6 +158,12 @@ fn starts_of(all: [Text], wanted: [Text]) -> List<Int> {
 }
 
 fn texts_of(all: [Token]) -> List<Text> { all.map(token => token.text) }
+
+fn patterns_of(all: [Token]) -> List<Text> { all.map(token => copy token.pattern()) }
+
+fn place_of(line: Int, run: [Token]) -> Target {
+  Target.in_line(line, run[0].start, run[run.size - 1].end)
+}
 
 fn lines_of(counterpart: Counterpart) -> List<Int> {
   match counterpart {
@@ -373,11 +379,15 @@ fn find_in_line(phrase: Phrase, newer: Capture, line: Int) -> Outcome? {
   if before == after { return :found(phrase.placed(line, all, phrase.first)) }
 
   var starts = starts_of(after, words), rivals = starts_of(before, words)
+  copies = starts.map(start => phrase.placed(line, all, start))
+  if phrase.column_in(all) is some(start) {
+    if starts.has(start) { return :found(phrase.placed(line, all, start)) }
+    return :lost(:changed, [place_of(line, all[start..start + words.size])] + copies)
+  }
 
-  // The 0 of "0 failed" isn't the 0 of "0 passed". So a number, or anything that's repeated, is
+  // The 0 of "0 failed" isn't the 0 of "0 passed". So a value, or anything that's repeated, is
   // known by the words on each side of it.
-  is_number = phrase.tokens[phrase.first..phrase.end].all(token => token.pattern() == "#")
-  if is_number or starts.size > 1 or rivals.size > 1 {
+  if phrase.is_value() or starts.size > 1 or rivals.size > 1 {
     neighbors = words_around(phrase.tokens, phrase.first, words.size)
     rivals.retain(start => words_around(phrase.tokens, start, words.size) == neighbors)
     starts.retain(start => words_around(all, start, words.size) == neighbors)
@@ -385,15 +395,38 @@ fn find_in_line(phrase: Phrase, newer: Capture, line: Int) -> Outcome? {
 
   if starts is [start] and rivals.size == 1 { return :found(phrase.placed(line, all, start)) }
 
-  copies = starts_of(after, words).map(start => phrase.placed(line, all, start))
   (first, end) = gap_for(phrase, before, after)
   if first < end and starts_of(after[first..end], words).is_empty() {
-    return :lost(:changed, [Target.in_line(line, all[first].start, all[end - 1].end)] + copies)
+    return :lost(:changed, [place_of(line, all[first..end])] + copies)
   }
 
   // It's the only one, and still between the same tokens, though a neighbor has changed.
   if copies is [only] and first < end and starts_of(before, words).size == 1 { return :found(only) }
   if copies.is_empty() { none } else { :lost(:ambiguous, copies) }
+}
+
+// A *value* has only numbers and signs, as "12%" does.
+fn Phrase.is_value(self) -> Bool {
+  @tokens[@first..@end].all(token => token.pattern() == "#" or not token.is_word())
+}
+
+// Returns where the phrase belongs in a newer line, whatever its numbers now are. That's known if
+// the line has changed only in its numbers, or if just one value is between the same two words.
+fn Phrase.column_in(self, all: [Token]) -> Int? {
+  if patterns_of(all) == patterns_of(@tokens) { return @first }
+  if @is_value() and @stand_ins(all) is [start] and @stand_ins(@tokens).size == 1 {
+    start
+  } else {
+    none
+  }
+}
+
+// Returns the starts of the runs that are like the phrase, and are between the same words.
+fn Phrase.stand_ins(self, all: [Token]) -> List<Int> {
+  shape = patterns_of(@tokens[@first..@end])
+  neighbors = words_around(@tokens, @first, shape.size)
+  starts_of(patterns_of(all), shape)
+    .filter(start => words_around(all, start, shape.size) == neighbors)
 }
 
 fn words_around(all: [Token], first: Int, count: Int) -> (Text, Text) {
