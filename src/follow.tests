@@ -132,6 +132,11 @@ test "a block is flagged if it's gone, doubled or pulled apart, or an end has ch
   expect block_goes("x/a/b/y", 1, 2, "x/a/c/y") == "changed (1-2)"
 }
 
+test "a block is flagged if nothing is left of it but blank lines or brackets" {
+  expect block_goes("a//warning: old/  detail//b", 1, 4, "a//all good//b") == "changed (1-3)"
+  expect block_goes("[/(/id 1/name ann/)/]", 1, 4, "[/(/id 2/name bob/)/]") == "changed (1-4)"
+}
+
 test "a long block is flagged if its top fits one copy, and its bottom another" {
   block = List.filled_by(25, at => "step {at}").join("/")
   expect block_goes("x/{block}/y", 1, 25, "x/{block}/{block}/y") == "ambiguous (1-25, 26-50)"
