@@ -80,6 +80,16 @@ test "a marker on a record that appears once follows it" (was: Ids, now: Ids) {
   }
 }
 
+test "a marker on a record that's gone is flagged, whatever has taken its place" (
+  was: Ids,
+  now: Ids,
+) {
+  for at, id in was {
+    if now.has(id) { continue }
+    expect reload(records(was), Target { first: 3 * at, last: 3 * at + 2 }, records(now)).0 is none
+  }
+}
+
 // A drawn line is one of two words, at one of three depths.
 type Word = item | end | title
 type Depth = Int where 0 <= it <= 2

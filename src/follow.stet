@@ -31,6 +31,16 @@ pub spec fn has_same_text(older: Capture, target: Target, newer: Capture, place:
     and now.last() == was.last()
 }
 
+// Says whether something of a block is left: all of it, or a line with a word. Ends that are blank,
+// or are only brackets, could be around anything.
+pub spec fn is_still_there(older: Capture, target: Target, newer: Capture, place: Target) -> Bool {
+  target.span is not none
+    or newer.text_at(place) == older.text_at(target)
+    or any line in older.lines_of(target) {
+      tokens.has_word(line) and newer.text_at(place).has(cells.squeezed(line))
+    }
+}
+
 // Says whether there's no doubt where a target went: its lines are as they were, and one of them
 // appears just once in each capture.
 pub spec fn is_plainly_at(older: Capture, target: Target, newer: Capture, place: Target) -> Bool {
@@ -76,6 +86,7 @@ pub fn follow(older: Capture, newer: Capture, comparison: Comparison, target: Ta
   }
 
   claim if result is :found(place) { is_allowed(older, target, newer, place) }
+  claim if result is :found(place) { is_still_there(older, target, newer, place) }
   claim every place: Target {
     if is_plainly_at(older, target, newer, place) { result == :found(place) }
   }
@@ -185,6 +196,7 @@ fn find_lines(older: Capture, newer: Capture, comparison: Comparison, target: Ta
   }
 
   claim if result is :found(place) { is_allowed(older, target, newer, place) }
+  claim if result is :found(place) { is_still_there(older, target, newer, place) }
 
   // Neither end points to another copy of the block.
   claim if result is :found(place) and not comparison.has_landmark(target) {

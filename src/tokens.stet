@@ -5,15 +5,15 @@ import ./cells
 // `start` and `end` count cells.
 pub data Token { text: Text, start: Int, end: Int }
 
-pub fn Token.is_word(self) -> Bool { is_letter_or_digit(@text) }
+pub fn Token.is_word(self) -> Bool { has_word(@text) }
 
 // Versions, times and hashes change with every release, so all that has a digit looks alike.
 pub fn Token.pattern(self) -> Str {
   if @text.bytes.any(byte => byte.is_digit()) { "#" } else { @text }
 }
 
-fn is_letter_or_digit(cell: Str) -> Bool {
-  cell.chars.any(char => unicode.is_letter(char) or unicode.is_digit(char) or char == '_')
+pub fn has_word(text: Str) -> Bool {
+  text.chars.any(char => unicode.is_letter(char) or unicode.is_digit(char) or char == '_')
 }
 
 // Scripts with wide letters don't put spaces between words, so each letter is a token.
@@ -22,7 +22,7 @@ fn is_in_word(line: [Str], at: Int) -> Bool {
     return 0 < at < line.size - 1 and line[at - 1][0].is_digit() and line[at + 1][0].is_digit()
   }
 
-  is_letter_or_digit(line[at]) and cells.cell_width(line[at]) == 1
+  has_word(line[at]) and cells.cell_width(line[at]) == 1
 }
 
 // The tokens are in order, and have every cell but the spaces.

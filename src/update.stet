@@ -14,6 +14,7 @@ spec fn is_still_attached(older: Figure, newer: Capture, callout: Callout) -> Bo
   any was in older.callouts {
     was.mark == callout.mark
       and follow.has_same_text(older.capture.value, was.target, newer, callout.target)
+      and follow.is_still_there(older.capture.value, was.target, newer, callout.target)
       and follow.is_allowed(older.capture.value, was.target, newer, callout.target)
       and follow.is_no_guess(older.capture.value, was.target, newer, callout.target)
   }
