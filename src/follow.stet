@@ -220,8 +220,9 @@ fn find_lines(older: Capture, newer: Capture, comparison: Comparison, target: Ta
 
   if (top, bottom) is (:one(first), :one(last)) and first <= last {
     place = Target { first, last }
-    is_same_block =
-      outline.is_kept(older, target, newer, place) and not comparison.takes_in_others(target, place)
+    is_same_block = outline.is_kept(older, target, newer, place)
+      and keeps_a_line(older, target, newer, place)
+      and not comparison.takes_in_others(target, place)
     if is_same_block { return :found(place) }
   } else if not copies.is_empty() {
     return :lost(if top is :gone or bottom is :gone { :vanished } else { :ambiguous }, copies)
@@ -229,6 +230,17 @@ fn find_lines(older: Capture, newer: Capture, comparison: Comparison, target: Ta
 
   blocks = suggest_blocks(older, newer, comparison, target, lines_of(top), lines_of(bottom))
   :lost(if blocks.is_empty() { :vanished } else { :changed }, blocks)
+}
+
+// Says whether a place has one of a block's lines, other than those with no words.
+fn keeps_a_line(older: Capture, target: Target, newer: Capture, place: Target) -> Bool {
+  require target.span is none
+  claim if result { is_still_there(older, target, newer, place) }
+
+  now = Set.of(newer.quote(place))
+  older.lines[target.first..target.last + 1].any(
+    line => tokens.has_word(line) and now.has(cells.squeeze(line))
+  )
 }
 
 // Returns places for a block that has changed. If any keeps its outline, so does the first.
