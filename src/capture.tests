@@ -19,6 +19,21 @@ test "a line that was written over shows as it ended" {
   expect Capture("spinning\x1b[2K\x1b[1Gok").lines == ["ok"]
 }
 
+test "the cursor's movements within a line are followed" {
+  expect Capture("50%\x1b[3D100%\nname\x1b[2Cvalue\nkey\x1b[7Gvalue").lines
+    == ["100%", "name  value", "key   value"]
+  expect Capture("\x1b7 50%\x1b8done\nabc\x1b[1Kd\n日本\rx").lines == ["done", "   d", "x 本"]
+  expect Capture("$ gt sstatus\x1b[9D\x1b[@i\x1b[2C\x1b[P").lines == ["$ git status"]
+}
+
+test "a color between a letter and its accent doesn't lose the accent" {
+  expect Capture("\x1b[31mcafe\x1b[m\x1b[K\u{301}").lines == ["cafe\u{301}"]
+}
+
+test "a picture or a query for the terminal isn't shown as text" {
+  expect Capture("\x1bP+q544e\x1b\\$ \x1b_Gf=100;AAAA\x1b\\ls").lines == ["$ ls"]
+}
+
 test "a target counts cells, and its quote ignores spacing" {
   capture = Capture("né  日本 x\n  b")
   expect capture.quote(Target.in_line(0, 1, 6)) == ["é 日本"]
