@@ -1,3 +1,5 @@
+import ./samples { Awkward, spell }
+
 expect Capture("one  \r\n\ntwo\n").lines == ["one", "", "two"]
 expect Capture("").lines == [""]
 
@@ -46,4 +48,66 @@ test "cleaning leaves no control character, and nothing more to clean" (text: Te
   lines = Capture(text).lines
   expect lines.all(line => line.bytes.all(byte => byte >= ' ' and byte != 0x7f))
   expect Capture(lines.join("\n") + "\n").lines == lines
+}
+
+test "colors make no difference, wherever they are" (bits: List<(Awkward, Bool)>) {
+  colored = bits.map(((bit, is_red)) => "{if is_red { "\x1b[31m" } else { "" }}{bit.text}")
+  expect Capture(colored.join("") + "!").lines
+    == Capture(spell(bits.map(each => each.0)) + "!").lines
+}
+
+type Count = Int where 1 <= it <= 6
+
+type Step =
+  | letter
+  | wide_letter
+  | line_start
+  | backspace
+  | left(Count)
+  | right(Count)
+  | column(Count)
+  | erase(Count)
+  | erase_after
+  | erase_before
+  | save
+  | restore
+
+type Steps = List<Step> where it.size <= 20
+
+// Each column remembers the step that last wrote it, and a letter shows if it still has all of its
+// own.
+test "a line shows what a terminal would" (steps: Steps) {
+  var sent = "\x1b7", writers = List.filled(200, -1), cursor = 0, saved = 0
+  for at, step in steps {
+    (code, first, end, next): (Text, Int, Int, Int) = match step {
+      :letter => ("{at % 10}", cursor, cursor + 1, cursor + 1)
+      :wide_letter => ("日", cursor, cursor + 2, cursor + 2)
+      :line_start => ("\r", 0, 0, 0)
+      :backspace => ("\x08", 0, 0, cursor - 1)
+      :left(count) => ("\x1b[{count}D", 0, 0, cursor - count)
+      :right(count) => ("\x1b[{count}C", 0, 0, cursor + count)
+      :column(number) => ("\x1b[{number}G", 0, 0, number - 1)
+      :erase(count) => ("\x1b[{count}X", cursor, cursor + count, cursor)
+      :erase_after => ("\x1b[K", cursor, writers.size, cursor)
+      :erase_before => ("\x1b[1K", 0, cursor + 1, cursor)
+      :save => ("\x1b[s", 0, 0, cursor)
+      :restore => ("\x1b[u", 0, 0, saved)
+    }
+
+    sent.add(code)
+    for column in first..end { writers[column] = at }
+    if step is :save { saved = cursor }
+    cursor = max(next, 0)
+  }
+
+  var shown = ""
+  for column, writer in writers {
+    if steps.get(writer) is some(:wide_letter) and writers.count(each => each == writer) == 2 {
+      if writers[column + 1] == writer { shown.add("日") }
+    } else {
+      shown.add(if steps.get(writer) is some(:letter) { "{writer % 10}" } else { " " })
+    }
+  }
+
+  expect Capture(sent).lines == [shown.trim_end()]
 }
