@@ -1,8 +1,7 @@
 // The text of a listing or a terminal capture, and the places in it that a marker can point to.
 import unicode
 import ./cells
-
-const tab_width = 8
+import ./terminal_line
 
 // The cells of a line from `start` up to, but not including, `end`.
 pub data Span { start: Int, end: Int }
@@ -70,49 +69,6 @@ spec fn part_of<T: Exact>(items: [T], start: Int, end: Int) -> List<T> {
   if 0 <= start <= end <= items.size { items[start..end] } else { [] }
 }
 
-// One line of a terminal, where a progress bar may go back and write over itself. The second
-// column of a wide cell is empty.
-type TerminalLine { columns: List<Text> = [], cursor: Int = 0 }
-
-fn TerminalLine.write(edit self, cell: Str) {
-  end = @cursor + cells.cell_width(cell)
-  @columns.grow_to(end, " ")
-  @columns[end - 1] = ""
-  @columns[@cursor] = cell
-  @cursor = end
-}
-
-fn TerminalLine.print(edit self, text: Str) {
-  for cell in cells.split(text) {
-    match cell {
-      "\r" => @cursor = 0
-      "\x08" => @cursor = max(@cursor - 1, 0)
-      "\t" => @cursor = (@cursor + 1).round_up(tab_width)
-      else => if cells.is_visible(cell) { @write(cell) }
-    }
-  }
-}
-
-// Acts on the sequence that follows an Escape, and returns the text after it.
-fn TerminalLine.obey(edit self, text: Str) -> Str {
-  // A title or a link runs up to a bell, or else to the next Escape.
-  if text.starts_with("]") { return text.cut('\x07').1 else "" }
-
-  body = text.trim_prefix("[")
-  first_final: u8 = if text.starts_with("[") { '@' } else { '0' }
-  end = (body.bytes.find_where(byte => first_final <= byte <= '~') else return "") + 1
-  if text.starts_with("[") {
-    match body[..end] {
-      "K" | "0K" => @columns.truncate(@cursor)
-      "2K" => @columns.clear()
-      "G" | "0G" | "1G" => @cursor = 0
-      else => {}
-    }
-  }
-
-  body[end..]
-}
-
 // Trimming a space can leave a sign that was only visible with it, so one pass may not be enough.
 fn as_shown(raw: Str) -> Text {
   claim cleaned(result) == result
@@ -128,12 +84,5 @@ fn as_shown(raw: Str) -> Text {
 
 fn cleaned(raw: Str) -> Text {
   if raw.bytes.all(byte => byte is ' '..='~') { return raw.trim_end() }
-
-  var line = TerminalLine {}
-  for at, part in raw.split('\x1b').list() {
-    text = if at == 0 { part } else { line.obey(part) }
-    line.print(text)
-  }
-
-  line.columns.join("").trim_end()
+  terminal_line.shown(raw).trim_end()
 }

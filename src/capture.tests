@@ -111,3 +111,8 @@ test "a line shows what a terminal would" (steps: Steps) {
 
   expect Capture(sent).lines == [shown.trim_end()]
 }
+
+test "a huge move stops at the edge of a wide screen" {
+  expect Capture("a{each("\x1b[99999999999C", "\x1b[999@\x1b[999C").repeat(50)}b").lines[0].size
+    == 1001
+}
