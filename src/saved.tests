@@ -53,3 +53,17 @@ test "a fold that was edited to cover a target goes around it" {
   book = decode(encode(sample()).replace(`"first": 1`, `"first": 0`))
   expect book.entries[0].figure.folded[..3] == [false, true, true]
 }
+
+test "flags don't make the saved book many times larger than its capture" {
+  var book = Book {}
+  book.add("a.txt", Capture("step one ok\n".repeat(5000)))
+  book.entries[0].figure.edit_value(
+    figure => for line in 0..5 { mark_text(edit figure, line, "step") }
+  )
+  size = encode(book).size
+
+  book.entries[0].figure.edit_value(
+    figure => figure = update(figure, Capture("step a b c d\n".repeat(5000)))
+  )
+  expect book.entries[0].figure.flags.size == 5 and encode(book).size < 3 * size
+}
