@@ -17,6 +17,9 @@ pub data Mark {
 pub data Callout { target: Target, mark: Mark }
 pub data Caption { number: Int, text: Text }
 
+// A common word may be on every line of a log, and nobody tabs through thousands of places.
+const max_suggestions = 100
+
 // A callout that has lost its target. It has no number until the author places it.
 pub data Flag {
   mark: Mark,
@@ -39,6 +42,8 @@ pub type Figure {
   claim every flag in @flags {
     every place in flag.suggestions { @capture.holds(place) }
   }
+  // However long the capture is, a flag stays small.
+  claim every flag in @flags { flag.suggestions.size <= max_suggestions }
   // A fold never hides a target.
   claim every callout in @callouts {
     every line in 0..@folded.size { not (@folded[line] and is_on(callout.target, line)) }
