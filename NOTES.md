@@ -24,7 +24,7 @@
 - Of several copies of a line, one is chosen only if it fits better than each of the others above or below, and no worse on the other side.
 - In the rule for blocks, a copy's text is compared apart from spacing, and a blank line has no indentation. An *end* is a line with the text of the block's old last line. Of several that pass, the furthest that takes in no lines from elsewhere is suggested first. If the last line was itself edited or rewritten, the place that ends there stays first, so long as it passes. A blank line doesn't count as a rewriting.
 - In the rule for parts of a line, a word is a run of letters, digits and underscores, or one wide letter, so `run.sh` is two. Words are counted, so `ann ann` to `ann bob` loses one and gains one. Their order doesn't matter, and their capitals do, except in the names of months and weekdays.
-- A flagged marker has no number. It stays flagged through later captures, until it's placed or deleted. After a later capture, it's only offered places that have exactly its old text.
+- A flagged marker has no number. It stays flagged through later captures, until it's placed or deleted. After a later capture, it's only offered places that have exactly its old text. It keeps its first 100 suggestions, and can be placed anywhere with the cursor.
 - A fold follows its lines. If it moves past other lines, a repeated one stays folded by keeping its place beside a unique one. A fold takes in new ones in its middle. At its edges, it takes in only those that start with the same word as its own, or if they have no words, the same sign. Folds are shown open while a marker is being placed.
 - A note goes above, beside or below its target, and is shifted if something is in the way. With no room at the side, it goes below.
 - Each callout has a short note in the figure, and may have a longer caption below it. Without one, the caption repeats the note.

@@ -105,6 +105,7 @@ pub fn Figure.set_mark(edit self, index: Size, take mark: Mark) {
 pub fn Figure.add_flag(edit self, take flag: Flag) {
   require flag.suggestions.all(place => @capture.holds(place))
 
+  flag.suggestions.truncate(max_suggestions)
   @flags.push(flag)
 }
 
