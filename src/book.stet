@@ -49,3 +49,9 @@ test "a figure is named after its capture, and no two share a name" {
   expect book.entries.map(entry => "{entry.name}") == ["git-log", "git-log-2", "figure"]
   expect book.entries[0].title == "Git Log"
 }
+
+test "a capture whose name starts with a dot keeps that name" {
+  var book = Book {}
+  book.add("home/.bashrc", Capture(""))
+  expect book.entries[0].name == "bashrc" and book.entries[0].title == ".bashrc"
+}

@@ -1,3 +1,4 @@
+import file_details
 import io
 import system { FakeDisk }
 import ./author { Author, clear_line, down, escape, write }
@@ -177,6 +178,28 @@ test "reloading the whole book goes on past a file that's missing" {
   write("v2/b.txt", "gamma")
   expect author.screen_after("R").contains("1 figure changed, with 0 to place. 1 not read")
   expect author.app.book.entries.map(entry => entry.figure.capture.lines[0]) == ["alpha", "gamma"]
+}
+
+test "r and Enter don't load another file, if the figure's own is hidden or missing" {
+  name = each(".bashrc", "z.txt")
+  write("a.txt", "unrelated")
+  write(name, "alias")
+  var author = Author()
+  author.press("n{name}\rbnote\r")
+  if name == "z.txt" { io.remove("book/z.txt") }
+
+  author.press("r\r")
+  expect author.app.book.entries[0].source == name and attached(author) == ["note: alias"]
+}
+
+test "a capture can be reached by a link" {
+  write("v2/b.txt", "beta")
+  file_details.make_symlink("v2", "book/latest")
+  file_details.make_symlink("v2/b.txt", "book/last.txt")
+  file_details.make_symlink("nowhere", "book/lost.txt")
+  file_details.make_symlink("/", "book/leaves")
+  var author = Author()
+  expect author.screen_after(each("nlast.txt\r", "nlatest\r\r")).contains("beta")
 }
 
 test "a figure with a flag isn't exported until that's placed" {
