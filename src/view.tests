@@ -192,6 +192,34 @@ test "r and Enter don't load another file, if the figure's own is hidden or miss
   expect author.app.book.entries[0].source == name and attached(author) == ["note: alias"]
 }
 
+table File  | path: Str {
+  plain     | "a.txt"
+  backup    | "a.txt~"
+  last      | "z.txt"
+  hidden    | ".profile"
+  nested    | "v2/b.txt"
+  hidden_in | "v2/.env"
+}
+
+test "r and Enter load a figure's own file or nothing, whatever else is there" (
+  own: File,
+  others: List<File>,
+  is_removed: Bool,
+) {
+  for file in others + [own] { write(file.path, "old") }
+  var author = Author()
+  author.press("n{own.path}\r")
+  write(own.path, "new")
+  root: Path = "book"
+  if is_removed {
+    io.remove(root.inside(own.path) else panic("it's in the folder"))
+  }
+
+  author.press("r\r")
+  expect author.app.book.entries[0].source == own.path
+  expect author.app.figure().capture.lines == [if is_removed { "old" } else { "new" }]
+}
+
 test "a capture can be reached by a link" {
   write("v2/b.txt", "beta")
   file_details.make_symlink("v2", "book/latest")
