@@ -14,7 +14,7 @@
 8. A marker never moves by itself to a place that README.md's rule for blocks, or its rule for parts of a line, forbids. It's flagged, and keeps its note.
 
 ## Other rules
-- A capture is a UTF-8 file inside the book's folder, and not in exported/. The book keeps its own copy of the text.
+- A capture is a UTF-8 file inside the book's folder, and not in exported/. A link is followed if it stays inside. The book keeps its own copy of the text.
 - Colors and other escape sequences are dropped, tabs stop every 8 columns, and a line that was written over shows as it ended. The cursor's moves and erasures within a line are followed, as on a screen of 1000 columns, and its moves between lines are ignored.
 - A target is a part of one line, or whole lines. Blank space can't be marked.
 - A target whose own text changes, as when a boxed `1.4.0` becomes `1.5.0`, is flagged, with the new text offered as its place.

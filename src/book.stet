@@ -21,7 +21,8 @@ pub data Book { width: Width = 72, entries: List<Entry> = [] }
 
 pub fn Book.add(edit self, source: Str, take capture: Capture) {
   (folder, after_slash) = source.cut_last('/')
-  stem = (after_slash else folder).cut_last('.').0
+  file = after_slash else folder
+  stem = if file.find_last('.') is some(dot) and dot > 0 { file[..dot] } else { file }
   figure = Frozen.of(Figure(capture))
   @entries.push(Entry { name: @unused_name(stem), title: stem, source, figure })
 }

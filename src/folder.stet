@@ -46,6 +46,7 @@ fn Folder.locate(self, name: Str) -> Path {
 }
 
 // Returns the files and folders that a partly typed path could go on to. A folder ends in a slash.
+// Links aren't looked through yet, since the runtime prints a warning at one that leads outside.
 pub fn Folder.complete(self, typed: Str) -> List<Text> {
   name_start = typed.find_last('/').map(slash => slash + 1) else 0
   (parent, prefix) = (typed[..name_start], typed[name_start..])
@@ -55,11 +56,16 @@ pub fn Folder.complete(self, typed: Str) -> List<Text> {
   for entry in io.list(@locate(parent.trim_suffix("/"))) {
     is_hidden = entry.name == book_file or (entry.name.starts_with(".") and prefix.is_empty())
     if is_hidden or not entry.name.starts_with(prefix) { continue }
-    if entry.stat.kind is :file { found.push("{parent}{entry.name}") }
+    if entry.stat.kind is :file | :link { found.push("{parent}{entry.name}") }
     if entry.stat.kind is :folder { found.push("{parent}{entry.name}/") }
   }
 
   found
+}
+
+// This is false for what can't be looked at, and reading it then says why.
+pub fn Folder.is_folder(self, name: Str) -> Bool {
+  (io.stat(@locate(name)) catch _ { none })?.kind is some(:folder)
 }
 
 pub fn Folder.read_capture(self, source: Str) -> Capture {

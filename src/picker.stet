@@ -9,11 +9,19 @@ pub data Picker {
   problem: Text = "",
 }
 
-// Starts in the folder of a file, with that file selected.
+// Starts in the folder of a file, with that file selected. Enter alone never chooses another.
 pub fn Picker.new(folder: Folder, file: Str) -> Picker {
   var picker = Picker { typed: file[..file.find_last('/').map(slash => slash + 1) else 0] }
   picker.refresh(folder)
-  if picker.choices.find(file) is some(at) { picker.selected = at }
+  if file.is_empty() { return picker }
+
+  // A hidden file is only listed once its name is typed.
+  if not picker.choices.has(file) {
+    picker.typed = file
+    picker.refresh(folder)
+  }
+
+  if picker.choices.find(file) is some(at) { picker.selected = at } else { picker.choices.clear() }
   picker
 }
 
@@ -31,9 +39,9 @@ pub fn Picker.refresh(edit self, folder: Folder) {
 pub fn Picker.choose(edit self, folder: Folder) -> Text? {
   @refresh(folder)
   choice = try @choices.get(@selected)
-  if not choice.ends_with("/") { return choice }
+  if not (choice.ends_with("/") or folder.is_folder(choice)) { return choice }
 
-  @typed = choice
+  @typed = "{choice.trim_suffix("/")}/"
   @refresh(folder)
   none
 }

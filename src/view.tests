@@ -230,6 +230,14 @@ test "a capture can be reached by a link" {
   expect author.screen_after(each("nlast.txt\r", "nlatest\r\r")).contains("beta")
 }
 
+test "a link that's broken, or leads out of the book, isn't loaded" {
+  write("a.txt", "alpha")
+  io.save("secret.txt", "secret")
+  file_details.make_symlink(each("nowhere", "../secret.txt"), "book/link")
+  var author = Author()
+  expect author.screen_after("nlink\r").contains("Can't load it")
+}
+
 test "a figure with a flag isn't exported until that's placed" {
   var author = with_two_figures()
   author.press("\rbnote\r")
