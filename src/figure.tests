@@ -31,3 +31,9 @@ test "marking a folded line shows it" {
   mark_lines(edit figure, 1, 2)
   expect figure.folded == [true, false, false, true]
 }
+
+test "a block that starts with a blank line isn't left with a blank caption" {
+  var figure = Figure(Capture("\n  warning: old\nend"))
+  _ = figure.add(Callout { target: Target { first: 0, last: 2 }, mark: Mark {} })
+  expect figure.captions() == [Caption { number: 1, text: "warning: old" }]
+}
