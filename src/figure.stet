@@ -172,6 +172,13 @@ pub fn Figure.captions(self) -> List<Caption> {
       and (not mark.caption.is_empty() or mark.note.is_empty() or caption.text == mark.note)
   }
 
+  // A caption is blank only if there's nothing at its target to quote.
+  claim every at, caption in result {
+    if caption.text.is_empty() {
+      every line in @capture.text_at(@callouts[at].target) { line.is_empty() }
+    }
+  }
+
   List.filled_by(@callouts.size, at => Caption { number: at + 1, text: @caption_of(@callouts[at]) })
 }
 
