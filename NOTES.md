@@ -28,7 +28,7 @@
 - A fold follows its lines. If it moves past other lines, a repeated one stays folded by keeping its place beside a unique one. A fold takes in new ones in its middle. At its edges, it takes in only those that start with the same word as its own, or if they have no words, the same sign. Folds are shown open while a marker is being placed.
 - A note goes above, beside or below its target, and is shifted if something is in the way. With no room at the side, it goes below.
 - Each callout has a short note in the figure, and may have a longer caption below it. Without one, the caption repeats the note.
-- A callout with no note and no caption is captioned with its target's first line.
+- A callout with no note and no caption is captioned with its target's first line that isn't blank.
 - The book is 32 to 1000 columns of text wide, and starts at 72. Six are kept for markers, and a longer line wraps with a ↪.
 - A figure's files are named after its first capture, whatever its later title or number. An export removes nothing, so a flagged or deleted figure's old files stay as they were.
 - Undo covers every change since the program started, reloads included.

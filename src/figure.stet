@@ -182,9 +182,10 @@ pub fn Figure.captions(self) -> List<Caption> {
   List.filled_by(@callouts.size, at => Caption { number: at + 1, text: @caption_of(@callouts[at]) })
 }
 
-// No caption is left blank. With nothing written, it quotes the first line of the target.
+// No caption is left blank. With nothing written, it quotes the target's first line of text.
 fn Figure.caption_of(self, callout: Callout) -> Text {
   if not callout.mark.caption.is_empty() { return callout.mark.caption }
   if not callout.mark.note.is_empty() { return callout.mark.note }
-  @capture.quote(callout.target)[0]
+  quote = @capture.quote(callout.target)
+  quote[quote.find_where(line => not line.is_empty()) else 0]
 }
