@@ -104,6 +104,9 @@ pub fn follow(older: Capture, newer: Capture, comparison: Comparison, target: Ta
 
   if ends_of(newer, place) != ends_of(older, target) { return :lost(:changed, [place]) }
 
+  // What find_lines says of a block depends on this.
+  prove has_same_text(older, target, newer, place)
+
   may_be_another_row = target.span is not none
     and wording.has_traded_words(older.lines[target.first], newer.lines[place.first])
   if may_be_another_row { :lost(:line_changed, [place]) } else { outcome }

@@ -27,17 +27,13 @@ fn repeats_of_start(items: [Str]) -> List<Int> {
 
   var sizes: List<Int> = [items.size], left = 0, right = 0
   for at in 1..items.size + 1 {
+    // The sizes so far are right, and `left..right` is one of their matches.
     invariant sizes.size == at
     invariant every done, size in sizes { agree_for(items, 0, items, done, size) }
     invariant right == 0 or (0 < left < at and right == left + sizes[left])
 
     var size = if at < right { min(sizes[at - left], right - at) } else { 0 }
-    while at + size < items.size and items[size] == items[at + size] {
-      invariant 0 <= size <= items.size - at
-      invariant every known in 0..size { items[known] == items[at + known] }
-
-      size += 1
-    }
+    while at + size < items.size and items[size] == items[at + size] { size += 1 }
 
     if at + size > right { (left, right) = (at, at + size) }
     sizes.push(size)

@@ -116,8 +116,10 @@ proof fn fit_is_agreement(comparison: Comparison, was: Int, now: Int) {
   claim comparison.fits_as_defined(was, now)
 
   (before, after) = (comparison.older.patterns(), comparison.newer.patterns())
-  runs_match_both_ways(before, was, after, now, -1)
-  runs_match_both_ways(before, was, after, now, 1)
+
+  // The code compares in both directions, where the definition only goes from old to new.
+  runs_match_both_ways(before, was, after, now, -1)  // above
+  runs_match_both_ways(before, was, after, now, 1)   // below
 }
 
 proof fn runs_match_both_ways(a: [List<u8>], in_a: Int, b: [List<u8>], in_b: Int, step: Int) {
