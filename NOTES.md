@@ -1,7 +1,12 @@
 # Notes
 
 ## Open questions about the spec
-- **Has a block changed if only its spacing has,** as when a listing goes from two spaces of indentation to four? We say no, as for a single line. So it follows, even if its last line is now indented differently from its first.
+- **Has a block changed if only its spacing has,** as when a listing goes from two spaces of indentation to four? We say no, as for a single line. So it follows, even if its last line is now indented differently from its first. In Python, that line may have left the block.
+- **Should a marker be flagged when its old row is still there, but another row now looks more like it?** If `eth0 UP` and `eth1 DOWN` become `eth0 DOWN` and `eth1 UP`, a box on `UP` moves to eth1, since words with digits don't count. It also moves within `read: ok write: failed` if those swap, and with a lone `FAILED` line that's now under another test. Flagging these would also flag rows that were only reordered.
+- **Has `500` changed if it's now part of `1,500` or `-500`?** We say no, since the line only gained something, so the box stays on those three digits. The alternative is to flag a marker whose text has gained a neighbor with no space between.
+- **What if callouts.json changes while the book is open,** as after a `git pull`? The next save overwrites it without a word. The alternative is to stop saving and warn, or to keep the other version beside it.
+- **Should an export remove the old files of a flagged or deleted figure?** They stay, with their old figure number, which another figure may now have. A new figure whose capture has a deleted one's name takes over its files. Removing them would break the manuscript's links.
+- **Should a book with a marker outside its capture open, with that marker flagged?** It's refused, and has to be mended by hand. An early version could save one, if a marked line ended in an Arabic number sign and a space.
 
 ## Rules that must always hold
 1. A marker only ever moves by itself onto the text that I marked. If that has vanished or become ambiguous, it's flagged for me to place.
@@ -18,10 +23,10 @@
 - Colors and other escape sequences are dropped, tabs stop every 8 columns, and a line that was written over shows as it ended. The cursor's moves and erasures within a line are followed, as on a screen of 1000 columns, and its moves between lines are ignored.
 - A target is a part of one line, or whole lines. Blank space can't be marked.
 - A target whose own text changes, as when a boxed `1.4.0` becomes `1.5.0`, is flagged, with the new text offered as its place.
-- In a line that has changed only in its numbers, a marker keeps its column. In any other, a number, with any signs around it, is known by the words on each side.
+- In a line that has changed in more than its numbers, a marked number or sign is known by the words on each side of it.
 - An unchanged line is followed anywhere. An edited one has to stay among its old neighbors, and keep half of its wording unless the marked words are nowhere else.
 - An unchanged block is followed anywhere if any of its lines appears just once in each capture.
-- Of several copies of a line, one is chosen only if it fits better than each of the others above or below, and no worse on the other side.
+- Of several copies of a line, one is chosen only if it fits better than each of the others above or below, and no worse on the other side. So in a run of lines that are all alike, a marker keeps its position if the run keeps its length.
 - In the rule for blocks, a copy's text is compared apart from spacing, and a blank line has no indentation. An *end* is a line with the text of the block's old last line. Of several that pass, the furthest that takes in no lines from elsewhere is suggested first. If the last line was itself edited or rewritten, the place that ends there stays first, so long as it passes. A blank line doesn't count as a rewriting.
 - In the rule for parts of a line, a word is a run of letters, digits and underscores, or one wide letter, so `run.sh` is two. Words are counted, so `ann ann` to `ann bob` loses one and gains one. Their order doesn't matter, and their capitals do, except in the names of months and weekdays.
 - A flagged marker has no number. It stays flagged through later captures, until it's placed or deleted. After a later capture, it's only offered places that have exactly its old text. It keeps its first 100 suggestions, and can be placed anywhere with the cursor.
@@ -32,5 +37,5 @@
 - The book is 32 to 1000 columns of text wide, and starts at 72. Six are kept for markers, and a longer line wraps with a ↪.
 - A figure's files are named after its first capture, whatever its later title or number. An export removes nothing, so a flagged or deleted figure's old files stay as they were.
 - Undo covers every change since the program started, reloads included.
-- Only one copy of the program can have a book open. An edit that something else makes to callouts.json meanwhile is overwritten by the next save.
+- Only one copy of the program can have a book open.
 - A save that fails is shown and tried again. If it still fails at the end, the book is printed and the exit code is 1.
