@@ -4,7 +4,6 @@
 - **Has a block changed if only its spacing has,** as when a listing goes from two spaces of indentation to four? We say no, as for a single line. So it follows, even if its last line is now indented differently from its first. In Python, that line may have left the block.
 - **Should a marker be flagged when its old row is still there, but another row now looks more like it?** If `eth0 UP` and `eth1 DOWN` become `eth0 DOWN` and `eth1 UP`, a box on `UP` moves to eth1, since words with digits don't count. It also moves within `read: ok write: failed` if those swap, and with a lone `FAILED` line that's now under another test. Flagging these would also flag rows that were only reordered.
 - **Has `500` changed if it's now part of `1,500` or `-500`?** We say no, since the line only gained something, so the box stays on those three digits. The alternative is to flag a marker whose text has gained a neighbor with no space between.
-- **What if callouts.json changes while the book is open,** as after a `git pull`? The next save overwrites it without a word. The alternative is to stop saving and warn, or to keep the other version beside it.
 - **Should an export remove the old files of a flagged or deleted figure?** They stay, with their old figure number, which another figure may now have. A new figure whose capture has a deleted one's name takes over its files. Removing them would break the manuscript's links.
 - **Should a book with a marker outside its capture open, with that marker flagged?** It's refused, and has to be mended by hand. An early version could save one, if a marked line ended in an Arabic number sign and a space.
 
@@ -17,6 +16,7 @@
 6. An exported figure is never wider than the book, and never lacks one of its callouts.
 7. My saved book is never damaged, or replaced because it couldn't be read.
 8. A marker never moves by itself to a place that README.md's rule for blocks, or its rule for parts of a line, forbids. It's flagged, and keeps its note.
+9. If callouts.json changed before a save began, neither that change nor my own work is lost.
 
 ## Other rules
 - A capture is a UTF-8 file inside the book's folder, and not in exported/. A link is followed if it stays inside. The book keeps its own copy of the text.
@@ -39,3 +39,5 @@
 - Undo covers every change since the program started, reloads included.
 - Only one copy of the program can have a book open.
 - A save that fails is shown and tried again. If it still fails at the end, the book is printed and the exit code is 1.
+- If callouts.json can't be read to tell whether it has changed, that's a save that fails. A folder or a pipe in its place is a change.
+- Once a run has written its conflict file, it saves over that without looking. After a conflict, Ctrl-C exits with 1 too.

@@ -5,7 +5,7 @@ import ./book { Book, Entry }
 import ./capture { Capture, Target }
 import ./cursor { Cursor, Motion }
 import ./figure { Callout, Figure, Mark, Shape, Side }
-import ./folder { Folder, export_folder }
+import ./folder { Folder, book_file, export_folder }
 import ./listing { Width, max_width, min_width }
 import ./page { Page }
 import ./picker { Picker }
@@ -115,6 +115,11 @@ pub fn App.save(edit self) {
   }
 
   (@is_saved, @save_problem) = (true, none)
+}
+
+pub fn App.conflict_warning(self) -> Text? {
+  if not @folder.has_conflict() { return none }
+  "{book_file} has changed, so your work goes to {@folder.save_file()}."
 }
 
 pub fn App.export(edit self) {

@@ -1,5 +1,5 @@
 // These tests run the real main on a simulated machine, and change callouts.json behind its back.
-import io
+import sim
 import tasks
 import extra/tui
 import server/scenarios { HostProcess, main_host, read_file, start_command, write_file }
@@ -34,7 +34,7 @@ fn with_open_book(titles: [Str], scene: fn(HostProcess)) {
   })
 }
 
-// Waits long enough for a save. Once the program has ended, the screen has its standard error.
+// Waits long enough for a save.
 fn screen_after(program: HostProcess, keys: Str) -> Text {
   program.type_text(keys)
   _ = tasks.sleep(1s)
@@ -43,8 +43,8 @@ fn screen_after(program: HostProcess, keys: Str) -> Text {
   pane.frame(0).text()
 }
 
-fn warns_of(screen: Str, path: Str) -> Bool {
-  screen.contains("callouts.json has changed") and screen.contains(path.trim_prefix("book/"))
+fn warns_of(text: Str, path: Str) -> Bool {
+  text.contains("callouts.json has changed") and text.contains(path.trim_prefix("book/"))
 }
 
 test "a pulled book is left alone, and the work is saved beside it" with scenarios {
@@ -55,10 +55,12 @@ test "a pulled book is left alone, and the work is saved beside it" with scenari
     expect read_file(book_path) == pulled
     expect titles_in(first_conflict) == ["a1", "b"] and warns_of(screen, first_conflict)
 
-    for keys in ["j", "\r", "l", escape, each("t2\rq", "t2\r\x03")] {
+    for keys in ["j", "\r", "l", escape] {
       expect warns_of(screen_after(program, keys), first_conflict)
     }
 
+    _ = screen_after(program, each("t2\rq", "t2\r\x03"))
+    expect warns_of(program.stderr(), first_conflict)
     expect program.exit_code() == 1 and read_file(book_path) == pulled
     expect titles_in(first_conflict) == ["a1", "b2"] and read_file(second_conflict) is none
   })
@@ -68,9 +70,9 @@ test "the last save notices a new callouts.json, and passes over a name in use" 
   with_open_book([], program => {
     write_file(first_conflict, "earlier work")
     write_file(book_path, "<<<<<<< HEAD")
-    screen = screen_after(program, "n\rq")
+    _ = screen_after(program, "n\rq")
     expect read_file(book_path) == "<<<<<<< HEAD" and read_file(first_conflict) == "earlier work"
-    expect titles_in(second_conflict) == ["a"] and warns_of(screen, second_conflict)
+    expect titles_in(second_conflict) == ["a"] and warns_of(program.stderr(), second_conflict)
     expect program.exit_code() == 1
   })
 }
@@ -93,5 +95,55 @@ test "with no change in the program, nothing is written" with scenarios {
     expect not screen_after(program, "\rlq").contains("changed")
     expect read_file(book_path) == "pulled" and read_file(first_conflict) is none
     expect program.exit_code() == 0
+  })
+}
+
+test "a conflict file opens as a book once it's renamed" with scenarios {
+  with_open_book(["a"], program => {
+    write_file(book_path, "pulled")
+    _ = screen_after(program, "t of mine\rq")
+    write_file(book_path, read_file(first_conflict) else panic("it wasn't saved"))
+    expect screen_after(start_command("book", has_terminal: true), "").contains("1. a of mine")
+  })
+}
+
+test "if the conflict file can't be saved either, the book is printed" with scenarios {
+  with_open_book(["a"], program => {
+    write_file(book_path, "pulled")
+    main_host().edit_disk(disk => disk.free_bytes = 0)
+    expect screen_after(program, "t1\r").contains("Not saved")
+    expect screen_after(program, "q")
+      .contains("can't save callouts.conflict-1.json, so it's printed")
+    expect program.stdout().contains(`"title": "a1"`)
+    expect program.exit_code() == 1 and read_file(book_path) == "pulled"
+  })
+}
+
+test "a save that a signal cut short isn't taken for an outside change" with scenarios {
+  with_open_book(["a"], program => {
+    is_pulled = each(false, true)
+    if is_pulled { write_file(book_path, "pulled") }
+
+    operation = each(1..=50)
+    (_, signaled) = sim.pause_at_file_operation(
+      operation,
+      1s,
+      () => screen_after(program, "t1\r"),
+      _ => {
+        program.signal(:term)
+        tasks.sleep(100ms)
+      },
+    )
+
+    if operation == 1 { expect signaled is not none }
+    if operation == 50 { expect signaled is none }  // So no operation was left out.
+    _ = program.wait_for_exit(10s)
+    (mine, next) = if is_pulled {
+      (first_conflict, second_conflict)
+    } else {
+      (book_path, first_conflict)
+    }
+
+    expect titles_in(mine) == ["a1"] and read_file(next) is none
   })
 }

@@ -10,24 +10,77 @@ import ./svg
 pub const book_file = "callouts.json"
 pub const export_folder = "exported"
 
-pub type Folder { path: Path }
+pub type Folder {
+  path: Path,
+  conflict: Int? = none,                   // the conflict file that saves go to, by its number
+  last_bytes: Frozen<List<u8>>? = none,    // what was last read from `save_file`, or written to it
+  failed_bytes: Frozen<List<u8>>? = none,  // what a save that failed may have left there
+}
 
 pub fn Folder.new(take path: Path) -> Folder { Folder { path } }
 
 // While this is held, another copy of the program can't open the book and save over our changes.
 pub fn Folder.lock(self) -> io.Lock { io.lock("{@path}/", wait: 200ms) }
 
-pub fn Folder.load(self) -> Book {
+pub fn Folder.load(edit self) -> Book {
   // Only a missing file counts as an empty book.
   claim if succeeds {
     saved.decode returned _ or io.read failed io.Error { reason: :missing, .. }
   }
 
   bytes = io.read("{@path}/{book_file}") catch io.Error { reason: :missing, .. } { return Book {} }
-  saved.decode(bytes)
+  book = saved.decode(bytes)
+  @last_bytes = Frozen.of(bytes)
+  book
 }
 
-pub fn Folder.save(self, book: Book) { io.save("{@path}/{book_file}", saved.encode(book)) }
+fn conflict_file(number: Int) -> Text { "callouts.conflict-{number}.json" }
+
+fn is_saved_book(name: Str) -> Bool {
+  digits = name.trim_suffix(".json").cut('-').1 else return name == book_file
+  digits.to_int() is some(number) and number > 0 and name == conflict_file(number)
+}
+
+// Once a save has found callouts.json changed from outside, this is true for the rest of the run.
+pub fn Folder.has_conflict(self) -> Bool { @conflict is not none }
+
+pub fn Folder.save_file(self) -> Text {
+  if @conflict is some(number) { conflict_file(number) } else { book_file }
+}
+
+fn Folder.save_path(self) -> Path {
+  if @conflict is some(number) { "{@path}/{conflict_file(number)}" } else { "{@path}/{book_file}" }
+}
+
+pub fn Folder.save(edit self, book: Book) {
+  bytes = Frozen.of(saved.encode(book).into_bytes())
+
+  // A save can fail after its bytes are in place, as when the folder can't be synced.
+  if @file_holds(@failed_bytes) { @last_bytes = @failed_bytes }
+  @failed_bytes = none
+  while @is_file_taken() { (@conflict, @last_bytes) = ((@conflict else 0) + 1, none) }
+
+  @failed_bytes = bytes
+  if @has_conflict() and @last_bytes is none {
+    io.save_new(@save_path(), bytes.value)
+  } else {
+    io.save(@save_path(), bytes.value)
+  }
+
+  (@last_bytes, @failed_bytes) = (bytes, none)
+}
+
+// Says whether `save_file` is someone else's. A conflict file is ours once we've written it.
+fn Folder.is_file_taken(self) -> Bool {
+  if @has_conflict() { return @last_bytes is none and io.exists(@save_path()) }
+  not @file_holds(@last_bytes) and io.stat(@save_path()) is not none
+}
+
+fn Folder.file_holds(self, expected: Frozen<List<u8>>?) -> Bool {
+  bytes = expected else return false
+  stat = io.stat(@save_path()) else return false
+  stat.kind is :file and stat.size == bytes.value.size and io.read(@save_path()) == bytes.value
+}
 
 pub type Refusal = outside | not_a_file | exported
 
@@ -54,7 +107,7 @@ pub fn Folder.complete(self, typed: Str) -> List<Text> {
 
   var found = List<Text>()
   for entry in io.list(@locate(parent.trim_suffix("/"))) {
-    is_hidden = entry.name == book_file or (entry.name.starts_with(".") and prefix.is_empty())
+    is_hidden = is_saved_book(entry.name) or (entry.name.starts_with(".") and prefix.is_empty())
     if is_hidden or not entry.name.starts_with(prefix) { continue }
     if entry.stat.kind is :file | :link { found.push("{parent}{entry.name}") }
     if entry.stat.kind is :folder { found.push("{parent}{entry.name}/") }

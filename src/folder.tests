@@ -1,4 +1,5 @@
 // Draws what may happen in a book's folder, and checks what's left there.
+import file_details
 import system { FakeDisk }
 import ./author { Author, escape, write }
 
@@ -88,4 +89,42 @@ test "a save that failed, however far it got, isn't taken for an outside change"
   mine = if is_pulled { "callouts.conflict-1.json" } else { book_file }
   expect conflict_files().all(name => name == mine)
   expect saved.decode(io.read("book/{mine}")) == author.app.book
+}
+
+test "any change is a conflict, and it lasts even if callouts.json is put back" {
+  var author = with_one_figure()
+  original = io.read_text("book/callouts.json")
+  io.remove("book/callouts.json")
+  if each(true, false) {
+    write(book_file, each("", original + "\n", original.replace("alpha", "gamma")))
+  } else {
+    io.make_folders("book/callouts.json")
+  }
+
+  retitle(edit author)
+  io.remove("book/callouts.json")
+  write(book_file, original)
+  retitle(edit author)
+  expect io.read_text("book/callouts.json") == original
+  expect saved.decode(io.read("book/callouts.conflict-1.json")) == author.app.book
+}
+
+test "the conflict file takes the first number that's free" {
+  var author = with_one_figure()
+  io.make_folders("book/callouts.conflict-1.json")
+  file_details.make_symlink("nowhere", "book/callouts.conflict-2.json")
+  for name in ["callouts.conflict-4.json", book_file] { write(name, "theirs") }
+  retitle(edit author)
+  expect saved.decode(io.read("book/callouts.conflict-3.json")) == author.app.book
+}
+
+test "conflict files aren't offered as captures" {
+  captures: List<Text> = ["callouts.conflict-1.txt", "callouts.conflict-notes.json", "run-1.json"]
+  for name in captures { write(name, "") }
+  for name in [book_file, "callouts.conflict-1.json", "callouts.conflict-12.json"] {
+    write(name, "")
+  }
+
+  expect Folder("book").complete("") == captures + ["v2/"]
+  expect Folder("book").complete("callouts.conflict-1.json").is_empty()
 }

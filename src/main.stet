@@ -39,9 +39,16 @@ fn run_on_screen(edit app: App) -> ui.Ending {
   ending
 }
 
+fn save_at_exit(edit app: App) {
+  app.save()
+  if app.conflict_warning() is some(warning) {
+    Log.line("callouts: {system.unquoted_line(warning)}")
+  }
+}
+
 fn main() -> u8 {
   options = cli.read<Options>("callouts") catch e { return cli.report(e) }
-  folder = Folder(options.folder.path())
+  var folder = Folder(options.folder.path())
   _lock = folder.lock() catch e {
     if e.reason is :busy {
       return io.report(1, "callouts: that book is already open somewhere else")
@@ -53,19 +60,20 @@ fn main() -> u8 {
   book = folder.load() catch e { return io.report(1, "callouts: can't read {book_file}: {e}") }
   var app = App(folder, book)
   ending = run_on_screen(edit app) catch e {
-    app.save()
+    save_at_exit(edit app)
     return io.report(1, "callouts: can't use the terminal: {e}")
   }
 
-  app.save()
+  save_at_exit(edit app)
   if app.save_problem is some(problem) {
     Console.print(saved.encode(app.book))
     return io.report(
       1,
-      "callouts: can't save {book_file}, so it's printed above: {system.unquoted_line(problem)}",
+      "callouts: can't save {app.folder.save_file()}, so it's printed above: {system.unquoted_line(problem)}",
     )
   }
 
+  if app.folder.has_conflict() { return 1 }
   match ending {
     :quit => 0
     :interrupted => 130  // as a shell reports Ctrl-C

@@ -68,6 +68,7 @@ fn title_bar(app: App, title: Str) {
 }
 
 fn status_bar(app: App, hints: Str) {
+  if app.conflict_warning() is some(warning) { ui.text(warning, style: alarming) }
   if app.save_problem is some(problem) { ui.text("Not saved: {problem}", style: alarming) }
   if app.message is some(message) {
     ui.text(
