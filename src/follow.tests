@@ -104,6 +104,26 @@ test "a flag doesn't say that the marked words changed when only their line did"
     == "line_changed (1:16 wrap)"
 }
 
+test "a marker is flagged if its text is now joined to more" {
+  expect words_go("sent 500 bytes", 0, "500", "sent 1,500 bytes") == "changed (0:5 1,500, 0:7 500)"
+  expect words_go("sent 500 bytes", 0, "500", "sent -500 bytes") == "changed (0:5 -500, 0:6 500)"
+  expect words_go("run --verify now", 0, "verify", "run --no-verify now")
+    == "changed (0:4 --no-verify, 0:9 verify)"
+  expect words_go("use --force here", 0, "--force", "use --force-all here")
+    == "changed (0:4 --force-all, 0:4 --force)"
+  expect words_go("forge 1.5.0 (stable)", 0, "1.5.0", "forge 1.5.0-rc1 (stable)")
+    == "changed (0:6 1.5.0-rc1, 0:6 1.5.0)"
+  expect words_go("wrote out.tar", 0, "out.tar", "wrote out.tar.gz")
+    == "changed (0:6 out.tar.gz, 0:6 out.tar)"
+}
+
+test "a marker follows if its neighbors changed, but it gained no joint" {
+  expect words_go(`"port": 8080`, 0, "8080", `"port": 8080,`) == "0:8 8080"
+  expect words_go("mode = fast", 0, "fast", `mode = "fast"`) == "0:8 fast"
+  expect words_go("web-7d9f8 Running", 0, "web", "web-55c6b Running") == "0:0 web"
+  expect words_go("7800,512,300", 0, "512", "7900,512,310") == "0:5 512"
+}
+
 test "words that are gone or doubled are flagged" {
   expect words_go("try it again", 0, "again", "try it/try it") == "vanished ()"
   expect words_go("a/warning/b", 1, "warning", "a/b") == "vanished ()"

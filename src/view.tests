@@ -274,6 +274,20 @@ test "a marker whose row was replaced holds up the export, until Enter accepts t
     and author.app.figure().callouts[0].target.first == 2
 }
 
+test "a box on part of a longer value is flagged, and follows again once it's put there by hand" {
+  var author = editing("sent 500 bytes")
+  author.press("wbsize\r")
+  reload = each("r\r", "{escape}R")
+  write("a.txt", "sent 1,500 bytes")
+  expect author.screen_after(reload).contains("1 to place")
+  expect author.screen_after("p").contains("“500” has changed. Suggestion 1 of 2.")
+
+  author.press("\t\r")
+  write("a.txt", "connected\nsent 1,500 bytes")
+  author.press(reload)
+  expect attached(author) == ["size: 500"] and author.app.figure().callouts[0].target.first == 1
+}
+
 test "a bracket that would swallow the next function is flagged, and Enter puts it on its own" {
   close = "fn close() \{\n  unlock();\n}"
   var author = editing("fn open() \{\n  lock();\n}\n\n{close}")
