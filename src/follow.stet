@@ -4,6 +4,7 @@ import ./capture { Capture, Span, Target }
 import ./cells
 import ./choice { is_clear_choice, is_landmark }
 import ./compare { Comparison, Counterpart }
+import ./joints
 import ./outline
 import ./tokens { Token }
 import ./wording
@@ -15,12 +16,14 @@ pub type Outcome = found(Target) | lost(reason: Reason, suggestions: List<Target
 
 // Says whether a marker may move by itself to a place that has its text.
 pub spec fn is_allowed(older: Capture, target: Target, newer: Capture, place: Target) -> Bool {
-  if target.span is none {
-    newer.text_at(place) == older.text_at(target)
+  was = target.span
+    else return newer.text_at(place) == older.text_at(target)
       or outline.keeps_outline(older.lines_of(target), newer.lines_of(place))
-  } else {
-    not wording.is_reworded(older.lines[target.first], newer.lines[place.first])
-  }
+
+  (before, after) = (older.lines[target.first], newer.lines[place.first])
+  not wording.is_reworded(before, after)
+    and place.span is some(now)
+    and not joints.has_more(before, was, after, now)
 }
 
 // For a block, this compares just the first and last lines.

@@ -136,3 +136,58 @@ test "a marker is stopped exactly when its line has both lost a word and gained 
     expect figure.callouts.map(callout => callout.target) == [place]
   }
 }
+
+// What can be joined to the left or the right of a word.
+table Affix  | left: Str    | right: Str   | joints: Int {
+  dash       | "7-"         | "-7"         | 1
+  dashes     | "7--"        | "--7"        | 2
+  dot        | "v1."        | ".v1"        | 1
+  comma      | "1,"         | ",000"       | 1
+  accented   | "1e\u{301}." | ".e\u{301}1" | 1
+  arabic     | "٣,"         | ",٣"         | 1
+  underscore | "1_2-"       | "-1_2"       | 1
+}
+
+// What ends a stretch. The joints beyond it don't count.
+table Stop          | left: Str | right: Str {
+  line_end          | ""        | ""
+  space             | "1-2 "    | " 1-2"
+  quote             | "-\""     | "\"-"
+  colon             | "-:"      | ":-"
+  full_stop         | "."       | "."
+  list_comma        | "1 ,"     | ", 1"
+  range             | "1.."     | "..1"
+  dot_by_underscore | "1_."     | "._1"
+}
+
+type Affixes = List<Affix> where it.size <= 2
+type Flank { affixes: Affixes, stop: Stop }
+
+fn Flank.joints(self) -> Int { @affixes.sum(affix => affix.joints) }
+
+// Returns a line with a needle in it, and all that's joined to the needle.
+fn joined_line(left: Flank, right: Flank) -> (Text, Text) {
+  stretch = left.affixes.map(affix => affix.left).join("")
+    + "needle"
+    + right.affixes.map(affix => affix.right).join("")
+  ("{left.stop.left}{stretch}{right.stop.right}", stretch)
+}
+
+test "a marker is stopped exactly when either side has gained a joint" (
+  was: (Flank, Flank),
+  now: (Flank, Flank),
+) {
+  (before, _) = joined_line(was.0, was.1)
+  (after, stretch) = joined_line(now.0, now.1)
+  marked = each("needle", " needle", "needle ")
+  if not before.contains(marked) { return }
+
+  figure = reload([before], 0, marked, [after])
+  place = find(figure.capture.value, 0, "needle")
+  if now.0.joints() > was.0.joints() or now.1.joints() > was.1.joints() {
+    expect figure.flags.map(flag => (flag.reason.name, flag.suggestions))
+      == [("changed", [find(figure.capture.value, 0, stretch), place])]
+  } else {
+    expect figure.callouts.map(callout => callout.target) == [place]
+  }
+}
