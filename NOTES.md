@@ -3,7 +3,6 @@
 ## Open questions about the spec
 - **Has a block changed if only its spacing has,** as when a listing goes from two spaces of indentation to four? We say no, as for a single line. So it follows, even if its last line is now indented differently from its first. In Python, that line may have left the block.
 - **Should a marker be flagged when its old row is still there, but another row now looks more like it?** If `eth0 UP` and `eth1 DOWN` become `eth0 DOWN` and `eth1 UP`, a box on `UP` moves to eth1, since words with digits don't count. It also moves within `read: ok write: failed` if those swap, and with a lone `FAILED` line that's now under another test. Flagging these would also flag rows that were only reordered.
-- **Has `500` changed if it's now part of `1,500` or `-500`?** We say no, since the line only gained something, so the box stays on those three digits. The alternative is to flag a marker whose text has gained a neighbor with no space between.
 - **Should an export remove the old files of a flagged or deleted figure?** They stay, with their old figure number, which another figure may now have. A new figure whose capture has a deleted one's name takes over its files. Removing them would break the manuscript's links.
 - **Should a book with a marker outside its capture open, with that marker flagged?** It's refused, and has to be mended by hand. An early version could save one, if a marked line ended in an Arabic number sign and a space.
 
@@ -17,6 +16,7 @@
 7. My saved book is never damaged, or replaced because it couldn't be read.
 8. A marker never moves by itself to a place that README.md's rule for blocks, or its rule for parts of a line, forbids. It's flagged, and keeps its note.
 9. If callouts.json changed before a save began, neither that change nor my own work is lost.
+10. A marker never follows by itself to a place with more joints on either side. It's flagged, and keeps its note.
 
 ## Other rules
 - A capture is a UTF-8 file inside the book's folder, and not in exported/. A link is followed if it stays inside. The book keeps its own copy of the text.
@@ -29,6 +29,7 @@
 - Of several copies of a line, one is chosen only if it fits better than each of the others above or below, and no worse on the other side. So in a run of lines that are all alike, a marker keeps its position if the run keeps its length.
 - In the rule for blocks, a copy's text is compared apart from spacing, and a blank line has no indentation. An *end* is a line with the text of the block's old last line. Of several that pass, the furthest that takes in no lines from elsewhere is suggested first. If the last line was itself edited or rewritten, the place that ends there stays first, so long as it passes. A blank line doesn't count as a rewriting.
 - In the rule for parts of a line, a word is a run of letters, digits and underscores, or one wide letter, so `run.sh` is two. Words are counted, so `ann ann` to `ann bob` loses one and gains one. Their order doesn't matter, and their capitals do, except in the names of months and weekdays.
+- In the rule for joints, letters and digits are those of any script, and a space at a marker's end isn't part of its text. A marker that another rule flags keeps that rule's reason and suggestions.
 - A flagged marker has no number. It stays flagged through later captures, until it's placed or deleted. After a later capture, it's only offered places that have exactly its old text. It keeps its first 100 suggestions, and can be placed anywhere with the cursor.
 - A fold follows its lines. If it moves past other lines, a repeated one stays folded by keeping its place beside a unique one. A fold takes in new ones in its middle. At its edges, it takes in only those that start with the same word as its own, or if they have no words, the same sign. Folds are shown open while a marker is being placed.
 - A note goes above, beside or below its target, and is shifted if something is in the way. With no room at the side, it goes below.

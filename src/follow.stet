@@ -110,9 +110,12 @@ pub fn follow(older: Capture, newer: Capture, comparison: Comparison, target: Ta
   // What find_lines says of a block depends on this.
   prove has_same_text(older, target, newer, place)
 
-  may_be_another_row = target.span is not none
-    and wording.has_traded_words(older.lines[target.first], newer.lines[place.first])
-  if may_be_another_row { :lost(:line_changed, [place]) } else { outcome }
+  (some(was), some(now)) = (target.span, place.span) else return outcome
+  (before, after) = (older.lines[target.first], newer.lines[place.first])
+  if wording.has_traded_words(before, after) { return :lost(:line_changed, [place]) }
+
+  stretch = joints.grown_stretch(before, was, after, now) else return outcome
+  :lost(:changed, [Target { ..place, span: stretch }, place])
 }
 
 // A block is known by its first and last lines, so it may grow or shrink between them.

@@ -124,6 +124,18 @@ test "a marker follows if its neighbors changed, but it gained no joint" {
   expect words_go("7800,512,300", 0, "512", "7900,512,310") == "0:5 512"
 }
 
+test "joints are counted for each side, through the rest of a word and wide letters" {
+  expect words_go("got 1-web now", 0, "web", "got web-1 now") == "changed (0:4 web-1, 0:4 web)"
+  expect words_go("x = unwrap(y)", 0, "wrap", "x = v.unwrap(y)")
+    == "changed (0:4 v.unwrap, 0:8 wrap)"
+  expect words_go("到 500 了", 0, "500", "到 500日本-語 了") == "changed (0:2 500日本-語, 0:2 500)"
+}
+
+test "a line that traded words is flagged for that, even if the marker gained a joint too" {
+  expect words_go("then run --verify now", 0, "verify", "then run --no-verify later")
+    == "line_changed (0:14 verify)"
+}
+
 test "words that are gone or doubled are flagged" {
   expect words_go("try it again", 0, "again", "try it/try it") == "vanished ()"
   expect words_go("a/warning/b", 1, "warning", "a/b") == "vanished ()"

@@ -182,7 +182,8 @@ test "a marker is stopped exactly when either side has gained a joint" (
   marked = each("needle", " needle", "needle ")
   if not before.contains(marked) { return }
 
-  figure = reload([before], 0, marked, [after])
+  // With no new line, the two captures could be the same, and then nothing is followed.
+  figure = reload([before], 0, marked, [after, ""])
   place = find(figure.capture.value, 0, "needle")
   if now.0.joints() > was.0.joints() or now.1.joints() > was.1.joints() {
     expect figure.flags.map(flag => (flag.reason.name, flag.suggestions))
