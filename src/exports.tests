@@ -29,3 +29,34 @@ test "an export warns of a deleted figure's files, and removes nothing" {
   undone = author.screen_after("ue")
   expect undone.contains("Exported 2 figures") and not undone.contains("no figure")
 }
+
+// These are in order of name.
+table Leftover   | path: Str       | is_counted: Bool {
+  longer_name    | "a-2.svg"       | true
+  backup         | "a.svg.bak"     | false
+  two_extensions | "a.svg.txt"     | true
+  deleted_image  | "b.svg"         | true
+  deleted_text   | "b.txt"         | true
+  no_dot         | "btxt"          | false
+  notes          | "notes.md"      | false
+  in_a_folder    | "old.svg/b.svg" | false
+  handmade       | "read me.txt"   | true
+}
+
+test "an export counts just the files of no figure, and names the first three" (
+  leftovers: List<Leftover>,
+  is_flagged: Bool,
+) {
+  var author = exported_book(["a"])
+  io.make_folders("book/exported/old.svg")
+  for file in leftovers { write("exported/{file.path}", "old") }
+  if is_flagged { write("a.txt", "gamma") }
+  author.press("Re")
+
+  message = author.app.message else panic("an export always says something")
+  strays = Leftover.all.filter(file => file.is_counted and leftovers.has(file))
+  expect message.is_warning == (is_flagged or strays.size > 0)
+  expect message.text.contains("{strays.size} file") == (strays.size > 0)
+  expect Leftover.all.filter(file => message.text.contains(file.path)) == strays.first_items(3)
+  for file in leftovers { expect Fs.files["book/exported/{file.path}"] == "old" }
+}
