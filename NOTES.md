@@ -3,7 +3,6 @@
 ## Open questions about the spec
 - **Has a block changed if only its spacing has,** as when a listing goes from two spaces of indentation to four? We say no, as for a single line. So it follows, even if its last line is now indented differently from its first. In Python, that line may have left the block.
 - **Should a marker be flagged when its old row is still there, but another row now looks more like it?** If `eth0 UP` and `eth1 DOWN` become `eth0 DOWN` and `eth1 UP`, a box on `UP` moves to eth1, since words with digits don't count. It also moves within `read: ok write: failed` if those swap, and with a lone `FAILED` line that's now under another test. Flagging these would also flag rows that were only reordered.
-- **Should an export remove the old files of a flagged or deleted figure?** They stay, with their old figure number, which another figure may now have. A new figure whose capture has a deleted one's name takes over its files. Removing them would break the manuscript's links.
 - **Should a book with a marker outside its capture open, with that marker flagged?** It's refused, and has to be mended by hand. An early version could save one, if a marked line ended in an Arabic number sign and a space.
 
 ## Rules that must always hold
@@ -36,7 +35,8 @@
 - Each callout has a short note in the figure, and may have a longer caption below it. Without one, the caption repeats the note.
 - A callout with no note and no caption is captioned with its target's first line that isn't blank.
 - The book is 32 to 1000 columns of text wide, and starts at 72. Six are kept for markers, and a longer line wraps with a ↪.
-- A figure's files are named after its first capture, whatever its later title or number. An export removes nothing, so a flagged or deleted figure's old files stay as they were.
+- A figure's files are named after its first capture, whatever its later title or number. A new figure may take over a deleted one's files.
+- Among the files that belong to no figure, a link counts and a folder doesn't.
 - Undo covers every change since the program started, reloads included.
 - Only one copy of the program can have a book open.
 - A save that fails is shown and tried again. If it still fails at the end, the book is printed and the exit code is 1.

@@ -125,11 +125,29 @@ pub fn App.conflict_warning(self) -> Text? {
 pub fn App.export(edit self) {
   held_back = @folder.export(@book) catch e { return @warn("The export didn't finish: {e}") }
   count = @book.entries.size - held_back.size
-  summary = "Exported {count.with_noun("figure", "figures")} to {export_folder}/."
-  if held_back.is_empty() { return @say(summary) }
+  var summary = "Exported {count.with_noun("figure", "figures")} to {export_folder}/."
+  if not held_back.is_empty() {
+    numbers = held_back.map(number => "{number}").join(", ")
+    summary.add(" Not updated, with flags still to place: figure {numbers}.")
+  }
 
-  numbers = held_back.map(number => "{number}").join(", ")
-  @warn("{summary} Not updated, with flags still to place: figure {numbers}.")
+  strays = @folder.stray_exports(@book) catch e {
+    return @warn("{summary}\nCan't look for leftover files: {e}")
+  }
+
+  if not strays.is_empty() { summary.add("\n{describe_strays(strays)}") }
+  if held_back.is_empty() and strays.is_empty() { @say(summary) } else { @warn(summary) }
+}
+
+fn describe_strays(names: [Text]) -> Text {
+  listed: Text = match names {
+    [only] => only
+    [first, second] => "{first} and {second}"
+    [first, second, third] => "{first}, {second} and {third}"
+    else => "{names[..3].join(", ")} and {names.size - 3} more"
+  }
+
+  "{names.size.with_noun("file belongs", "files belong")} to no figure: {listed}."
 }
 
 pub fn App.select(edit self, index: Int) {

@@ -60,3 +60,10 @@ test "an export counts just the files of no figure, and names the first three" (
   expect Leftover.all.filter(file => message.text.contains(file.path)) == strays.first_items(3)
   for file in leftovers { expect Fs.files["book/exported/{file.path}"] == "old" }
 }
+
+test "a leftover file's name can't send commands to the terminal" {
+  var author = exported_book([])
+  write("exported/\x1b[2J.txt", "old")
+  screen = author.screen_after("e")
+  expect screen.contains("1 file belongs to no figure") and not screen.contains(escape)
+}

@@ -155,3 +155,15 @@ pub fn Folder.export(self, book: Book) -> List<Int> {
 
   held_back
 }
+
+// Returns the .svg and .txt files among the exports that belong to no figure, in order of name.
+pub fn Folder.stray_exports(self, book: Book) -> List<Text> {
+  figures = Set.of(book.entries.map(entry => "{entry.name}"))
+  var strays = List<Text>()
+  for file in io.list("{@path}/{export_folder}") {
+    (stem, some("svg" | "txt")) = file.name.cut_last('.') else continue
+    if file.stat.kind is :file | :link and not figures.has(stem) { strays.push(file.name) }
+  }
+
+  strays
+}
