@@ -1,9 +1,7 @@
 # Notes
 
 ## Open questions about the spec
-- **Has a block changed if only its spacing has,** as when a listing goes from two spaces of indentation to four? We say no, as for a single line. So it follows, even if its last line is now indented differently from its first. In Python, that line may have left the block.
-- **Should a marker be flagged when its old row is still there, but another row now looks more like it?** If `eth0 UP` and `eth1 DOWN` become `eth0 DOWN` and `eth1 UP`, a box on `UP` moves to eth1, since words with digits don't count. It also moves within `read: ok write: failed` if those swap, and with a lone `FAILED` line that's now under another test. Flagging these would also flag rows that were only reordered.
-- **Should a book with a marker outside its capture open, with that marker flagged?** It's refused, and has to be mended by hand. An early version could save one, if a marked line ended in an Arabic number sign and a space.
+- **Is it a conflict if callouts.json can't be read, so that there's no telling whether it has changed?** We say that it's a save that fails: it's shown and tried again, and the book is printed at the end. The alternative is to go to a conflict file, but then one passing disk error would start a conflict.
 
 ## Rules that must always hold
 1. A marker only ever moves by itself onto the text that I marked. If that has vanished or become ambiguous, it's flagged for me to place.
@@ -38,7 +36,8 @@
 - A figure's files are named after its first capture, whatever its later title or number. A new figure may take over a deleted one's files.
 - Among the files that belong to no figure, a link counts and a folder doesn't.
 - Undo covers every change since the program started, reloads included.
+- A book with a marker outside its capture is refused.
 - Only one copy of the program can have a book open.
 - A save that fails is shown and tried again. If it still fails at the end, the book is printed and the exit code is 1.
-- If callouts.json can't be read to tell whether it has changed, that's a save that fails. A folder or a pipe in its place is a change.
+- A folder or a pipe in the place of callouts.json counts as an outside change.
 - Once a run has written its conflict file, it saves over that without looking. After a conflict, Ctrl-C exits with 1 too.
