@@ -1,25 +1,27 @@
 # Notes
 
 ## Open questions about the spec
-- **Is it a conflict if callouts.json can't be read, so that there's no telling whether it has changed?** We say that it's a save that fails: it's shown and tried again, and the book is printed at the end. The alternative is to go to a conflict file, but then one passing disk error would start a conflict.
+- **Should a neighbor whose month or weekday has changed still help a live marker choose among matching rows?** We say no, since neighbors decide "as they do for copies today", and today only their words with digits may differ. So in a run of matching rows that all go from `Mar` to `Sep`, a marker on an inner row is flagged. The alternative flags less, but gives live markers a rule for neighbors of their own.
 
 ## Rules that must always hold
-1. A marker only ever moves by itself onto the text that I marked. If that has vanished or become ambiguous, it's flagged for me to place.
+1. An ordinary marker only ever moves by itself onto the text that I marked. If that has vanished or become ambiguous, it's flagged for me to place.
 2. Loading a newer capture never loses a note.
 3. A note never covers the captured text, or another note.
 4. A fold never hides a target.
 5. Callout numbers run from 1 without gaps, in reading order, and match their captions.
 6. An exported figure is never wider than the book, and never lacks one of its callouts.
 7. My saved book is never damaged, or replaced because it couldn't be read.
-8. A marker never moves by itself to a place that README.md's rule for blocks, or its rule for parts of a line, forbids. It's flagged, and keeps its note.
+8. An ordinary marker never moves by itself to a place that README.md's rule for blocks, or its rule for parts of a line, forbids. It's flagged, and keeps its note.
 9. If callouts.json changed before a save began, neither that change nor my own work is lost.
 10. A marker never follows by itself to a place with more joints on either side. It's flagged, and keeps its note.
+11. A live marker moves by itself only where an ordinary one may, or to the same position in lines that match its own.
+12. A live callout whose text differs from what I last confirmed is always listed.
 
 ## Other rules
 - A capture is a UTF-8 file inside the book's folder, and not in exported/. A link is followed if it stays inside. The book keeps its own copy of the text.
 - Colors and other escape sequences are dropped, tabs stop every 8 columns, and a line that was written over shows as it ended. The cursor's moves and erasures within a line are followed, as on a screen of 1000 columns, and its moves between lines are ignored.
 - A target is a part of one line, or whole lines. Blank space can't be marked.
-- A target whose own text changes, as when a boxed `1.4.0` becomes `1.5.0`, is flagged, with the new text offered as its place.
+- An ordinary marker whose own text changes, as when a boxed `1.4.0` becomes `1.5.0`, is flagged, with the new text offered as its place.
 - In a line that has changed in more than its numbers, a marked number or sign is known by the words on each side of it.
 - An unchanged line is followed anywhere. An edited one has to stay among its old neighbors, and keep half of its wording unless the marked words are nowhere else.
 - An unchanged block is followed anywhere if any of its lines appears just once in each capture.
@@ -27,7 +29,12 @@
 - In the rule for blocks, a copy's text is compared apart from spacing, and a blank line has no indentation. An *end* is a line with the text of the block's old last line. Of several that pass, the furthest that takes in no lines from elsewhere is suggested first. If the last line was itself edited or rewritten, the place that ends there stays first, so long as it passes. A blank line doesn't count as a rewriting.
 - In the rule for parts of a line, a word is a run of letters, digits and underscores, or one wide letter, so `run.sh` is two. Words are counted, so `ann ann` to `ann bob` loses one and gains one. Their order doesn't matter, and their capitals do, except in the names of months and weekdays.
 - In the rule for joints, letters and digits are those of any script, and a space at a marker's end isn't part of its text. A marker that another rule flags keeps that rule's reason and suggestions.
-- A flagged marker has no number. It stays flagged through later captures, until it's placed or deleted. After a later capture, it's only offered places that have exactly its old text. It keeps its first 100 suggestions, and can be placed anywhere with the cursor.
+- For a live marker, a month's or weekday's name is English, whole or in three letters, in any capitals. A block's neighbors are the lines above its first and below its last.
+- A note spells out a value if one of its words is exactly that value, capitals included. So `4-way` and `4.` spell out `4`, and `may` doesn't spell out `May`. Such a flag has the new place as its only suggestion.
+- While a live flag is being placed, its `{value}` shows the text that's lit, or else its old text. `~` also puts down a callout that's being moved, and makes it live.
+- A live callout's text is as confirmed if it has the same words and signs, so `a=1` to `a = 1` isn't listed. Editing or shifting its note, or changing its shape, confirms nothing.
+- `C` stays open when its list is empty. It shows the caption of a callout with no note, and at most 200 columns of each text, from near where they first differ. An `r` or `e` that fails says only why, with no count.
+- A flagged marker, live or not, has no number. It stays flagged through later captures, until it's placed or deleted. After a later capture, it's only offered places that have exactly its old text. It keeps its first 100 suggestions, and can be placed anywhere with the cursor.
 - A fold follows its lines. If it moves past other lines, a repeated one stays folded by keeping its place beside a unique one. A fold takes in new ones in its middle. At its edges, it takes in only those that start with the same word as its own, or if they have no words, the same sign. Folds are shown open while a marker is being placed.
 - A note goes above, beside or below its target, and is shifted if something is in the way. With no room at the side, it goes below.
 - Each callout has a short note in the figure, and may have a longer caption below it. Without one, the caption repeats the note.
@@ -38,6 +45,6 @@
 - Undo covers every change since the program started, reloads included.
 - A book with a marker outside its capture is refused.
 - Only one copy of the program can have a book open.
-- A save that fails is shown and tried again. If it still fails at the end, the book is printed and the exit code is 1.
+- A save fails if callouts.json can't be read to compare it. A save that fails is shown and tried again. If it still fails at the end, the book is printed and the exit code is 1.
 - A folder or a pipe in the place of callouts.json counts as an outside change.
 - Once a run has written its conflict file, it saves over that without looking. After a conflict, Ctrl-C exits with 1 too.
