@@ -97,6 +97,15 @@ pub fn App.next_shape(edit self) {
   @change_mark(index, mark => mark.shape = Shape.all[(Int(mark.shape) + 1) % Shape.all.size])
 }
 
+pub fn App.toggle_live(edit self) {
+  index = @need_callout() else return
+  if @figure().callouts[index].mark.is_live() {
+    @change_mark(index, mark => mark.confirmed = none)
+  } else {
+    @change_figure(figure => figure.confirm(index))
+  }
+}
+
 // Moves the note between above, beside and below its target.
 pub fn App.lower_note(edit self, step: Int) {
   index = @need_callout() else return

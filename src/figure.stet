@@ -11,8 +11,12 @@ pub data Mark {
   note: Text = "",
   caption: Text = "",
   side: Side = :right,
-  shift: i16 = 0,  // how many columns she moved the note to the right
+  shift: i16 = 0,                 // how many columns she moved the note to the right
+  confirmed: List<Text>? = none,  // the text that she last confirmed, which only a live mark has
 }
+
+// A *live* marker expects its text to change with each release.
+pub fn Mark.is_live(self) -> Bool { @confirmed is not none }
 
 pub data Callout { target: Target, mark: Mark }
 pub data Caption { number: Int, text: Text }
@@ -100,6 +104,13 @@ pub fn Figure.set_mark(edit self, index: Size, take mark: Mark) {
   require index < @callouts.size
 
   @callouts[index].mark = mark
+}
+
+// Makes a callout live, if it isn't yet, and remembers the text that it's on.
+pub fn Figure.confirm(edit self, index: Size) {
+  require index < @callouts.size
+
+  @callouts[index].mark.confirmed = @capture.quote(@callouts[index].target)
 }
 
 pub fn Figure.add_flag(edit self, take flag: Flag) {

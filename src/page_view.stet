@@ -1,12 +1,18 @@
-// Shows the selected figure as it will be exported, in color, with the cursor if it's open.
+// Shows the selected figure as it will be exported, in color, with the cursor if it's open. Only
+// here do live callouts look different.
 import extra/tui { Frame, Style }
 import ./app { App }
 import ./drawing
+import ./figure { Callout }
 import ./geometry { Rect }
 import ./listing
 import ./page { Page, indent }
 
 const faint = Style { dim: true }
+
+// This goes just before a live callout's number, in its note and in its caption.
+const live_sign = "~"
+const live_style = Style { color: :magenta, bold: true }
 
 fn callout_style(is_current: Bool) -> Style {
   if is_current { Style { color: :yellow, bold: true } } else { Style { color: :cyan } }
@@ -33,6 +39,7 @@ pub fn draw(edit frame: Frame, app: App) {
 
   draw_listing(edit frame, page, window, highlights(app, page, window, current), current)
   draw_captions(edit frame, page, window, current)
+  draw_live_signs(edit frame, page, window, app.figure().callouts)
   for at in 0..frame.rows { frame.put(page.layout.sheet.width - left, at, "┊", faint) }
   if app.is_editing and row >= top { frame.cursor = (column - left, row - top) }
 }
@@ -81,5 +88,28 @@ fn draw_captions(edit frame: Frame, page: Page, window: Rect, current: Int?) {
 
   for at, (text, style) in rows {
     frame.put(indent - window.left, page.layout.sheet.height + 1 + at - window.top, text, style)
+  }
+}
+
+// The column to the left of a note never has text in it.
+fn draw_live_signs(edit frame: Frame, page: Page, window: Rect, callouts: [Callout]) {
+  for piece in page.layout.sheet.pieces {
+    if piece.role is :note(at) and callouts[at].mark.is_live() {
+      frame.put(
+        piece.area.left - 1 - window.left,
+        piece.area.top - window.top,
+        live_sign,
+        live_style,
+      )
+    }
+  }
+
+  var row = page.layout.sheet.height + 1 + page.heading.size
+  for at, caption in page.captions {
+    if callouts[at].mark.is_live() {
+      frame.put(indent - 1 - window.left, row - window.top, live_sign, live_style)
+    }
+
+    row += caption.size
   }
 }

@@ -105,19 +105,23 @@ pub fn App.highlighted(self) -> Target? {
   }
 }
 
-pub fn App.put_down(edit self) {
+pub fn App.put_down(edit self, makes_live: Bool = false) {
   target = @highlighted() else return @warn("Move to a word, or select some text, first.")
   placing = @placing.take() else return
 
   var placed = 0
-  @change_figure(figure => match placing.subject {
-    // allow(slow-guard): it checks one line, once for each key
-    :flag(index) => placed = figure.place_flag(index, target)
-    :callout(index) => {
-      mark = figure.callouts[index].mark
-      figure.remove(index)
-      placed = figure.add(Callout { target, mark })
+  @change_figure(figure => {
+    match placing.subject {
+      // allow(slow-guard): it checks one line, once for each key
+      :flag(index) => placed = figure.place_flag(index, target)
+      :callout(index) => {
+        mark = figure.callouts[index].mark
+        figure.remove(index)
+        placed = figure.add(Callout { target, mark })
+      }
     }
+
+    if makes_live or figure.callouts[placed].mark.is_live() { figure.confirm(placed) }
   })
 
   @cursor = Cursor.on_callout(@figure(), placed)

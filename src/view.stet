@@ -30,12 +30,13 @@ const key_help = """
   K J           note above/beside/below  =      set the book's width
   H L           note left, or right      u U    undo, redo
   s             change its shape         q      quit (it saves as you work)
-  m             move it to other text
-  d             delete it
+  m d           move it, or delete it
+  ~             make it live/ordinary
 
   PLACING A FLAGGED MARKER
   Tab           next suggestion          Enter  put it on what's lit
   p             skip to the next flag    d      delete the marker
+                                         ~      put it there, make it live
   """
 
 pub fn show(edit app: App) {
@@ -179,7 +180,7 @@ fn flag_banner(app: App) {
         style: alarming,
       )
       ui.label(
-        "  {flag.mark.shape.name}: {if flag.mark.note.is_empty() { flag.mark.caption } else { flag.mark.note }}"
+        "  {if flag.mark.is_live() { "live " } else { "" }}{flag.mark.shape.name}: {if flag.mark.note.is_empty() { flag.mark.caption } else { flag.mark.note }}"
       )
     }
   }
@@ -187,6 +188,7 @@ fn flag_banner(app: App) {
 
 fn placing_keys(edit app: App) {
   if ui.is_pressed(:enter) { app.put_down() }
+  if typed('~') { app.put_down(makes_live: true) }
   if ui.is_pressed(:tab) { app.step_suggestion(1) }
   if ui.is_pressed(:tab, mods: :shift) { app.step_suggestion(-1) }
   if typed('p') { app.next_flag() }
@@ -195,13 +197,13 @@ fn placing_keys(edit app: App) {
 
 fn figure_hints(app: App) -> Str {
   if app.placing?.subject is some(:flag(_)) {
-    "Enter place  Tab next suggestion  v select  p skip  d delete  Esc later"
+    "Enter place  ~ live  Tab next suggestion  v select  p skip  d delete  Esc later"
   } else if app.placing is not none {
     "Enter place  v select  V select lines  Esc cancel"
   } else if app.cursor.selection(app.figure()) is not none {
     "b box  a arrow  [ bracket  f fold  w next word  Esc cancel"
   } else if app.cursor.callout(app.figure()) is not none {
-    "n note  c caption  HJKL move note  s shape  d delete  Tab next  ? keys"
+    "n note  c caption  HJKL move note  s shape  ~ live  d delete  Tab next  ? keys"
   } else {
     "v select  b box  a arrow  [ bracket  f fold  r reload  Esc book  ? keys"
   }
@@ -214,6 +216,7 @@ fn callout_keys(edit app: App) {
   if typed('n', :enter) { app.edit_note() }
   if typed('c') { app.edit_caption() }
   if typed('s') { app.next_shape() }
+  if typed('~') { app.toggle_live() }
   if typed('d', :delete) { app.delete_callout() }
   if typed('H') { app.shift_note(-note_step) }
   if typed('L') { app.shift_note(note_step) }
@@ -253,7 +256,7 @@ fn dialog(edit app: App) {
       is_submitted = ui.text_input("answer", edit answer, max_rows: 5)
       is_canceled = ui.is_pressed(:escape)
     })
-    :help => ui.dialog("help", "Keys (Esc closes)", width: :fixed(78), height: :fixed(23), () => {
+    :help => ui.dialog("help", "Keys (Esc closes)", width: :fixed(78), height: :fixed(24), () => {
       ui.scroll("keys", () => for line in key_help.lines() { ui.label(line) })
       is_canceled = typed('?', :escape) or typed('q')
     })
