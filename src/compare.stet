@@ -182,7 +182,14 @@ fn scores(from: Version, line: Int, to: Version, candidates: [Int], step: Int) -
 }
 
 // Returns the candidate whose surroundings fit best, along with all that it doesn't clearly beat.
-fn best_fitting(from: Version, line: Int, to: Version, candidates: [Int]) -> List<Int> {
+// Blocks are given by their first lines, and `extra_lines` counts the rest.
+fn best_fitting(
+  from: Version,
+  line: Int,
+  to: Version,
+  candidates: [Int],
+  extra_lines: Int,
+) -> List<Int> {
   claim if candidates.size == 1 { result == candidates }
   claim if result is [chosen] {
     candidates.has(chosen)
@@ -191,7 +198,8 @@ fn best_fitting(from: Version, line: Int, to: Version, candidates: [Int]) -> Lis
 
   if candidates.size <= 1 { return candidates }
 
-  (above, below) = (scores(from, line, to, candidates, -1), scores(from, line, to, candidates, 1))
+  above = scores(from, line, to, candidates, -1)
+  below = scores(from, line + extra_lines, to, candidates.map(first => first + extra_lines), 1)
   fits = List.filled_by(
     candidates.size,
     at => (candidates[at], Fit { above: above[at], below: below[at] }),
@@ -307,17 +315,18 @@ pub fn Comparison.takes_in_others(self, was: Target, now: Target) -> Bool {
   })
 }
 
-// Two lines are counterparts only if each is the clear choice for the other.
-fn Comparison.choose(
+// Two lines, or two blocks, are counterparts only if each is the clear choice for the other.
+pub fn Comparison.choose(
   self,
   line: Int,
   candidates: [Int],
+  extra_lines: Int = 0,
   rivals: fn(Int) -> List<Int>,
 ) -> Counterpart {
-  best = best_fitting(@older, line, @newer, candidates)
+  best = best_fitting(@older, line, @newer, candidates, extra_lines)
   [chosen] = best else return if best.is_empty() { :gone } else { :several(best) }
 
-  claimants = best_fitting(@newer, chosen, @older, rivals(chosen))
+  claimants = best_fitting(@newer, chosen, @older, rivals(chosen), extra_lines)
   if not claimants.has(line) { return :gone }
   if claimants.size == 1 { :one(chosen) } else { :several(best) }
 }

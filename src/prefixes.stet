@@ -2,7 +2,7 @@
 // turn would take quadratic time on a log whose lines are all alike.
 
 // These two lists agree for exactly `size` items, from these places on.
-pub spec fn agree_for(a: [[u8]], in_a: Int, b: [[u8]], in_b: Int, size: Int) -> Bool {
+pub spec fn agree_for<T: Exact>(a: [T], in_a: Int, b: [T], in_b: Int, size: Int) -> Bool {
   0 <= size
     and 0 <= in_a <= a.size - size
     and 0 <= in_b <= b.size - size
@@ -11,7 +11,7 @@ pub spec fn agree_for(a: [[u8]], in_a: Int, b: [[u8]], in_b: Int, size: Int) -> 
 }
 
 // For each place in `items`, and for its end, counts how many from there on match `wanted`.
-pub fn match_sizes(wanted: [Str], items: [Str]) -> List<Int> {
+pub fn match_sizes<T: Equal + Copy>(wanted: [T], items: [T]) -> List<Int> {
   claim result.size == items.size + 1
   claim every at, size in result { agree_for(wanted, 0, items, at, size) }
 
@@ -21,7 +21,7 @@ pub fn match_sizes(wanted: [Str], items: [Str]) -> List<Int> {
 
 // This is the Z algorithm. `items[left..right]` is the match that has reached furthest, and since
 // it's a copy of the start, what's known of the start is known inside it too.
-fn repeats_of_start(items: [Str]) -> List<Int> {
+fn repeats_of_start<T: Equal + Copy>(items: [T]) -> List<Int> {
   claim result.size == items.size + 1
   claim every at, size in result { agree_for(items, 0, items, at, size) }
 

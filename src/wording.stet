@@ -75,6 +75,9 @@ fn is_lasting(token: Token) -> Bool {
     and not date_names.has(token.text.lower_ascii())
 }
 
+// A *value* is a word with a digit, or a month's or weekday's name.
+pub fn is_value(token: Token) -> Bool { token.is_word() and not is_lasting(token) }
+
 test has_traded_words {
   "ann ann", "ann bob"                          => true
   "from a to b", "to b from a"                  => false
