@@ -15,6 +15,8 @@ pub fn Target.in_line(line: Int, start: Int, end: Int) -> Target {
 
 pub fn Target.start(self) -> Int { @span?.start else 0 }
 
+pub fn Target.whole_lines(self) -> Target { Target { first: @first, last: @last } }
+
 pub fn Target.covers(self, line: Int, cell: Int) -> Bool {
   @first <= line <= @last
     and (if @span is some(span) { span.start <= cell < span.end } else { true })

@@ -1,10 +1,13 @@
 // Follows a target from one capture to the next.
+part live
+
 import diff
 import ./capture { Capture, Span, Target }
 import ./cells
 import ./choice { is_clear_choice, is_landmark }
 import ./compare { Comparison, Counterpart }
 import ./joints
+import ./matching { Matcher }
 import ./outline
 import ./tokens { Token }
 import ./wording

@@ -2,6 +2,8 @@
 import io
 import system { FakeDisk }
 import ./author { Author, escape, write }
+import ./capture { Capture }
+import ./samples { find }
 
 with Fs, Disk, FileInfo, FileControl = FakeDisk.new()
 
@@ -65,4 +67,86 @@ test "~ leaves a flag as it is, if nothing is lit" {
   expect author.screen_after("p~").contains("Move to a word")
   author.press(escape)
   expect author.app.figure().flags.map(flag => flag.mark.is_live()) == [false]
+}
+
+test "a live box follows its value, until it's made ordinary again" {
+  var author = marking("forge 1.4.0 (stable)", "wb\r~")
+  write("a.txt", "hello\nforge 1.15.2 (stable)")
+  author.press(each("r\r", "{escape}R\r"))
+  expect author.marked() == ["~1.15.2"]
+
+  author.press("\t~")
+  expect author.load("forge 1.16.0 (stable)").contains("1 to place")
+}
+
+// Puts a live box on some text.
+fn boxing(before: Str, line: Int, text: Str, note: Str = "") -> Author {
+  start = find(Capture(before), line, text).start()
+  keys = "j".repeat(line) + "l".repeat(start) + "v" + "l".repeat(text.char_count() - 1)
+  marking(before, "{keys}b{note}\r~")
+}
+
+// Returns the line and text that the one marker is on after a release, or why it was flagged.
+fn Author.outcome(edit self, after: Str) -> Text {
+  _ = @load(after)
+  if @app.figure().flags is [flag] { return flag.reason.name }
+  "{@app.figure().callouts[0].target.first}:{@marked()[0]}"
+}
+
+fn box_goes(before: Str, line: Int, text: Str, after: Str, note: Str = "") -> Text {
+  var author = boxing(before, line, text, note)
+  author.outcome(after)
+}
+
+fn bracket_goes(before: Str, after: Str, note: Str = "") -> Text {
+  var author = marking(before, "VG[{note}\r~")
+  author.outcome(after)
+}
+
+test "a live marker goes to the words in the same position" {
+  (before, after) = ("ann 30412 Mar  1 10:00 forge", "ann 977 Sep 14 11:00 forge")
+  expect box_goes(before, 0, "30412", after) == "0:~977"
+  expect box_goes(before, 0, "Mar  1 10:00", after) == "0:~Sep 14 11:00"
+  expect box_goes("3 passed, 1 failed", 0, "3", "5 passed, 3 failed") == "0:~5"
+  expect bracket_goes("real 0m2.104s\nuser 0m6.020s", "real 0m1.870s\nuser 0m5.411s")
+    == "0:~real 0m1.870s / user 0m5.411s"
+}
+
+test "a live box that can't follow is flagged, and is still live once it's placed" {
+  (before, line, text, after) = each(
+    ("HTTP/1.1 200 OK", 0, "200", "HTTP/1.1 404 Not Found"),
+    ("sent 640 bytes", 0, "640", "sent 1,024 bytes"),
+    ("took 0.38s", 0, "0.38", "took 0.41s"),
+    ("start\ntook 5 s\ndone", 1, "5", "start\ntook 6 s\ntook 7 s\ndone"),
+  )
+  var author = boxing(before, line, text)
+  expect author.load(after).contains("1 to place")
+  author.press("p\r")
+  expect author.app.figure().callouts.map(callout => callout.mark.is_live()) == [true]
+}
+
+test "neighbors choose among matching lines, unless a live marker's own is unchanged" {
+  ports = "[server]\nport = 80\n[cache]\nport = 6379"
+  expect box_goes(ports, 1, "80", "[server]\nport = 8080\n[cache]\nport = 6380") == "1:~8080"
+  expect box_goes(ports, 1, "80", "[cache]\nport = 6380") == "changed"
+
+  pings = "seq=1 time=4\nseq=2 time=5\nseq=3 time=6"
+  expect box_goes(pings, 1, "5", "seq=1 time=5\nseq=2 time=7\nseq=3 time=9") == "1:~7"
+  expect box_goes("node1 Ready 5m\nnode2 Ready 7m", 0, "5m", "node2 Ready 7m\nnode1 Ready 5m")
+    == "1:~5m"
+}
+
+test "a live marker may have part of a word, so long as that word is the same" {
+  expect box_goes("forge v2 took 5", 0, "2 took 5", "forge v2 took 60") == "0:~2 took 60"
+  expect box_goes("forge v2 took 5", 0, "2 took 5", "forge v3 took 60") == "changed"
+}
+
+test "a live marker doesn't gain a joint, even in a line that matches" {
+  expect box_goes("delta - 5", 0, "5", "delta -6") == "changed"
+  expect box_goes("sizes 1, 500", 0, "500", "sizes 1,600") == "changed"
+}
+
+test "with no matching line, a live marker follows as an ordinary one does" {
+  expect box_goes("on port 8080", 0, "8080", "on port 8080 with TLS") == "0:~8080"
+  expect bracket_goes("f\na\nend", "f\na\nb\nend") == "0:~f / a / b / end"
 }

@@ -4,6 +4,7 @@ import ./compare { Comparison }
 import ./figure { Callout, Figure, Flag, Mark }
 import ./follow
 import ./folds
+import ./matching { Matcher }
 
 spec fn count_of(figure: Figure, mark: Mark) -> Int {
   figure.callouts.count(each => each.mark == mark) + figure.flags.count(each => each.mark == mark)
@@ -73,6 +74,8 @@ pub fn update(older: Figure, newer: Capture) -> Figure {
   }
 
   comparison = Comparison(before, newer)
+  has_live_marker = older.callouts.any(callout => callout.mark.is_live())
+  matcher: Matcher? = if has_live_marker { Matcher(before, newer) } else { none }
   for at, callout in older.callouts {
     invariant every mark: Mark {
       count_of(figure, mark)
@@ -86,7 +89,13 @@ pub fn update(older: Figure, newer: Capture) -> Figure {
 
     invariant not figure.folded.has(true)
 
-    match follow.follow(before, newer, comparison, callout.target) {
+    outcome = if callout.mark.is_live() and matcher is some(forms) {
+      follow.follow_live(before, newer, comparison, forms, callout.target)
+    } else {
+      follow.follow(before, newer, comparison, callout.target)
+    }
+
+    match outcome {
       :found(target) => _ = figure.add(Callout { target, mark: callout.mark })
       // allow(slow-guard): checking the suggestions costs less than finding them
       :lost(reason, suggestions) => figure.add_flag(Flag {

@@ -1,0 +1,42 @@
+// Follows a live marker, whose values may have changed.
+part of follow
+
+// Takes the first of README.md's three steps that applies.
+pub fn follow_live(
+  older: Capture,
+  newer: Capture,
+  comparison: Comparison,
+  matcher: Matcher,
+  target: Target,
+) -> Outcome {
+  proved require comparison.is_between(older, newer)
+
+  ordinary = follow(older, newer, comparison, target)
+  if ordinary is :found(place)
+      and newer.quote(place.whole_lines()) == older.quote(target.whole_lines()) {
+    return ordinary
+  }
+
+  first = matcher.find(comparison, target) else return ordinary
+  matched = same_position(older, target, newer, first) else return ordinary
+  :found(matched)
+}
+
+// Returns a target's place in the matching lines that start at `first`, unless a rule forbids it.
+fn same_position(older: Capture, target: Target, newer: Capture, first: Int) -> Target? {
+  was = target.span else return Target { first, last: first + target.last - target.first }
+  (phrase, all) = (Phrase(older, target.first, was), tokens.split(newer.lines[first]))
+  if phrase.words().is_empty() or phrase.has_part_of_a_change(all) { return none }
+
+  place = phrase.placed(first, all, phrase.first)
+  now = place.span else panic("a phrase is on part of a line")
+  stretch = joints.grown_stretch(older.lines[target.first], was, newer.lines[first], now)
+  if stretch is none { place } else { none }
+}
+
+// Says whether the phrase has only part of a value that's different in a matching line.
+fn Phrase.has_part_of_a_change(self, all: [Token]) -> Bool {
+  (head, tail) = (@tokens[@first], @tokens[@end - 1])
+  (head.start < @span.start and all[@first].text != head.text)
+    or (@span.end < tail.end and all[@end - 1].text != tail.text)
+}
