@@ -15,6 +15,7 @@ pub data Wanted {
   side: Side,
   shift: i16,
   words: Few,
+  is_live: Bool,
 }
 
 pub fn crowded(
@@ -39,7 +40,8 @@ pub fn crowded(
       shape: each.shape,
       side: each.side,
       shift: each.shift,
-      note: "note 本 ".repeat(each.words),
+      note: "note 本 ".repeat(each.words) + if each.is_live { `{value}` } else { "" },
+      confirmed: if each.is_live { ["old"] } else { none },
     }
 
     if capture.holds(target) { _ = figure.add(Callout { target, mark }) }

@@ -18,6 +18,26 @@ pub data Mark {
 // A *live* marker expects its text to change with each release.
 pub fn Mark.is_live(self) -> Bool { @confirmed is not none }
 
+// Returns the note, or the caption if there's no note.
+pub fn Mark.summary(self) -> Str {
+  if @note.is_empty() { @caption } else { @note }
+}
+
+// Returns the mark as it reads on this text.
+pub fn Mark.filled_in(self, quote: [Text]) -> Mark {
+  if not @is_live() { return self }
+
+  value = first_text(quote)
+  Mark {
+    ..self,
+    note: @note.replace(`{value}`, value),
+    caption: @caption.replace(`{value}`, value),
+  }
+}
+
+// Returns the first line that isn't blank.
+fn first_text(quote: [Text]) -> Text { quote.first_where(line => not line.is_empty()) else "" }
+
 pub data Callout { target: Target, mark: Mark }
 pub data Caption { number: Int, text: Text }
 
@@ -173,11 +193,21 @@ pub fn Figure.unfold(edit self, first: Int, last: Int) {
   for line in first..last + 1 { @folded[line] = false }
 }
 
+// Returns the callouts as a reader sees them.
+pub fn Figure.shown_callouts(self) -> List<Callout> {
+  @callouts.map(callout => Callout { ..callout, mark: @shown_mark(callout) })
+}
+
+pub fn Figure.shown_mark(self, callout: Callout) -> Mark {
+  if not callout.mark.is_live() { return callout.mark }  // A long block is slow to quote.
+  callout.mark.filled_in(@capture.quote(callout.target))
+}
+
 pub fn Figure.captions(self) -> List<Caption> {
   // The numbers run from 1 without gaps, and each has its own callout's words.
   claim result.size == @callouts.size
   claim every at, caption in result {
-    mark = @callouts[at].mark
+    mark = @shown_mark(@callouts[at])
     caption.number == at + 1
       and (mark.caption.is_empty() or caption.text == mark.caption)
       and (not mark.caption.is_empty() or mark.note.is_empty() or caption.text == mark.note)
@@ -195,8 +225,8 @@ pub fn Figure.captions(self) -> List<Caption> {
 
 // No caption is left blank. With nothing written, it quotes the target's first line of text.
 fn Figure.caption_of(self, callout: Callout) -> Text {
-  if not callout.mark.caption.is_empty() { return callout.mark.caption }
-  if not callout.mark.note.is_empty() { return callout.mark.note }
-  quote = @capture.quote(callout.target)
-  quote[quote.find_where(line => not line.is_empty()) else 0]
+  mark = @shown_mark(callout)
+  if not mark.caption.is_empty() { return mark.caption }
+  if not mark.note.is_empty() { return mark.note }
+  first_text(@capture.quote(callout.target))
 }

@@ -10,7 +10,7 @@ pub data Layout { sheet: Sheet, markers: List<Marker> }
 // It has all of the text that isn't folded, and every note.
 pub spec fn Layout.shows(self, figure: Figure) -> Bool {
   listing.shows_lines(@sheet.listing(), figure, figure.capture.lines.size)
-    and notes.shows_notes(@sheet.notes(), figure.callouts)
+    and notes.shows_notes(@sheet.notes(), figure.shown_callouts())
     and markers.are_in_order(@markers, figure.callouts.size)
 }
 
@@ -19,6 +19,6 @@ pub fn Layout.new(figure: Figure, width: Width) -> Layout {
 
   var sheet = listing.set_text(figure, width)
   var placed = markers.place(edit sheet, figure.callouts)
-  notes.place(edit sheet, edit placed, figure.callouts)
+  notes.place(edit sheet, edit placed, figure.shown_callouts())
   Layout { sheet, markers: placed }
 }

@@ -86,7 +86,7 @@ test "however crowded a figure is, all of its text and every note can be read" (
     expect shown[line] == if figure.folded[line] { "" } else { text }
   }
 
-  for at, callout in figure.callouts {
+  for at, callout in figure.shown_callouts() {
     expect cells.squeeze(notes[at]) == cells.squeeze("({at + 1}) {callout.mark.note}")
 
     // The leader runs from this callout's marker to its note.

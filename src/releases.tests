@@ -1,8 +1,10 @@
 // An author takes her live markers through releases, at the keyboard.
 import io
 import system { FakeDisk }
-import ./author { Author, escape, write }
+import ./author { Author, clear_line, escape, write }
 import ./capture { Capture }
+import ./cells
+import ./image { Image }
 import ./samples { find }
 
 with Fs, Disk, FileInfo, FileControl = FakeDisk.new()
@@ -149,4 +151,47 @@ test "a live marker doesn't gain a joint, even in a line that matches" {
 test "with no matching line, a live marker follows as an ordinary one does" {
   expect box_goes("on port 8080", 0, "8080", "on port 8080 with TLS") == "0:~8080"
   expect bracket_goes("f\na\nend", "f\na\nb\nend") == "0:~f / a / b / end"
+}
+
+fn Author.exports_note_and_caption(edit self, words: Str) -> Bool {
+  files = @exports()
+  seen = Image(files[1])
+  files[0].count("(1) {words}") == 2
+    and (seen.notes + seen.captions).map(each => each.words.map(word => word.text).join(" "))
+      == [words, words]
+}
+
+test "a live note has its value on the screen and in both exports, but not while it's edited" {
+  var author = boxing("forge 1.4.0 (stable)", 0, "1.4.0", `release {value}`)
+  expect author.load("hello\nforge 1.15.2 (stable)").count("release 1.15.2") == 2
+  expect author.exports_note_and_caption("release 1.15.2")
+  expect author.screen_after("\tn").contains(`release {value}`)
+
+  expect author.screen_after("{escape}~").count(`release {value}`) == 2
+  expect author.exports_note_and_caption(`release {value}`)
+}
+
+test "a block's value is its first line that isn't blank, which is filled in just once" {
+  var author = marking("\n  say \{value}\nend", "VG[\r~c\{value} and \{value}\r")
+  expect author.exports()[0].contains(`(1) say {value} and say {value}` + "\n")
+}
+
+test "a live flag's note has the text that's lit, or else its old text" {
+  var author = boxing("a\nforge 1.4\nb", 1, "1.4", `release {value}`)
+  _ = author.load("a\nb")
+  expect author.screen_after("p").contains("live box: release 1.4")
+  expect author.screen_after("j").contains("live box: release b")
+}
+
+test "a value that's wider than the book is wrapped, and covers no text" {
+  hash = "0123456789abcdef".repeat(4)
+  var author = boxing("id a1 ok", 0, "a1", `{value}`)
+  author.press("={clear_line}32\r{each("", "K", "J")}")
+  _ = author.load("id {hash} ok")
+  text = author.exports()[0]
+  expect text.lines().all(row => cells.width(row) <= 32)
+
+  letters = cells.split(text).filter(cell => cell.is_ascii() and not cell.is_blank()).join("")
+  expect letters.count("(1){hash}") == 2
+  expect letters.replace("(1){hash}", "") == "id{hash}okFigure1.a"
 }

@@ -1,5 +1,6 @@
 import ./cells
 import ./figure { Mark }
+import ./page { Page }
 import ./samples { Awkward, mark_lines, mark_text, spell }
 import ./update { update }
 
@@ -66,4 +67,21 @@ test "flags don't make the saved book many times larger than its capture" {
     figure => figure = update(figure, Capture("step a b c d\n".repeat(5000)))
   )
   expect book.entries[0].figure.flags.size == 5 and encode(book).size < 3 * size
+}
+
+test "a book from before there were live markers is exported and saved as it was" {
+  file = `{"width":32,"figures":[{"name":"a","title":"a","source":"a.txt","lines":["id a1"],`
+    + `"folds":[],"callouts":[{"target":{"first":0,"last":0,"span":{"start":3,"end":5}},`
+    + `"mark":{"shape":"box","note":"{value}","caption":"","side":"right","shift":0}}],"flags":[]}]}`
+
+  expect encode(decode(file)) == json.pretty(file) + "\n"
+  expect Page(decode(file), 0).as_text() == """
+        ┌──┐
+      id│a1├───(1) \{value}
+        └──┘
+
+      Figure 1. a
+      (1) \{value}
+
+    """
 }

@@ -83,7 +83,7 @@ fn expect_numbers_to_match(seen: Image, figure: Figure) {
   for at, caption in figure.captions() {
     notes = seen.notes.filter(note => note.number == "{at + 1}")
     expect notes.map(note => letters(note.words))
-      == [figure.callouts[at].mark.note.replace(" ", "")]
+      == [figure.shown_mark(figure.callouts[at]).note.replace(" ", "")]
     expect seen.captions[at].number == "{at + 1}"
     expect letters(seen.captions[at].words)
       == cells.split(caption.text).filter(cell => cells.is_visible(cell)).join("").replace(" ", "")

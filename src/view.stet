@@ -2,6 +2,7 @@
 import extra/term_ui as ui
 import extra/tui { Key, Style }
 import ./app { App, Question }
+import ./figure { Flag }
 import ./folder { Folder }
 import ./follow { Reason }
 import ./page_view
@@ -179,11 +180,17 @@ fn flag_banner(app: App) {
         "⚑ {index + 1} of {flags.size}: “{quote}” {describe(flag.reason)}.{offer}",
         style: alarming,
       )
-      ui.label(
-        "  {if flag.mark.is_live() { "live " } else { "" }}{flag.mark.shape.name}: {if flag.mark.note.is_empty() { flag.mark.caption } else { flag.mark.note }}"
-      )
+      ui.label("  {describe_mark(app, flag)}")
     }
   }
+}
+
+// A live flag's note reads as it would on the text that's lit.
+fn describe_mark(app: App, flag: Flag) -> Text {
+  if not flag.mark.is_live() { return "{flag.mark.shape.name}: {flag.mark.summary()}" }
+
+  quote = app.highlighted().map(place => app.figure().capture.quote(place)) else flag.quote
+  "live {flag.mark.shape.name}: {flag.mark.filled_in(quote).summary()}"
 }
 
 fn placing_keys(edit app: App) {
