@@ -31,7 +31,7 @@
 - In the rule for joints, letters and digits are those of any script, and a space at a marker's end isn't part of its text. A marker that another rule flags keeps that rule's reason and suggestions.
 - For a live marker, a month's or weekday's name is English, whole or in three letters, in any capitals. A block's neighbors are the lines above its first and below its last.
 - A note spells out a value if one of its words is exactly that value, capitals included. So `4-way` and `4.` spell out `4`, and `may` doesn't spell out `May`. Such a flag has the new place as its only suggestion.
-- While a live flag is being placed, its `{value}` shows the text that's lit, or else its old text. `~` also puts down a callout that's being moved, and makes it live.
+- While a live flag is being placed, its `{value}` shows the text that's lit, or else its old text. `~`, `n` and `c` work on a callout that's being moved as they do on a flag.
 - A live callout's text is as confirmed if it has the same words and signs, so `a=1` to `a = 1` isn't listed. Editing or shifting its note, or changing its shape, confirms nothing.
 - `C` stays open when its list is empty. It shows the caption of a callout with no note, and at most 200 columns of each text, from near where they first differ. An `r` or `e` that fails says only why, with no count.
 - A flagged marker, live or not, has no number. It stays flagged through later captures, until it's placed or deleted. After a later capture, it's only offered places that have exactly its old text. It keeps its first 100 suggestions, and can be placed anywhere with the cursor.

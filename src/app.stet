@@ -11,7 +11,7 @@ import ./page { Page }
 import ./picker { Picker }
 import ./update { update }
 
-pub type Question = title | width | new_note(Callout) | note(callout: Int) | caption(callout: Int)
+pub type Question = title | width | new_note(Callout) | note(Subject) | caption(Subject)
 
 pub table Purpose | title: Str {
   new_figure      | "Capture for a new figure"
@@ -175,8 +175,8 @@ pub fn App.ask(edit self, question: Question) {
     :title => @book.entries[@selected].title
     :width => "{@book.width}"
     :new_note(_) => ""
-    :note(callout) => @figure().callouts[callout].mark.note
-    :caption(callout) => @figure().callouts[callout].mark.caption
+    :note(subject) => @mark_of(subject).note
+    :caption(subject) => @mark_of(subject).caption
   }
 
   @dialog = :prompt(question, answer)
@@ -212,8 +212,8 @@ fn App.answer(edit self, question: Question, answer: Str) {
     :title => @change(book => book.entries[index].title = answer)
     :new_note(callout) =>
       @add_callout(Callout { ..callout, mark: Mark { ..callout.mark, note: answer } })
-    :note(callout) => @change_mark(callout, mark => mark.note = answer)
-    :caption(callout) => @change_mark(callout, mark => mark.caption = answer)
+    :note(subject) => @change_mark(subject, mark => mark.note = answer)
+    :caption(subject) => @change_mark(subject, mark => mark.caption = answer)
     :width => if answer.to_int() is some(number) and Width.of(number) is some(width) {
       @change(book => book.width = width)
     } else {

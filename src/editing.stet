@@ -57,10 +57,20 @@ fn App.change_figure(edit self, apply: fn(edit Figure)) {
   @change(book => book.entries[index].figure.edit_value(apply))
 }
 
-fn App.change_mark(edit self, callout: Int, apply: fn(edit Mark)) {
-  var mark = @figure().callouts[callout].mark
+fn App.mark_of(self, subject: Subject) -> Mark {
+  match subject {
+    :flag(index) => @figure().flags[index].mark
+    :callout(index) => @figure().callouts[index].mark
+  }
+}
+
+fn App.change_mark(edit self, subject: Subject, apply: fn(edit Mark)) {
+  var mark = @mark_of(subject)
   apply(edit mark)
-  @change_figure(figure => figure.set_mark(callout, mark))
+  @change_figure(figure => match subject {
+    :flag(index) => figure.set_flag_mark(index, mark)
+    :callout(index) => figure.set_mark(index, mark)
+  })
 }
 
 // The callout isn't added until she has written its note, so Esc leaves nothing behind.
@@ -82,8 +92,13 @@ fn App.need_callout(edit self) -> Int? {
   index
 }
 
-pub fn App.edit_note(edit self) { @ask(:note(@need_callout() else return)) }
-pub fn App.edit_caption(edit self) { @ask(:caption(@need_callout() else return)) }
+// Returns the marker that she has picked up, or else the callout at the cursor.
+fn App.need_subject(edit self) -> Subject? {
+  if @placing is some(placing) { placing.subject } else { :callout(try @need_callout()) }
+}
+
+pub fn App.edit_note(edit self) { @ask(:note(@need_subject() else return)) }
+pub fn App.edit_caption(edit self) { @ask(:caption(@need_subject() else return)) }
 
 pub fn App.delete_callout(edit self) {
   index = @need_callout() else return
@@ -94,13 +109,16 @@ pub fn App.delete_callout(edit self) {
 
 pub fn App.next_shape(edit self) {
   index = @need_callout() else return
-  @change_mark(index, mark => mark.shape = Shape.all[(Int(mark.shape) + 1) % Shape.all.size])
+  @change_mark(
+    :callout(index),
+    mark => mark.shape = Shape.all[(Int(mark.shape) + 1) % Shape.all.size],
+  )
 }
 
 pub fn App.toggle_live(edit self) {
   index = @need_callout() else return
   if @figure().callouts[index].mark.is_live() {
-    @change_mark(index, mark => mark.confirmed = none)
+    @change_mark(:callout(index), mark => mark.confirmed = none)
   } else {
     @change_figure(figure => figure.confirm(index))
   }
@@ -110,7 +128,7 @@ pub fn App.toggle_live(edit self) {
 pub fn App.lower_note(edit self, step: Int) {
   index = @need_callout() else return
   side = Side.all.get(Int(@figure().callouts[index].mark.side) + step) else return
-  @change_mark(index, mark => (mark.side, mark.shift) = (side, 0))
+  @change_mark(:callout(index), mark => (mark.side, mark.shift) = (side, 0))
 }
 
 // This starts from where the note really is, since something may have pushed it aside.
@@ -118,7 +136,7 @@ pub fn App.shift_note(edit self, columns: Int) {
   index = @need_callout() else return
   page = @page else panic("an open figure has been laid out")
   shift = i16(page.layout.markers[index].note_shift + columns)
-  @change_mark(index, mark => mark.shift = shift)
+  @change_mark(:callout(index), mark => mark.shift = shift)
 }
 
 // Goes to the next callout, or with a step of -1, to the one before.

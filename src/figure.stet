@@ -140,6 +140,12 @@ pub fn Figure.add_flag(edit self, take flag: Flag) {
   @flags.push(flag)
 }
 
+pub fn Figure.set_flag_mark(edit self, index: Size, take mark: Mark) {
+  require index < @flags.size
+
+  @flags[index].mark = mark
+}
+
 // Makes a flag a callout again, and returns its position.
 pub fn Figure.place_flag(edit self, index: Size, target: Target) -> Size {
   require index < @flags.size, @capture.holds(target)

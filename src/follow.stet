@@ -12,8 +12,9 @@ import ./outline
 import ./tokens { Token }
 import ./wording
 
-// With `line_changed`, the marked words are as they were, but the line around them isn't.
-pub type Reason = vanished | changed | ambiguous | line_changed
+// With `line_changed`, the marked words are as they were, but the line around them isn't. With
+// `quoted`, a live marker's note or caption spells out a value that has changed.
+pub type Reason = vanished | changed | ambiguous | line_changed | quoted
 
 pub type Outcome = found(Target) | lost(reason: Reason, suggestions: List<Target>)
 

@@ -1,13 +1,14 @@
 // Follows a live marker, whose values may have changed.
 part of follow
 
-// Takes the first of README.md's three steps that applies.
+// Takes the first of README.md's three steps that applies. `prose` is the note and the caption.
 pub fn follow_live(
   older: Capture,
   newer: Capture,
   comparison: Comparison,
   matcher: Matcher,
   target: Target,
+  prose: [Str],
 ) -> Outcome {
   proved require comparison.is_between(older, newer)
 
@@ -19,6 +20,7 @@ pub fn follow_live(
 
   first = matcher.find(comparison, target) else return ordinary
   matched = same_position(older, target, newer, first) else return ordinary
+  if changes_quoted_value(older, target, newer, first, prose) { return :lost(:quoted, [matched]) }
   :found(matched)
 }
 
@@ -39,4 +41,27 @@ fn Phrase.has_part_of_a_change(self, all: [Token]) -> Bool {
   (head, tail) = (@tokens[@first], @tokens[@end - 1])
   (head.start < @span.start and all[@first].text != head.text)
     or (@span.end < tail.end and all[@end - 1].text != tail.text)
+}
+
+// Says whether the prose spells out a marked value that's different in the matching lines.
+fn changes_quoted_value(
+  older: Capture,
+  target: Target,
+  newer: Capture,
+  first: Int,
+  prose: [Str],
+) -> Bool {
+  written = Set.of(prose.flat_map(text => texts_of(tokens.split(text))))
+  for line in target.first..target.last + 1 {
+    after = tokens.split(newer.lines[first + line - target.first])
+    for at, token in tokens.split(older.lines[line]) {
+      if target.covers(line, token.start)
+          and after[at].text != token.text
+          and written.has(token.text) {
+        return true
+      }
+    }
+  }
+
+  false
 }

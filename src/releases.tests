@@ -6,6 +6,7 @@ import ./capture { Capture }
 import ./cells
 import ./image { Image }
 import ./samples { find }
+import ./saved
 
 with Fs, Disk, FileInfo, FileControl = FakeDisk.new()
 
@@ -194,4 +195,40 @@ test "a value that's wider than the book is wrapped, and covers no text" {
   letters = cells.split(text).filter(cell => cell.is_ascii() and not cell.is_blank()).join("")
   expect letters.count("(1){hash}") == 2
   expect letters.replace("(1){hash}", "") == "id{hash}okFigure1.a"
+}
+
+test "a marker is flagged if its note spells out its old value, and the note can then be mended" {
+  var author = boxing("running 4 tests", 0, "4", "all 4 run at once")
+  expect author.load("running 5 tests").contains("1 to place")
+  expect saved.decode(saved.encode(author.app.book)) == author.app.book
+  expect author.screen_after("p").contains("“4” is quoted in its note. Suggestion 1")
+
+  author.press("n{clear_line}all \{value} run at once\r")
+  expect author.screen_after("\r").contains("(1) all 5 run at once")
+  expect author.marked() == ["~5"]
+}
+
+test "only a whole word that's marked, and has changed, counts as quoted" {
+  expect box_goes("running 4 tests", 0, "4", "running 5 tests", "up to 40, since 4.1") == "0:~5"
+  expect box_goes("running 4 tests", 0, "4", "running 5 tests", "just (4).") == "quoted"
+  expect box_goes("4 of 9 ran", 0, "4", "5 of 8 ran", "of 9") == "0:~5"
+  expect box_goes("4 of 9 ran", 0, "4 of 9", "5 of 9 ran", "of 9") == "0:~5 of 9"
+  expect box_goes("4 of 9 ran", 0, "4 of 9", "9 of 4 ran", "of 9") == "quoted"
+  expect box_goes("due in May", 0, "May", "due in June", "by May") == "quoted"
+  expect box_goes("due in May", 0, "May", "due in June", "it may slip") == "0:~June"
+}
+
+test "a caption can quote any line of a block, even where an ordinary bracket would follow" {
+  var author = marking("begin\nsteps\ntook 5 s\nend", "VG[\r~cIt takes 5 seconds.\r")
+  expect author.outcome("begin\nsteps\ntook 6 s\nend") == "quoted"
+}
+
+test "n and c edit the flag that's picked up, and not the callout at the cursor" {
+  var author = marking("forge 1.4", "btool\rwbold\r")
+  _ = author.load("forge 1.5")
+  author.press("pner\rcNew.\r")
+  expect author.app.figure().flags.map(flag => "{flag.mark.note} {flag.mark.caption}")
+    == ["older New."]
+  expect author.screen_after("uup\r").count("(2) old") == 2
+  expect author.app.figure().captions().map(caption => caption.text) == ["tool", "old"]
 }

@@ -90,7 +90,8 @@ pub fn update(older: Figure, newer: Capture) -> Figure {
     invariant not figure.folded.has(true)
 
     outcome = if callout.mark.is_live() and matcher is some(forms) {
-      follow.follow_live(before, newer, comparison, forms, callout.target)
+      prose = [callout.mark.note[..], callout.mark.caption[..]]
+      follow.follow_live(before, newer, comparison, forms, callout.target, prose)
     } else {
       follow.follow(before, newer, comparison, callout.target)
     }

@@ -37,7 +37,7 @@ const key_help = """
   PLACING A FLAGGED MARKER
   Tab           next suggestion          Enter  put it on what's lit
   p             skip to the next flag    d      delete the marker
-                                         ~      put it there, make it live
+  n c           write its note, caption  ~      put it there, make it live
   """
 
 pub fn show(edit app: App) {
@@ -150,6 +150,7 @@ table describe(reason: Reason) -> Str {
   :changed      => "has changed"
   :ambiguous    => "is now ambiguous"
   :line_changed => "is on a line that has changed"
+  :quoted       => "is quoted in its note"
 }
 
 fn flag_banner(app: App) {
@@ -196,6 +197,8 @@ fn describe_mark(app: App, flag: Flag) -> Text {
 fn placing_keys(edit app: App) {
   if ui.is_pressed(:enter) { app.put_down() }
   if typed('~') { app.put_down(makes_live: true) }
+  if typed('n') { app.edit_note() }
+  if typed('c') { app.edit_caption() }
   if ui.is_pressed(:tab) { app.step_suggestion(1) }
   if ui.is_pressed(:tab, mods: :shift) { app.step_suggestion(-1) }
   if typed('p') { app.next_flag() }
@@ -204,7 +207,7 @@ fn placing_keys(edit app: App) {
 
 fn figure_hints(app: App) -> Str {
   if app.placing?.subject is some(:flag(_)) {
-    "Enter place  ~ live  Tab next suggestion  v select  p skip  d delete  Esc later"
+    "Enter place  ~ live  Tab next  v select  n note  p skip  d delete  Esc later"
   } else if app.placing is not none {
     "Enter place  v select  V select lines  Esc cancel"
   } else if app.cursor.selection(app.figure()) is not none {
