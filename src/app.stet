@@ -3,6 +3,7 @@ part editing, reloading
 
 import ./book { Book, Entry }
 import ./capture { Capture, Target }
+import ./changes
 import ./cursor { Cursor, Motion }
 import ./figure { Callout, Figure, Mark, Shape, Side }
 import ./folder { Folder, book_file, export_folder }
@@ -69,6 +70,14 @@ fn App.lay_out(edit self) {
 fn App.say(edit self, text: Str) { @message = Message { text } }
 fn App.warn(edit self, text: Str) { @message = Message { text, is_warning: true } }
 
+// Says how a reload or an export went, and how many callouts are unconfirmed.
+fn App.report(edit self, summary: Str, is_warning: Bool = false) {
+  var text: Text = summary
+  count = changes.unconfirmed(@book).size
+  if count > 0 { text.add("\n{count} unconfirmed in the book: press C.") }
+  @message = Message { text, is_warning }
+}
+
 fn App.snapshot(self) -> Frozen<Snapshot> {
   Frozen.of(Snapshot { book: @book, selected: @selected, cursor: @cursor, is_editing: @is_editing })
 }
@@ -132,11 +141,11 @@ pub fn App.export(edit self) {
   }
 
   strays = @folder.stray_exports(@book) catch e {
-    return @warn("{summary}\nCan't look for leftover files: {e}")
+    return @report("{summary}\nCan't look for leftover files: {e}", is_warning: true)
   }
 
   if not strays.is_empty() { summary.add("\n{describe_strays(strays)}") }
-  if held_back.is_empty() and strays.is_empty() { @say(summary) } else { @warn(summary) }
+  @report(summary, is_warning: not (held_back.is_empty() and strays.is_empty()))
 }
 
 fn describe_strays(names: [Text]) -> Text {

@@ -232,3 +232,32 @@ test "n and c edit the flag that's picked up, and not the callout at the cursor"
   expect author.screen_after("uup\r").count("(2) old") == 2
   expect author.app.figure().captions().map(caption => caption.text) == ["tool", "old"]
 }
+
+// Figure 1 has two live boxes and figure 2 has one. The files have new values for all three.
+fn before_three_changes() -> Author {
+  var author = marking("forge 1.4\ntook 5 s", "wbrelease \{value}\r~j0wbtime\r~{escape}")
+  write("b.txt", "top\npid 80")
+  author.press("nb\rjwb\r~cThe process.\r{escape}")
+  write("a.txt", "forge 1.5\ntook 6 s")
+  write("b.txt", "top\npid 99")
+  author
+}
+
+test "r, R and e count the whole book's unconfirmed callouts, which hold nothing back" {
+  var author = before_three_changes()
+  expect not author.screen_after("e").contains("unconfirmed")
+  expect author.screen_after("r\r").contains("1 unconfirmed")
+  expect author.screen_after("R").contains("3 unconfirmed")
+  expect author.screen_after("r\r").contains("3 unconfirmed")
+
+  screen = author.screen_after("e")
+  expect screen.contains("Exported 2 figures") and screen.contains("3 unconfirmed")
+}
+
+test "a warning counts them too, and a flag isn't one of them" {
+  var author = before_three_changes()
+  author.press("R")
+  write("b.txt", "top")
+  io.remove("book/a.txt")
+  for keys in ["r\r", "R", "e"] { expect author.screen_after(keys).contains("2 unconfirmed") }
+}

@@ -22,10 +22,10 @@ fn App.load_newer(edit self, source: Str, capture: Capture) {
 
   followed = "{figure.callouts.size.with_noun("callout", "callouts")} followed the text."
   if not figure.flags.is_empty() {
-    return @warn("{followed} {figure.flags.size} to place: press p.")
+    return @report("{followed} {figure.flags.size} to place: press p.", is_warning: true)
   }
 
-  @say(if is_same { "The text hasn't changed." } else { followed })
+  @report(if is_same { "The text hasn't changed." } else { followed })
 }
 
 // Reads every figure's file again, as after a release.
@@ -47,10 +47,10 @@ pub fn App.reload_all(edit self) {
   flags = entries.sum(entry => entry.figure.flags.size)
   summary = "{changed.with_noun("figure", "figures")} changed, with {flags} to place."
   if problems.first() is some(first) {
-    return @warn("{summary} {problems.size} not read, starting with {first}")
+    return @report("{summary} {problems.size} not read, starting with {first}", is_warning: true)
   }
 
-  @say(summary)
+  @report(summary)
 }
 
 // Picks up the first flag, or goes on to the next.
