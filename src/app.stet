@@ -1,9 +1,9 @@
 // The state of the interface, and what the author can do to her book as a whole.
-part editing, reloading
+part editing, reloading, reviewing
 
 import ./book { Book, Entry }
 import ./capture { Capture, Target }
-import ./changes
+import ./changes { Change }
 import ./cursor { Cursor, Motion }
 import ./figure { Callout, Figure, Mark, Shape, Side }
 import ./folder { Folder, book_file, export_folder }
@@ -38,6 +38,7 @@ pub type App {
   pub readonly cursor: Cursor = Cursor(),
   pub readonly rows_past_end: Int = 0,  // how far she has scrolled beyond the capture's last line
   pub readonly placing: Placing? = none,
+  pub readonly review: Review? = none,
   pub readonly page: Frozen<Page>? = none,  // the selected figure, laid out
   shown: Frozen<Figure>? = none,            // what `page` was made from
   pub readonly is_saved: Bool = true,

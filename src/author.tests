@@ -25,6 +25,12 @@ pub fn Author.screen_after(edit self, keys: Str) -> Text {
   frame.text()
 }
 
+// Returns what's in reverse video.
+pub fn Author.highlighted(edit self) -> Text {
+  frame = @session.render((edit provider) => with ui.View = edit provider { view.show(edit @app) })
+  ui.highlighted_text(frame)
+}
+
 pub fn Author.press(edit self, keys: Str) { _ = @screen_after(keys) }
 
 // Puts a file in the book's folder.

@@ -1,9 +1,11 @@
 // An author takes her live markers through releases, at the keyboard.
 import io
 import system { FakeDisk }
+import ./app { App }
 import ./author { Author, clear_line, escape, write }
 import ./capture { Capture }
 import ./cells
+import ./folder { Folder }
 import ./image { Image }
 import ./samples { find }
 import ./saved
@@ -30,6 +32,19 @@ fn Author.marked(self) -> List<Text> {
     sign = if each.mark.is_live() { "~" } else { "" }
     sign + figure.capture.quote(each.target).join(" / ")
   })
+}
+
+// Returns the items of C's list that are on a screen.
+fn items_on(screen: Str) -> List<Text> {
+  screen.lines()
+    .filter(row => row.contains("→"))
+    .map(row => cells.squeeze(row.replace("│", "").replace("┃", "")))
+}
+
+fn Author.listed(edit self) -> List<Text> {
+  items = items_on(@screen_after("C"))
+  @press(escape)
+  items
 }
 
 fn Author.exports(edit self) -> List<Text> {
@@ -76,9 +91,10 @@ test "a live box follows its value, until it's made ordinary again" {
   var author = marking("forge 1.4.0 (stable)", "wb\r~")
   write("a.txt", "hello\nforge 1.15.2 (stable)")
   author.press(each("r\r", "{escape}R\r"))
-  expect author.marked() == ["~1.15.2"]
+  expect author.marked() == ["~1.15.2"] and author.listed().size == 1
 
   author.press("\t~")
+  expect author.listed() == []
   expect author.load("forge 1.16.0 (stable)").contains("1 to place")
 }
 
@@ -205,7 +221,7 @@ test "a marker is flagged if its note spells out its old value, and the note can
 
   author.press("n{clear_line}all \{value} run at once\r")
   expect author.screen_after("\r").contains("(1) all 5 run at once")
-  expect author.marked() == ["~5"]
+  expect author.marked() == ["~5"] and author.listed() == []
 }
 
 test "only a whole word that's marked, and has changed, counts as quoted" {
@@ -260,4 +276,87 @@ test "a warning counts them too, and a flag isn't one of them" {
   write("b.txt", "top")
   io.remove("book/a.txt")
   for keys in ["r\r", "R", "e"] { expect author.screen_after(keys).contains("2 unconfirmed") }
+}
+
+test "a change is counted from the text that was confirmed, through reloads and restarts" {
+  var author = marking("forge 1.4.0", "wb\r")
+  _ = author.load("forge 1.5.0")
+  author.press("p~")
+  expect author.listed() == []
+  for version in ["1.6.0", "1.7.0"] { _ = author.load("forge {version}") }
+
+  author.app.save()
+  var folder = Folder("book")
+  book = folder.load()
+  author.app = App(folder, book)
+  expect author.listed() == ["Figure 1 (1) “1.5.0” → “1.7.0”"]
+  _ = author.load("forge   1.5.0")
+  expect author.listed() == []
+}
+
+test "C lists the book's changes in order, to confirm them or go to them" {
+  var author = before_three_changes()
+  all: List<Text> = [
+    "Figure 1 (1) “1.4” → “1.5” release 1.5",
+    "Figure 1 (2) “5” → “6” time",
+    "Figure 2 (1) “80” → “99” The process.",
+  ]
+  expect items_on(author.screen_after("Rk{each("", "\r")}C")) == all
+  expect items_on(author.screen_after("y")) == all[1..]
+  expect items_on(author.screen_after("YyYjk\r")) == []
+  expect items_on(author.screen_after("{escape}uC")) == all[1..]
+
+  author.press("j\r")
+  expect author.app.is_editing and author.app.selected == 1 and author.app.review is none
+  expect author.app.cursor.target(author.app.figure()) == author.app.figure().callouts[0].target
+}
+
+test "moving a live callout confirms it, and editing it doesn't" {
+  var author = boxing("took 5 s", 0, "5")
+  _ = author.load("took 6 s")
+  author.press("\tsJLntime\r")
+  expect author.listed() == ["Figure 1 (1) “5” → “6” time"]
+  author.press("mw\r")
+  expect author.listed() == []
+}
+
+test "a block is listed by its first line that differs, however it followed" {
+  var author = marking("begin\ntook 5 s\nend", "VG[\r~")
+  now = each("took 6 s", "skipped")
+  _ = author.load("  begin\n{now}\n  end")
+  expect author.listed() == ["Figure 1 (1) “took 5 s” → “{now}”"]
+}
+
+test "going to a change puts back the flag that was picked up" {
+  var author = before_three_changes()
+  write("b.txt", "top")
+  expect author.screen_after("RpC\r").contains("Figure 1. a")
+  expect author.app.placing is none and author.app.book.entries[1].figure.flags.size == 1
+}
+
+test "a long list scrolls, and keeps its place as it's confirmed" {
+  var author = marking("row 1\n".repeat(40), "$b\r~j".repeat(40))
+  _ = author.load("row 2\n".repeat(40))
+  expect not author.screen_after("C").contains("Figure 1 (40)")
+  expect author.screen_after("j".repeat(50)).contains("Figure 1 (40)")
+  expect items_on(author.screen_after("yky")).last_items(2)
+    == ["Figure 1 (37) “1” → “2”", "Figure 1 (39) “1” → “2”"]
+  expect items_on(author.highlighted()) == ["Figure 1 (39) “1” → “2”"]
+  expect author.screen_after("k".repeat(50)).contains("Figure 1 (1)")
+}
+
+test "a change far along a line can be seen in the list, with its note" {
+  filler = "word ".repeat(500)
+  var author = marking("{filler}111 {filler}", "V[the note\r~")
+  _ = author.load("{filler}222 {filler}")
+  screen = author.screen_after("C")
+  expect ["111", "222", "note", "Esc close"].all(text => screen.contains(text))
+}
+
+test "? has the keys for live markers, on a standard screen" {
+  var author = Author()
+  screen = author.screen_after("?")
+  expect ["live/ordinary", "list unconfirmed", "confirm one, or all", "there, make it live"].all(
+    text => screen.contains(text)
+  )
 }

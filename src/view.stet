@@ -7,6 +7,7 @@ import ./folder { Folder }
 import ./follow { Reason }
 import ./page_view
 import ./picker { Picker }
+import ./review_view
 
 const page_lines = 15
 const note_step = 2
@@ -30,9 +31,9 @@ const key_help = """
   n c           write its note, caption  e      export the figures
   K J           note above/beside/below  =      set the book's width
   H L           note left, or right      u U    undo, redo
-  s             change its shape         q      quit (it saves as you work)
-  m d           move it, or delete it
-  ~             make it live/ordinary
+  s             change its shape         C      list unconfirmed callouts
+  m d           move it, or delete it    y Y    there, confirm one, or all
+  ~             make it live/ordinary    q      quit (it saves as you work)
 
   PLACING A FLAGGED MARKER
   Tab           next suggestion          Enter  put it on what's lit
@@ -52,9 +53,11 @@ pub fn show(edit app: App) {
   if typed('U') { app.redo() }
   if typed('=') { app.ask(:width) }
   if typed('e') { app.export() }
+  if typed('C') { app.open_review() }
   if typed('?') { app.dialog = :help }
   if typed('q') { ui.quit() }
   dialog(edit app)
+  review_view.show(edit app)
 }
 
 fn typed(letter: Char, or_key: Key? = none) -> Bool {
@@ -266,7 +269,7 @@ fn dialog(edit app: App) {
       is_submitted = ui.text_input("answer", edit answer, max_rows: 5)
       is_canceled = ui.is_pressed(:escape)
     })
-    :help => ui.dialog("help", "Keys (Esc closes)", width: :fixed(78), height: :fixed(24), () => {
+    :help => ui.dialog("help", "Keys (Esc closes)", width: :fixed(80), height: :fixed(24), () => {
       ui.scroll("keys", () => for line in key_help.lines() { ui.label(line) })
       is_canceled = typed('?', :escape) or typed('q')
     })

@@ -313,6 +313,7 @@ test "the list of keys fits on a standard screen" {
 
 const key_groups =
   "j k l h w W $ G g v V b\r anote\r [\r f s d m p ~ H J K L u U r\r R \t \x1b[Z \r \x1b n\r"
+    + " Cy\x1b CY\x1b Cj\r"
 
 const releases: List<Text> = [
   "tool 1.4\n\nretry\n  日本 ok",
