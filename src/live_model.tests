@@ -1,0 +1,162 @@
+// Compares where markers go with a slow model of README.md's three steps.
+import ./capture { Capture, Target }
+import ./figure { Callout, Figure, Mark }
+import ./update { update }
+
+type Label = took | sent
+
+table Word | text: Str | is_value: Bool | has_digit: Bool {
+  five     | "5"       | true           | true
+  version  | "1.10"    | true           | true
+  month    | "Mar"     | true           | false
+  plain    | "ok"      | false          | false
+}
+
+data Row { label: Label, word: Word }
+
+// What a release does to each row.
+type Fate = kept | changed(Word) | removed | moved_to_top(Word) | followed_by(Row)
+type Release = List<(Row, Fate)> where 1 <= it.size <= 6
+
+fn after_release(release: Release) -> List<Row> {
+  var rows = List<Row>()
+  for (row, fate) in release {
+    match fate {
+      :kept => rows.push(row)
+      :changed(word) => rows.push(Row { ..row, word })
+      :removed => {}
+      :moved_to_top(word) => rows.insert(0, Row { ..row, word })
+      :followed_by(next) => rows.append([row, next])
+    }
+  }
+
+  rows
+}
+
+fn capture_of(rows: [Row]) -> Capture {
+  Capture.of_lines(rows.map(row => "{row.label.name} {row.word.text}"))
+}
+
+fn word_in(rows: [Row], line: Int) -> Target {
+  Target.in_line(line, 5, 5 + rows[line].word.text.size)
+}
+
+fn Row.matches(self, other: Row) -> Bool {
+  @label == other.label and (@word == other.word or (@word.is_value and other.word.is_value))
+}
+
+fn Row.looks_like(self, other: Row) -> Bool {
+  @label == other.label and (@word == other.word or (@word.has_digit and other.word.has_digit))
+}
+
+fn matches_in(rows: [Row], block: [Row]) -> List<Int> {
+  var starts = List<Int>()
+  for start in 0..rows.size - block.size + 1 {
+    if not List.filled_by(block.size, at => block[at].matches(rows[start + at])).has(false) {
+      starts.push(start)
+    }
+  }
+
+  starts
+}
+
+data Model { before: List<Row>, after: List<Row>, target: Target }
+
+// Returns the nearest row, from this line on, that appears once in each capture.
+fn Model.landmark(self, rows: [Row], line: Int, step: Int) -> Row? {
+  row = try rows.get(line)
+  is_unique = @before.count(each => each == row) == 1 and @after.count(each => each == row) == 1
+  if is_unique { row } else { @landmark(rows, line + step, step) }
+}
+
+fn Model.run(self, was: Int, now: Int, step: Int) -> Int {
+  match (@before.get(was), @after.get(now)) {
+    (none, none) => 1
+    (some(a), some(b)) if a.looks_like(b) => 1 + @run(was + step, now + step, step)
+    else => 0
+  }
+}
+
+// Scores the rows above an old block and a new one, or those below.
+fn Model.fit(self, starts: (Int, Int), step: Int) -> (Bool, Int) {
+  offset = if step < 0 { -1 } else { @target.last - @target.first + 1 }
+  (was, now) = (starts.0 + offset, starts.1 + offset)
+  (@landmark(@before, was, step) == @landmark(@after, now, step), @run(was, now, step))
+}
+
+fn Model.wins(self, pair: (Int, Int), rival: (Int, Int)) -> Bool {
+  pair == rival
+    or ([-1, 1].all(step => @fit(pair, step) >= @fit(rival, step))
+      and [-1, 1].any(step => @fit(pair, step) > @fit(rival, step)))
+}
+
+fn Model.matching_place(self) -> Target? {
+  (was, block) = (@target.first, @before[@target.first..@target.last + 1])
+  places = matches_in(@after, block)
+  first = try places.first_where(now => {
+    places.all(other => @wins((was, now), (was, other)))
+      and matches_in(@before, block).all(twin => @wins((was, now), (twin, now)))
+  })
+
+  if @target.span is none {
+    Target { first, last: first + block.size - 1 }
+  } else {
+    word_in(@after, first)
+  }
+}
+
+fn Model.carry(self, mark: Mark) -> Figure {
+  var figure = Figure(capture_of(@before))
+  _ = figure.add(Callout { target: @target, mark })
+  update(figure, capture_of(@after))
+}
+
+// Returns why a figure's one marker is flagged and its suggestions, or else where it is.
+fn outcome(figure: Figure) -> (Text, List<Target>) {
+  if figure.flags is [flag] { return (flag.reason.name, flag.suggestions) }
+  ("found", [figure.callouts[0].target])
+}
+
+fn Model.expected(self, quoted: Word) -> (Text, List<Target>) {
+  (ordinary, block) = (@carry(Mark {}), @before[@target.first..@target.last + 1])
+  if ordinary.callouts.any(each => @after[each.target.first..each.target.last + 1] == block) {
+    return outcome(ordinary)
+  }
+
+  place = @matching_place() else return outcome(ordinary)
+  for at, row in block {
+    if row.word == quoted and @after[place.first + at].word != quoted { return ("quoted", [place]) }
+  }
+
+  ("found", [place])
+}
+
+test "a live marker goes where the model says" (release: Release, quoted: Word) {
+  (before, after) = (release.map(((row, _)) => row), after_release(release))
+  mark = Mark { note: "it was {quoted.text}", confirmed: ["old"] }
+  for last in 0..before.size {
+    blocks = List.filled_by(last + 1, first => Target { first, last })
+    for target in blocks + [word_in(before, last)] {
+      model = Model { before, after, target }
+      expect outcome(model.carry(mark)) == model.expected(quoted)
+    }
+  }
+}
+
+test "an ordinary marker goes to the same place, with or without live ones beside it" (
+  release: Release,
+) {
+  (before, after) = (release.map(((row, _)) => row), capture_of(after_release(release)))
+  var alone = Figure(capture_of(before))
+  for line in 0..before.size {
+    _ = alone.add(Callout { target: word_in(before, line), mark: Mark {} })
+  }
+
+  var mixed = copy alone
+  for each in alone.callouts {
+    _ = mixed.add(Callout { ..each, mark: Mark { confirmed: ["old"] } })
+  }
+
+  expect update(mixed, after).callouts.filter(each => not each.mark.is_live())
+    == update(alone, after).callouts
+}
