@@ -192,8 +192,9 @@ fn best_fitting(
 ) -> List<Int> {
   claim if candidates.size == 1 { result == candidates }
   claim if result is [chosen] {
-    candidates.has(chosen)
-      and every other in candidates { other == chosen or from.fits_better(line, to, chosen, other) }
+    candidates.has(chosen) and every other in candidates {
+      other == chosen or from.fits_better(line, to, chosen, other, extra_lines)
+    }
   }
 
   if candidates.size <= 1 { return candidates }

@@ -201,10 +201,15 @@ pub fn Figure.unfold(edit self, first: Int, last: Int) {
 
 // Returns the callouts as a reader sees them.
 pub fn Figure.shown_callouts(self) -> List<Callout> {
+  claim result.size == @callouts.size
+  claim every at, callout in @callouts { callout.mark.is_live() or result[at] == callout }
+
   @callouts.map(callout => Callout { ..callout, mark: @shown_mark(callout) })
 }
 
 pub fn Figure.shown_mark(self, callout: Callout) -> Mark {
+  claim callout.mark.is_live() or result == callout.mark
+
   if not callout.mark.is_live() { return callout.mark }  // A long block is slow to quote.
   callout.mark.filled_in(@capture.quote(callout.target))
 }

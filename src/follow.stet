@@ -83,6 +83,18 @@ pub spec fn is_no_guess(older: Capture, target: Target, newer: Capture, place: T
   }
 }
 
+pub spec fn is_ordinary_move(
+  older: Capture,
+  target: Target,
+  newer: Capture,
+  place: Target,
+) -> Bool {
+  has_same_text(older, target, newer, place)
+    and is_still_there(older, target, newer, place)
+    and is_allowed(older, target, newer, place)
+    and is_no_guess(older, target, newer, place)
+}
+
 // The search proposes a place, and it's accepted only if it has the text that was marked and the
 // rules allow it.
 pub fn follow(older: Capture, newer: Capture, comparison: Comparison, target: Target) -> Outcome {

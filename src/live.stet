@@ -1,6 +1,35 @@
 // Follows a live marker, whose values may have changed.
 part of follow
 
+// Says whether a live marker may move to a place, even where an ordinary one may not.
+pub spec fn is_live_move(older: Capture, target: Target, newer: Capture, place: Target) -> Bool {
+  matching.matches_at(older.lines, target, newer.lines, place.first)
+    and is_same_position(older, target, newer, place)
+}
+
+spec fn is_same_position(older: Capture, target: Target, newer: Capture, place: Target) -> Bool {
+  was = target.span
+    else return place.span is none and place.last - place.first == target.last - target.first
+
+  (some(before), some(after)) =
+    (older.lines.get(target.first), newer.lines.get(place.first)) else return false
+  place.span is some(now)
+    and has_same_ends(tokens.split(before), was, tokens.split(after), now)
+    and not joints.has_more(before, was, after, now)
+}
+
+// Each end is at the edge of the word in the same position, or as far into it if that's unchanged.
+spec fn has_same_ends(before: [Token], was: Span, after: [Token], now: Span) -> Bool {
+  first = before.find_where(word => was.start < word.end) else return false
+  last = before.find_last_where(word => word.start < was.end) else return false
+  (left, right) = (max(was.start - before[first].start, 0), max(before[last].end - was.end, 0))
+  first <= last < after.size
+    and now.start == after[first].start + left
+    and now.end == after[last].end - right
+    and (left == 0 or after[first].text == before[first].text)
+    and (right == 0 or after[last].text == before[last].text)
+}
+
 // Takes the first of README.md's three steps that applies. `prose` is the note and the caption.
 pub fn follow_live(
   older: Capture,
@@ -10,7 +39,15 @@ pub fn follow_live(
   target: Target,
   prose: [Str],
 ) -> Outcome {
-  proved require comparison.is_between(older, newer)
+  proved require comparison.is_between(older, newer), matcher.is_between(older, newer)
+  proved require older.holds(target)
+  claim if result is :found(place) {
+    is_ordinary_move(older, target, newer, place) or is_live_move(older, target, newer, place)
+  }
+
+  claim every place: Target {
+    if is_plainly_at(older, target, newer, place) { result == :found(place) }
+  }
 
   ordinary = follow(older, newer, comparison, target)
   if ordinary is :found(place)
@@ -26,14 +63,33 @@ pub fn follow_live(
 
 // Returns a target's place in the matching lines that start at `first`, unless a rule forbids it.
 fn same_position(older: Capture, target: Target, newer: Capture, first: Int) -> Target? {
+  claim if result is some(place) {
+    place.first == first and is_same_position(older, target, newer, place)
+  }
+
   was = target.span else return Target { first, last: first + target.last - target.first }
   (phrase, all) = (Phrase(older, target.first, was), tokens.split(newer.lines[first]))
   if phrase.words().is_empty() or phrase.has_part_of_a_change(all) { return none }
 
+  proof counts_find_ends(cells.split(older.lines[target.first]), phrase.tokens, was)
   place = phrase.placed(first, all, phrase.first)
   now = place.span else panic("a phrase is on part of a line")
   stretch = joints.grown_stretch(older.lines[target.first], was, newer.lines[first], now)
   if stretch is none { place } else { none }
+}
+
+// A Phrase counts its way to the tokens that `has_same_ends` searches for.
+proof fn counts_find_ends(line: [Str], all: [Token], span: Span) {
+  require tokens.are_tokens_of(line, all)
+  claim all.count(token => token.end <= span.start)
+    == (all.find_where(word => span.start < word.end) else all.size)
+  claim all.count(token => token.start < span.end)
+    == (all.find_last_where(word => word.start < span.end) else -1) + 1
+
+  first = all.find_where(word => span.start < word.end) else all.size
+  last = all.find_last_where(word => word.start < span.end) else -1
+  counts_prefix(all, first, token => token.end <= span.start)
+  counts_prefix(all, last + 1, token => token.start < span.end)
 }
 
 // Says whether the phrase has only part of a value that's different in a matching line.

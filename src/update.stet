@@ -10,14 +10,14 @@ spec fn count_of(figure: Figure, mark: Mark) -> Int {
   figure.callouts.count(each => each.mark == mark) + figure.flags.count(each => each.mark == mark)
 }
 
-// Says whether a callout in the newer capture is on the text that its note was on before.
+// Says whether a callout in the newer capture is on the text that its note was on before, or if
+// it's live, on what has taken that text's place.
 spec fn is_still_attached(older: Figure, newer: Capture, callout: Callout) -> Bool {
   any was in older.callouts {
     was.mark == callout.mark
-      and follow.has_same_text(older.capture.value, was.target, newer, callout.target)
-      and follow.is_still_there(older.capture.value, was.target, newer, callout.target)
-      and follow.is_allowed(older.capture.value, was.target, newer, callout.target)
-      and follow.is_no_guess(older.capture.value, was.target, newer, callout.target)
+      and (follow.is_ordinary_move(older.capture.value, was.target, newer, callout.target)
+        or (was.mark.is_live()
+          and follow.is_live_move(older.capture.value, was.target, newer, callout.target)))
   }
 }
 

@@ -29,6 +29,10 @@ spec fn is_counted(word: Str) -> Bool {
     and not is_date_name(word.lower_ascii())
 }
 
+pub spec fn is_value_word(word: Str) -> Bool {
+  (any char in word.chars { unicode.is_digit(char) }) or is_date_name(word.lower_ascii())
+}
+
 spec fn is_date_name(word: [u8]) -> Bool {
   word is "january" | "february" | "march" | "april" | "may" | "june" | "july" | "august"
     or word is "september" | "october" | "november" | "december"
@@ -70,13 +74,15 @@ fn lasting_words(line: Str) -> List<Text> {
 fn is_lasting(token: Token) -> Bool {
   claim result == is_counted(token.text)
 
-  token.is_word()
-    and not token.text.chars.any(char => unicode.is_digit(char))
-    and not date_names.has(token.text.lower_ascii())
+  token.is_word() and not is_value(token)
 }
 
 // A *value* is a word with a digit, or a month's or weekday's name.
-pub fn is_value(token: Token) -> Bool { token.is_word() and not is_lasting(token) }
+pub fn is_value(token: Token) -> Bool {
+  claim result == is_value_word(token.text)
+
+  token.text.chars.any(char => unicode.is_digit(char)) or date_names.has(token.text.lower_ascii())
+}
 
 test has_traded_words {
   "ann ann", "ann bob"                          => true

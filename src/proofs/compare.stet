@@ -56,9 +56,17 @@ spec fn Version.score(self, at: Int, other: Version, in_other: Int, step: Int) -
     + if shares_landmark { @lines.size + other.lines.size } else { 0 }
 }
 
-spec fn Version.fits_better(self, line: Int, to: Version, chosen: Int, other: Int) -> Bool {
+spec fn Version.fits_better(
+  self,
+  line: Int,
+  to: Version,
+  chosen: Int,
+  other: Int,
+  extra_lines: Int,
+) -> Bool {
   lead_above = @score(line, to, chosen, -1) - @score(line, to, other, -1)
-  lead_below = @score(line, to, chosen, 1) - @score(line, to, other, 1)
+  last = line + extra_lines
+  lead_below = @score(last, to, chosen + extra_lines, 1) - @score(last, to, other + extra_lines, 1)
   min(lead_above, lead_below) >= 0 and max(lead_above, lead_below) > 0
 }
 
