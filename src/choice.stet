@@ -32,22 +32,29 @@ pub spec fn is_clear_choice(older: Lines, was: Int, newer: Lines, now: Int) -> B
   (before, after) = (older.texts, newer.texts)
   (every other, text in after {
     if other != now and after.get(now) == some(text) {
-      fits_better(older, newer, (was, now), (was, other))
+      fits_better(older, newer, (was, now), (was, other), 0)
     }
   })
     and (every twin, text in before {
       if twin != was and before.get(was) == some(text) {
-        fits_better(older, newer, (was, now), (twin, now))
+        fits_better(older, newer, (was, now), (twin, now), 0)
       }
     })
 }
 
-// One pair of lines has to be better on one side, and no worse on the other.
-spec fn fits_better(older: Lines, newer: Lines, pair: (Int, Int), rival: (Int, Int)) -> Bool {
+// One pair of lines has to be better on one side, and no worse on the other. Blocks are given by
+// their first lines, and `extra_lines` counts the rest.
+pub spec fn fits_better(
+  older: Lines,
+  newer: Lines,
+  pair: (Int, Int),
+  rival: (Int, Int),
+  extra_lines: Int,
+) -> Bool {
   lead_above =
     agreement(older, pair.0, newer, pair.1, -1) - agreement(older, rival.0, newer, rival.1, -1)
-  lead_below =
-    agreement(older, pair.0, newer, pair.1, 1) - agreement(older, rival.0, newer, rival.1, 1)
+  lead_below = agreement(older, pair.0 + extra_lines, newer, pair.1 + extra_lines, 1)
+    - agreement(older, rival.0 + extra_lines, newer, rival.1 + extra_lines, 1)
   min(lead_above, lead_below) >= 0 and max(lead_above, lead_below) > 0
 }
 

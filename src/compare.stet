@@ -220,6 +220,8 @@ pub spec fn Comparison.is_between(self, before: Capture, after: Capture) -> Bool
   @older.is_of(before) and @newer.is_of(after)
 }
 
+pub spec fn Comparison.line_counts(self) -> (Int, Int) { (@older.lines.size, @newer.lines.size) }
+
 pub spec fn Comparison.new_landmarks(self) -> List<Int?> {
   landmarks_in(@newer.texts(), @older.texts(), @newer.texts())
 }
@@ -316,8 +318,43 @@ pub fn Comparison.takes_in_others(self, was: Target, now: Target) -> Bool {
   })
 }
 
+// Chooses among the new blocks that are like an older one. `twins` are the older ones that are like
+// it, itself included.
+pub fn Comparison.choose_block(self, block: Target, candidates: [Int], twins: [Int]) -> Int? {
+  proved require 0 <= block.first <= block.last < @older.lines.size
+  proved require every first in candidates {
+    0 <= first < @newer.lines.size - (block.last - block.first)
+  }
+
+  proved require every first in twins {
+    0 <= first < @older.lines.size - (block.last - block.first)
+  }
+
+  claim if candidates is [only] and twins == [block.first] { result == only }
+  claim if result is some(now) {
+    (older, newer) = (@older.as_lines(), @newer.as_lines())
+    (was, extra_lines) = (block.first, block.last - block.first)
+    candidates.has(now)
+      and (every other in candidates {
+        other == now or choice.fits_better(older, newer, (was, now), (was, other), extra_lines)
+      })
+      and every twin in twins {
+        twin == was or choice.fits_better(older, newer, (was, now), (twin, now), extra_lines)
+      }
+  }
+
+  prove every was in 0..@older.lines.size {
+    every now in 0..@newer.lines.size { @fits_as_defined(was, now) }
+  } by {
+    fit_is_agreement(self, was, now)
+  }
+
+  chosen = @choose(block.first, candidates, block.last - block.first, _ => twins)
+  if chosen is :one(first) { first } else { none }
+}
+
 // Two lines, or two blocks, are counterparts only if each is the clear choice for the other.
-pub fn Comparison.choose(
+fn Comparison.choose(
   self,
   line: Int,
   candidates: [Int],

@@ -3,7 +3,10 @@ part of follow
 
 // Says whether a live marker may move to a place, even where an ordinary one may not.
 pub spec fn is_live_move(older: Capture, target: Target, newer: Capture, place: Target) -> Bool {
+  opaque
+
   matching.matches_at(older.lines, target, newer.lines, place.first)
+    and matching.is_no_guess(older, target, newer, place.first)
     and is_same_position(older, target, newer, place)
 }
 

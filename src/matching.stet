@@ -1,6 +1,9 @@
 // Finds the lines that *match* a target's: they have the same words and signs in the same order,
 // except that any value may stand for another.
+part proofs/matching
+
 import ./capture { Capture, Target }
+import ./choice
 import ./compare { Comparison }
 import ./prefixes
 import ./tokens
@@ -24,6 +27,22 @@ pub spec fn matches_at(lines: [Text], block: Target, others: [Text], first: Int)
     }
 }
 
+// The block and its match fit each other better than either fits any other match.
+pub spec fn is_no_guess(older: Capture, block: Target, newer: Capture, now: Int) -> Bool {
+  (before, after) = (choice.lines_in(older), choice.lines_in(newer))
+  (was, extra_lines) = (block.first, block.last - block.first)
+  (every other in 0..newer.lines.size {
+    if other != now and matches_at(older.lines, block, newer.lines, other) {
+      choice.fits_better(before, after, (was, now), (was, other), extra_lines)
+    }
+  })
+    and every twin in 0..older.lines.size {
+      if twin != was and matches_at(older.lines, block, older.lines, twin) {
+        choice.fits_better(before, after, (was, now), (twin, now), extra_lines)
+      }
+    }
+}
+
 // A line's *form* is its tokens, with this for each value. Being a value, it's like no other token.
 const any_value = "0"
 
@@ -40,17 +59,6 @@ pub spec fn Matcher.is_between(self, older: Capture, newer: Capture) -> Bool {
   are_forms_of(older.lines, @older) and are_forms_of(newer.lines, @newer)
 }
 
-spec fn are_forms_of(lines: [Text], forms: [List<Text>]) -> Bool {
-  forms.size == lines.size and every at, line in lines { is_form_of(line, forms[at]) }
-}
-
-spec fn is_form_of(line: Str, form: [Text]) -> Bool {
-  all = tokens.split(line)
-  form.size == all.size and every at, token in all {
-    form[at] == if wording.is_value_word(token.text) { any_value } else { token.text }
-  }
-}
-
 pub fn Matcher.new(older: Capture, newer: Capture) -> Matcher {
   claim result.is_between(older, newer)
 
@@ -62,25 +70,32 @@ pub fn Matcher.new(older: Capture, newer: Capture) -> Matcher {
 
 // Returns the first of the new lines that match a target's, unless there's a doubt which they are.
 pub fn Matcher.find(self, comparison: Comparison, target: Target) -> Int? {
+  proved require target.first <= target.last, comparison.line_counts() == (@older.size, @newer.size)
   claim every older: Capture, newer: Capture {
-    if @is_between(older, newer) and target.first <= target.last and result is some(first) {
+    if @is_between(older, newer) and comparison.is_between(older, newer) and result is some(first) {
       matches_at(older.lines, target, newer.lines, first)
+        and is_no_guess(older, target, newer, first)
     }
   }
 
   block = @older[target.first..target.last + 1]
-  (twins, candidates) = (starts_of(@older, block), starts_of(@newer, block))
-  chosen = comparison.choose(target.first, candidates, target.last - target.first, _ => twins)
-  if chosen is :one(first) { first } else { none }
-}
+  (candidates, twins) = (starts_of(@newer, block), starts_of(@older, block))
+  prove every older: Capture, newer: Capture, start: Int {
+    if @is_between(older, newer) {
+      candidates.has(start) == matches_at(older.lines, target, newer.lines, start)
+        and twins.has(start) == matches_at(older.lines, target, older.lines, start)
+    }
+  } by {
+    forms_decide_match(older.lines, @older, target, newer.lines, @newer, start)
+    forms_decide_match(older.lines, @older, target, older.lines, @older, start)
+  }
 
-spec fn is_at(forms: [List<Text>], block: [List<Text>], start: Int) -> Bool {
-  0 <= start <= forms.size - block.size and every at, form in block { forms[start + at] == form }
+  comparison.choose_block(target, candidates, twins)
 }
 
 // All the lines of a log may match each other, so this doesn't try each start in turn.
 fn starts_of(forms: [List<Text>], block: [List<Text>]) -> List<Int> {
-  claim every start in result { is_at(forms, block, start) }
+  claim every start: Int { result.has(start) == is_at(forms, block, start) }
 
   sizes = prefixes.match_sizes(block.map(form => form[..]), forms.map(form => form[..]))
   var starts = List<Int>()

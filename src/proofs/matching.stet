@@ -1,0 +1,42 @@
+// Ties the forms that a Matcher stores to the rule for matching.
+part of matching
+
+spec fn are_forms_of(lines: [Text], forms: [List<Text>]) -> Bool {
+  forms.size == lines.size and every at, line in lines { is_form_of(line, forms[at]) }
+}
+
+spec fn is_form_of(line: Str, form: [Text]) -> Bool {
+  all = tokens.split(line)
+  form.size == all.size and every at, token in all {
+    form[at] == if wording.is_value_word(token.text) { any_value } else { token.text }
+  }
+}
+
+spec fn is_at(forms: [List<Text>], block: [List<Text>], start: Int) -> Bool {
+  0 <= start <= forms.size - block.size and every at, form in block { forms[start + at] == form }
+}
+
+proof fn forms_decide_match(
+  lines: [Text],
+  forms: [List<Text>],
+  block: Target,
+  others: [Text],
+  other_forms: [List<Text>],
+  start: Int,
+) {
+  require are_forms_of(lines, forms), are_forms_of(others, other_forms)
+  require 0 <= block.first <= block.last < lines.size
+  claim is_at(other_forms, forms[block.first..block.last + 1], start)
+    == matches_at(lines, block, others, start)
+
+  prove every was, line in lines {
+    every now, other in others { (forms[was] == other_forms[now]) == is_match(line, other) }
+  } by {
+    same_form_is_match(line, forms[was], other, other_forms[now])
+  }
+}
+
+proof fn same_form_is_match(line: Str, form: [Text], other: Str, other_form: [Text]) {
+  require is_form_of(line, form), is_form_of(other, other_form)
+  claim (form == other_form) == is_match(line, other)
+}
