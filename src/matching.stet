@@ -86,8 +86,8 @@ pub fn Matcher.find(self, comparison: Comparison, target: Target) -> Int? {
         and twins.has(start) == matches_at(older.lines, target, older.lines, start)
     }
   } by {
-    forms_decide_match(older.lines, @older, target, newer.lines, @newer, start)
-    forms_decide_match(older.lines, @older, target, older.lines, @older, start)
+    forms_decide_match(older.lines, @older, target, newer.lines, @newer, start)  // the candidates
+    forms_decide_match(older.lines, @older, target, older.lines, @older, start)  // the twins
   }
 
   comparison.choose_block(target, candidates, twins)

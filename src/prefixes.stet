@@ -27,8 +27,6 @@ fn repeats_of_start<T: Equal + Copy>(items: [T]) -> List<Int> {
 
   var sizes: List<Int> = [items.size], left = 0, right = 0
   for at in 1..items.size + 1 {
-    invariant sizes.size == at
-
     // The sizes so far are right, and `left..right` is one of their matches.
     invariant every done, size in sizes { agree_for(items, 0, items, done, size) }
     invariant right == 0 or (0 < left < at and right == left + sizes[left])

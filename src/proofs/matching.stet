@@ -28,15 +28,4 @@ proof fn forms_decide_match(
   require 0 <= block.first <= block.last < lines.size
   claim is_at(other_forms, forms[block.first..block.last + 1], start)
     == matches_at(lines, block, others, start)
-
-  prove every was, line in lines {
-    every now, other in others { (forms[was] == other_forms[now]) == is_match(line, other) }
-  } by {
-    same_form_is_match(line, forms[was], other, other_forms[now])
-  }
-}
-
-proof fn same_form_is_match(line: Str, form: [Text], other: Str, other_form: [Text]) {
-  require is_form_of(line, form), is_form_of(other, other_form)
-  claim (form == other_form) == is_match(line, other)
 }
