@@ -77,16 +77,19 @@ fn expect_nothing_covered(seen: Image) {
   }
 }
 
+fn visible_letters(text: Str) -> Text {
+  cells.split(text).filter(cell => cells.is_visible(cell)).join("").replace(" ", "")
+}
+
 fn expect_numbers_to_match(seen: Image, figure: Figure) {
   expect seen.notes.size == figure.callouts.size and seen.captions.size == figure.callouts.size
   expect seen.captions.map(caption => caption.area.top).is_sorted()
   for at, caption in figure.captions() {
     notes = seen.notes.filter(note => note.number == "{at + 1}")
     expect notes.map(note => letters(note.words))
-      == [figure.shown_mark(figure.callouts[at]).note.replace(" ", "")]
+      == [visible_letters(figure.shown_mark(figure.callouts[at]).note)]
     expect seen.captions[at].number == "{at + 1}"
-    expect letters(seen.captions[at].words)
-      == cells.split(caption.text).filter(cell => cells.is_visible(cell)).join("").replace(" ", "")
+    expect letters(seen.captions[at].words) == visible_letters(caption.text)
   }
 }
 
@@ -119,6 +122,12 @@ test "however crowded a figure is, its image has everything inside it, and nothi
 ) {
   figure = crowded(line_lengths, wanted, fold, "ab {spell(bits)}c(")
   expect_fit_to_print(figure, width, spell(bits).repeat(9))
+}
+
+test "a value that can't be seen is left out of its note" {
+  var figure = Figure(Capture("ab \u{200d}c"))
+  mark_text(edit figure, 0, " \u{200d}", Mark { note: `{value}`, confirmed: ["old"] })
+  expect_fit_to_print(figure, 32, "title")
 }
 
 test "numbers of two and three digits have room in their badges" {
