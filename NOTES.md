@@ -1,7 +1,7 @@
 # Notes
 
 ## Open questions about the spec
-- **Should a neighbor whose month or weekday has changed still help a live marker choose among matching rows?** We say no, since neighbors decide "as they do for copies today", and today only their words with digits may differ. So in a run of matching rows that all go from `Mar` to `Sep`, a marker on an inner row is flagged. The alternative flags less, but gives live markers a rule for neighbors of their own.
+None.
 
 ## Rules that must always hold
 1. An ordinary marker only ever moves by itself onto the text that I marked. If that has vanished or become ambiguous, it's flagged for me to place.
@@ -16,6 +16,9 @@
 10. A marker never follows by itself to a place with more joints on either side. It's flagged, and keeps its note.
 11. A live marker moves by itself only where an ordinary one may, or to the same position in lines that match its own.
 12. A live callout whose text differs from what I last confirmed is always listed.
+13. With line numbers on, each line that's shown has its own number, once, and nothing else is in the gutter.
+14. With line numbers off, a figure's exports have no trace of them.
+15. `#` never changes what's marked, folded, flagged or confirmed.
 
 ## Other rules
 - A capture is a UTF-8 file inside the book's folder, and not in exported/. A link is followed if it stays inside. The book keeps its own copy of the text.
@@ -40,6 +43,8 @@
 - Each callout has a short note in the figure, and may have a longer caption below it. Without one, the caption repeats the note.
 - A callout with no note and no caption is captioned with its target's first line that isn't blank.
 - The book is 32 to 1000 columns of text wide, and starts at 72. Six are kept for markers, and a longer line wraps with a ↪.
+- The gutter for line numbers comes out of the book's width, so lines and notes have that much less room. A wrapped line's later rows have no number. On a narrow screen, the gutter scrolls sideways with its figure.
+- `#` also works while text is selected or a marker is being placed, and leaves that as it is. The folded lines that are shown for placing have their numbers too.
 - A figure's files are named after its first capture, whatever its later title or number. A new figure may take over a deleted one's files.
 - Among the files that belong to no figure, a link counts and a folder doesn't.
 - Undo covers every change since the program started, reloads included.
