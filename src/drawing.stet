@@ -1,11 +1,12 @@
 // Draws a layout in characters, for the screen and the plain text export.
 import ./cells
 import ./geometry { Rect }
+import ./gutter { LineNumber }
 import ./layout { Layout }
 import ./markers { Marker }
 import ./sheet { Piece }
 
-pub type Ink = text | fold | line(callout: Int) | note(callout: Int)
+pub type Ink = text | fold | line_number | line(callout: Int) | note(callout: Int)
 
 // The second column of a wide cell has no text.
 pub data Cell { text: Text = " ", ink: Ink = :text, joins: u8 = 0 }
@@ -84,6 +85,13 @@ fn Canvas.draw_piece(edit self, piece: Piece) {
   }
 }
 
+fn Canvas.draw_line_number(edit self, number: LineNumber, width: Size) {
+  if not (@window.top <= number.row <= @window.bottom) { return }
+
+  text = number.right_aligned(width)
+  for column, cell in cells.split(text) { @put(column, number.row, cell, :line_number) }
+}
+
 // Draws `count` rows, starting at `top`. The words go on last, so no line can hide them.
 pub fn draw(layout: Layout, top: Int, count: Size) -> List<List<Cell>> {
   window = Rect { left: 0, top, right: layout.sheet.width - 1, bottom: top + count - 1 }
@@ -97,6 +105,7 @@ pub fn draw(layout: Layout, top: Int, count: Size) -> List<List<Cell>> {
     if piece.area.shares_rows(window) { canvas.draw_piece(piece) }
   }
 
+  for number in layout.line_numbers { canvas.draw_line_number(number, layout.sheet.gutter) }
   take canvas.rows
 }
 

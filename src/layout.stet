@@ -1,11 +1,12 @@
 // Arranges a figure at the book's width. The screen and both exports are drawn from the result.
 import ./figure { Figure }
+import ./gutter { LineNumber }
 import ./listing { Width }
 import ./markers { Marker }
 import ./notes
 import ./sheet { Sheet }
 
-pub data Layout { sheet: Sheet, markers: List<Marker> }
+pub data Layout { sheet: Sheet, markers: List<Marker>, line_numbers: List<LineNumber> }
 
 // It has all of the text that isn't folded, and every note.
 pub spec fn Layout.shows(self, figure: Figure) -> Bool {
@@ -14,11 +15,13 @@ pub spec fn Layout.shows(self, figure: Figure) -> Bool {
     and markers.are_in_order(@markers, figure.callouts.size)
 }
 
-pub fn Layout.new(figure: Figure, width: Width) -> Layout {
+pub fn Layout.new(figure: Figure, width: Width, has_line_numbers: Bool = false) -> Layout {
   claim result.shows(figure), result.sheet.width == width
 
-  var sheet = listing.set_text(figure, width)
+  gutter_width = if has_line_numbers { gutter.width_for(figure.capture.value) } else { 0 }
+  var sheet = listing.set_text(figure, width, gutter_width)
   var placed = markers.place(edit sheet, figure.callouts)
   notes.place(edit sheet, edit placed, figure.shown_callouts())
-  Layout { sheet, markers: placed }
+  line_numbers: List<LineNumber> = if has_line_numbers { gutter.numbers(sheet) } else { [] }
+  Layout { sheet, markers: placed, line_numbers }
 }

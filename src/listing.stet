@@ -10,7 +10,8 @@ pub type Width = Int where min_width <= it <= max_width
 pub const min_width = 32
 pub const max_width = 1000
 
-// The text stays out of these columns, which are kept for the markers.
+// The text stays out of these columns, which are kept for the markers. The left ones follow any
+// gutter.
 pub const left_margin = 2
 const right_margin = 4
 
@@ -51,11 +52,11 @@ spec fn unwrapped(rows: [Content], line: Int) -> List<u8>? {
   (try unwrapped(rows[..rows.size - 1], line)) + text.bytes[wrap_sign.size..]
 }
 
-pub fn set_text(figure: Figure, width: Width) -> Sheet {
+pub fn set_text(figure: Figure, width: Width, gutter: Size = 0) -> Sheet {
   claim shows_lines(result.listing(), figure, figure.capture.lines.size)
   claim result.notes() == [], result.width == width
 
-  var sheet = Sheet(width), line = 0
+  var sheet = Sheet(width, gutter), line = 0
   while line < figure.capture.lines.size {
     // The lines above are all set, and this one isn't partway through a fold.
     invariant shows_lines(sheet.listing(), figure, line)
@@ -64,7 +65,7 @@ pub fn set_text(figure: Figure, width: Width) -> Sheet {
     (first, last) = figure.fold_around(line)
     if figure.folded[line] {
       sheet.append(
-        left_margin,
+        gutter + left_margin,
         "⋯ {(last - first + 1).with_noun("line", "lines")} ⋯",
         :fold(first, last),
       )
@@ -91,6 +92,7 @@ fn set_line(edit sheet: Sheet, line: Int, text: [Str], targets: [Span]) {
   claim sheet.notes() == (old sheet).notes()
 
   spec above = sheet.listing()
+  left = sheet.gutter + left_margin
   var start = 0
   loop {
     invariant if start == 0 {
@@ -100,10 +102,10 @@ fn set_line(edit sheet: Sheet, line: Int, text: [Str], targets: [Span]) {
     }
 
     (lead, lead_width) = if start == 0 { ("", 0) } else { (wrap_sign, wrap_sign_width) }
-    end = row_end(text, start, sheet.width - left_margin - right_margin - lead_width, targets)
+    end = row_end(text, start, sheet.width - left - right_margin - lead_width, targets)
     spec so_far = sheet.listing()[above.size..]
     row = lead + text[start..end].join("")
-    sheet.append(left_margin, row, :text(line, start))
+    sheet.append(left, row, :text(line, start))
     prove sheet.listing()[above.size..]
       == so_far + [Content { role: :text(line, start), rows: [row] }]
     prove text[..end] == text[..start] + text[start..end]

@@ -262,7 +262,7 @@ fn place_block(edit sheet: Sheet, edit markers: List<Marker>, at: Int, callout: 
     :box => {
       open_row(edit sheet, edit markers, band.bottom + 1)
       open_row(edit sheet, edit markers, band.top)
-      (:box, Rect { left: 0, top: band.top, right: side, bottom: band.bottom + 2 })
+      (:box, Rect { left: sheet.gutter, top: band.top, right: side, bottom: band.bottom + 2 })
     }
   }
 

@@ -85,13 +85,13 @@ pub fn place(edit sheet: Sheet, edit markers: [Marker], callouts: [Callout]) {
 
 pub fn label(number: Int) -> Text { "({number})" }
 
-// Returns the different ways to wrap a note that fit on the sheet, each with its width.
-fn wrappings(callout: Int, note: Str, sheet_width: Int) -> List<(List<Text>, Int)> {
+// Returns the different ways to wrap a note that fit beside the gutter, each with its width.
+fn wrappings(callout: Int, note: Str, sheet: Sheet) -> List<(List<Text>, Int)> {
   claim every choice in result { reads_as(choice.0, callout, note) }
 
   var found = List<(List<Text>, Int)>()
   for width in note_widths {
-    rows = cells.hang(label(callout + 1), note, min(width, sheet_width - 2))
+    rows = cells.hang(label(callout + 1), note, min(width, sheet.width - sheet.gutter - 2))
     found.push_unique((rows, Piece(0, 0, rows, :note(callout)).area.width()))
   }
 
@@ -171,9 +171,9 @@ fn spot_in_gap(sheet: Sheet, markers: [Marker], at: Int, mark: Mark, gap: Int) -
   home = from.column - 1
 
   var best: Spot? = none
-  for (rows, width) in wrappings(at, mark.note, sheet.width) {
+  for (rows, width) in wrappings(at, mark.note, sheet) {
     top = if mark.side is :above { gap - rows.size } else { gap }
-    for left in 1..sheet.width - width {
+    for left in sheet.gutter + 1..sheet.width - width {
       area = Rect { left, top, right: left + width - 1, bottom: top + rows.size - 1 }
       leader = leader_to(from, from.column, area)
       cost = (left - home - mark.shift).abs()
@@ -224,7 +224,7 @@ fn spot_beside(sheet: Sheet, markers: [Marker], at: Int, mark: Mark) -> Spot? {
   claim if result is some(spot) { reads_as(spot.rows, at, mark.note) }
 
   marker = markers[at]
-  choices = wrappings(at, mark.note, sheet.width)
+  choices = wrappings(at, mark.note, sheet)
   tallest = choices[choices.size - 1].0.size
 
   var best: Spot? = none

@@ -68,7 +68,7 @@ fn draw_listing(edit frame: Frame, page: Page, window: Rect, lit: [(Rect, Style)
     for column, cell in cells {
       style = match cell.ink {
         :text => Style {}
-        :fold => faint
+        :fold | :line_number => faint
         :line(callout) | :note(callout) => callout_style(current == callout)
       }
 

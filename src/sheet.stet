@@ -27,13 +27,14 @@ pub fn Piece.new(left: Int, top: Int, take rows: List<Text>, role: Role) -> Piec
 
 pub type Sheet {
   pub readonly width: Int,
+  pub readonly gutter: Size,  // how many of its first columns are kept for line numbers
   pub readonly height: Int = 0,
   pub readonly pieces: List<Piece> = [],
 }
   claim @height >= 0
-  // Nothing runs off the page.
+  // Nothing runs off the page, or into the gutter.
   claim every piece in @pieces {
-    piece.area.left >= 0
+    piece.area.left >= @gutter
       and piece.area.right < @width
       and piece.area.top >= 0
       and piece.area.bottom < @height
@@ -65,14 +66,14 @@ pub spec fn Sheet.listing(self) -> List<Content> {
 pub spec fn Sheet.notes(self) -> List<Content> { @contents().filter(each => each.role is :note(_)) }
 
 pub spec fn Sheet.says_same_as(self, other: Sheet) -> Bool {
-  @width == other.width and @contents() == other.contents()
+  @width == other.width and @gutter == other.gutter and @contents() == other.contents()
 }
 
 spec fn are_apart(a: Rect, b: Rect) -> Bool {
   a.right < b.left or b.right < a.left or a.bottom < b.top or b.bottom < a.top
 }
 
-pub fn Sheet.new(width: Int) -> Sheet { Sheet { width } }
+pub fn Sheet.new(width: Int, gutter: Size) -> Sheet { Sheet { width, gutter } }
 
 // Adds a row below everything else.
 pub fn Sheet.append(edit self, left: Int, text: Str, role: Role) {
@@ -81,7 +82,7 @@ pub fn Sheet.append(edit self, left: Int, text: Str, role: Role) {
   claim @notes() == (old self).notes()
 
   piece = Piece(left, @height, [text], role)
-  if left < 0 or piece.area.right >= @width { panic("rows are wrapped to fit the page") }
+  if left < @gutter or piece.area.right >= @width { panic("rows are wrapped to fit the page") }
 
   @pieces.push(piece)
   @height += 1
@@ -89,7 +90,7 @@ pub fn Sheet.append(edit self, left: Int, text: Str, role: Role) {
 
 // Adds a piece, unless it would cover another or start above the page.
 pub fn Sheet.try_put(edit self, piece: Piece) -> Bool {
-  require piece.area.left >= 0, piece.area.right < @width
+  require piece.area.left >= @gutter, piece.area.right < @width
   proved require piece.role is :note(_)
   claim @listing() == (old self).listing()
   claim @notes()
