@@ -15,6 +15,7 @@ pub data Entry {
   title: Text,
   source: Text,  // the file that its capture was last loaded from, inside the book's folder
   figure: Frozen<Figure>,
+  has_line_numbers: Bool = false,
 }
 
 pub data Book { width: Width = 72, entries: List<Entry> = [] }

@@ -8,7 +8,7 @@ pub const column_pixels = 9
 const ascent = 14
 const descent = 4
 
-pub data Word { text: Text, area: Rect }
+pub data Word { text: Text, area: Rect, color: Text }
 
 // A note or a caption. `area` is what its badge and its background paint over.
 pub data Numbered { number: Text = "", area: Rect, words: List<Word> = [] }
@@ -43,7 +43,7 @@ fn anchor_of(tag: Str) -> Point {
   Point { column: to_pixels(attribute(tag, "x")), row: to_pixels(attribute(tag, "y")) }
 }
 
-fn word_of(tag: Str, escaped: Str) -> Word {
+fn word_of(tag: Str, escaped: Str, color: Str) -> Word {
   var text: Text = escaped
   for (entity, sign) in [("&lt;", "<"), ("&gt;", ">"), ("&#39;", "'"), ("&amp;", "&")] {
     text = text.replace(entity, sign)
@@ -54,6 +54,7 @@ fn word_of(tag: Str, escaped: Str) -> Word {
   Word {
     text,
     area: Rect { left: start.column, top: start.row - ascent, right, bottom: start.row + descent },
+    color,
   }
 }
 
@@ -72,10 +73,13 @@ pub fn Image.new(source: Str) -> Image {
   var image = Image { bounds: area_of(parts[1]), panel: area_of(parts[3]) }
   expect attribute(parts[1], "viewBox") == "0 0 {image.bounds.width()} {image.bounds.height()}"
 
-  var section = Section.listing, painted = List<Rect>()
+  text_color = attribute(parts[1], "fill") else panic("the text has a color")
+  var section = Section.listing, painted = List<Rect>(), color = text_color
   for part in parts[4..] {
     (tag, some(text)) = part.cut('>') else panic("a tag isn't closed")
-    match tag.cut(' ').0 {
+    name = tag.cut(' ').0
+    if name is "g" | "/g" { color = attribute(tag, "fill") else text_color }
+    match name {
       "polyline" | "polygon" => image.strokes.push(points_of(tag))
       "rect" => painted.push(area_of(tag))
       "g" if not painted.is_empty() => section = :note
@@ -94,10 +98,10 @@ pub fn Image.new(source: Str) -> Image {
         painted.clear()
       }
       "text" => match section {
-        :listing => image.listing.push(word_of(tag, text))
-        :note => image.notes[image.notes.size - 1].words.push(word_of(tag, text))
-        :heading => image.heading.push(word_of(tag, text))
-        :captions => image.captions[image.captions.size - 1].words.push(word_of(tag, text))
+        :listing => image.listing.push(word_of(tag, text, color))
+        :note => image.notes[image.notes.size - 1].words.push(word_of(tag, text, color))
+        :heading => image.heading.push(word_of(tag, text, color))
+        :captions => image.captions[image.captions.size - 1].words.push(word_of(tag, text, color))
       }
       else => expect tag is "/text" | "/svg" and painted.is_empty()
     }

@@ -30,7 +30,7 @@ pub fn Page.new(book: Book, index: Int) -> Page {
   entry = book.entries[index]
   columns = book.width - 2 * indent
   Page {
-    layout: Layout(entry.figure.value, book.width),
+    layout: Layout(entry.figure.value, book.width, entry.has_line_numbers),
     heading: cells.hang("Figure {index + 1}.", entry.title, columns),
     captions: entry.figure.captions()
       .map(caption => cells.hang(notes.label(caption.number), caption.text, columns)),

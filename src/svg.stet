@@ -1,6 +1,7 @@
 // Draws a page as an SVG image. Every figure of a book comes out equally wide.
 import markup
 import ./cells
+import ./layout { Layout }
 import ./markers { Marker }
 import ./page { Page, indent }
 import ./sheet { Piece, Sheet }
@@ -78,11 +79,19 @@ fn numbered(callout: Int, rows: [Text], column: Int, top: Int) -> Html {
     """
 }
 
+fn faint(text: List<Html>) -> Html { "<g fill='#868079'>{text}</g>\n" }
+
+fn draw_line_numbers(layout: Layout, rows: Rows) -> List<Html> {
+  layout.line_numbers.map(
+    number => faint(words(number.right_aligned(layout.sheet.gutter), 0, rows.tops[number.row]))
+  )
+}
+
 fn draw_piece(piece: Piece, rows: Rows) -> Html {
   (left, top) = (piece.area.left, rows.tops[piece.area.top])
   match piece.role {
     :text(_, _) => "{words(piece.rows[0], left, top)}\n"
-    :fold(_, _) => "<g fill='#868079'>{words(piece.rows[0], left, top)}</g>\n"
+    :fold(_, _) => faint(words(piece.rows[0], left, top))
     :note(callout) if not piece.rows[0].has(' ') => numbered(callout, piece.rows, left, top)
     :note(callout) => {
       (width, height) =
@@ -161,7 +170,7 @@ pub fn draw(page: Page) -> Text {
     <rect width='{width}' height='{listing_height}' rx='6' fill='#f7f5f1'/>
     <g fill='none' stroke='#b3401f' stroke-width='1.25' stroke-linejoin='round' stroke-linecap='round'>
     {page.layout.markers.flat_map(marker => draw_marker(marker, rows))}</g>
-    {sheet.pieces.map(piece => draw_piece(piece, rows))}<g font-weight='bold'>{heading}</g>
+    {draw_line_numbers(page.layout, rows)}{sheet.pieces.map(piece => draw_piece(piece, rows))}<g font-weight='bold'>{heading}</g>
     {captions}</svg>
 
     """

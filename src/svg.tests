@@ -24,10 +24,11 @@ test "an image has the book's width, escapes its text, and shows each number twi
   expect image.count(">1</text>") == 2 and image.count(">2</text>") == 2
 }
 
-fn page_of(figure: Figure, width: Width, title: Str = "a") -> Page {
+fn page_of(figure: Figure, width: Width, title: Str = "a", has_line_numbers: Bool = false) -> Page {
   var book = Book { width }
   book.add("a.txt", figure.capture.value)
   (book.entries[0].title, book.entries[0].figure) = (title, Frozen.of(figure))
+  book.entries[0].has_line_numbers = has_line_numbers
   Page(book, 0)
 }
 
@@ -230,5 +231,46 @@ test "each marker is drawn at its own text, with a leader to the note that has i
       expect seen.listing.first_where(word => word.area.overlaps(extent(stroke[end - 2..end])))
         is none
     }
+  }
+}
+
+test "each line's number is level with it, to its left, and fainter" {
+  seen = Image(draw(page_of(Figure(Capture("alpha\n\ngamma")), 72, has_line_numbers: true)))
+  expect seen.listing.map(word => word.text) == ["1", "2", "3", "alpha", "gamma"]
+
+  [one, two, three, alpha, gamma] = seen.listing else panic("there are five words")
+  expect 2 * two.area.top == alpha.area.top + gamma.area.top
+  for (number, word) in [(one, alpha), (three, gamma)] {
+    expect number.area.top == word.area.top and number.area.right < word.area.left
+    expect number.color == "#868079" and word.color == "#24211e"
+  }
+}
+
+test "however crowded a figure is, its image has just the line numbers in its gutter" (
+  line_lengths: Lengths,
+  blank_lines: Few,
+  wanted: Crowd,
+  fold: Few,
+  width: Narrow,
+) {
+  figure = crowded(line_lengths + List.filled<Few>(blank_lines, 0), wanted, fold)
+  seen = Image(draw(page_of(figure, width, has_line_numbers: true)))
+  expect seen.bounds.width() == width * column_pixels
+  expect_all_inside(seen)
+  expect_nothing_covered(seen)
+  expect_numbers_to_match(seen, figure)
+
+  lines = figure.capture.lines
+  edge = column_pixels * if lines.size < 10 { 1 } else { 2 }
+  expect seen.notes.all(note => note.area.left >= edge)
+  expect seen.strokes.all(stroke => extent(stroke).left >= edge)
+
+  numbers = seen.listing.filter(word => word.area.left < edge)
+  shown = List.filled_by(lines.size, line => line).filter(line => not figure.folded[line])
+  expect numbers.map(word => word.text) == shown.map(line => "{line + 1}")
+  for at, number in numbers {
+    expect number.area.right == edge - 1
+    next = seen.listing.first_where(word => word.area.top == number.area.top and word != number)
+    expect (next?.text else "") == lines[shown[at]].cut(' ').0
   }
 }
