@@ -17,6 +17,8 @@ data SavedFigure {
   folds: List<Fold>,
   callouts: List<Callout>,
   flags: List<Flag>,
+  // This is left out while they're off, so that older versions can still open the book.
+  has_line_numbers: Bool? = none,
 }
 
 data Fold { first: Int, last: Int }
@@ -36,6 +38,7 @@ pub fn encode(book: Book) -> Text {
     folds: folds_of(entry.figure.value),
     callouts: entry.figure.callouts,
     flags: entry.figure.flags,
+    has_line_numbers: if entry.has_line_numbers { true } else { none },
   })
 
   json.pretty(json.encode(SavedBook { width: book.width, figures })) + "\n"
@@ -66,6 +69,7 @@ pub fn decode(bytes: [u8]) -> Book {
       title: each.title,
       source: each.source,
       figure: Frozen.of(figure),
+      has_line_numbers: each.has_line_numbers else false,
     })
   }
 

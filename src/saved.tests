@@ -23,6 +23,13 @@ test "a book reads back as it was saved" (extra: Text, mark: Mark) {
   expect decode(encode(sample(extra, mark))) == sample(extra, mark)
 }
 
+test "a figure's line numbers are saved, and only mentioned if they're on" {
+  var book = sample()
+  expect not encode(book).contains("line_numbers")
+  book.entries[each(0, 1)].has_line_numbers = true
+  expect decode(encode(book)) == book and encode(book).count("line_numbers") == 1
+}
+
 // Its lines are cleaned again as they're read, which mustn't move the text from under a marker.
 test "a book reads back with a marker at the very end of an awkward line" (bits: List<Awkward>) {
   var book = Book {}
