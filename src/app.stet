@@ -180,6 +180,13 @@ pub fn App.delete_figure(edit self) {
   @say("Figure {index + 1} is deleted. Press u to bring it back.")
 }
 
+pub fn App.toggle_line_numbers(edit self) {
+  if @book.entries.is_empty() { return }
+
+  index = @selected
+  @change(book => book.toggle_line_numbers(index))
+}
+
 pub fn App.ask(edit self, question: Question) {
   answer: Text = match question {
     :title => @book.entries[@selected].title

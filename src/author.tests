@@ -1,6 +1,7 @@
 // Plays an author at the keyboard, with no terminal.
 import io
 import extra/term_ui as ui
+import extra/tui { Frame }
 import ./app { App }
 import ./book { Book }
 import ./folder { Folder }
@@ -18,18 +19,18 @@ pub fn Author.new(size: (Int, Int) = (80, 24)) -> Author {
   author
 }
 
+pub fn Author.frame(edit self) -> Frame {
+  @session.render((edit provider) => with ui.View = edit provider { view.show(edit @app) })
+}
+
 // Returns what's on the screen after these keys.
 pub fn Author.screen_after(edit self, keys: Str) -> Text {
   @session.send_keys(keys, uses_alt: false)
-  frame = @session.render((edit provider) => with ui.View = edit provider { view.show(edit @app) })
-  frame.text()
+  @frame().text()
 }
 
 // Returns what's in reverse video.
-pub fn Author.highlighted(edit self) -> Text {
-  frame = @session.render((edit provider) => with ui.View = edit provider { view.show(edit @app) })
-  ui.highlighted_text(frame)
-}
+pub fn Author.highlighted(edit self) -> Text { ui.highlighted_text(@frame()) }
 
 pub fn Author.press(edit self, keys: Str) { _ = @screen_after(keys) }
 

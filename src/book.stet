@@ -28,6 +28,10 @@ pub fn Book.add(edit self, source: Str, take capture: Capture) {
   @entries.push(Entry { name: @unused_name(stem), title: stem, source, figure })
 }
 
+pub fn Book.toggle_line_numbers(edit self, index: Size) {
+  @entries[index].has_line_numbers = not @entries[index].has_line_numbers
+}
+
 fn Book.unused_name(self, stem: Str) -> Name {
   var letters = ""
   for byte in stem.lower_ascii().bytes {

@@ -30,11 +30,11 @@ const key_help = """
   ON A CALLOUT                           p      place the flagged markers
   n c           write its note, caption  e      export the figures
   K J           note above/beside/below  =      set the book's width
-  H L           note left, or right      u U    undo, redo
-  s             change its shape         C      list unconfirmed callouts
-  m d           move it, or delete it    y Y    there, confirm one, or all
-  ~             make it live/ordinary    q      quit (it saves as you work)
-
+  H L           note left, or right      #      line numbers on, or off
+  s             change its shape         u U    undo, redo
+  m d           move it, or delete it    C      list unconfirmed callouts
+  ~             make it live/ordinary    y Y    there, confirm one, or all
+                                         q      quit (it saves as you work)
   PLACING A FLAGGED MARKER
   Tab           next suggestion          Enter  put it on what's lit
   p             skip to the next flag    d      delete the marker
@@ -52,6 +52,7 @@ pub fn show(edit app: App) {
   if typed('u') { app.undo() }
   if typed('U') { app.redo() }
   if typed('=') { app.ask(:width) }
+  if typed('#') { app.toggle_line_numbers() }
   if typed('e') { app.export() }
   if typed('C') { app.open_review() }
   if typed('?') { app.dialog = :help }

@@ -311,9 +311,16 @@ test "the list of keys fits on a standard screen" {
   expect not author.screen_after(escape).contains("delete the marker")
 }
 
+test "every row of the list of keys is whole on a standard screen" {
+  var author = Author((80, 24))
+  screen = author.screen_after("?")
+  expect screen.contains("#      line numbers")
+  for row in key_help.lines() { expect screen.contains(row) }
+}
+
 const key_groups =
   "j k l h w W $ G g v V b\r anote\r [\r f s d m p ~ H J K L u U r\r R \t \x1b[Z \r \x1b n\r"
-    + " Cy\x1b CY\x1b Cj\r"
+    + " Cy\x1b CY\x1b Cj\r #"
 
 const releases: List<Text> = [
   "tool 1.4\n\nretry\n  日本 ok",
