@@ -1,5 +1,5 @@
 #!/usr/bin/env python3
-"""Reloads and exports a large book: a hundred figures, a very long log and some awkward captures."""
+"""Reloads, numbers and exports a large book: a hundred figures, a very long log and some awkward captures."""
 import json, time
 from pathlib import Path
 from terminal import Terminal
@@ -52,6 +52,8 @@ for keys, until in [
     ("e", "Exported 102 figures"),
     ("\x1b[F\rG", "step 49999"),
     ("blast\r", "(101) last"),
+    ("#", "50001"),
+    ("e", "Exported 102 figures"),
 ]:
     start = time.monotonic()
     terminal.press(keys, until)
@@ -66,3 +68,6 @@ for saved in json.loads(Path("book/callouts.json").read_text())["figures"]:
         assert [flag["suggestions"][0]["last"] for flag in saved["flags"]] == [48_000, 48_000]
     if saved["name"] == "same":
         assert [len(flag["suggestions"]) for flag in saved["flags"]] == [2] * 5
+
+rows = Path("book/exported/long.txt").read_text(encoding="utf-8").split("  Figure 104.")[0].splitlines()
+assert [row[:5] for row in rows if row[:5].strip()] == [f"{n:5}" for n in range(1, 50_002)]
