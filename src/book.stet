@@ -29,6 +29,12 @@ pub fn Book.add(edit self, source: Str, take capture: Capture) {
 }
 
 pub fn Book.toggle_line_numbers(edit self, index: Size) {
+  // Nothing else changes, so neither does what's marked, folded, flagged or confirmed.
+  claim @width == old @width, @entries.size == old @entries.size
+  claim every at, was in old @entries {
+    @entries[at] == Entry { ..was, has_line_numbers: was.has_line_numbers != (at == index) }
+  }
+
   @entries[index].has_line_numbers = not @entries[index].has_line_numbers
 }
 

@@ -15,8 +15,15 @@ pub spec fn Layout.shows(self, figure: Figure) -> Bool {
     and markers.are_in_order(@markers, figure.callouts.size)
 }
 
+// Without line numbers, it has no gutter either.
+pub spec fn Layout.is_numbered_as_asked(self, figure: Figure, has_line_numbers: Bool) -> Bool {
+  if not has_line_numbers { return @line_numbers == [] and @sheet.gutter == 0 }
+  gutter.shows_numbers(@line_numbers, @sheet, figure)
+}
+
 pub fn Layout.new(figure: Figure, width: Width, has_line_numbers: Bool = false) -> Layout {
   claim result.shows(figure), result.sheet.width == width
+  claim result.is_numbered_as_asked(figure, has_line_numbers)
 
   gutter_width = if has_line_numbers { gutter.width_for(figure.capture.value) } else { 0 }
   var sheet = listing.set_text(figure, width, gutter_width)

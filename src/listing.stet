@@ -3,7 +3,7 @@ import ./capture { Span, Target }
 import ./cells
 import ./figure { Figure }
 import ./geometry { Rect }
-import ./sheet { Content, Piece, Sheet }
+import ./sheet { Content, GutterWidth, Piece, Sheet }
 
 // The book's width in columns. Any narrower, and a fold's row might not fit.
 pub type Width = Int where min_width <= it <= max_width
@@ -52,18 +52,31 @@ spec fn unwrapped(rows: [Content], line: Int) -> List<u8>? {
   (try unwrapped(rows[..rows.size - 1], line)) + text.bytes[wrap_sign.size..]
 }
 
-pub fn set_text(figure: Figure, width: Width, gutter: Size = 0) -> Sheet {
+// The lines that start on these rows.
+pub spec fn lines_started(rows: [Content]) -> List<Int> {
+  rows.filter_map(row => if row.role is :text(line, 0) { some(line) } else { none })
+}
+
+// The lines up to `end` that aren't folded.
+pub spec fn shown_lines(figure: Figure, end: Int) -> List<Int> {
+  range_list(0, end).filter(line => figure.folded.get(line) == false)
+}
+
+pub fn set_text(figure: Figure, width: Width, gutter: GutterWidth = 0) -> Sheet {
   claim shows_lines(result.listing(), figure, figure.capture.lines.size)
-  claim result.notes() == [], result.width == width
+  claim lines_started(result.listing()) == shown_lines(figure, figure.capture.lines.size)
+  claim result.notes() == [], result.width == width, result.gutter == gutter
 
   var sheet = Sheet(width, gutter), line = 0
   while line < figure.capture.lines.size {
     // The lines above are all set, and this one isn't partway through a fold.
     invariant shows_lines(sheet.listing(), figure, line)
+    invariant lines_started(sheet.listing()) == shown_lines(figure, line)
     invariant line == 0 or not figure.folded[line - 1] or figure.folded.get(line) != true
 
     (first, last) = figure.fold_around(line)
     if figure.folded[line] {
+      proof fold_shows_no_lines(figure, line, last + 1)
       sheet.append(
         gutter + left_margin,
         "⋯ {(last - first + 1).with_noun("line", "lines")} ⋯",
@@ -85,10 +98,19 @@ pub fn set_text(figure: Figure, width: Width, gutter: Size = 0) -> Sheet {
   sheet
 }
 
+proof fn fold_shows_no_lines(figure: Figure, start: Int, end: Int) {
+  require 0 <= start <= end <= figure.folded.size, every line in start..end { figure.folded[line] }
+  decreases end
+  claim shown_lines(figure, end) == shown_lines(figure, start)
+
+  if start < end { fold_shows_no_lines(figure, start, end - 1) }
+}
+
 fn set_line(edit sheet: Sheet, line: Int, text: [Str], targets: [Span]) {
   proved require sheet.width >= min_width
   claim (old sheet).listing().is_prefix_of(sheet.listing())
   claim unwrapped(sheet.listing()[(old sheet).listing().size..], line) == text.join("")
+  claim lines_started(sheet.listing()) == lines_started((old sheet).listing()) + [line]
   claim sheet.notes() == (old sheet).notes()
 
   spec above = sheet.listing()
@@ -100,6 +122,8 @@ fn set_line(edit sheet: Sheet, line: Int, text: [Str], targets: [Span]) {
     } else {
       unwrapped(sheet.listing()[above.size..], line) == text[..start].join("")
     }
+
+    invariant start == 0 or lines_started(sheet.listing()) == lines_started(above) + [line]
 
     (lead, lead_width) = if start == 0 { ("", 0) } else { (wrap_sign, wrap_sign_width) }
     end = row_end(text, start, sheet.width - left - right_margin - lead_width, targets)

@@ -17,6 +17,7 @@ spec fn Page.fits(self, width: Int) -> Bool {
 
 spec fn Page.shows(self, entry: Entry, number: Int) -> Bool {
   @layout.shows(entry.figure.value)
+    and @layout.is_numbered_as_asked(entry.figure.value, entry.has_line_numbers)
     and cells.is_labeled(@heading, "Figure {number}.", entry.title)
     and @captions.size == entry.figure.callouts.size
     and every at, caption in entry.figure.captions() {

@@ -25,9 +25,12 @@ pub fn Piece.new(left: Int, top: Int, take rows: List<Text>, role: Role) -> Piec
   }
 }
 
+// No Int has more digits than this, so even the narrowest book has room left for its text.
+pub type GutterWidth = Int where 0 <= it <= 19
+
 pub type Sheet {
   pub readonly width: Int,
-  pub readonly gutter: Size,  // how many of its first columns are kept for line numbers
+  pub readonly gutter: GutterWidth,  // how many of its first columns are kept for line numbers
   pub readonly height: Int = 0,
   pub readonly pieces: List<Piece> = [],
 }
@@ -73,7 +76,7 @@ spec fn are_apart(a: Rect, b: Rect) -> Bool {
   a.right < b.left or b.right < a.left or a.bottom < b.top or b.bottom < a.top
 }
 
-pub fn Sheet.new(width: Int, gutter: Size) -> Sheet { Sheet { width, gutter } }
+pub fn Sheet.new(width: Int, gutter: GutterWidth) -> Sheet { Sheet { width, gutter } }
 
 // Adds a row below everything else.
 pub fn Sheet.append(edit self, left: Int, text: Str, role: Role) {
