@@ -155,6 +155,15 @@ test "neighbors choose among matching lines, unless a live marker's own is uncha
     == "1:~5m"
 }
 
+test "a neighbor whose month or weekday has changed doesn't help a live marker" {
+  (was, now) = each(("Mar", "Sep"), ("Mon", "Friday"))
+  (before, after) = ("{was} 1\n{was} 2\n{was} 3", "{was} 4\n{was} 5\n{was} 6")
+  expect box_goes(before, 1, "2", after) == "1:~5"
+
+  var author = boxing(before, 1, "2")
+  expect author.load(after.replace(was, now)).contains("1 to place")
+}
+
 test "a live marker may have part of a word, so long as that word is the same" {
   expect box_goes("forge v2 took 5", 0, "2 took 5", "forge v2 took 60") == "0:~2 took 60"
   expect box_goes("forge v2 took 5", 0, "2 took 5", "forge v3 took 60") == "changed"
