@@ -42,11 +42,13 @@ pub spec fn shows_lines(rows: [Content], figure: Figure, end: Int) -> Bool {
   }
 }
 
-// Joins a line's rows. It's none unless each after the first starts with the wrap sign.
+// Joins a line's rows. It's none unless the first is at the line's start, and each of the others
+// starts with the wrap sign.
 spec fn unwrapped(rows: [Content], line: Int) -> List<u8>? {
   last_row = try rows.last()
   if not (last_row.role is :text(own_line, _) and own_line == line) { return none }
   [text] = last_row.rows else return none
+  if rows.size == 1 and last_row.role is not :text(_, 0) { return none }
   if rows.size == 1 { return text.bytes }
   if not wrap_sign.bytes.is_prefix_of(text) { return none }
   (try unwrapped(rows[..rows.size - 1], line)) + text.bytes[wrap_sign.size..]
