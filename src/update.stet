@@ -1,4 +1,5 @@
 // Carries a figure's callouts and folds over to a newer capture.
+import ./anchors
 import ./capture { Capture, Target }
 import ./compare { Comparison }
 import ./figure { Callout, Figure, Flag, Mark }
@@ -18,6 +19,7 @@ spec fn is_still_attached(older: Figure, newer: Capture, callout: Callout) -> Bo
       and (follow.is_ordinary_move(older.capture.value, was.target, newer, callout.target)
         or (was.mark.is_live()
           and follow.is_live_move(older.capture.value, was.target, newer, callout.target)))
+      and not anchors.has_more_copies(older.capture.value, was.target, newer, callout.target)
   }
 }
 
