@@ -42,7 +42,7 @@ pub data Callout { target: Target, mark: Mark }
 pub data Caption { number: Int, text: Text }
 
 // A common word may be on every line of a log, and nobody tabs through thousands of places.
-const max_suggestions = 100
+pub const max_suggestions = 100
 
 // A callout that has lost its target. It has no number until the author places it.
 pub data Flag {

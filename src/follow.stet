@@ -413,6 +413,26 @@ fn find_words(older: Capture, newer: Capture, comparison: Comparison, phrase: Ph
   }
 }
 
+// Returns a target's place in each copy of its lines, or match for them, given their first lines.
+pub fn places_in_copies(
+  older: Capture,
+  target: Target,
+  newer: Capture,
+  copies: [Int],
+) -> List<Target> {
+  span = target.span
+    else return copies.map(first => Target { first, last: first + target.last - target.first })
+  phrase = Phrase(older, target.first, span)
+  copies.flat_map(line => {
+    // A few letters join the space after them, so even spacing can change a line's tokens.
+    all = tokens.split(newer.lines[line])
+    if all.size != phrase.tokens.size { return places_in_line(phrase, newer, line) }
+
+    words = place_of(line, all[phrase.first..phrase.end])
+    [if phrase.has_part_of_a_change(all) { words } else { phrase.within(words) }]
+  })
+}
+
 fn places_in_line(phrase: Phrase, newer: Capture, line: Int) -> List<Target> {
   match find_in_line(phrase, newer, line) {
     some(:found(place)) => [place]

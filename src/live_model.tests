@@ -1,6 +1,9 @@
-// Compares where markers go with a slow model of README.md's three steps.
+// Compares where markers go with a slow model of README.md's three steps, and of its rule for new
+// copies.
 import ./capture { Capture, Target }
+import ./compare { Comparison }
 import ./figure { Callout, Figure, Mark }
+import ./follow { Outcome, follow }
 import ./update { update }
 
 type Label = took | sent
@@ -62,11 +65,14 @@ fn matches_in(rows: [Row], block: [Row]) -> List<Int> {
 
 data Model { before: List<Row>, after: List<Row>, target: Target }
 
+fn Model.is_anchor(self, row: Row) -> Bool {
+  @before.count(each => each == row) == 1 and @after.count(each => each == row) == 1
+}
+
 // Returns the nearest row, from this line on, that appears once in each capture.
 fn Model.landmark(self, rows: [Row], line: Int, step: Int) -> Row? {
   row = try rows.get(line)
-  is_unique = @before.count(each => each == row) == 1 and @after.count(each => each == row) == 1
-  if is_unique { row } else { @landmark(rows, line + step, step) }
+  if @is_anchor(row) { row } else { @landmark(rows, line + step, step) }
 }
 
 fn Model.run(self, was: Int, now: Int, step: Int) -> Int {
@@ -98,8 +104,12 @@ fn Model.matching_place(self) -> Target? {
       and matches_in(@before, block).all(twin => @wins((was, now), (twin, now)))
   })
 
+  @place_at(first)
+}
+
+fn Model.place_at(self, first: Int) -> Target {
   if @target.span is none {
-    Target { first, last: first + block.size - 1 }
+    Target { first, last: first + @target.last - @target.first }
   } else {
     word_in(@after, first)
   }
@@ -111,34 +121,62 @@ fn Model.carry(self, mark: Mark) -> Figure {
   update(figure, capture_of(@after))
 }
 
-// Returns why a figure's one marker is flagged and its suggestions, or else where it is.
-fn outcome(figure: Figure) -> (Text, List<Target>) {
-  if figure.flags is [flag] { return (flag.reason.name, flag.suggestions) }
-  ("found", [figure.callouts[0].target])
+// Returns what became of a figure's one marker.
+fn outcome(figure: Figure) -> Outcome {
+  if figure.flags is [flag] { return :lost(flag.reason, flag.suggestions) }
+  :found(figure.callouts[0].target)
 }
 
-fn Model.expected(self, quoted: Word) -> (Text, List<Target>) {
-  (ordinary, block) = (@carry(Mark {}), @before[@target.first..@target.last + 1])
-  if ordinary.callouts.any(each => @after[each.target.first..each.target.last + 1] == block) {
-    return outcome(ordinary)
-  }
+fn Model.ordinary(self) -> Outcome {
+  (older, newer) = (capture_of(@before), capture_of(@after))
+  follow(older, newer, Comparison(older, newer), @target)
+}
 
-  place = @matching_place() else return outcome(ordinary)
+fn Model.three_steps(self, quoted: Word) -> Outcome {
+  (ordinary, block) = (@ordinary(), @before[@target.first..@target.last + 1])
+  if ordinary is :found(found) and @after[found.first..found.last + 1] == block { return ordinary }
+
+  place = @matching_place() else return ordinary
   for at, row in block {
-    if row.word == quoted and @after[place.first + at].word != quoted { return ("quoted", [place]) }
+    if row.word == quoted and @after[place.first + at].word != quoted {
+      return :lost(:quoted, [place])
+    }
   }
 
-  ("found", [place])
+  :found(place)
 }
 
-test "a live marker goes where the model says" (release: Release, quoted: Word) {
+fn Model.copies_around(self, rows: [Row], place: Target, has_changed: Bool) -> List<Int> {
+  var start = place.first, end = place.last + 1
+  while start > 0 and not @is_anchor(rows[start - 1]) { start -= 1 }
+  while end < rows.size and not @is_anchor(rows[end]) { end += 1 }
+
+  block = @before[@target.first..@target.last + 1]
+  matches_in(rows[start..end], block)
+    .map(first => start + first)
+    .filter(first => has_changed or rows[first..first + block.size] == block)
+}
+
+fn Model.after_counting(self, proposed: Outcome) -> Outcome {
+  :found(place) = proposed else return proposed
+  block = @before[@target.first..@target.last + 1]
+  if block.any(row => @is_anchor(row)) { return proposed }
+
+  has_changed = @after[place.first..place.last + 1] != block
+  copies = @copies_around(@after, place, has_changed)
+  if copies.size <= @copies_around(@before, @target, has_changed).size { return proposed }
+  :lost(:ambiguous, copies.map(first => @place_at(first)))
+}
+
+test "a live or ordinary marker goes where the model says" (release: Release, quoted: Word) {
   (before, after) = (release.map(((row, _)) => row), after_release(release))
   mark = Mark { note: "it was {quoted.text}", confirmed: ["old"] }
   for last in 0..before.size {
     blocks = List.filled_by(last + 1, first => Target { first, last })
     for target in blocks + [word_in(before, last)] {
       model = Model { before, after, target }
-      expect outcome(model.carry(mark)) == model.expected(quoted)
+      expect outcome(model.carry(mark)) == model.after_counting(model.three_steps(quoted))
+      expect outcome(model.carry(Mark {})) == model.after_counting(model.ordinary())
     }
   }
 }

@@ -78,30 +78,35 @@ pub fn Matcher.find(self, comparison: Comparison, target: Target) -> Int? {
     }
   }
 
-  block = @older[target.first..target.last + 1]
-  (candidates, twins) = (starts_of(@newer, block), starts_of(@older, block))
-  prove every older: Capture, newer: Capture, start: Int {
+  (twins, candidates) = @all_matches(target)
+  comparison.choose_block(target, candidates, twins)
+}
+
+// The first line of each block of `others` that matches this one.
+pub spec fn matches_in(lines: [Text], block: Target, others: [Text]) -> List<Int> {
+  range_list(0, others.size + 1).filter(first => matches_at(lines, block, others, first))
+}
+
+// Returns where the blocks that match a target's start, in the older capture and in the newer.
+pub fn Matcher.all_matches(self, target: Target) -> (List<Int>, List<Int>) {
+  proved require target.first <= target.last
+  claim every older: Capture, newer: Capture {
     if @is_between(older, newer) {
-      candidates.has(start) == matches_at(older.lines, target, newer.lines, start)
-        and twins.has(start) == matches_at(older.lines, target, older.lines, start)
+      result.0 == matches_in(older.lines, target, older.lines)
+        and result.1 == matches_in(older.lines, target, newer.lines)
     }
   } by {
-    forms_decide_match(older.lines, @older, target, newer.lines, @newer, start)  // the candidates
-    forms_decide_match(older.lines, @older, target, older.lines, @older, start)  // the twins
+    forms_decide_matches(older.lines, @older, target, older.lines, @older)
+    forms_decide_matches(older.lines, @older, target, newer.lines, @newer)
   }
 
-  comparison.choose_block(target, candidates, twins)
+  block = @older[target.first..target.last + 1]
+  (starts_of(@older, block), starts_of(@newer, block))
 }
 
 // All the lines of a log may match each other, so this doesn't try each start in turn.
 fn starts_of(forms: [List<Text>], block: [List<Text>]) -> List<Int> {
-  claim every start: Int { result.has(start) == is_at(forms, block, start) }
+  claim result == places_of(forms, block)
 
-  sizes = prefixes.match_sizes(block.map(form => form[..]), forms.map(form => form[..]))
-  var starts = List<Int>()
-  for start, size in sizes {
-    if size == block.size { starts.push(start) }
-  }
-
-  starts
+  prefixes.starts_of(block.map(form => form[..]), forms.map(form => form[..]))
 }

@@ -19,6 +19,18 @@ pub fn match_sizes<T: Equal + Copy>(wanted: [T], items: [T]) -> List<Int> {
   List.filled_by(items.size + 1, at => min(sizes[wanted.size + at], wanted.size))
 }
 
+// Returns each place in `items` that has all of `wanted`.
+pub fn starts_of<T: Equal + Copy>(wanted: [T], items: [T]) -> List<Int> {
+  claim result == range_list(0, items.size + 1).filter(start => wanted.is_prefix_of(items[start..]))
+
+  var starts = List<Int>()
+  for start, size in match_sizes(wanted, items) {
+    if size == wanted.size { starts.push(start) }
+  }
+
+  starts
+}
+
 // This is the Z algorithm. `items[left..right]` is the match that has reached furthest, and since
 // it's a copy of the start, what's known of the start is known inside it too.
 fn repeats_of_start<T: Equal + Copy>(items: [T]) -> List<Int> {

@@ -1,5 +1,6 @@
 // Reloads captures in which a marker could slip to other text that's like its own.
 import ./capture { Capture, Target }
+import ./cells
 import ./figure { Callout, Figure, Mark }
 import ./update { update }
 
@@ -27,7 +28,8 @@ fn outcome(older: Capture, target: Target, newer: Capture, is_live: Bool) -> Tex
 fn box_goes(before: Str, after: Str, is_live: Bool) -> Text {
   rows = lines(before).lines
   line = rows.find_where(row => row.contains("«")) else panic("nothing is boxed")
-  (start, end) = (rows[line].cut_text("«").0.char_count(), rows[line].cut_text("»").0.char_count())
+  (start, end) =
+    (cells.split(rows[line].cut_text("«").0).size, cells.split(rows[line].cut_text("»").0).size)
   older = lines(before.replace("«", "").replace("»", ""))
   outcome(older, Target.in_line(line, start, end - 1), lines(after), is_live)
 }
@@ -70,4 +72,26 @@ test "a marker that another rule flags keeps that rule's reason and suggestions"
   after = with_cache("port = 5433", "port = 6379")
   expect box_goes("[db] / host = alpha / port = «5432»", after, is_live: false)
     == "changed (7:7 6379)"
+}
+
+test "a copy's suggestion is the marked part of a word, or the whole word if that's different" {
+  expect box_goes(
+    "top / took «0.38»s at 1",
+    "top / took 0.38s at 2 / took 5m at 3 / new",
+    is_live: false,
+  ) == "ambiguous (2:5 0.38, 3:5 5m)"
+}
+
+test "a copy is suggested even if its spacing splits it into other words" {
+  expect box_goes(
+    "top / \u{d4e}  a «on»",
+    "top / \u{d4e}  a on / \u{d4e} a on / new",
+    is_live: false,
+  ) == "ambiguous (2:4 on, 3:3 on)"
+}
+
+test "of many new copies, the top hundred are suggested" {
+  copies = List.filled_by(100, at => "{at + 2}-{at + 2}").join(", ")
+  expect block_goes("top / ok", 2, 2, "top / {"ok / ".repeat(150)}new", is_live: false)
+    == "ambiguous ({copies})"
 }

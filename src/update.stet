@@ -1,11 +1,12 @@
 // Carries a figure's callouts and folds over to a newer capture.
-import ./anchors
+import ./anchors { Anchors }
 import ./capture { Capture, Target }
 import ./compare { Comparison }
 import ./figure { Callout, Figure, Flag, Mark }
 import ./follow
 import ./folds
 import ./matching { Matcher }
+import ./slips
 
 spec fn count_of(figure: Figure, mark: Mark) -> Int {
   figure.callouts.count(each => each.mark == mark) + figure.flags.count(each => each.mark == mark)
@@ -19,7 +20,7 @@ spec fn is_still_attached(older: Figure, newer: Capture, callout: Callout) -> Bo
       and (follow.is_ordinary_move(older.capture.value, was.target, newer, callout.target)
         or (was.mark.is_live()
           and follow.is_live_move(older.capture.value, was.target, newer, callout.target)))
-      and not anchors.has_more_copies(older.capture.value, was.target, newer, callout.target)
+      and not slips.may_be_slip(older.capture.value, was.target, newer, callout.target)
   }
 }
 
@@ -61,6 +62,7 @@ pub fn update(older: Figure, newer: Capture) -> Figure {
 
   before = older.capture.value
   proof folds.same_capture_keeps_folds(older)
+  proof slips.staying_is_no_slip(before)
   if newer == before { return older }
 
   var figure = Figure(newer)
@@ -76,8 +78,7 @@ pub fn update(older: Figure, newer: Capture) -> Figure {
   }
 
   comparison = Comparison(before, newer)
-  has_live_marker = older.callouts.any(callout => callout.mark.is_live())
-  matcher: Matcher? = if has_live_marker { Matcher(before, newer) } else { none }
+  (matcher, anchors) = (Matcher(before, newer), Anchors(before, newer, comparison))
   for at, callout in older.callouts {
     invariant every mark: Mark {
       count_of(figure, mark)
@@ -91,14 +92,14 @@ pub fn update(older: Figure, newer: Capture) -> Figure {
 
     invariant not figure.folded.has(true)
 
-    outcome = if callout.mark.is_live() and matcher is some(forms) {
+    outcome = if callout.mark.is_live() {
       prose = [callout.mark.note[..], callout.mark.caption[..]]
-      follow.follow_live(before, newer, comparison, forms, callout.target, prose)
+      follow.follow_live(before, newer, comparison, matcher, callout.target, prose)
     } else {
       follow.follow(before, newer, comparison, callout.target)
     }
 
-    match outcome {
+    match slips.checked(before, newer, anchors, matcher, callout.target, outcome) {
       :found(target) => _ = figure.add(Callout { target, mark: callout.mark })
       // allow(slow-guard): checking the suggestions costs less than finding them
       :lost(reason, suggestions) => figure.add_flag(Flag {

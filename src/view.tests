@@ -298,6 +298,16 @@ test "a bracket that would swallow the next function is flagged, and Enter puts 
   expect attached(author) == ["opens: fn open() \{/lock();/log();/}"]
 }
 
+test "a box whose line has a new copy is flagged, and Enter puts it on the top one" {
+  var author = editing("[db]\nhost = alpha\ntls = on")
+  author.press("jjwwbsecure\r{each("", "~")}")
+  write("a.txt", "[db]\nhost = alpha\nuser = ann\ntls = on\n[cache]\nhost = beta\ntls = on")
+  expect author.screen_after(each("r\r", "{escape}R")).contains("1 to place")
+  expect author.screen_after("p").contains("“on” is now ambiguous. Suggestion 1 of 2.")
+  author.press("\r")
+  expect attached(author) == ["secure: on"] and author.app.figure().callouts[0].target.first == 3
+}
+
 test "an export can't overwrite a capture, and says so if it fails" {
   var author = with_two_figures()
   expect author.screen_after("enexported/a.txt\r").contains("Can't load it")

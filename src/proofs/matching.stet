@@ -29,3 +29,27 @@ proof fn forms_decide_match(
   claim is_at(other_forms, forms[block.first..block.last + 1], start)
     == matches_at(lines, block, others, start)
 }
+
+spec fn places_of(forms: [List<Text>], block: [List<Text>]) -> List<Int> {
+  range_list(0, forms.size + 1).filter(start => is_at(forms, block, start))
+}
+
+proof fn forms_decide_matches(
+  lines: [Text],
+  forms: [List<Text>],
+  block: Target,
+  others: [Text],
+  other_forms: [List<Text>],
+) {
+  require are_forms_of(lines, forms), are_forms_of(others, other_forms)
+  require 0 <= block.first <= block.last < lines.size
+  claim places_of(other_forms, forms[block.first..block.last + 1])
+    == matches_in(lines, block, others)
+
+  prove every start: Int {
+    is_at(other_forms, forms[block.first..block.last + 1], start)
+      == matches_at(lines, block, others, start)
+  } by {
+    forms_decide_match(lines, forms, block, others, other_forms, start)
+  }
+}

@@ -1,0 +1,47 @@
+// Has the last word on where a marker goes, whether it's ordinary or live. Since these rules come
+// last, a marker that another rule flags keeps that rule's reason and suggestions.
+import ./anchors { Anchors, has_more_copies }
+import ./capture { Capture, Target }
+import ./figure { max_suggestions }
+import ./follow { Outcome }
+import ./matching { Matcher }
+
+// Says whether a place may just be other text that's like a target's.
+pub spec fn may_be_slip(older: Capture, target: Target, newer: Capture, place: Target) -> Bool {
+  opaque
+
+  has_more_copies(older, target, newer, place)
+}
+
+pub proof fn staying_is_no_slip(capture: Capture) {
+  claim every target: Target { not may_be_slip(capture, target, capture, target) }
+}
+
+// Flags a marker that was found at such a place.
+pub fn checked(
+  older: Capture,
+  newer: Capture,
+  anchors: Anchors,
+  matcher: Matcher,
+  target: Target,
+  outcome: Outcome,
+) -> Outcome {
+  proved require anchors.is_between(older, newer), matcher.is_between(older, newer)
+  proved require older.holds(target)
+  claim if outcome is :found(place) and may_be_slip(older, target, newer, place) {
+    result is :lost(_, _)
+  } else {
+    result == outcome
+  }
+
+  claim if outcome is :found(place) and follow.is_plainly_at(older, target, newer, place) {
+    result == outcome
+  }
+
+  :found(place) = outcome else return outcome
+  copies = anchors.extra_copies(matcher, target, place) else return outcome
+  :lost(
+    :ambiguous,
+    follow.places_in_copies(older, target, newer, copies.first_items(max_suggestions)),
+  )
+}
