@@ -95,3 +95,24 @@ test "of many new copies, the top hundred are suggested" {
   expect block_goes("top / ok", 2, 2, "top / {"ok / ".repeat(150)}new", is_live: false)
     == "ambiguous ({copies})"
 }
+
+test "a box doesn't slip to the same text beside another word" {
+  (before, after, place) = each(
+    ("$ pytest -q / «2» passed in 0.12s", "$ pytest -q / 2 failed, 5 passed in 0.31s", "2:0 2"),
+    (
+      "1 file changed, «2» deletions(-)",
+      "1 file changed, 2 insertions(+), 9 deletions(-)",
+      "1:16 2",
+    ),
+    ("connect(host, retries=«3»)", "connect(host, retries=5, timeout=3)", "1:33 3"),
+    ("run(debug=«true»)", "run(debug=false, verbose=true)", "1:25 true"),
+  )
+  expect box_goes(before, after, each(false, true)) == "line_changed ({place})"
+}
+
+test "a box follows if its line gains words on a side that had none" {
+  is_live = each(false, true)
+  after = "$ pytest -q / 1 failed, 2 passed in 0.31s"
+  expect box_goes("$ pytest -q / «2» passed in 0.12s", after, is_live) == "2:10 2"
+  expect box_goes("on port «8080»", "on port 8080 with TLS", is_live) == "1:8 8080"
+}
