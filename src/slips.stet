@@ -5,12 +5,18 @@ import ./capture { Capture, Target }
 import ./figure { max_suggestions }
 import ./follow { Outcome }
 import ./matching { Matcher }
+import ./wording
 
 // Says whether a place may just be other text that's like a target's.
 pub spec fn may_be_slip(older: Capture, target: Target, newer: Capture, place: Target) -> Bool {
   opaque
 
-  has_more_copies(older, target, newer, place)
+  if has_more_copies(older, target, newer, place) { return true }
+
+  (some(was), some(now)) = (target.span, place.span) else return false
+  (some(before), some(after)) =
+    (older.lines.get(target.first), newer.lines.get(place.first)) else return false
+  wording.is_beside_other_words(before, was, after, now)
 }
 
 pub proof fn staying_is_no_slip(capture: Capture) {

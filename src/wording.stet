@@ -1,6 +1,7 @@
 // The text can't tell a renamed row from another row, so a line that has traded one word for
-// another isn't taken for the same line.
+// another isn't taken for the same line. Nor is text beside another word taken for the same text.
 import unicode
+import ./capture { Span }
 import ./tokens { Token }
 
 const months =
@@ -17,6 +18,24 @@ pub spec fn is_reworded(before: Str, after: Str) -> Bool {
   (was, now) = (counted_words(before), counted_words(after))
   was.any(word => now.count_of(word) < was.count_of(word))
     and now.any(word => was.count_of(word) < now.count_of(word))
+}
+
+// The rule for the words beside a marker, as README.md gives it.
+pub spec fn is_beside_other_words(before: Str, was: Span, after: Str, now: Span) -> Bool {
+  are_two_words(word_before(before, was), word_before(after, now))
+    or are_two_words(word_after(before, was), word_after(after, now))
+}
+
+spec fn word_before(line: Str, span: Span) -> Token? {
+  tokens.split(line).last_where(token => token.end <= span.start and is_counted(token.text))
+}
+
+spec fn word_after(line: Str, span: Span) -> Token? {
+  tokens.split(line).first_where(token => span.end <= token.start and is_counted(token.text))
+}
+
+spec fn are_two_words(was: Token?, now: Token?) -> Bool {
+  was is some(old_word) and now is some(new_word) and old_word.text != new_word.text
 }
 
 spec fn counted_words(line: Str) -> List<Text> {
