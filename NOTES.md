@@ -19,7 +19,7 @@ None.
 13. With line numbers on, each line that's shown has its own number, once, and nothing else is in the gutter.
 14. With line numbers off, a figure's exports have no trace of them.
 15. `#` never changes what's marked, folded, flagged or confirmed.
-16. A marker, live or not, never moves by itself to a place that README.md's rule for new copies forbids. It's flagged, and keeps its note.
+16. A marker, live or not, never moves by itself to a place that README.md's rule for new copies, or its rule for the words beside a marker, forbids. It's flagged, and keeps its note.
 
 ## Other rules
 - A capture is a UTF-8 file inside the book's folder, and not in exported/. A link is followed if it stays inside. The book keeps its own copy of the text.
@@ -34,6 +34,7 @@ None.
 - In the rule for parts of a line, a word is a run of letters, digits and underscores, or one wide letter, so `run.sh` is two. Words are counted, so `ann ann` to `ann bob` loses one and gains one. Their order doesn't matter, and their capitals do, except in the names of months and weekdays.
 - In the rule for joints, letters and digits are those of any script, and a space at a marker's end isn't part of its text. A marker that another rule flags keeps that rule's reason and suggestions.
 - In the rule for new copies, a copy lies wholly between the anchors, and copies of a block may overlap. For a marker on part of a line, each suggestion is the words in the same position, or the whole of a value that's different there.
+- In the rule for the words beside a marker, capitals matter, and a word that's partly marked is on neither side. If the rule for new copies applies too, that gives the reason and the suggestions.
 - For a live marker, a month's or weekday's name is English, whole or in three letters, in any capitals. A block's neighbors are the lines above its first and below its last.
 - A note spells out a value if one of its words is exactly that value, capitals included. So `4-way` and `4.` spell out `4`, and `may` doesn't spell out `May`. Such a flag has the new place as its only suggestion.
 - While a live flag is being placed, its `{value}` shows the text that's lit, or else its old text. `~`, `n` and `c` work on a callout that's being moved as they do on a flag.

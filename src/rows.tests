@@ -122,14 +122,20 @@ fn has_lost_word(was: [Word], now: [Word]) -> Bool {
   was.any(word => word.counts and was.count(each => each == word) > now.count(each => each == word))
 }
 
-test "a marker is stopped exactly when its line has both lost a word and gained one" (
+fn has_new_neighbor(was: (Words, Words), now: (Words, Words)) -> Bool {
+  left = [was.0, now.0].filter_map(words => words.filter(word => word.counts).last())
+  right = [was.1, now.1].filter_map(words => words.filter(word => word.counts).first())
+  [left, right].any(side => side is [old_word, new_word] and old_word != new_word)
+}
+
+test "a marker is stopped exactly when its line has traded words, or it's beside another word" (
   was: (Words, Words),
   now: (Words, Words),
 ) {
   figure = reload([line_of(was.0, was.1)], 0, "needle", [line_of(now.0, now.1)])
   place = find(figure.capture.value, 0, "needle")
   (before, after) = (was.0 + was.1, now.0 + now.1)
-  if has_lost_word(before, after) and has_lost_word(after, before) {
+  if (has_lost_word(before, after) and has_lost_word(after, before)) or has_new_neighbor(was, now) {
     expect figure.flags.map(flag => (flag.reason.name, flag.suggestions))
       == [("line_changed", [place])]
   } else {

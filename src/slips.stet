@@ -45,9 +45,15 @@ pub fn checked(
   }
 
   :found(place) = outcome else return outcome
-  copies = anchors.extra_copies(matcher, target, place) else return outcome
-  :lost(
-    :ambiguous,
-    follow.places_in_copies(older, target, newer, copies.first_items(max_suggestions)),
-  )
+  if anchors.extra_copies(matcher, target, place) is some(copies) {
+    offered = copies.first_items(max_suggestions)
+    return :lost(:ambiguous, follow.places_in_copies(older, target, newer, offered))
+  }
+
+  (some(was), some(now)) = (target.span, place.span) else return outcome
+  if wording.has_new_neighbor(older.lines[target.first], was, newer.lines[place.first], now) {
+    return :lost(:line_changed, [place])
+  }
+
+  outcome
 }

@@ -83,6 +83,23 @@ pub fn has_traded_words(before: Str, after: Str) -> Bool {
   gains.any((_, gain) => gain < 0) and gains.any((_, gain) => gain > 0)
 }
 
+// Says whether the nearest lasting word on either side of a marker is now another word.
+pub fn has_new_neighbor(before: Str, was: Span, after: Str, now: Span) -> Bool {
+  claim result == is_beside_other_words(before, was, after, now)
+
+  (older, newer) = (neighbors(before, was), neighbors(after, now))
+  [(older.0, newer.0), (older.1, newer.1)].any(pair => pair is (some(a), some(b)) and a != b)
+}
+
+fn neighbors(line: Str, span: Span) -> (Text?, Text?) {
+  claim result.0 == word_before(line, span)?.text, result.1 == word_after(line, span)?.text
+
+  all = tokens.split(line)
+  left = all.last_where(token => token.end <= span.start and is_lasting(token))
+  right = all.first_where(token => span.end <= token.start and is_lasting(token))
+  (left?.text, right?.text)
+}
+
 fn lasting_words(line: Str) -> List<Text> {
   claim result == counted_words(line)
 
