@@ -76,6 +76,18 @@ test "a fold that moves past other lines keeps its repeated ones, and takes in n
   expect still_shown("f/x/y/{rest}", 1, 2, "{rest}/f/x/new/y") == "{rest}/f"
 }
 
+const timed_run = "$ run/test a ok 1ms/test b ok 2ms/test c FAILED 3ms/end"
+
+test "a fold doesn't slide onto a shown line whose time has changed" {
+  after = "$ run/test a ok 4ms/test c FAILED 5ms/test d ok 6ms/end"
+  expect still_shown(timed_run, 1, 2, after) == "$ run/test c FAILED 5ms/test d ok 6ms/end"
+}
+
+test "a fold isn't lost when its lines' times change and the capture gains a line" {
+  after = "$ run/test a ok 4ms/test b ok 5ms/test c FAILED 6ms/test d ok 7ms/end"
+  expect still_shown(timed_run, 1, 2, after) == "$ run/test c FAILED 6ms/test d ok 7ms/end"
+}
+
 test "a fold opens where a target lands in it" {
   var older = Figure(lines("top/ok/w/x/y/z/ok"))
   mark_text(edit older, 1, "ok")
