@@ -5,13 +5,19 @@ import ./cells
 import ./choice { landmarks_in, nearest }
 import ./compare { Comparison }
 import ./figure { Figure }
+import ./matching
 import ./tokens
 
 // Says whether a line has to be folded or shown, unless it has a target. A landmark stays as it
-// was, and all that's between two landmarks of one fold is folded. For other lines, this is none.
+// was, and so does a line that matches just one in each capture. All else that's between two
+// landmarks of one fold is folded. For other lines, this is none.
 pub spec fn must_be_folded(older: Figure, newer: Capture, line: Int) -> Bool? {
   landmarks = landmarks_in(newer.texts(), older.capture.texts(), newer.texts())
   if landmarks.get(line) is some(some(was)) { return older.folded.get(was) }
+  if matching.only_match(older.capture.lines, newer.lines, line) is some(was) {
+    return older.folded.get(was)
+  }
+
   if are_in_one_fold(older, nearest(landmarks, line, -1), nearest(landmarks, line, 1)) {
     true
   } else {

@@ -27,6 +27,17 @@ pub spec fn matches_at(lines: [Text], block: Target, others: [Text], first: Int)
     }
 }
 
+// If a new line matches just one line in each capture, this is that line's number in the older.
+pub spec fn only_match(before: [Text], after: [Text], now: Int) -> Int? {
+  opaque
+
+  line = try after.get(now)
+  was = try before.find_where(other => is_match(other, line))
+  is_only = (every at, other in before { at == was or not is_match(other, line) })
+    and every at, other in after { at == now or not is_match(other, line) }
+  if is_only { was } else { none }
+}
+
 // The block and its match fit each other better than either fits any other match.
 pub spec fn is_no_guess(older: Capture, block: Target, newer: Capture, now: Int) -> Bool {
   (before, after) = (choice.lines_in(older), choice.lines_in(newer))
