@@ -20,6 +20,7 @@ None.
 14. With line numbers off, a figure's exports have no trace of them.
 15. `#` never changes what's marked, folded, flagged or confirmed.
 16. A marker, live or not, never moves by itself to a place that README.md's rule for new copies, or its rule for the words beside a marker, forbids. It's flagged, and keeps its note.
+17. A line that matches just one line in each capture stays folded or stays shown, unless it has a target.
 
 ## Other rules
 - A capture is a UTF-8 file inside the book's folder, and not in exported/. A link is followed if it stays inside. The book keeps its own copy of the text.
@@ -41,7 +42,7 @@ None.
 - A live callout's text is as confirmed if it has the same words and signs, so `a=1` to `a = 1` isn't listed. Editing or shifting its note, or changing its shape, confirms nothing.
 - `C` stays open when its list is empty. It shows the caption of a callout with no note, and at most 200 columns of each text, from near where they first differ. An `r` or `e` that fails says only why, with no count.
 - A flagged marker, live or not, has no number. It stays flagged through later captures, until it's placed or deleted. After a later capture, it's only offered places that have exactly its old text. It keeps its first 100 suggestions, and can be placed anywhere with the cursor.
-- A fold follows its lines. If it moves past other lines, a repeated one stays folded by keeping its place beside a unique one. A fold takes in new ones in its middle. At its edges, it takes in only those that start with the same word as its own, or if they have no words, the same sign. Folds are shown open while a marker is being placed.
+- A fold follows its lines, and one that matches just one line in each capture counts as unchanged. A lone blank line matches a lone blank line, but decides nothing about its neighbors. If a fold moves past other lines, a repeated one stays folded by keeping its place beside a unique one. A fold takes in new ones in its middle. At its edges, it takes in only those that start with the same word as its own, or if they have no words, the same sign. Folds are shown open while a marker is being placed.
 - A note goes above, beside or below its target, and is shifted if something is in the way. With no room at the side, it goes below.
 - Each callout has a short note in the figure, and may have a longer caption below it. Without one, the caption repeats the note.
 - A callout with no note and no caption is captioned with its target's first line that isn't blank.

@@ -5,7 +5,7 @@ import ./cells
 import ./choice { landmarks_in, nearest }
 import ./compare { Comparison }
 import ./figure { Figure }
-import ./matching
+import ./matching { Matcher }
 import ./tokens
 
 // Says whether a line has to be folded or shown, unless it has a target. A landmark stays as it
@@ -39,8 +39,14 @@ pub proof fn same_capture_keeps_folds(older: Figure) {
 }
 
 // Says whether each line of the newer capture is one of those that the author found dull.
-pub fn carried_folds(older: Figure, newer: Capture, comparison: Comparison) -> List<Bool> {
+pub fn carried_folds(
+  older: Figure,
+  newer: Capture,
+  comparison: Comparison,
+  matcher: Matcher,
+) -> List<Bool> {
   proved require comparison.is_between(older.capture.value, newer)
+  proved require matcher.is_between(older.capture.value, newer)
   claim result.size == newer.lines.size
   claim every line, is_folded in result {
     must_be_folded(older, newer, line) != some(not is_folded)
@@ -50,11 +56,25 @@ pub fn carried_folds(older: Figure, newer: Capture, comparison: Comparison) -> L
 
   if not older.folded.has(true) { return List.filled(newer.lines.size, false) }
 
-  before = older.capture.lines.map(line => cells.squeeze(line))
-  after = newer.lines.map(line => cells.squeeze(line))
+  // A line is *known* if there's no doubt which it was, and it then counts as unchanged. A blank
+  // one says nothing of the lines around it.
+  matches = matcher.only_matches()
+  known: List<Int?> = List.filled_by(newer.lines.size, line => if newer.lines[line].is_empty() {
+    none
+  } else {
+    comparison.origin(line) else matches[line]
+  })
 
+  before = older.capture.lines.map(line => cells.squeeze(line))
+  after = List.filled_by(newer.lines.size, line => if known[line] is some(was) {
+    before[was]
+  } else {
+    cells.squeeze(newer.lines[line])
+  })
+
+  middles = fold_middles(older, known)
   var folded = guess_folds(older, before, after), is_inside_fold = false
-  for line, origin in origins_of(before, after, comparison) {
+  for line, origin in origins_of(before, after, known) {
     invariant is_inside_fold == are_in_one_fold(
       older,
       nearest(comparison.new_landmarks(), line, -1),
@@ -63,10 +83,11 @@ pub fn carried_folds(older: Figure, newer: Capture, comparison: Comparison) -> L
 
     if comparison.origin(line) is some(was) {
       folded[line] = older.folded[was]
-      is_inside_fold = comparison.next_landmark(line) is some(next)
-        and was < next
-        and not older.folded[was..next + 1].has(false)
-    } else if is_inside_fold {
+      is_inside_fold =
+        comparison.next_landmark(line) is some(next) and is_one_fold(older, was, next)
+    } else if matches[line] is some(was) {
+      folded[line] = older.folded[was]
+    } else if is_inside_fold or middles[line] {
       folded[line] = true
     } else if origin is some(was) {
       folded[line] = older.folded[was]
@@ -76,7 +97,28 @@ pub fn carried_folds(older: Figure, newer: Capture, comparison: Comparison) -> L
   folded
 }
 
-// Goes by a diff, for the lines that the landmarks don't settle.
+fn is_one_fold(older: Figure, first: Int, last: Int) -> Bool {
+  first < last and not older.folded[first..last + 1].has(false)
+}
+
+// Says of each other line whether the nearest known ones above and below it were in one fold.
+fn fold_middles(older: Figure, known: [Int?]) -> List<Bool> {
+  claim if result.has(true) { older.folded.has(true) }
+
+  var middles = List.filled(known.size, false), above = 0
+  for line, origin in known {
+    last = origin else continue
+    if known[above] is some(first) and is_one_fold(older, first, last) {
+      for between in above + 1..line { middles[between] = true }
+    }
+
+    above = line
+  }
+
+  middles
+}
+
+// Goes by a diff, for the lines that the known ones don't settle.
 fn guess_folds(older: Figure, before: [Text], after: [Text]) -> List<Bool> {
   claim result.size == after.size
   claim if result.has(true) { older.folded.has(true) }
@@ -125,10 +167,10 @@ fn guess_folds(older: Figure, before: [Text], after: [Text]) -> List<Bool> {
   folded
 }
 
-// A diff loses the lines that moved. This finds the landmarks among them, and the repeated lines
-// that moved along with one.
-fn origins_of(before: [Text], after: [Text], comparison: Comparison) -> List<Int?> {
-  var origins = List.filled_by(after.size, line => comparison.origin(line))
+// A diff loses the lines that moved. To the known ones, this adds the repeated lines that moved
+// along with one.
+fn origins_of(before: [Text], after: [Text], known: [Int?]) -> List<Int?> {
+  var origins = copy known
   for line in 1..after.size {
     if origins[line - 1] is some(above) and before.get(above + 1) == after[line] {
       origins[line] = above + 1

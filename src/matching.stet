@@ -121,3 +121,36 @@ fn starts_of(forms: [List<Text>], block: [List<Text>]) -> List<Int> {
 
   prefixes.starts_of(block.map(form => form[..]), forms.map(form => form[..]))
 }
+
+// For each new line that matches just one line in each capture, gives the older of those.
+pub fn Matcher.only_matches(self) -> List<Int?> {
+  claim result.size == @newer.size
+  claim every older: Capture, newer: Capture, now: Int {
+    if @is_between(older, newer) and 0 <= now < result.size {
+      result[now] == only_match(older.lines, newer.lines, now)
+    }
+  } by {
+    forms_decide_only_match(older.lines, @older, newer.lines, @newer, now)
+  }
+
+  (before, after) = (only_lines(@older), only_lines(@newer))
+  @newer.map(form => if after[form] is none { none } else { try before.get(form) })
+}
+
+// Gives each form the line that has it, or none if several do.
+fn only_lines(forms: [List<Text>]) -> Map<List<Text>, Int?> {
+  claim every form in forms { result.has(form) }
+  claim every form: List<Text> { (result.get(form) else none) == only_line(forms, form) }
+
+  var found = Map<List<Text>, Int?>()
+  for line, form in forms {
+    invariant every other: List<Text> {
+      found.has(other) == forms[..line].has(other)
+        and (found.get(other) else none) == only_line(forms[..line], other)
+    }
+
+    found[form] = if found.has(form) { none } else { line }
+  }
+
+  found
+}

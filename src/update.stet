@@ -112,7 +112,7 @@ pub fn update(older: Figure, newer: Capture) -> Figure {
     }
   }
 
-  dull = folds.carried_folds(older, newer, comparison)
+  dull = folds.carried_folds(older, newer, comparison, matcher)
   for line, is_folded in dull {
     invariant every at in 0..dull.size {
       figure.folded[at] == (at < line and dull[at] and not figure.has_target_on(at))

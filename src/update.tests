@@ -88,6 +88,10 @@ test "a fold isn't lost when its lines' times change and the capture gains a lin
   expect still_shown(timed_run, 1, 2, after) == "$ run/test c FAILED 6ms/test d ok 7ms/end"
 }
 
+test "a shown line with just one match stays shown, even in a fold's middle" {
+  expect still_shown("x/y/failed in 3ms", 0, 1, "x/failed in 5ms/new/y") == "failed in 5ms"
+}
+
 test "a fold opens where a target lands in it" {
   var older = Figure(lines("top/ok/w/x/y/z/ok"))
   mark_text(edit older, 1, "ok")
@@ -186,4 +190,32 @@ test "however the parts of a report are shuffled, just the ones that were folded
     is_dull = dull.has(tree)
     expect folded[5 * at..5 * at + 5] == [false, is_dull, is_dull, is_dull, false]
   }
+}
+
+// The parts have a time on each line but the repeated one, and one part may gain a line.
+fn timed_report(trees: [Tree], time: Str, retried: Tree? = none) -> Capture {
+  lines(
+    trees
+      .map(tree => {
+        middle = if retried == tree { "ok/retry" } else { "ok" }
+        "test {tree.name} {time}/{middle}/test {tree.name} done {time}"
+      })
+      .join("/")
+  )
+}
+
+test "what's folded doesn't depend on whether the times have changed" (
+  was: List<Tree>,
+  now: List<Tree>,
+  dull: List<Tree>,
+  retried: Tree?,
+) {
+  (before, after) = (without_repeats(was), without_repeats(now))
+  var older = Figure(timed_report(before, "Mon 10:00"))
+  for at, tree in before {
+    if dull.has(tree) { older.fold(3 * at, 3 * at + 2) }
+  }
+
+  expect update(older, timed_report(after, "Friday 9:30", retried)).folded
+    == update(older, timed_report(after, "Mon 10:00", retried)).folded
 }

@@ -53,3 +53,32 @@ proof fn forms_decide_matches(
     forms_decide_match(lines, forms, block, others, other_forms, start)
   }
 }
+
+spec fn only_line(forms: [List<Text>], form: [Text]) -> Int? {
+  line = try forms.find_where(other => other == form)
+  if every at, other in forms { at == line or other != form } { line } else { none }
+}
+
+proof fn forms_decide_only_match(
+  before: [Text],
+  old_forms: [List<Text>],
+  after: [Text],
+  new_forms: [List<Text>],
+  now: Int,
+) {
+  require are_forms_of(before, old_forms), are_forms_of(after, new_forms), 0 <= now < after.size
+  claim only_match(before, after, now)
+    == if only_line(new_forms, new_forms[now]) is none {
+      none
+    } else {
+      only_line(old_forms, new_forms[now])
+    }
+
+  prove every at, line in before {
+    is_match(line, after[now]) == (old_forms[at] == new_forms[now])
+  }
+
+  prove every at, line in after {
+    is_match(line, after[now]) == (new_forms[at] == new_forms[now])
+  }
+}
