@@ -66,6 +66,11 @@ pub fn extent(points: [Point]) -> Rect {
   whole
 }
 
+// Returns the straight parts of a stroke.
+pub fn segments(points: [Point]) -> List<Rect> {
+  List.filled_by(points.size - 1, at => Rect.between(points[at], points[at + 1]))
+}
+
 type Section = listing | note | heading | captions
 
 pub fn Image.new(source: Str) -> Image {

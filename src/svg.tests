@@ -3,7 +3,7 @@ import ./capture { Capture }
 import ./crowds { Few, Narrow, Wanted, crowded }
 import ./figure { Figure, Mark, Shape, Side }
 import ./geometry { Rect }
-import ./image { Image, Word, column_pixels, extent, is_inside, rows_of }
+import ./image { Image, Word, column_pixels, extent, is_inside, rows_of, segments }
 import ./listing { Width }
 import ./samples { Awkward, mark_lines, mark_text, spell }
 
@@ -232,6 +232,23 @@ test "each marker is drawn at its own text, with a leader to the note that has i
         is none
     }
   }
+}
+
+// Returns the words that the line from a figure's one marker to its note touches.
+fn struck_words(figure: Figure) -> List<Text> {
+  seen = Image(draw(page_of(figure, 72)))
+  leader = seen.strokes[seen.strokes.size - 1]
+  expect is_inside(extent(leader.last_items(1)), seen.notes[0].area)
+  seen.listing
+    .filter(word => segments(leader).any(part => part.overlaps(word.area)))
+    .map(word => word.text)
+}
+
+test "a box's line goes around a last character" {
+  (line, boxed) = each(("while chunks:", "chunks"), ("print(name)", "name"), ("85%", "85"))
+  var figure = Figure(Capture(line))
+  mark_text(edit figure, 0, boxed, Mark { note: "one" })
+  expect struck_words(figure) == []
 }
 
 test "each line's number is level with it, to its left, and fainter" {
