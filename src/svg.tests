@@ -1,7 +1,7 @@
 import ./book { Book }
-import ./capture { Capture }
+import ./capture { Capture, Target }
 import ./crowds { Few, Narrow, Wanted, crowded }
-import ./figure { Figure, Mark, Shape, Side }
+import ./figure { Callout, Figure, Mark, Shape, Side }
 import ./geometry { Rect }
 import ./image { Image, Word, column_pixels, extent, is_inside, rows_of, segments }
 import ./listing { Width }
@@ -249,6 +249,21 @@ test "a box's line goes around a last character" {
   var figure = Figure(Capture(line))
   mark_text(edit figure, 0, boxed, Mark { note: "one" })
   expect struck_words(figure) == []
+}
+
+test "whatever part of a line is marked, the line to its note touches no character" (
+  bits: Bits,
+  note_words: Few,
+) {
+  capture = Capture("f({spell(bits)})\nend")
+  mark = Mark { shape: each(Shape.all), side: each(Side.all), note: "note ".repeat(note_words) }
+  for end in 1..=cells.split(capture.lines[0]).size {
+    for start in 0..end {
+      var figure = Figure(capture)
+      _ = figure.add(Callout { target: Target.in_line(0, start, end), mark })
+      expect struck_words(figure) == []
+    }
+  }
 }
 
 test "each line's number is level with it, to its left, and fainter" {
