@@ -229,6 +229,8 @@ fn spot_beside(sheet: Sheet, markers: [Marker], at: Int, mark: Mark) -> Spot? {
 
   var best: Spot? = none
   for from in marker.side_ports() {
+    if is_in_text(sheet, from) { continue }
+
     near = Rect {
       left: 0,
       top: from.row - max_drift,
@@ -262,6 +264,12 @@ fn spot_beside(sheet: Sheet, markers: [Marker], at: Int, mark: Mark) -> Spot? {
   }
 
   best
+}
+
+// A box's side may be in the cell of a row's last character, which a leader would strike through.
+fn is_in_text(sheet: Sheet, port: Point) -> Bool {
+  cell = Rect.between(port, port)
+  sheet.pieces.any(piece => piece.area.overlaps(cell) and cells.split(piece.rows[0]).last() != " ")
 }
 
 // Returns the last column of the captured text on these rows and the ones next to them.
