@@ -1,0 +1,104 @@
+// Exports figures, and follows each line from its marker as a reader would.
+import io
+import system { FakeDisk }
+import ./author { Author, write }
+import ./cells
+import ./geometry { Point, Rect }
+import ./image { Image, extent, is_inside, segments }
+import ./layout { Layout }
+import ./markers { Marker }
+import ./sheet { Piece }
+
+with Fs, Disk, FileInfo, FileControl = FakeDisk.new()
+
+fn exporting(text: Str, keys: Str) -> Author {
+  write("a.txt", text)
+  var author = Author()
+  author.press("na\r{keys}e")
+  author
+}
+
+fn Author.is_warned(self) -> Bool {
+  @app.message?.is_warning else panic("an export says something")
+}
+
+// Each has the signs that send a line that way, when it comes from the left, right, top or bottom.
+table Heading | across: Int | down: Int | turns: [Str; 4] {
+  right       | 1           | 0         | ["─┼", "", "└", "┌"]
+  left        | -1          | 0         | ["", "─┼", "┘", "┐"]
+  downward    | 0           | 1         | ["┐", "┌", "│┼", ""]
+  upward      | 0           | -1        | ["┘", "└", "", "│┼"]
+}
+
+// Follows a line in the text until it stops or forks. Returns the cell there, and the line's
+// length.
+fn line_end(grid: [List<Str>], marker: Marker) -> (Point, Int) {
+  var cell = marker.leader[0], length = 0
+  corner = marker.leader.first_where(other => other != cell) else panic("a line has two ends")
+  step = ((corner.column - cell.column).sign(), (corner.row - cell.row).sign())
+  var heading =
+    Heading.all.first_where(way => (way.across, way.down) == step) else panic("a line is straight")
+  loop {
+    cell = Point { column: cell.column + heading.across, row: cell.row + heading.down }
+    sign = grid[cell.row].get(cell.column) else " "
+    heading = Heading.all.first_where(way => way.turns[Int(heading)].contains(sign))
+      else return (cell, length)
+    length += 1
+  }
+}
+
+// Says whether a cell is among the words of a note, and not in the blank space around them.
+fn is_in_words(cell: Point, note: Piece) -> Bool {
+  row = note.rows.get(cell.row - note.area.top) else return false
+  row.size - row.trim_start().size <= cell.column - note.area.left < cells.width(row)
+}
+
+fn expect_clear_text(text: Str, layout: Layout) {
+  grid = text.lines()
+    .map(row => cells.split(row).flat_map(cell => List.filled(cells.cell_width(cell), cell)))
+  for note in layout.sheet.pieces {
+    :note(at) = note.role else continue
+    marker = layout.markers[at]
+    (end, length) = line_end(grid, marker)
+    expect is_in_words(end, note)
+
+    // With no cell between them, the marker's own sign leads to the note, or touches its number.
+    sign = grid[marker.leader[0].row][marker.leader[0].column]
+    expect length > 0
+      or sign is "┐" | "┘"
+      or marker.form is :box | :bracket_over | :bracket_under
+      or end.column - note.area.left < "({at + 1})".size
+  }
+}
+
+fn expect_clear_image(seen: Image, layout: Layout) {
+  var strokes = seen.strokes[..]
+  for at, marker in layout.markers {
+    count = if marker.form is :arrow_beside { 4 } else { 2 }
+    parts = strokes[..count].flat_map(stroke => segments(stroke))
+    touched = seen.notes.filter(note => parts.any(part => part.overlaps(note.area)))
+    expect touched.map(note => note.number) == ["{at + 1}"]
+    expect is_inside(extent(strokes[count - 1].last_items(1)), touched[0].area)
+    strokes = strokes[count..]
+  }
+}
+
+fn Author.expect_clear_lines(self) {
+  page = @app.page else panic("there's no figure")
+  expect_clear_text(io.read_text("book/exported/a.txt"), page.layout)
+  expect_clear_image(Image(io.read_text("book/exported/a.svg")), page.layout)
+}
+
+const refusal = "ERROR connection to the database was refused after 3 attempts"
+
+test "an arrow's line doesn't run into another arrow's note" {
+  author = exporting(refusal, "athe level of the message\r$aonly three are made\r")
+  author.expect_clear_lines()
+  expect not author.is_warned()
+}
+
+test "a bracket at the right edge is joined to its note" {
+  author = exporting("x".repeat(66) + "\ny\nz", "{each("Vj", "V")}[why it failed\r")
+  author.expect_clear_lines()
+  expect not author.is_warned()
+}
