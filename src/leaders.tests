@@ -1,12 +1,20 @@
 // Exports figures, and follows each line from its marker as a reader would.
 import io
 import system { FakeDisk }
+import ./app { App }
 import ./author { Author, write }
+import ./book { Book }
+import ./capture { Capture }
 import ./cells
+import ./crowds { Few, Narrow, Wanted, crowded }
+import ./figure { Figure, Mark }
+import ./folder { Folder }
 import ./geometry { Point, Rect }
 import ./image { Image, extent, is_inside, segments }
 import ./layout { Layout }
+import ./listing { Width }
 import ./markers { Marker }
+import ./samples { mark_text }
 import ./sheet { Piece }
 
 with Fs, Disk, FileInfo, FileControl = FakeDisk.new()
@@ -99,6 +107,53 @@ test "an arrow's line doesn't run into another arrow's note" {
 
 test "a bracket at the right edge is joined to its note" {
   author = exporting("x".repeat(66) + "\ny\nz", "{each("Vj", "V")}[why it failed\r")
+  author.expect_clear_lines()
+  expect not author.is_warned()
+}
+
+fn exporting_figure(figure: Figure, width: Width, has_line_numbers: Bool = false) -> Author {
+  var book = Book { width }
+  book.add("a.txt", figure.capture.value)
+  (book.entries[0].figure, book.entries[0].has_line_numbers) = (Frozen.of(figure), has_line_numbers)
+
+  var author = Author()
+  author.app = App(Folder("book"), book)
+  author.press("e")
+  author
+}
+
+type Lengths = List<Few> where it.size <= 6
+type Crowd = List<Wanted> where it.size <= 12
+
+test "each line leads to its own note and no other, unless the export warns of crowding" (
+  line_lengths: Lengths,
+  wanted: Crowd,
+  fold: Few,
+  width: Narrow,
+  has_line_numbers: Bool,
+) {
+  author = exporting_figure(crowded(line_lengths, wanted, fold), width, has_line_numbers)
+  if not author.is_warned() { author.expect_clear_lines() }
+}
+
+test "three callouts on different words of a line aren't a crowd" (
+  length: Few,
+  wanted: [Wanted; 3],
+) {
+  var words = List.filled_by(length + 3, at => "w{at}x;")
+  var figure = Figure(Capture("top\n{words.join(" ")}\nend"))
+  for each in wanted {
+    mark = Mark {
+      shape: each.shape,
+      side: each.side,
+      shift: each.shift,
+      note: "note ".repeat(each.words),
+    }
+
+    mark_text(edit figure, 1, words.remove(each.start % words.size), mark)
+  }
+
+  author = exporting_figure(figure, 72)
   author.expect_clear_lines()
   expect not author.is_warned()
 }
