@@ -67,6 +67,25 @@ fn Canvas.draw_ends(edit self, marker: Marker) {
   }
 }
 
+fn indent_of(row: Str) -> Int { row.size - row.trim_start().size }
+
+// A leader ends in its note's area, which may be blank there. Here it has to end at the words.
+fn joined_to_words(take marker: Marker, note: Piece) -> Marker {
+  [_, turn, corner, end] = copy marker.leader else panic("a leader has four corners")
+  column = end.column - note.area.left
+  is_from_below = turn.row > end.row and corner == end
+  if is_from_below {
+    row = note.rows.find_last_where(text => indent_of(text) <= column < cells.width(text))
+      else panic("a note is as wide as its widest row")
+    marker.leader[2].row += row
+    marker.leader[3].row += row
+  } else {
+    marker.leader[3].column = note.area.left + min(column, cells.width(note.rows[0]) - 1)
+  }
+
+  marker
+}
+
 fn Canvas.draw_piece(edit self, piece: Piece) {
   ink: Ink = match piece.role {
     :text(_, _) => :text
@@ -76,9 +95,12 @@ fn Canvas.draw_piece(edit self, piece: Piece) {
 
   for at, text in piece.rows {
     var column = piece.area.left
+    words_start = column + indent_of(text)
     for cell in cells.split(text) {
-      // The side of a box shows through a space in the capture.
-      if cell != " " or ink is not :text { @put(column, piece.area.top + at, cell, ink) }
+      // The side of a box shows through a space in the capture, and a leader through a note's
+      // indent.
+      is_clear = cell == " " and (ink is :text or column < words_start)
+      if not is_clear { @put(column, piece.area.top + at, cell, ink) }
       if cells.cell_width(cell) == 2 { @put(column + 1, piece.area.top + at, "", ink) }
       column += cells.cell_width(cell)
     }
@@ -96,8 +118,11 @@ fn Canvas.draw_line_number(edit self, number: LineNumber, width: Size) {
 pub fn draw(layout: Layout, top: Int, count: Size) -> List<List<Cell>> {
   window = Rect { left: 0, top, right: layout.sheet.width - 1, bottom: top + count - 1 }
   var canvas = Canvas { window, rows: List.filled(count, List.filled(layout.sheet.width, Cell {})) }
-  for marker in layout.markers {
-    for line in marker.lines() { canvas.draw_line(line, :line(marker.callout)) }
+  for piece in layout.sheet.pieces {
+    :note(at) = piece.role else continue
+    for line in joined_to_words(layout.markers[at], piece).lines() {
+      canvas.draw_line(line, :line(at))
+    }
   }
 
   for marker in layout.markers { canvas.draw_ends(marker) }

@@ -57,6 +57,16 @@ pub fn Marker.port(self, side: Side) -> Point {
   }
 }
 
+// Says whether a leader that goes up or down can be seen in the marker's own cell, as in "┬". An
+// arrowhead hides it, and at the end of an upright marker it looks like more of that marker.
+pub fn Marker.shows_stem(self) -> Bool {
+  match @form {
+    :box | :bracket_over | :bracket_under => true
+    :arrow_beside => @area.height() == 1
+    :bracket_beside | :arrow_over | :arrow_under => false
+  }
+}
+
 // A box in the middle of a line has text beside it, so its leader may leave by a corner.
 pub fn Marker.side_ports(self) -> List<Point> {
   var ports: List<Point> = [@port(:right)]

@@ -1,7 +1,7 @@
 // Finds room for each note, as near as it can to where the author put it, and joins the note to
 // its marker with a line, the *leader*.
 import ./cells
-import ./figure { Callout, Mark }
+import ./figure { Callout, Mark, Side }
 import ./geometry { Point, Rect }
 import ./markers { Marker, open_row }
 import ./sheet { Content, Piece, Sheet }
@@ -126,6 +126,15 @@ fn padded(area: Rect) -> Rect { Rect { ..area, left: area.left - 1, right: area.
 // Says whether a line runs through the gap between this row and the one above it.
 fn spans_gap(line: Rect, row: Int) -> Bool { line.top < row <= line.bottom }
 
+// Says whether a note next to the marker's band would leave nothing to show that they're joined.
+fn hides_leader(marker: Marker, side: Side, leader: [Point; 4], note: Rect) -> Bool {
+  edge = if side is :above { marker.band.top } else { marker.band.bottom }
+  not marker.shows_stem()
+    and leader[0] == leader[1]
+    and leader[0].row == edge
+    and note.left + label(marker.callout + 1).size <= leader[0].column <= padded(note).right
+}
+
 // Puts the note above or below its marker, opening as many rows as that takes.
 fn place_in_gap(edit sheet: Sheet, edit markers: [Marker], at: Int, mark: Mark) {
   claim adds_note(old sheet, sheet, at, mark.note)
@@ -149,6 +158,10 @@ fn place_in_gap(edit sheet: Sheet, edit markers: [Marker], at: Int, mark: Mark) 
         and not is_by_text
         and not meets_line
         and settle(edit sheet, edit markers, at, spot) {
+      if hides_leader(markers[at], mark.side, spot.leader, spot.area) {
+        open_row(edit sheet, edit markers, gap)
+      }
+
       return
     }
 
@@ -176,8 +189,11 @@ fn spot_in_gap(sheet: Sheet, markers: [Marker], at: Int, mark: Mark, gap: Int) -
     for left in sheet.gutter + 1..sheet.width - width {
       area = Rect { left, top, right: left + width - 1, bottom: top + rows.size - 1 }
       leader = leader_to(from, from.column, area)
+
+      // A note that she has shifted goes where she put it, even if its leader then needs a row.
+      avoids_spot = mark.shift == 0 and hides_leader(markers[at], mark.side, leader, area)
       cost = (left - home - mark.shift).abs()
-        + cost_of_extra_row * rows.size
+        + cost_of_extra_row * (rows.size + Int(avoids_spot))
         + cost_of_crossing_a_line * walls.count(
           wall => wall.shares_columns(Rect.between(from, leader[3]))
         )
