@@ -28,12 +28,32 @@ pub fn Rect.between(a: Point, b: Point) -> Rect {
   }
 }
 
+// Returns the straight lines that join these corners.
+pub fn lines_through(corners: [Point]) -> List<Rect> {
+  var lines = List<Rect>()
+  for at in 1..corners.size {
+    if corners[at - 1] != corners[at] { lines.push(Rect.between(corners[at - 1], corners[at])) }
+  }
+
+  lines
+}
+
 pub fn Rect.union(self, other: Rect) -> Rect {
   Rect {
     left: min(@left, other.left),
     top: min(@top, other.top),
     right: max(@right, other.right),
     bottom: max(@bottom, other.bottom),
+  }
+}
+
+// Returns the cells that two overlapping rectangles share.
+pub fn Rect.intersection(self, other: Rect) -> Rect {
+  Rect {
+    left: max(@left, other.left),
+    top: max(@top, other.top),
+    right: min(@right, other.right),
+    bottom: min(@bottom, other.bottom),
   }
 }
 

@@ -1,9 +1,11 @@
 // Arranges a figure at the book's width. The screen and both exports are drawn from the result.
 import ./figure { Figure }
+import ./geometry { lines_through }
 import ./gutter { LineNumber }
 import ./listing { Width }
 import ./markers { Marker }
 import ./notes
+import ./obstacles { Obstacles }
 import ./sheet { Sheet }
 
 pub data Layout { sheet: Sheet, markers: List<Marker>, line_numbers: List<LineNumber> }
@@ -25,10 +27,36 @@ pub fn Layout.new(figure: Figure, width: Width, has_line_numbers: Bool = false) 
   claim result.shows(figure), result.sheet.width == width
   claim result.is_numbered_as_asked(figure, has_line_numbers)
 
+  first = arranged(figure, width, has_line_numbers, [])
+  blocked = first.markers.filter(marker => marker.was_blocked).map(marker => marker.callout)
+  if blocked.is_empty() { return first }
+
+  // If those notes are placed sooner, the ones that were in their way have to make room.
+  second = arranged(figure, width, has_line_numbers, blocked)
+  if second.is_crowded() and not first.is_crowded() { first } else { second }
+}
+
+fn arranged(figure: Figure, width: Width, has_line_numbers: Bool, blocked: [Int]) -> Layout {
+  claim result.shows(figure), result.sheet.width == width
+  claim result.is_numbered_as_asked(figure, has_line_numbers)
+
   gutter_width = if has_line_numbers { gutter.width_for(figure.capture.value) } else { 0 }
   var sheet = listing.set_text(figure, width, gutter_width)
   var placed = markers.place(edit sheet, figure.callouts)
+  for at in blocked { placed[at].was_blocked = true }
   notes.place(edit sheet, edit placed, figure.shown_callouts())
   line_numbers: List<LineNumber> = if has_line_numbers { gutter.numbers(sheet) } else { [] }
   Layout { sheet, markers: placed, line_numbers }
+}
+
+// Says whether a note lies across a line, or a leader could be taken for another callout's. Even
+// then, no leader runs through the text.
+pub fn Layout.is_crowded(self) -> Bool {
+  @markers.any(marker => {
+    var reach = marker.area
+    for line in marker.lines() { reach = reach.union(line) }
+    obstacles = Obstacles(@sheet, @markers, marker.callout, reach)
+    marker.lines().any(line => obstacles.hide(line))
+      or lines_through(marker.leader).any(part => obstacles.tangle(part))
+  })
 }

@@ -75,7 +75,7 @@ fn expect_clear_text(text: Str, layout: Layout) {
     expect length > 0
       or sign is "┐" | "┘"
       or marker.form is :box | :bracket_over | :bracket_under
-      or end.column - note.area.left < "({at + 1})".size
+      or end.column - note.area.left < "({at + 1}) ".size
   }
 }
 

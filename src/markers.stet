@@ -2,7 +2,7 @@
 part proofs/markers
 
 import ./figure { Callout, Side }
-import ./geometry { Point, Rect }
+import ./geometry { Point, Rect, lines_through }
 import ./listing
 import ./sheet { Sheet }
 
@@ -23,6 +23,7 @@ pub data Marker {
   band: Rect,  // the target's rows and the markers on them, which a note mustn't split
   leader: List<Point> = [],  // the corners of the line to its note, which ends inside the note
   note_shift: Int = 0,  // how far to the right of its usual place the note ended up
+  was_blocked: Bool = false,  // whether its note found no clear spot on the side that it went for
 }
 
 // Returns the straight lines that the marker is drawn with.
@@ -38,14 +39,7 @@ fn Marker.edges(self) -> List<Rect> {
 }
 
 // Returns the straight lines of both the marker and its leader.
-pub fn Marker.lines(self) -> List<Rect> {
-  var lines = @edges()
-  for at in 1..@leader.size {
-    if @leader[at - 1] != @leader[at] { lines.push(Rect.between(@leader[at - 1], @leader[at])) }
-  }
-
-  lines
-}
+pub fn Marker.lines(self) -> List<Rect> { @edges() + lines_through(@leader) }
 
 // Returns where a leader leaves the marker, for a note on that side.
 pub fn Marker.port(self, side: Side) -> Point {
@@ -55,6 +49,16 @@ pub fn Marker.port(self, side: Side) -> Point {
     :below => Point { column, row: @area.bottom }
     :right => Point { column: @area.right, row: (@area.top + @area.bottom) / 2 }
   }
+}
+
+// Returns where a leader leaves the marker, if it's to go up or down in this column.
+pub fn Marker.port_toward(self, side: Side, column: Int) -> Point {
+  Point { ..@port(side), column: column.clamp(@area.left, @area.right) }
+}
+
+// Returns where rows are opened for a note above or below the marker.
+pub fn Marker.gap(self, side: Side) -> Int {
+  if side is :above { @band.top } else { @band.bottom + 1 }
 }
 
 // Says whether a leader that goes up or down can be seen in the marker's own cell, as in "┬". An

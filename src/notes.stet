@@ -4,10 +4,12 @@ import ./cells
 import ./figure { Callout, Mark, Side }
 import ./geometry { Point, Rect }
 import ./markers { Marker, open_row }
+import ./obstacles { Obstacles, padded }
 import ./sheet { Content, Piece, Sheet }
 
-// A note is wrapped at one of these widths.
+// A note is wrapped at one of these widths, or at a tight one if it fits nowhere else.
 const note_widths = [44, 34, 28, 22, 16]
+const tight_widths = [14, 12]
 
 // A note beside the text may be shifted this many rows, before it goes below its target instead.
 const max_drift = 3
@@ -16,7 +18,8 @@ const max_drift = 3
 const cost_of_extra_row = 10
 const cost_of_drifting_a_row = 8
 const cost_of_crossing_a_line = 30
-const cost_of_hiding_a_line = 10_000
+const cost_of_passing_a_note = 10_000
+const cost_of_hiding_a_line = 1_000_000_000
 
 // `shift` is the mark's shift that would ask for exactly this spot.
 type Spot { rows: List<Text>, area: Rect, leader: [Point; 4], shift: Int, cost: Int }
@@ -54,43 +57,48 @@ spec fn adds_note(before: Sheet, after: Sheet, callout: Int, words: Str) -> Bool
     }
 }
 
+// A marker that `was_blocked` doesn't try for a note at the side, and so goes before those that do.
 pub fn place(edit sheet: Sheet, edit markers: [Marker], callouts: [Callout]) {
   proved require sheet.notes() == []
   claim sheet.listing() == (old sheet).listing(), shows_notes(sheet.notes(), callouts)
 
   // These open rows, so they go first. A note at the side could be left across such a gap.
+  is_in_gap = List.filled_by(
+    callouts.size,
+    at => callouts[at].mark.side is not :right or markers[at].was_blocked,
+  )
   for at, callout in callouts {
-    invariant every other, each in callouts {
-      count_for(sheet.notes(), other) == Int(other < at and each.mark.side is not :right)
+    invariant every other in 0..callouts.size {
+      count_for(sheet.notes(), other) == Int(other < at and is_in_gap[other])
     }
 
-    if callout.mark.side is not :right { place_in_gap(edit sheet, edit markers, at, callout.mark) }
+    if is_in_gap[at] { place_in_gap(edit sheet, edit markers, at, callout.mark) }
   }
 
   for at, callout in callouts {
     invariant are_notes_of(sheet.notes(), callouts)
-    invariant every other, each in callouts {
-      count_for(sheet.notes(), other) == Int(other < at or each.mark.side is not :right)
+    invariant every other in 0..callouts.size {
+      count_for(sheet.notes(), other) == Int(other < at or is_in_gap[other])
     }
 
-    if callout.mark.side is not :right { continue }
+    if is_in_gap[at] { continue }
     if spot_beside(sheet, markers, at, callout.mark) is some(spot)
         and settle(edit sheet, edit markers, at, spot) {
       continue
     }
 
-    place_in_gap(edit sheet, edit markers, at, Mark { ..callout.mark, side: :below })
+    place_in_gap(edit sheet, edit markers, at, callout.mark)
   }
 }
 
 pub fn label(number: Int) -> Text { "({number})" }
 
 // Returns the different ways to wrap a note that fit beside the gutter, each with its width.
-fn wrappings(callout: Int, note: Str, sheet: Sheet) -> List<(List<Text>, Int)> {
+fn wrappings(callout: Int, note: Str, sheet: Sheet, widths: [Int]) -> List<(List<Text>, Int)> {
   claim every choice in result { reads_as(choice.0, callout, note) }
 
   var found = List<(List<Text>, Int)>()
-  for width in note_widths {
+  for width in widths {
     rows = cells.hang(label(callout + 1), note, min(width, sheet.width - sheet.gutter - 2))
     found.push_unique((rows, Piece(0, 0, rows, :note(callout)).area.width()))
   }
@@ -121,30 +129,39 @@ fn leader_to(from: Point, column: Int, note: Rect) -> [Point; 4] {
   ]
 }
 
-fn padded(area: Rect) -> Rect { Rect { ..area, left: area.left - 1, right: area.right + 1 } }
-
 // Says whether a line runs through the gap between this row and the one above it.
 fn spans_gap(line: Rect, row: Int) -> Bool { line.top < row <= line.bottom }
 
-// Says whether a note next to the marker's band would leave nothing to show that they're joined.
-fn hides_leader(marker: Marker, side: Side, leader: [Point; 4], note: Rect) -> Bool {
+// Says whether nothing can be seen of a leader before it reaches the gap in this column.
+fn is_unseen(marker: Marker, side: Side, column: Int) -> Bool {
   edge = if side is :above { marker.band.top } else { marker.band.bottom }
-  not marker.shows_stem()
-    and leader[0] == leader[1]
-    and leader[0].row == edge
-    and note.left + label(marker.callout + 1).size <= leader[0].column <= padded(note).right
+  not marker.shows_stem() and marker.port(side) == Point { column, row: edge }
+}
+
+// Says whether a leader in this column would meet its note among the words, past the number.
+fn meets_words(at: Int, column: Int, note: Rect) -> Bool {
+  note.left + label(at + 1).size < column <= padded(note).right
 }
 
 // Puts the note above or below its marker, opening as many rows as that takes.
-fn place_in_gap(edit sheet: Sheet, edit markers: [Marker], at: Int, mark: Mark) {
-  claim adds_note(old sheet, sheet, at, mark.note)
+fn place_in_gap(edit sheet: Sheet, edit markers: [Marker], at: Int, wanted: Mark) {
+  claim adds_note(old sheet, sheet, at, wanted.note)
 
-  is_above = mark.side is :above
-  var gap = if is_above { markers[at].band.top } else { markers[at].band.bottom + 1 }
-  var spot = spot_in_gap(sheet, markers, at, mark, gap)
+  mark = if wanted.side is :right { Mark { ..wanted, side: :below } } else { wanted }
+
+  // In a figure that's too crowded for a clear spot, the leader just goes straight out.
+  clear = clear_spot(sheet, markers, at, mark)
+  markers[at].was_blocked = clear?.0 != mark.side
+  (side, chosen) = clear
+    else (
+      mark.side,
+      spot_in_gap(sheet, markers, at, mark, markers[at].port(mark.side).column, note_widths),
+    )
+
+  (is_above, column) = (side is :above, chosen.leader[1].column)
+  var gap = markers[at].gap(side), spot = chosen
   loop {
-    from = markers[at].port(mark.side)
-    spot.leader = leader_to(from, from.column, spot.area)
+    spot.leader = leader_to(markers[at].port_toward(side, column), column, spot.area)
     needed = padded(spot.area.union(Rect.between(spot.leader[2], spot.leader[3])))
     in_the_way = sheet.areas_in(needed)
 
@@ -158,7 +175,7 @@ fn place_in_gap(edit sheet: Sheet, edit markers: [Marker], at: Int, mark: Mark) 
         and not is_by_text
         and not meets_line
         and settle(edit sheet, edit markers, at, spot) {
-      if hides_leader(markers[at], mark.side, spot.leader, spot.area) {
+      if is_unseen(markers[at], side, column) and meets_words(at, column, spot.area) {
         open_row(edit sheet, edit markers, gap)
       }
 
@@ -172,32 +189,80 @@ fn place_in_gap(edit sheet: Sheet, edit markers: [Marker], at: Int, mark: Mark) 
   }
 }
 
-// Chooses the note's columns. Only what runs through the gap matters, since the rest can be moved.
-fn spot_in_gap(sheet: Sheet, markers: [Marker], at: Int, mark: Mark, gap: Int) -> Spot {
+// Returns a spot that hides no line and has a clear way to it, on the mark's own side if it can.
+fn clear_spot(sheet: Sheet, markers: [Marker], at: Int, mark: Mark) -> (Side, Spot)? {
+  claim if result is some((_, spot)) { reads_as(spot.rows, at, mark.note) }
+
+  opposite: Side = if mark.side is :above { :below } else { :above }
+  for widths in [note_widths[..], tight_widths[..]] {
+    for side in [mark.side, opposite] {
+      column = way_out(sheet, markers, at, side) else continue
+      spot = spot_in_gap(sheet, markers, at, Mark { ..mark, side }, column, widths)
+      if spot.cost < cost_of_hiding_a_line { return (side, spot) }
+    }
+  }
+
+  none
+}
+
+// Returns the nearest column in which a leader can get through its marker's band to the gap.
+fn way_out(sheet: Sheet, markers: [Marker], at: Int, side: Side) -> Int? {
+  marker = markers[at]
+  obstacles = Obstacles(sheet, markers, at, marker.band)
+  port = marker.port(side)
+  outside = if side is :above { marker.band.top - 1 } else { marker.band.bottom + 1 }
+  first = if marker.form is :arrow_beside | :bracket_beside { port.column } else { sheet.gutter }
+  columns = List.filled_by(sheet.width - first, step => first + step)
+  columns.sorted_by(column => (column - port.column).abs()).first_where(column => {
+    corners = [
+      marker.port_toward(side, column),
+      Point { ..port, column },
+      Point { column, row: outside },
+    ]
+    not obstacles.block_leader(corners)
+  })
+}
+
+// Chooses the note's columns, for a leader that comes out in `column`. Only what runs through the
+// gap matters, since the rest can be moved.
+fn spot_in_gap(
+  sheet: Sheet,
+  markers: [Marker],
+  at: Int,
+  mark: Mark,
+  column: Int,
+  widths: [Int],
+) -> Spot {
   claim reads_as(result.rows, at, mark.note)
 
-  var walls = markers.flat_map(marker => marker.lines()) + sheet.pieces.map(piece => piece.area)
-  walls.retain(wall => spans_gap(wall, gap))
+  gap = markers[at].gap(mark.side)
+  lines = markers.flat_map(marker => marker.lines()).filter(line => spans_gap(line, gap))
+  notes = sheet.pieces.map(piece => piece.area).filter(area => spans_gap(area, gap))
+  walls = lines + notes
 
-  // Unless it was moved, the note's number lines up with its marker.
-  from = markers[at].port(mark.side)
-  home = from.column - 1
+  // Unless it was moved, the note's number lines up with its leader.
+  from = markers[at].port_toward(mark.side, column)
+  home = column - 1
+
+  // A leader that's unseen, or that passes other notes, is plainer if it comes in at the side. But
+  // a note that she has shifted goes where she put it.
+  avoids_words =
+    mark.shift == 0 and (is_unseen(markers[at], mark.side, column) or markers[at].was_blocked)
 
   var best: Spot? = none
-  for (rows, width) in wrappings(at, mark.note, sheet) {
+  for (rows, width) in wrappings(at, mark.note, sheet, widths) {
     top = if mark.side is :above { gap - rows.size } else { gap }
     for left in sheet.gutter + 1..sheet.width - width {
       area = Rect { left, top, right: left + width - 1, bottom: top + rows.size - 1 }
-      leader = leader_to(from, from.column, area)
-
-      // A note that she has shifted goes where she put it, even if its leader then needs a row.
-      avoids_spot = mark.shift == 0 and hides_leader(markers[at], mark.side, leader, area)
+      leader = leader_to(from, column, area)
+      avoids_spot = avoids_words and meets_words(at, column, area)
       cost = (left - home - mark.shift).abs()
         + cost_of_extra_row * (rows.size + Int(avoids_spot))
         + cost_of_crossing_a_line * walls.count(
-          wall => wall.shares_columns(Rect.between(from, leader[3]))
+          wall => wall.shares_columns(Rect.between(leader[2], leader[3]))
         )
-        + cost_of_hiding_a_line * walls.count(wall => wall.shares_columns(padded(area)))
+        + cost_of_passing_a_note * notes.count(note => note.shares_columns(padded(area)))
+        + cost_of_hiding_a_line * lines.count(line => line.shares_columns(padded(area)))
       if is_cheaper(cost, best) { best = Spot { rows, area, leader, shift: left - home, cost } }
     }
   }
@@ -207,40 +272,12 @@ fn spot_in_gap(sheet: Sheet, markers: [Marker], at: Int, mark: Mark, gap: Int) -
 
 fn is_cheaper(cost: Int, best: Spot?) -> Bool { not (best is some(spot) and spot.cost <= cost) }
 
-// What's already on the rows near a marker.
-type Obstacles { pieces: List<Rect>, lines: List<Rect> }
-
-fn Obstacles.block_note(self, area: Rect) -> Bool {
-  @pieces.any(piece => piece.overlaps(padded(area)))
-    or @lines.any(line => line.overlaps(padded(area)))
-}
-
-// A leader may cross another line, but not run along it or touch its end.
-fn Obstacles.block_leader(self, leader: [Point; 4]) -> Bool {
-  start = Point { ..leader[0], column: leader[0].column + 1 }
-  parts = [
-    Rect.between(start, leader[1]),
-    Rect.between(leader[1], leader[2]),
-    Rect.between(leader[2], leader[3]),
-  ]
-  parts.any(part => {
-    @pieces.any(piece => piece.overlaps(part))
-      or @lines.any(
-        line => line.overlaps(part) and not (crosses(part, line) or crosses(line, part))
-      )
-  })
-}
-
-fn crosses(across: Rect, upright: Rect) -> Bool {
-  across.left < upright.left < across.right and upright.top < across.top < upright.bottom
-}
-
 // Looks for blank space to the right of the marker.
 fn spot_beside(sheet: Sheet, markers: [Marker], at: Int, mark: Mark) -> Spot? {
   claim if result is some(spot) { reads_as(spot.rows, at, mark.note) }
 
   marker = markers[at]
-  choices = wrappings(at, mark.note, sheet)
+  choices = wrappings(at, mark.note, sheet, note_widths)
   tallest = choices[choices.size - 1].0.size
 
   var best: Spot? = none
@@ -254,11 +291,10 @@ fn spot_beside(sheet: Sheet, markers: [Marker], at: Int, mark: Mark) -> Spot? {
       bottom: from.row + max_drift + tallest,
     }
 
-    obstacles = Obstacles {
-      pieces: sheet.areas_in(near),
-      lines: markers.flat_map(each => each.lines()).filter(line => line.overlaps(near)),
-    }
+    obstacles = Obstacles(sheet, markers, at, near)
+    if obstacles.tangle(Rect.between(from, from)) { continue }
 
+    start = Point { ..from, column: from.column + 1 }
     home = max(from.column, text_edge(sheet, marker.band)) + 4
     for (rows, width) in choices {
       for drift in reverse -max_drift..max_drift + 1 {
@@ -271,7 +307,8 @@ fn spot_beside(sheet: Sheet, markers: [Marker], at: Int, mark: Mark) -> Spot? {
 
           area = Rect { left, top, right: left + width - 1, bottom: top + rows.size - 1 }
           leader = leader_to(from, left - 2, area)
-          if not obstacles.block_note(area) and not obstacles.block_leader(leader) {
+          if not obstacles.block_note(area)
+              and not obstacles.block_leader([start, leader[1], leader[2], leader[3]]) {
             best = Spot { rows, area, leader, shift: left - home, cost }
           }
         }
