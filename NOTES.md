@@ -22,6 +22,7 @@ None.
 16. A marker, live or not, never moves by itself to a place that README.md's rule for new copies, or its rule for the words beside a marker, forbids. It's flagged, and keeps its note.
 17. A line that matches just one line in each capture stays folded or stays shown, unless it has a target.
 18. No line to a note strikes through the captured text.
+19. A line joins each marker to its own note and no other, and no note lies across a line, unless the export warns me of crowding.
 
 ## Other rules
 - A capture is a UTF-8 file inside the book's folder, and not in exported/. A link is followed if it stays inside. The book keeps its own copy of the text.

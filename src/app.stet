@@ -6,7 +6,7 @@ import ./capture { Capture, Target }
 import ./changes { Change }
 import ./cursor { Cursor, Motion }
 import ./figure { Callout, Figure, Mark, Shape, Side }
-import ./folder { Folder, book_file, export_folder }
+import ./folder { Folder, Warnings, book_file, export_folder }
 import ./listing { Width, max_width, min_width }
 import ./page { Page }
 import ./picker { Picker }
@@ -133,12 +133,18 @@ pub fn App.conflict_warning(self) -> Text? {
 }
 
 pub fn App.export(edit self) {
-  held_back = @folder.export(@book) catch e { return @warn("The export didn't finish: {e}") }
+  Warnings { held_back, crowded } = @folder.export(@book) catch e {
+    return @warn("The export didn't finish: {e}")
+  }
+
   count = @book.entries.size - held_back.size
   var summary = "Exported {count.with_noun("figure", "figures")} to {export_folder}/."
   if not held_back.is_empty() {
-    numbers = held_back.map(number => "{number}").join(", ")
-    summary.add(" Not updated, with flags still to place: figure {numbers}.")
+    summary.add(" Not updated, with flags still to place: {describe_figures(held_back)}.")
+  }
+
+  if not crowded.is_empty() {
+    summary.add("\nToo crowded for clear lines to the notes: {describe_figures(crowded)}.")
   }
 
   strays = @folder.stray_exports(@book) catch e {
@@ -146,7 +152,14 @@ pub fn App.export(edit self) {
   }
 
   if not strays.is_empty() { summary.add("\n{describe_strays(strays)}") }
-  @report(summary, is_warning: not (held_back.is_empty() and strays.is_empty()))
+  @report(
+    summary,
+    is_warning: not (held_back.is_empty() and crowded.is_empty() and strays.is_empty()),
+  )
+}
+
+fn describe_figures(numbers: [Int]) -> Text {
+  "figure {numbers.map(number => "{number}").join(", ")}"
 }
 
 fn describe_strays(names: [Text]) -> Text {

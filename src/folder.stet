@@ -132,28 +132,34 @@ pub fn Folder.read_capture(self, source: Str) -> Capture {
   Capture(io.read_text(path))
 }
 
-// Writes each figure that's fit to print, and returns the numbers of the others.
-pub fn Folder.export(self, book: Book) -> List<Int> {
+// The numbers of the figures that weren't exported, and of those whose lines may mislead.
+pub data Warnings { held_back: List<Int>, crowded: List<Int> }
+
+// Writes each figure that has no flags.
+pub fn Folder.export(self, book: Book) -> Warnings {
   claim before svg.draw(page) { Page.for_export returned some(page) }
   claim before Page.as_text(page) { Page.for_export returned some(page) }
   claim if succeeds {
-    every index, entry in book.entries { result.has(index + 1) == (entry.figure.flags.size > 0) }
+    every index, entry in book.entries {
+      result.held_back.has(index + 1) == (entry.figure.flags.size > 0)
+    }
   }
 
   exports: Path = "{@path}/{export_folder}"
   io.make_folders(exports)
 
-  var held_back = List<Int>()
+  var held_back = List<Int>(), crowded = List<Int>()
   for index, entry in book.entries {
     if Page.for_export(book, index) is some(page) {
       io.save("{exports}/{entry.name}.svg", svg.draw(page))
       io.save("{exports}/{entry.name}.txt", page.as_text())
+      if page.layout.is_crowded() { crowded.push(index + 1) }
     } else {
       held_back.push(index + 1)
     }
   }
 
-  held_back
+  Warnings { held_back, crowded }
 }
 
 // Returns the .svg and .txt files among the exports that belong to no figure, in order of name.

@@ -111,6 +111,18 @@ test "a bracket at the right edge is joined to its note" {
   expect not author.is_warned()
 }
 
+test "a line shows through its note's indent, and reaches a short first row" {
+  note = each("the level of the message, which is long and goes on and on", "an {"x".repeat(39)}")
+  keys = each("wa{note}\rK", "$b{note}\rJ{"H".repeat(20)}", "$a{note}\rK{"H".repeat(5)}")
+  exporting(refusal, keys).expect_clear_lines()
+}
+
+test "two markers on one word don't share a line" {
+  author = exporting(refusal, "wwwwaone\rJ{each("a", "b", "[")}two\rJ")
+  author.expect_clear_lines()
+  expect not author.is_warned() and author.app.figure().callouts.size == 2
+}
+
 fn exporting_figure(figure: Figure, width: Width, has_line_numbers: Bool = false) -> Author {
   var book = Book { width }
   book.add("a.txt", figure.capture.value)
@@ -120,6 +132,19 @@ fn exporting_figure(figure: Figure, width: Width, has_line_numbers: Bool = false
   author.app = App(Folder("book"), book)
   author.press("e")
   author
+}
+
+test "a figure with no room for its lines is exported, and named in a warning" {
+  var figure = Figure(Capture("word"))
+  for _ in 0..50 {
+    mark_text(edit figure, 0, "word", Mark { shape: :arrow, note: "a longer note" })
+  }
+
+  var author = exporting_figure(figure, 32)
+  screen = author.screen_after("")
+  expect screen.contains("Exported 1 figure") and author.is_warned()
+  expect screen.contains("Too crowded for clear lines to the notes: figure 1.")
+  expect io.read_text("book/exported/a.txt").count("(50)") == 2
 }
 
 type Lengths = List<Few> where it.size <= 6
