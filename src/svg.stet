@@ -139,7 +139,7 @@ fn draw_marker(marker: Marker, rows: Rows) -> List<Html> {
   }
 
   var leader = marker.leader.map(corner => (center(corner.column), rows.middle(corner.row)))
-  leader[0].0 = min(leader[0].0, right)
+  leader[0].0 = leader[0].0.clamp(left, right)
   leader.dedup()
   shape + [polyline(leader)]
 }

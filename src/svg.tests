@@ -234,6 +234,14 @@ test "each marker is drawn at its own text, with a leader to the note that has i
   }
 }
 
+test "a line that leaves a box by its left corner starts on the box" {
+  var figure = Figure(Capture("words"))
+  for _ in 0..6 { mark_text(edit figure, 0, "words", Mark { side: :above }) }
+  for strokes in Image(draw(page_of(figure, 32))).strokes.chunks(2) {
+    expect is_inside(extent(strokes[1][..1]), extent(strokes[0]))
+  }
+}
+
 // Returns the words that the line from a figure's one marker to its note touches.
 fn struck_words(figure: Figure) -> List<Text> {
   seen = Image(draw(page_of(figure, 72)))
