@@ -14,7 +14,7 @@ import ./image { Image, extent, is_inside, segments }
 import ./layout { Layout }
 import ./listing { Width }
 import ./markers { Marker }
-import ./samples { mark_text }
+import ./samples { mark_lines, mark_text }
 import ./sheet { Piece }
 
 with Fs, Disk, FileInfo, FileControl = FakeDisk.new()
@@ -145,6 +145,14 @@ test "a figure with no room for its lines is exported, and named in a warning" {
   expect screen.contains("Exported 1 figure") and author.is_warned()
   expect screen.contains("Too crowded for clear lines to the notes: figure 1.")
   expect io.read_text("book/exported/a.txt").count("(50)") == 2
+}
+
+test "a note doesn't touch the tip of another callout's arrow" {
+  var figure = Figure(Capture("\n\na line of text"))
+  mark_lines(edit figure, 0, 2, Mark { shape: :arrow, side: :above })
+  mark_lines(edit figure, 0, 0, Mark { shape: :arrow, note: "note it" })
+  mark_lines(edit figure, 1, 2, Mark { shape: :arrow })
+  exporting_figure(figure, 32).expect_clear_lines()
 }
 
 type Lengths = List<Few> where it.size <= 6

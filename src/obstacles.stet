@@ -8,6 +8,7 @@ pub type Obstacles {
   text: List<Rect> = [],
   notes: List<Rect> = [],
   lines: List<Rect> = [],
+  tips: List<Rect> = [],  // in an image, an arrow beside the text reaches into the column before it
   arrowhead: Rect? = none,  // the callout's own, which may be drawn over the side of a box
 }
 
@@ -26,6 +27,12 @@ pub fn Obstacles.new(sheet: Sheet, markers: [Marker], callout: Int, rows: Rect) 
   for marker in markers {
     if marker.callout == callout { continue }
     found.lines.append(marker.lines().filter(line => line.shares_rows(rows)))
+    if marker.form is not :arrow_beside { continue }
+
+    for row in [marker.area.top, marker.area.bottom] {
+      tip = Point { column: marker.area.left - 1, row }
+      if rows.top <= row <= rows.bottom { found.tips.push(Rect.between(tip, tip)) }
+    }
   }
 
   found
@@ -35,7 +42,9 @@ pub fn Obstacles.new(sheet: Sheet, markers: [Marker], callout: Int, rows: Rect) 
 pub fn padded(note: Rect) -> Rect { Rect { ..note, left: note.left - 1, right: note.right + 1 } }
 
 pub fn Obstacles.block_note(self, note: Rect) -> Bool {
-  [@text[..], @notes[..], @lines[..]].any(areas => areas.any(area => area.overlaps(padded(note))))
+  [@text[..], @notes[..], @lines[..], @tips[..]].any(
+    areas => areas.any(area => area.overlaps(padded(note)))
+  )
 }
 
 pub fn Obstacles.hide(self, line: Rect) -> Bool { @notes.any(note => padded(note).overlaps(line)) }
