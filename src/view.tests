@@ -308,6 +308,14 @@ test "a box whose line has a new copy is flagged, and Enter puts it on the top o
   expect attached(author) == ["secure: on"] and author.app.figure().callouts[0].target.first == 3
 }
 
+test "a flag doesn't say that text has vanished while it suggests that text" {
+  var author = editing("a1b2c3d (HEAD -> main) Fix typo\n9f8e7d6 Add parser")
+  author.press("{"l".repeat(17)}bbranch\r")
+  write("a.txt", "77aa001 (HEAD -> main) Add tests\na1b2c3d Fix typo\n9f8e7d6 Add parser")
+  expect author.screen_after("r\rp")
+    .contains("“main” is no longer where it was. Suggestion 1 of 1.")
+}
+
 test "an export can't overwrite a capture, and says so if it fails" {
   var author = with_two_figures()
   expect author.screen_after("enexported/a.txt\r").contains("Can't load it")
