@@ -316,6 +316,26 @@ test "a flag doesn't say that text has vanished while it suggests that text" {
     .contains("“main” is no longer where it was. Suggestion 1 of 1.")
 }
 
+type Word = main | domain | fix | typo
+type Lines = List<(Word, Word)> where it.size <= 4
+
+test "a flag says that its text has vanished only if no suggestion has it" (after: Lines) {
+  var author = editing("main fix typo\nend")
+  author.press(each("b\r", "vlb\r", "Vb\r", "Vjb\r"))
+  write("a.txt", "fix typo\nend\n" + after.map(((a, b)) => "{a.name} {b.name}").join("\n"))
+  author.press("r\r")
+
+  // A flag can be offered its text by a later capture too.
+  if each(false, true) { write("a.txt", "main  fix typo\nend") }
+  screen = author.screen_after("r\rp")
+  figure = author.app.figure()
+  for flag in figure.flags {
+    is_offered = flag.suggestions.any(place => figure.capture.quote(place) == flag.quote)
+    expect screen.contains("has vanished") == (flag.reason is :vanished and not is_offered)
+    expect screen.contains("is no longer where it was") == (flag.reason is :vanished and is_offered)
+  }
+}
+
 test "an export can't overwrite a capture, and says so if it fails" {
   var author = with_two_figures()
   expect author.screen_after("enexported/a.txt\r").contains("Can't load it")
