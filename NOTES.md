@@ -44,6 +44,7 @@ None.
 - A live callout's text is as confirmed if it has the same words and signs, so `a=1` to `a = 1` isn't listed. Editing or shifting its note, or changing its shape, confirms nothing.
 - `C` stays open when its list is empty. It shows the caption of a callout with no note, and at most 200 columns of each text, from near where they first differ. An `r` or `e` that fails says only why, with no count.
 - A flagged marker, live or not, has no number. It stays flagged through later captures, until it's placed or deleted. After a later capture, it's only offered places that have exactly its old text. It keeps its first 100 suggestions, and can be placed anywhere with the cursor.
+- A flag that would say that its text "has vanished" says "is no longer where it was" if any suggestion has that very text, apart from spacing.
 - A fold follows its lines, and one that matches just one line in each capture counts as unchanged. A lone blank line matches a lone blank line, but decides nothing about its neighbors. If a fold moves past other lines, a repeated one stays folded by keeping its place beside a unique one. A fold takes in new ones in its middle. At its edges, it takes in only those that start with the same word as its own, or if they have no words, the same sign. Folds are shown open while a marker is being placed.
 - A note goes above, beside or below its target, and is shifted if something is in the way. With no room at the side, it goes below. Notes at the side make way for its line. If there's still no clear way, one that was to go below goes above, or the other way around, and then it's wrapped as narrowly as 12 columns.
 - A line to a note may cross another line, but doesn't run along one, touch its end, or pass through the column next to another note.

@@ -157,6 +157,12 @@ table describe(reason: Reason) -> Str {
   :quoted       => "is quoted in its note"
 }
 
+fn describe_flag(app: App, flag: Flag) -> Str {
+  is_elsewhere = flag.reason is :vanished
+    and flag.suggestions.any(place => app.figure().capture.quote(place) == flag.quote)
+  if is_elsewhere { "is no longer where it was" } else { describe(flag.reason) }
+}
+
 fn flag_banner(app: App) {
   flags = app.figure().flags
   placing = app.placing else {
@@ -182,7 +188,7 @@ fn flag_banner(app: App) {
       }
 
       ui.text(
-        "⚑ {index + 1} of {flags.size}: “{quote}” {describe(flag.reason)}.{offer}",
+        "⚑ {index + 1} of {flags.size}: “{quote}” {describe_flag(app, flag)}.{offer}",
         style: alarming,
       )
       ui.label("  {describe_mark(app, flag)}")
