@@ -1,7 +1,10 @@
-// What an export says of the files that it leaves behind.
+// What an export says of the files that it leaves behind, and of the figures that need work.
 import io
 import system { FakeDisk }
+import ./app { App }
 import ./author { Author, escape, write }
+import ./book { Book, Entry }
+import ./folder { Folder }
 
 with Fs, Disk, FileInfo, FileControl = FakeDisk.new()
 
@@ -66,4 +69,32 @@ test "a leftover file's name can't send commands to the terminal" {
   write("exported/\x1b[2J.txt", "old")
   screen = author.screen_after("e")
   expect screen.contains("1 file belongs to no figure") and not screen.contains(escape)
+}
+
+// The first figure has an unconfirmed callout. Then come the flagged ones, and the crowded ones.
+fn export_screen(flagged: Size, crowded: Size) -> Text {
+  write("a.txt", "forge 1.4")
+  write("b.txt", "alpha")
+  write("c.txt", "x".repeat(66))
+  var author = Author((80, 24))
+  author.press("na.txt\rwb\r~{escape}nb.txt\rb\r{escape}nc.txt\r{"Va\r".repeat(4)}{escape}")
+  write("a.txt", "forge 1.5")
+  write("b.txt", "gamma")
+  author.press("R")
+
+  var book = Book {}
+  for kind, count in [1, flagged, crowded] {
+    for at in 0..count {
+      book.entries.push(Entry { ..author.app.book.entries[kind], name: "{kind}-{at}" })
+    }
+  }
+
+  author.app = App(Folder("book"), book)
+  author.screen_after("e").words().list().join(" ")
+}
+
+test "hundreds of flagged figures don't push the count of unconfirmed callouts off the screen" {
+  screen = export_screen(400, 0)
+  expect screen.contains("figure 2, 3, 4, 5, 6, 7, 8, 9, 10, 11 and 390 more.")
+  expect screen.contains("1 unconfirmed")
 }
