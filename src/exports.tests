@@ -98,3 +98,22 @@ test "hundreds of flagged figures don't push the count of unconfirmed callouts o
   expect screen.contains("figure 2, 3, 4, 5, 6, 7, 8, 9, 10, 11 and 390 more.")
   expect screen.contains("1 unconfirmed")
 }
+
+type Count = Int where 0 <= it <= 25
+
+test "each of an export's lists names its first ten figures, and counts the rest" (
+  flagged: Count,
+  crowded: Count,
+) {
+  screen = export_screen(flagged, crowded)
+  expect screen.contains("1 unconfirmed")
+  for (heading, first, count) in [("to place:", 2, flagged), ("the notes:", 2 + flagged, crowded)] {
+    named = List.filled_by(count, at => "{first + at}").first_items(10).join(", ")
+    rest: Text = if count > 10 { " and {count - 10} more" } else { "" }
+    expect if count > 0 {
+      screen.contains("{heading} figure {named}{rest}.")
+    } else {
+      not screen.contains(heading)
+    }
+  }
+}
