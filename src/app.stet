@@ -158,8 +158,13 @@ pub fn App.export(edit self) {
   )
 }
 
+// A longer list could push the rest of a message off the screen.
+const max_figures_named = 10
+
 fn describe_figures(numbers: [Int]) -> Text {
-  "figure {numbers.map(number => "{number}").join(", ")}"
+  named = numbers.first_items(max_figures_named)
+  rest: Text = if named.size < numbers.size { " and {numbers.size - named.size} more" } else { "" }
+  "figure {named.map(number => "{number}").join(", ")}{rest}"
 }
 
 fn describe_strays(names: [Text]) -> Text {
