@@ -63,20 +63,35 @@ fn form_of(line: Str) -> List<Text> {
   tokens.split(line).map(token => if wording.is_value(token) { any_value } else { token.text })
 }
 
-// The forms of two captures' lines.
-pub type Matcher { older: List<List<Text>>, newer: List<List<Text>> }
+// The forms of two captures' lines. Each has a number, since they're compared for every marker.
+pub type Matcher { older: List<Int>, newer: List<Int> }
 
 pub spec fn Matcher.is_between(self, older: Capture, newer: Capture) -> Bool {
-  are_forms_of(older.lines, @older) and are_forms_of(newer.lines, @newer)
+  decide_matches(older.lines, @older, older.lines, @older)
+    and decide_matches(older.lines, @older, newer.lines, @newer)
+    and decide_matches(newer.lines, @newer, newer.lines, @newer)
 }
 
 pub fn Matcher.new(older: Capture, newer: Capture) -> Matcher {
   claim result.is_between(older, newer)
 
-  Matcher {
-    older: older.lines.map(line => form_of(line)),
-    newer: newer.lines.map(line => form_of(line)),
+  forms = numbered_forms(copy older.lines + newer.lines)
+  Matcher { older: forms[..older.lines.size], newer: forms[older.lines.size..] }
+}
+
+// A form's number is that of the first line that has it.
+fn numbered_forms(lines: [Text]) -> List<Int> {
+  claim decide_matches(lines, result, lines, result)
+
+  var first_lines = Map<List<Text>, Int>(), numbers = List<Int>()
+  for at, line in lines {
+    invariant every form, first in first_lines { 0 <= first < at and form == form_of(lines[first]) }
+    invariant every done, number in numbers { first_lines.get(form_of(lines[done])) == number }
+
+    numbers.push(first_lines.get_or_insert(form_of(line), at))
   }
+
+  numbers
 }
 
 // Returns the first of the new lines that match a target's, unless there's a doubt which they are.
@@ -107,19 +122,13 @@ pub fn Matcher.all_matches(self, target: Target) -> (List<Int>, List<Int>) {
         and result.1 == matches_in(older.lines, target, newer.lines)
     }
   } by {
-    forms_decide_matches(older.lines, @older, target, older.lines, @older)
-    forms_decide_matches(older.lines, @older, target, newer.lines, @newer)
+    forms_give_matches(older.lines, @older, target, older.lines, @older)
+    forms_give_matches(older.lines, @older, target, newer.lines, @newer)
   }
 
+  // All the lines of a log may match each other, so this doesn't try each start in turn.
   block = @older[target.first..target.last + 1]
-  (starts_of(@older, block), starts_of(@newer, block))
-}
-
-// All the lines of a log may match each other, so this doesn't try each start in turn.
-fn starts_of(forms: [List<Text>], block: [List<Text>]) -> List<Int> {
-  claim result == places_of(forms, block)
-
-  prefixes.starts_of(block.map(form => form[..]), forms.map(form => form[..]))
+  (prefixes.starts_of(block, @older), prefixes.starts_of(block, @newer))
 }
 
 // For each new line that matches just one line in each capture, gives the older of those.
@@ -129,8 +138,6 @@ pub fn Matcher.only_matches(self) -> List<Int?> {
     if @is_between(older, newer) and 0 <= now < result.size {
       result[now] == only_match(older.lines, newer.lines, now)
     }
-  } by {
-    forms_decide_only_match(older.lines, @older, newer.lines, @newer, now)
   }
 
   (before, after) = (only_lines(@older), only_lines(@newer))
@@ -138,13 +145,13 @@ pub fn Matcher.only_matches(self) -> List<Int?> {
 }
 
 // Gives each form the line that has it, or none if several do.
-fn only_lines(forms: [List<Text>]) -> Map<List<Text>, Int?> {
+fn only_lines(forms: [Int]) -> Map<Int, Int?> {
   claim every form in forms { result.has(form) }
-  claim every form: List<Text> { (result.get(form) else none) == only_line(forms, form) }
+  claim every form: Int { (result.get(form) else none) == only_line(forms, form) }
 
-  var found = Map<List<Text>, Int?>()
+  var found = Map<Int, Int?>()
   for line, form in forms {
-    invariant every other: List<Text> {
+    invariant every other: Int {
       found.has(other) == forms[..line].has(other)
         and (found.get(other) else none) == only_line(forms[..line], other)
     }

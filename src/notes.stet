@@ -237,7 +237,7 @@ fn spot_in_gap(
 
   gap = markers[at].gap(mark.side)
   lines = markers.flat_map(marker => marker.lines()).filter(line => spans_gap(line, gap))
-  notes = sheet.pieces.map(piece => piece.area).filter(area => spans_gap(area, gap))
+  notes = sheet.pieces.filter(piece => spans_gap(piece.area, gap)).map(piece => piece.area)
   walls = lines + notes
 
   // Unless it was moved, the note's number lines up with its leader.
@@ -282,7 +282,7 @@ fn spot_beside(sheet: Sheet, markers: [Marker], at: Int, mark: Mark) -> Spot? {
 
   var best: Spot? = none
   for from in marker.side_ports() {
-    if is_in_text(sheet, from) { continue }
+    if marker.form is :box and is_in_text(sheet, from) { continue }
 
     near = Rect {
       left: 0,
