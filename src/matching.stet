@@ -122,8 +122,8 @@ pub fn Matcher.all_matches(self, target: Target) -> (List<Int>, List<Int>) {
         and result.1 == matches_in(older.lines, target, newer.lines)
     }
   } by {
-    forms_give_matches(older.lines, @older, target, older.lines, @older)
-    forms_give_matches(older.lines, @older, target, newer.lines, @newer)
+    forms_give_matches(older.lines, @older, target, older.lines, @older)  // in the older
+    forms_give_matches(older.lines, @older, target, newer.lines, @newer)  // in the newer
   }
 
   // All the lines of a log may match each other, so this doesn't try each start in turn.
