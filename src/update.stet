@@ -86,6 +86,8 @@ pub fn update(older: Figure, newer: Capture) -> Figure {
           + older.callouts[..at].count(each => each.mark == mark)
     }
 
+    // Without this, the proof takes a much longer search.
+    invariant every placed in figure.callouts { is_still_attached(older, newer, placed) }
     invariant every was in older.callouts[..at] {
       follows_if_plain(before, was, newer, figure.callouts)
     }
