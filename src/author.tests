@@ -13,9 +13,25 @@ pub const clear_line = "\x15"
 
 pub data Author { app: App, session: ui.Session }
 
-pub fn Author.new(size: (Int, Int) = (80, 24)) -> Author {
-  var author = Author { app: App(Folder("book"), Book {}), session: ui.Session(size) }
+pub fn Author.new(size: (Int, Int) = (80, 24), book: Book = Book {}) -> Author {
+  var author = Author { app: App(Folder("book"), book), session: ui.Session(size) }
   author.press("")
+  author
+}
+
+// Starts a new book's first figure from this text, in a.txt, and then presses the keys.
+pub fn editing(text: Str, keys: Str = "") -> Author {
+  write("a.txt", text)
+  var author = Author()
+  author.press("na\r{keys}")
+  author
+}
+
+// Starts the program again, on the book that's saved.
+pub fn reopening() -> Author {
+  var author = Author(), folder = Folder("book")
+  book = folder.load()
+  author.app = App(folder, book)
   author
 }
 
@@ -33,6 +49,18 @@ pub fn Author.screen_after(edit self, keys: Str) -> Text {
 pub fn Author.highlighted(edit self) -> Text { ui.highlighted_text(@frame()) }
 
 pub fn Author.press(edit self, keys: Str) { _ = @screen_after(keys) }
+
+// Puts a newer capture in a.txt, and returns the screen after it's loaded.
+pub fn Author.load(edit self, text: Str) -> Text {
+  write("a.txt", text)
+  @screen_after("r\r")
+}
+
+// Exports the book, and returns the text and then the SVG of each of these figures.
+pub fn Author.exports(edit self, names: [Str] = ["a"]) -> List<Text> {
+  @press("e")
+  names.flat_map(name => ["txt", "svg"].map(kind => io.read_text("book/exported/{name}.{kind}")))
+}
 
 // Puts a file in the book's folder.
 pub fn write(name: Str, contents: [u8]) {

@@ -1,30 +1,19 @@
 // Exports figures, and follows each line from its marker as a reader would.
 import io
 import system { FakeDisk }
-import ./app { App }
-import ./author { Author, write }
-import ./book { Book }
+import ./author { Author, editing }
 import ./capture { Capture }
 import ./cells
 import ./crowds { Few, Narrow, Wanted, crowded }
 import ./figure { Figure, Mark }
-import ./folder { Folder }
 import ./geometry { Point, Rect }
 import ./image { Image, extent, is_inside, segments }
 import ./layout { Layout }
-import ./listing { Width }
 import ./markers { Marker }
-import ./samples { mark_lines, mark_text }
+import ./samples { book_with, mark_lines, mark_text }
 import ./sheet { Piece }
 
 with Fs, Disk, FileInfo, FileControl = FakeDisk.new()
-
-fn exporting(text: Str, keys: Str) -> Author {
-  write("a.txt", text)
-  var author = Author()
-  author.press("na\r{keys}e")
-  author
-}
 
 fn Author.is_warned(self) -> Bool {
   @app.message?.is_warning else panic("an export says something")
@@ -100,13 +89,13 @@ fn Author.expect_clear_lines(self) {
 const refusal = "ERROR connection to the database was refused after 3 attempts"
 
 test "an arrow's line doesn't run into another arrow's note" {
-  author = exporting(refusal, "athe level of the message\r$aonly three are made\r")
+  author = editing(refusal, "athe level of the message\r$aonly three are made\re")
   author.expect_clear_lines()
   expect not author.is_warned()
 }
 
 test "a bracket at the right edge is joined to its note" {
-  author = exporting("x".repeat(66) + "\ny\nz", "{each("Vj", "V")}[why it failed\r")
+  author = editing("x".repeat(66) + "\ny\nz", "{each("Vj", "V")}[why it failed\re")
   author.expect_clear_lines()
   expect not author.is_warned()
 }
@@ -114,24 +103,13 @@ test "a bracket at the right edge is joined to its note" {
 test "a line shows through its note's indent, and reaches a short first row" {
   note = each("the level of the message, which is long and goes on and on", "an {"x".repeat(39)}")
   keys = each("wa{note}\rK", "$b{note}\rJ{"H".repeat(20)}", "$a{note}\rK{"H".repeat(5)}")
-  exporting(refusal, keys).expect_clear_lines()
+  editing(refusal, "{keys}e").expect_clear_lines()
 }
 
 test "two markers on one word don't share a line" {
-  author = exporting(refusal, "wwwwaone\rJ{each("a", "b", "[")}two\rJ")
+  author = editing(refusal, "wwwwaone\rJ{each("a", "b", "[")}two\rJe")
   author.expect_clear_lines()
   expect not author.is_warned() and author.app.figure().callouts.size == 2
-}
-
-fn exporting_figure(figure: Figure, width: Width, has_line_numbers: Bool = false) -> Author {
-  var book = Book { width }
-  book.add("a.txt", figure.capture.value)
-  (book.entries[0].figure, book.entries[0].has_line_numbers) = (Frozen.of(figure), has_line_numbers)
-
-  var author = Author()
-  author.app = App(Folder("book"), book)
-  author.press("e")
-  author
 }
 
 test "a figure with no room for its lines is exported, and named in a warning" {
@@ -140,8 +118,8 @@ test "a figure with no room for its lines is exported, and named in a warning" {
     mark_text(edit figure, 0, "word", Mark { shape: :arrow, note: "a longer note" })
   }
 
-  var author = exporting_figure(figure, 32)
-  screen = author.screen_after("")
+  var author = Author(book: book_with(figure, 32))
+  screen = author.screen_after("e")
   expect screen.contains("Exported 1 figure") and author.is_warned()
   expect screen.contains("Too crowded for clear lines to the notes: figure 1.")
   expect io.read_text("book/exported/a.txt").count("(50)") == 2
@@ -152,7 +130,9 @@ test "a note doesn't touch the tip of another callout's arrow" {
   mark_lines(edit figure, 0, 2, Mark { shape: :arrow, side: :above })
   mark_lines(edit figure, 0, 0, Mark { shape: :arrow, note: "note it" })
   mark_lines(edit figure, 1, 2, Mark { shape: :arrow })
-  exporting_figure(figure, 32).expect_clear_lines()
+  var author = Author(book: book_with(figure, 32))
+  author.press("e")
+  author.expect_clear_lines()
 }
 
 type Lengths = List<Few> where it.size <= 6
@@ -165,7 +145,8 @@ test "each line leads to its own note and no other, unless the export warns of c
   width: Narrow,
   has_line_numbers: Bool,
 ) {
-  author = exporting_figure(crowded(line_lengths, wanted, fold), width, has_line_numbers)
+  var author = Author(book: book_with(crowded(line_lengths, wanted, fold), width, has_line_numbers))
+  author.press("e")
   if not author.is_warned() { author.expect_clear_lines() }
 }
 
@@ -186,7 +167,8 @@ test "three callouts on different words of a line aren't a crowd" (
     mark_text(edit figure, 1, words.remove(each.start % words.size), mark)
   }
 
-  author = exporting_figure(figure, 72)
+  var author = Author(book: book_with(figure, 72))
+  author.press("e")
   author.expect_clear_lines()
   expect not author.is_warned()
 }

@@ -1,23 +1,10 @@
 // An author turns line numbers on and off, at the keyboard.
-import io
 import system { FakeDisk }
-import ./app { App }
-import ./author { Author, escape, write }
-import ./folder { Folder }
+import ./author { Author, editing, escape, reopening, write }
 
 with Fs, Disk, FileInfo, FileControl = FakeDisk.new()
 
-fn editing(text: Str, keys: Str) -> Author {
-  write("a.txt", text)
-  var author = Author()
-  author.press("na\r{keys}")
-  author
-}
-
-fn Author.exported_rows(edit self) -> List<Text> {
-  @press("e")
-  io.read_text("book/exported/a.txt").lines().map(row => copy row)
-}
+fn Author.exported_rows(edit self) -> List<Text> { @exports()[0].lines().map(row => copy row) }
 
 test "# numbers the open figure or the chosen one, and its heading keeps its indent" {
   var author = editing("alpha\n\ngamma\n", each("#", "{escape}#"))
@@ -91,32 +78,20 @@ test "# changes nothing that's marked, folded, flagged or confirmed, even while 
   expect author.app.placing == before.placing and author.app.highlighted() == before.highlighted()
 }
 
-fn opening_the_book() -> Author {
-  var author = Author(), folder = Folder("book")
-  book = folder.load()
-  author.app = App(folder, book)
-  author
-}
-
-fn Author.exports(edit self) -> List<Text> {
-  @press("e")
-  ["a.txt", "a.svg", "b.txt", "b.svg"].map(name => io.read_text("book/exported/{name}"))
-}
-
 test "an older book has no numbers until they're turned on, which is saved and can be undone" {
   write("callouts.json", older_book)
-  var author = opening_the_book()
-  expect author.exports() == older_exports
+  var author = reopening()
+  expect author.exports(["a", "b"]) == older_exports
   author.press("j#")
   author.app.save()
 
-  author = opening_the_book()
-  numbered = author.exports()
+  author = reopening()
+  numbered = author.exports(["a", "b"])
   expect numbered[..2] == older_exports[..2] and numbered[2].contains("\n1│ beta ├")
   author.press("j#")
-  expect author.exports() == older_exports
+  expect author.exports(["a", "b"]) == older_exports
   author.press("u")
-  expect author.exports() == numbered
+  expect author.exports(["a", "b"]) == numbered
 }
 
 // These were written by the last version that had no line numbers.

@@ -1,29 +1,14 @@
 // An author takes her live markers through releases, at the keyboard.
 import io
 import system { FakeDisk }
-import ./app { App }
-import ./author { Author, clear_line, escape, write }
+import ./author { Author, clear_line, editing, escape, reopening, write }
 import ./capture { Capture }
 import ./cells
-import ./folder { Folder }
 import ./image { Image }
 import ./samples { find }
 import ./saved
 
 with Fs, Disk, FileInfo, FileControl = FakeDisk.new()
-
-fn marking(text: Str, keys: Str) -> Author {
-  write("a.txt", text)
-  var author = Author()
-  author.press("na\r{keys}")
-  author
-}
-
-// Returns the screen after a newer capture is loaded.
-fn Author.load(edit self, text: Str) -> Text {
-  write("a.txt", text)
-  @screen_after("r\r")
-}
 
 // Returns each callout's text, after a ~ if it's live.
 fn Author.marked(self) -> List<Text> {
@@ -47,13 +32,8 @@ fn Author.listed(edit self) -> List<Text> {
   items
 }
 
-fn Author.exports(edit self) -> List<Text> {
-  @press("e")
-  ["txt", "svg"].map(kind => io.read_text("book/exported/a.{kind}"))
-}
-
 test "~ makes a callout live or ordinary, which the screen shows and the exports don't" {
-  var author = marking("forge 1.4.0", "atool\rwbrelease\r")
+  var author = editing("forge 1.4.0", "atool\rwbrelease\r")
   (screen, exports) = (author.screen_after(""), author.exports())
   live = author.screen_after("~")
   expect live.count("~(2) release") == 2 and not live.contains("~(1)")
@@ -62,7 +42,7 @@ test "~ makes a callout live or ordinary, which the screen shows and the exports
 }
 
 test "a marker stays live when it's moved, flagged and placed" {
-  var author = marking("one two", "bnote\r~mw\r")
+  var author = editing("one two", "bnote\r~mw\r")
   expect author.marked() == ["~two"]
   _ = author.load("one three")
   expect author.screen_after("p").contains("live box: note")
@@ -71,7 +51,7 @@ test "a marker stays live when it's moved, flagged and placed" {
 }
 
 test "~ places a flag and makes it live, in one step of undo" {
-  var author = marking("forge 1.4.0", "wb\r")
+  var author = editing("forge 1.4.0", "wb\r")
   _ = author.load("forge 1.5.0")
   author.press("p~")
   expect author.marked() == ["~1.5.0"]
@@ -80,7 +60,7 @@ test "~ places a flag and makes it live, in one step of undo" {
 }
 
 test "~ leaves a flag as it is, if nothing is lit" {
-  var author = marking("a\nwarning\nb", "jb\r")
+  var author = editing("a\nwarning\nb", "jb\r")
   _ = author.load("a\nb")
   expect author.screen_after("p~").contains("Move to a word")
   author.press(escape)
@@ -88,7 +68,7 @@ test "~ leaves a flag as it is, if nothing is lit" {
 }
 
 test "a live box follows its value, until it's made ordinary again" {
-  var author = marking("forge 1.4.0 (stable)", "wb\r~")
+  var author = editing("forge 1.4.0 (stable)", "wb\r~")
   write("a.txt", "hello\nforge 1.15.2 (stable)")
   author.press(each("r\r", "{escape}R\r"))
   expect author.marked() == ["~1.15.2"] and author.listed().size == 1
@@ -102,7 +82,7 @@ test "a live box follows its value, until it's made ordinary again" {
 fn boxing(before: Str, line: Int, text: Str, note: Str = "") -> Author {
   start = find(Capture(before), line, text).start()
   keys = "j".repeat(line) + "l".repeat(start) + "v" + "l".repeat(text.char_count() - 1)
-  marking(before, "{keys}b{note}\r~")
+  editing(before, "{keys}b{note}\r~")
 }
 
 // Returns the line and text that the one marker is on after a release, or why it was flagged.
@@ -118,7 +98,7 @@ fn box_goes(before: Str, line: Int, text: Str, after: Str, note: Str = "") -> Te
 }
 
 fn bracket_goes(before: Str, after: Str, note: Str = "") -> Text {
-  var author = marking(before, "VG[{note}\r~")
+  var author = editing(before, "VG[{note}\r~")
   author.outcome(after)
 }
 
@@ -198,7 +178,7 @@ test "a live note has its value on the screen and in both exports, but not while
 }
 
 test "a block's value is its first line that isn't blank, which is filled in just once" {
-  var author = marking("\n  say \{value}\nend", "VG[\r~c\{value} and \{value}\r")
+  var author = editing("\n  say \{value}\nend", "VG[\r~c\{value} and \{value}\r")
   expect author.exports()[0].contains(`(1) say {value} and say {value}` + "\n")
 }
 
@@ -244,12 +224,12 @@ test "only a whole word that's marked, and has changed, counts as quoted" {
 }
 
 test "a caption can quote any line of a block, even where an ordinary bracket would follow" {
-  var author = marking("begin\nsteps\ntook 5 s\nend", "VG[\r~cIt takes 5 seconds.\r")
+  var author = editing("begin\nsteps\ntook 5 s\nend", "VG[\r~cIt takes 5 seconds.\r")
   expect author.outcome("begin\nsteps\ntook 6 s\nend") == "quoted"
 }
 
 test "n and c edit the flag that's picked up, and not the callout at the cursor" {
-  var author = marking("forge 1.4", "btool\rwbold\r")
+  var author = editing("forge 1.4", "btool\rwbold\r")
   _ = author.load("forge 1.5")
   author.press("pner\rcNew.\r")
   expect author.app.figure().flags.map(flag => "{flag.mark.note} {flag.mark.caption}")
@@ -260,7 +240,7 @@ test "n and c edit the flag that's picked up, and not the callout at the cursor"
 
 // Figure 1 has two live boxes and figure 2 has one. The files have new values for all three.
 fn before_three_changes() -> Author {
-  var author = marking("forge 1.4\ntook 5 s", "wbrelease \{value}\r~j0wbtime\r~{escape}")
+  var author = editing("forge 1.4\ntook 5 s", "wbrelease \{value}\r~j0wbtime\r~{escape}")
   write("b.txt", "top\npid 80")
   author.press("nb\rjwb\r~cThe process.\r{escape}")
   write("a.txt", "forge 1.5\ntook 6 s")
@@ -288,16 +268,14 @@ test "a warning counts them too, and a flag isn't one of them" {
 }
 
 test "a change is counted from the text that was confirmed, through reloads and restarts" {
-  var author = marking("forge 1.4.0", "wb\r")
+  var author = editing("forge 1.4.0", "wb\r")
   _ = author.load("forge 1.5.0")
   author.press("p~")
   expect author.listed() == []
   for version in ["1.6.0", "1.7.0"] { _ = author.load("forge {version}") }
 
   author.app.save()
-  var folder = Folder("book")
-  book = folder.load()
-  author.app = App(folder, book)
+  author = reopening()
   expect author.listed() == ["Figure 1 (1) “1.5.0” → “1.7.0”"]
   _ = author.load("forge   1.5.0")
   expect author.listed() == []
@@ -330,7 +308,7 @@ test "moving a live callout confirms it, and editing it doesn't" {
 }
 
 test "a block is listed by its first line that differs, however it followed" {
-  var author = marking("begin\ntook 5 s\nend", "VG[\r~")
+  var author = editing("begin\ntook 5 s\nend", "VG[\r~")
   now = each("took 6 s", "skipped")
   _ = author.load("  begin\n{now}\n  end")
   expect author.listed() == ["Figure 1 (1) “took 5 s” → “{now}”"]
@@ -344,7 +322,7 @@ test "going to a change puts back the flag that was picked up" {
 }
 
 test "a long list scrolls, and keeps its place as it's confirmed" {
-  var author = marking("row 1\n".repeat(40), "$b\r~j".repeat(40))
+  var author = editing("row 1\n".repeat(40), "$b\r~j".repeat(40))
   _ = author.load("row 2\n".repeat(40))
   expect not author.screen_after("C").contains("Figure 1 (40)")
   expect author.screen_after("j".repeat(50)).contains("Figure 1 (40)")
@@ -356,7 +334,7 @@ test "a long list scrolls, and keeps its place as it's confirmed" {
 
 test "a change far along a line can be seen in the list, with its note" {
   filler = "word ".repeat(500)
-  var author = marking("{filler}111 {filler}", "V[the note\r~")
+  var author = editing("{filler}111 {filler}", "V[the note\r~")
   _ = author.load("{filler}222 {filler}")
   screen = author.screen_after("C")
   expect ["111", "222", "note", "Esc close"].all(text => screen.contains(text))

@@ -1,7 +1,9 @@
 // Helpers that the other tests build their figures with.
+import ./book { Book, Entry }
 import ./capture { Capture, Target }
 import ./cells
 import ./figure { Callout, Figure, Mark }
+import ./listing { Width }
 
 // Bits of text that are hard to measure. Most of them join a neighbor to make one cell.
 pub table Awkward | text: Str {
@@ -38,4 +40,15 @@ pub fn mark_text(edit figure: Figure, line: Int, text: Str, mark: Mark = Mark {}
 
 pub fn mark_lines(edit figure: Figure, first: Int, last: Int, mark: Mark = Mark {}) {
   _ = figure.add(Callout { target: Target { first, last }, mark })
+}
+
+// Returns a book whose one figure is this, with "a" as its name.
+pub fn book_with(
+  figure: Figure,
+  width: Width,
+  has_line_numbers: Bool = false,
+  title: Str = "a",
+) -> Book {
+  entry = Entry { name: "a", title, source: "a.txt", figure: Frozen.of(figure), has_line_numbers }
+  Book { width, entries: [entry] }
 }

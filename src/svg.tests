@@ -5,7 +5,7 @@ import ./figure { Callout, Figure, Mark, Shape, Side }
 import ./geometry { Rect }
 import ./image { Image, Word, column_pixels, extent, is_inside, rows_of, segments }
 import ./listing { Width }
-import ./samples { Awkward, mark_lines, mark_text, spell }
+import ./samples { Awkward, book_with, mark_lines, mark_text, spell }
 
 test "an image has the book's width, escapes its text, and shows each number twice" {
   mark = Mark { shape: each(Shape.all), side: each(Side.all), note: "</svg>" }
@@ -24,14 +24,6 @@ test "an image has the book's width, escapes its text, and shows each number twi
   expect image.count(">1</text>") == 2 and image.count(">2</text>") == 2
 }
 
-fn page_of(figure: Figure, width: Width, title: Str = "a", has_line_numbers: Bool = false) -> Page {
-  var book = Book { width }
-  book.add("a.txt", figure.capture.value)
-  (book.entries[0].title, book.entries[0].figure) = (title, Frozen.of(figure))
-  book.entries[0].has_line_numbers = has_line_numbers
-  Page(book, 0)
-}
-
 fn letters(words: [Word]) -> Text { rows_of(words).join("").replace(" ", "") }
 
 test "folded lines are left out of the image, and long ones are wrapped" {
@@ -44,7 +36,7 @@ test "folded lines are left out of the image, and long ones are wrapped" {
     caption: "It lies there all through the day.",
   })
 
-  seen = Image(draw(page_of(figure, 32, "What make prints on a good day")))
+  seen = Image(draw(Page(book_with(figure, 32, title: "What make prints on a good day"), 0)))
   expect rows_of(seen.listing)
     == ["$ make", "⋯ 2 lines ⋯", "  the quick  日本 fox", "↪ jumps over the dog", "⋯ 1 line ⋯"]
   expect rows_of(seen.heading) == ["Figure 1. What make prints", "          on a good day"]
@@ -95,7 +87,7 @@ fn expect_numbers_to_match(seen: Image, figure: Figure) {
 }
 
 fn expect_fit_to_print(figure: Figure, width: Width, title: Str = "a") {
-  page = page_of(figure, width, title)
+  page = Page(book_with(figure, width, title: title), 0)
   seen = Image(draw(page))
   expect seen.bounds.width() == width * column_pixels
   expect_all_inside(seen)
@@ -201,7 +193,7 @@ test "each marker is drawn at its own text, with a leader to the note that has i
   width: Narrow,
 ) {
   figure = of_distinct_words(line_lengths, wanted)
-  page = page_of(figure, width)
+  page = Page(book_with(figure, width), 0)
   seen = Image(draw(page))
 
   var strokes = seen.strokes[..]
@@ -237,14 +229,14 @@ test "each marker is drawn at its own text, with a leader to the note that has i
 test "a line that leaves a box by its left corner starts on the box" {
   var figure = Figure(Capture("words"))
   for _ in 0..6 { mark_text(edit figure, 0, "words", Mark { side: :above }) }
-  for strokes in Image(draw(page_of(figure, 32))).strokes.chunks(2) {
+  for strokes in Image(draw(Page(book_with(figure, 32), 0))).strokes.chunks(2) {
     expect is_inside(extent(strokes[1][..1]), extent(strokes[0]))
   }
 }
 
 // Returns the words that the line from a figure's one marker to its note touches.
 fn struck_words(figure: Figure) -> List<Text> {
-  seen = Image(draw(page_of(figure, 72)))
+  seen = Image(draw(Page(book_with(figure, 72), 0)))
   leader = seen.strokes[seen.strokes.size - 1]
   expect is_inside(extent(leader.last_items(1)), seen.notes[0].area)
   seen.listing
@@ -275,7 +267,8 @@ test "whatever part of a line is marked, the line to its note touches no charact
 }
 
 test "each line's number is level with it, to its left, and fainter" {
-  seen = Image(draw(page_of(Figure(Capture("alpha\n\ngamma")), 72, has_line_numbers: true)))
+  seen =
+    Image(draw(Page(book_with(Figure(Capture("alpha\n\ngamma")), 72, has_line_numbers: true), 0)))
   expect seen.listing.map(word => word.text) == ["1", "2", "3", "alpha", "gamma"]
 
   [one, two, three, alpha, gamma] = seen.listing else panic("there are five words")
@@ -294,7 +287,7 @@ test "however crowded a figure is, its image has just the line numbers in its gu
   width: Narrow,
 ) {
   figure = crowded(line_lengths + List.filled<Few>(blank_lines, 0), wanted, fold)
-  seen = Image(draw(page_of(figure, width, has_line_numbers: true)))
+  seen = Image(draw(Page(book_with(figure, width, has_line_numbers: true), 0)))
   expect seen.bounds.width() == width * column_pixels
   expect_all_inside(seen)
   expect_nothing_covered(seen)

@@ -1,7 +1,7 @@
 import file_details
 import io
 import system { FakeDisk }
-import ./author { Author, clear_line, down, escape, write }
+import ./author { Author, clear_line, down, editing, escape, write }
 import ./saved
 
 with Fs, Disk, FileInfo, FileControl = FakeDisk.new()
@@ -64,13 +64,6 @@ test "going down from the last line scrolls on to the end of the captions" {
   expect not author.screen_after("n\r{escape}t{" and on".repeat(90)} finis\r\r").contains("finis")
   expect author.screen_after("j".repeat(40)).contains("finis")
   expect author.screen_after("k").contains("alpha")
-}
-
-fn editing(text: Str) -> Author {
-  write("a.txt", text)
-  var author = Author()
-  author.press("na\r")
-  author
 }
 
 fn exported(author: Author) -> Text { author.app.page?.as_text() else panic("there's no figure") }
