@@ -9,6 +9,9 @@ import ./view
 
 pub const escape = "\x1b"
 pub const down = "\x1b[B"
+pub const page_up = "\x1b[5~"
+pub const page_down = "\x1b[6~"
+pub const shift_tab = "\x1b[Z"
 pub const clear_line = "\x15"
 
 pub data Author { app: App, session: ui.Session }
@@ -44,6 +47,14 @@ pub fn Author.screen_after(edit self, keys: Str) -> Text {
   @session.send_keys(keys, uses_alt: false)
   @frame().text()
 }
+
+// Returns what the program says after these keys, if anything.
+pub fn Author.message_after(edit self, keys: Str) -> Text? {
+  @press(keys)
+  @app.message?.text
+}
+
+pub fn Author.is_warned(self) -> Bool { @app.message?.is_warning else panic("nothing was said") }
 
 // Returns what's in reverse video.
 pub fn Author.highlighted(edit self) -> Text { ui.highlighted_text(@frame()) }

@@ -33,6 +33,30 @@ test "an export warns of a deleted figure's files, and removes nothing" {
   expect undone.contains("Exported 2 figures") and not undone.contains("no figure")
 }
 
+test "a figure that's moved keeps its files, which get its new number" {
+  var author = exported_book(["a", "b"])
+  author.press("kJe")
+  expect io.read_text("book/exported/a.txt").contains("  Figure 2. a\n")
+  expect io.read_text("book/exported/b.txt").contains("  Figure 1. b\n")
+  expect not author.is_warned()
+}
+
+test "a new figure takes over a deleted one's files, with no warning" {
+  for (folder, text) in [("c1", "one"), ("c2", "two")] {
+    io.make_folders("book/{folder}")
+    write("{folder}/out.txt", text)
+  }
+
+  var author = Author()
+  author.press("nc1/out.txt\r{escape}")
+  expect author.exports(["out"])[0] == "  one\n\n  Figure 1. out\n"
+  expect author.message_after("d") == "Figure 1 is deleted. Press u to bring it back."
+
+  author.press("nc2/out.txt\r")
+  expect author.exports(["out"])[0] == "  two\n\n  Figure 1. out\n"
+  expect not author.is_warned()
+}
+
 // These are in order of name.
 table Leftover   | path: Str       | is_counted: Bool {
   longer_name    | "a-2.svg"       | true

@@ -15,10 +15,6 @@ import ./sheet { Piece }
 
 with Fs, Disk, FileInfo, FileControl = FakeDisk.new()
 
-fn Author.is_warned(self) -> Bool {
-  @app.message?.is_warning else panic("an export says something")
-}
-
 // Each has the signs that send a line that way, when it comes from the left, right, top or bottom.
 table Heading | across: Int | down: Int | turns: [Str; 4] {
   right       | 1           | 0         | ["─┼", "", "└", "┌"]

@@ -1,7 +1,7 @@
 import file_details
 import io
 import system { FakeDisk }
-import ./author { Author, clear_line, down, editing, escape, write }
+import ./author { Author, clear_line, down, editing, escape, page_down, page_up, shift_tab, write }
 import ./saved
 
 with Fs, Disk, FileInfo, FileControl = FakeDisk.new()
@@ -121,6 +121,52 @@ test "Tab reaches each of two callouts on the same text" {
     == [("one!", :box), ("two", :box)]
 }
 
+fn captions(author: Author) -> List<Text> {
+  author.app.figure().captions().map(caption => "({caption.number}) {caption.text}")
+}
+
+test "Shift-Tab goes to the callout before, and from the first to the last" {
+  var author = editing("one\ntwo\nthree", "bA\rjbB\rjbC\r")
+  author.press("{shift_tab}n!\r{shift_tab}{shift_tab}n?\r")
+  expect captions(author) == ["(1) A", "(2) B!", "(3) C?"]
+}
+
+test "Page Down and Page Up move by fifteen lines" {
+  var author = editing(List.filled_by(40, at => "w{at + 1}").join("\n"))
+  author.press("{page_down}{page_down}b\r{page_up}b\r")
+  expect captions(author) == ["(1) w16", "(2) w31"]
+}
+
+test "a key with nothing to do says so, and leaves nothing to undo" {
+  var author = editing("one\n\ntwo")
+  expect author.message_after("U") == "There's nothing to redo."
+  expect author.message_after("\t") == "This figure has no callouts yet."
+  expect author.message_after("p") == "Nothing in this figure is left to place."
+  expect author.message_after("d") == "There's no callout here. Tab goes to the next one."
+  expect author.message_after("jb") == "There's no text here to mark."
+  expect author.message_after("r\r") == "The text hasn't changed."
+
+  author.press("u")
+  expect author.app.book.entries.is_empty()
+  expect author.message_after("u") == "There's nothing to undo."
+}
+
+test "a fold goes around a line with a callout, and says so" {
+  var author = editing("a\nb\nc\nd", "jbx\r")
+  expect author.message_after("gVGf") == "A line with a callout stays in view."
+  expect exported(author) == """
+      ⋯ 1 line ⋯
+     ┌─┐
+     │b├────────────(1) x
+     └─┘
+      ⋯ 2 lines ⋯
+
+      Figure 1. a
+      (1) x
+
+    """
+}
+
 // Returns each callout's note and the text that it's on.
 fn attached(author: Author) -> List<Text> {
   figure = author.app.figure()
@@ -157,6 +203,18 @@ test "a flag can be skipped, deleted or left for later, and the reload undone" {
   expect author.app.figure().folded[5..] == [true, true]
   author.press("uu")
   expect attached(author) == ["version: 1.4", "again: retry", "careful: warning", "result: ok"]
+}
+
+test "an empty file flags every marker and drops every fold, and only undo brings them back" {
+  text = "$ run\na ok\nb ok\nend"
+  var author = editing(text, "bx\rjVjf")
+  for newer in ["", text] { _ = author.load(newer) }
+  expect not author.app.figure().folded.has(true)
+  expect attached(author) == [] and author.app.figure().flags.size == 1
+  expect author.screen_after("p").contains("“$” is no longer where it was. Suggestion 1 of 1.")
+
+  author.press("{escape}uu")
+  expect attached(author) == ["x: $"] and author.app.figure().folded == [false, true, true, false]
 }
 
 test "a callout can be moved to other text" {
