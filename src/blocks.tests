@@ -1,23 +1,7 @@
 // Reloads drawn listings, and checks where each marker on whole lines ends up.
 import ./capture { Capture, Target }
-import ./figure { Figure, Mark, Shape }
-import ./samples { mark_lines }
-import ./update { update }
-
-// Returns where a figure's only marker followed to, or else what's suggested for it.
-fn reload(
-  before: [Text],
-  target: Target,
-  after: [Text],
-  shape: Shape = :bracket,
-) -> (Target?, List<Target>) {
-  mark = Mark { shape, note: "my note" }
-  var older = Figure(Capture.of_lines(before))
-  mark_lines(edit older, target.first, target.last, mark)
-  figure = update(older, Capture.of_lines(after))
-  expect figure.callouts.map(each => each.mark) + figure.flags.map(each => each.mark) == [mark]
-  if figure.flags is [flag] { (none, flag.suggestions) } else { (figure.callouts[0].target, []) }
-}
+import ./figure { Mark, Shape }
+import ./reloads { noted, reload }
 
 table Statement | text: Str {
   lock          | "  lock();"
@@ -33,7 +17,7 @@ type Function { name: Name, body: Body }
 type Functions = List<Function> where it.size <= 8
 
 // Returns a listing, and the lines that each function is really on.
-fn listing_of(functions: [Function], margin: Str) -> (List<Text>, Map<Name, Target>) {
+fn listing_of(functions: [Function], margin: Str) -> (Capture, Map<Name, Target>) {
   var lines = List<Text>(), places = Map<Name, Target>()
   for function in functions {
     if places.has(function.name) { continue }
@@ -47,7 +31,7 @@ fn listing_of(functions: [Function], margin: Str) -> (List<Text>, Map<Name, Targ
     places[function.name] = Target { first, last: lines.size - 2 }
   }
 
-  (lines, places)
+  (Capture.of_lines(lines), places)
 }
 
 test "a marker on a function is on just that function, or is flagged with it as the suggestion" (
@@ -60,8 +44,10 @@ test "a marker on a function is on just that function, or is flagged with it as 
   (after, new_places) = listing_of(newer, if is_indented { "    " } else { "" })
   for name, target in old_places {
     place = new_places.get(name) else continue
-    (followed, suggestions) = reload(before, target, after, shape)
-    expect (followed else suggestions.first()) == place
+    match reload(before, target, after, Mark { ..noted, shape }) {
+      :found(followed) => expect followed == place
+      :lost(_, suggestions) => expect suggestions.first() == place
+    }
   }
 }
 
@@ -69,14 +55,16 @@ type Id = Int where 1 <= it <= 5
 type Ids = List<Id> where it.size <= 6
 
 // Each record takes three lines, as in a JSON array.
-fn records(ids: [Id]) -> List<Text> { ids.flat_map(id => ["\{", "  id: {id}", "}"]) }
+fn records(ids: [Id]) -> Capture {
+  Capture.of_lines(ids.flat_map(id => ["\{", "  id: {id}", "}"]))
+}
 
 test "a marker on a record that appears once follows it" (was: Ids, now: Ids) {
   for at, id in was {
     if was.count(each => each == id) > 1 or now.count(each => each == id) > 1 { continue }
     first = 3 * (now.find(id) else continue)
-    (followed, _) = reload(records(was), Target { first: 3 * at, last: 3 * at + 2 }, records(now))
-    expect followed == Target { first, last: first + 2 }
+    outcome = reload(records(was), Target { first: 3 * at, last: 3 * at + 2 }, records(now))
+    expect outcome == :found(Target { first, last: first + 2 })
   }
 }
 
@@ -86,7 +74,8 @@ test "a marker on a record that's gone is flagged, whatever has taken its place"
 ) {
   for at, id in was {
     if now.has(id) { continue }
-    expect reload(records(was), Target { first: 3 * at, last: 3 * at + 2 }, records(now)).0 is none
+    expect reload(records(was), Target { first: 3 * at, last: 3 * at + 2 }, records(now))
+      is :lost(_, _)
   }
 }
 
@@ -96,8 +85,8 @@ type Depth = Int where 0 <= it <= 2
 type Line { depth: Depth, word: Word }
 type Lines = List<Line> where 1 <= it.size <= 7 and it.all(line => line.word != :title)
 
-fn texts_of(lines: [Line]) -> List<Text> {
-  lines.map(line => " ".repeat(line.depth) + line.word.name)
+fn capture_of(lines: [Line]) -> Capture {
+  Capture.of_lines(lines.map(line => " ".repeat(line.depth) + line.word.name))
 }
 
 fn is_unchanged(was: [Line], now: [Line]) -> Bool {
@@ -119,7 +108,7 @@ fn is_allowed(was: [Line], now: [Line]) -> Bool {
 test "a block that changed only follows to a place that the rule allows" (was: Lines, now: Lines) {
   for last in 0..was.size {
     for first in 0..=last {
-      place = reload(texts_of(was), Target { first, last }, texts_of(now)).0 else continue
+      :found(place) = reload(capture_of(was), Target { first, last }, capture_of(now)) else continue
       (marked, landed) = (was[first..last + 1], now[place.first..place.last + 1])
       expect has_same_ends(marked, landed)
       expect is_unchanged(marked, landed) or is_allowed(marked, landed)
@@ -130,14 +119,14 @@ test "a block that changed only follows to a place that the rule allows" (was: L
 test "if some end would pass the rule, so does the first suggestion" (was: Lines, now: Lines) {
   // Each starts with a line that's in no doubt.
   top = Line { depth: 0, word: :title }
-  (before, after) = (texts_of([top] + was), texts_of([top] + now))
+  (before, after) = (capture_of([top] + was), capture_of([top] + now))
   for last in 1..=was.size {
-    (followed, suggestions) = reload(before, Target { first: 0, last }, after)
+    :lost(_, suggestions) = reload(before, Target { first: 0, last }, after) else continue
     marked = [top] + was[..last]
     blocks = List.filled_by(now.size, end => [top] + now[..end + 1])
     has_end = blocks.any(block => has_same_ends(marked, block) and is_allowed(marked, block))
 
-    if followed is none and has_end {
+    if has_end {
       expect suggestions[0].first == 0 and is_allowed(marked, [top] + now[..suggestions[0].last])
     }
   }

@@ -1,7 +1,7 @@
-// In these captures, a slash separates the lines.
+import ./samples { lines }
+
 fn became(before: Str, line: Int, after: Str) -> Counterpart {
-  Comparison(Capture(before.replace("/", "\n")), Capture(after.replace("/", "\n")))
-    .counterpart(line)
+  Comparison(lines(before), lines(after)).counterpart(line)
 }
 
 test "a line is followed when it moves or is indented" {

@@ -1,20 +1,9 @@
-import ./samples { find }
+import ./reloads { describe }
+import ./samples { find, lines }
 
-// In these captures, a slash separates the lines.
-fn lines(text: Str) -> Capture { Capture(text.replace("/", "\n")) }
-
-// Writes a place as its lines, or as its line and cell followed by its text.
-fn describe(capture: Capture, place: Target) -> Text {
-  if place.span is none { return "{place.first}-{place.last}" }
-  "{place.first}:{place.start()} {capture.quote(place)[0]}"
-}
-
+// This leaves out the rules in slips.stet, which come afterward in a reload.
 fn outcome_of(older: Capture, target: Target, newer: Capture) -> Text {
-  match follow(older, newer, Comparison(older, newer), target) {
-    :found(place) => describe(newer, place)
-    :lost(reason, places) =>
-      "{reason.name} ({places.map(each => describe(newer, each)).join(", ")})"
-  }
+  describe(newer, follow(older, newer, Comparison(older, newer), target))
 }
 
 fn words_go(before: Str, line: Int, text: Str, after: Str) -> Text {

@@ -4,6 +4,7 @@ import ./capture { Capture, Target }
 import ./compare { Comparison }
 import ./figure { Callout, Figure, Mark }
 import ./follow { Outcome, follow }
+import ./reloads { reload }
 import ./update { update }
 
 type Label = took | sent
@@ -115,18 +116,6 @@ fn Model.place_at(self, first: Int) -> Target {
   }
 }
 
-fn Model.carry(self, mark: Mark) -> Figure {
-  var figure = Figure(capture_of(@before))
-  _ = figure.add(Callout { target: @target, mark })
-  update(figure, capture_of(@after))
-}
-
-// Returns what became of a figure's one marker.
-fn outcome(figure: Figure) -> Outcome {
-  if figure.flags is [flag] { return :lost(flag.reason, flag.suggestions) }
-  :found(figure.callouts[0].target)
-}
-
 fn Model.ordinary(self) -> Outcome {
   (older, newer) = (capture_of(@before), capture_of(@after))
   follow(older, newer, Comparison(older, newer), @target)
@@ -170,13 +159,14 @@ fn Model.after_counting(self, proposed: Outcome) -> Outcome {
 
 test "a live or ordinary marker goes where the model says" (release: Release, quoted: Word) {
   (before, after) = (release.map(((row, _)) => row), after_release(release))
+  (older, newer) = (capture_of(before), capture_of(after))
   mark = Mark { note: "it was {quoted.text}", confirmed: ["old"] }
   for last in 0..before.size {
     blocks = List.filled_by(last + 1, first => Target { first, last })
     for target in blocks + [word_in(before, last)] {
       model = Model { before, after, target }
-      expect outcome(model.carry(mark)) == model.after_counting(model.three_steps(quoted))
-      expect outcome(model.carry(Mark {})) == model.after_counting(model.ordinary())
+      expect reload(older, target, newer, mark) == model.after_counting(model.three_steps(quoted))
+      expect reload(older, target, newer, Mark {}) == model.after_counting(model.ordinary())
     }
   }
 }

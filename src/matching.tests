@@ -1,6 +1,7 @@
-// In these captures, a slash separates the lines.
+import ./samples { lines }
+
 fn match_of(before: Str, first: Int, last: Int, after: Str) -> Int? {
-  (older, newer) = (Capture(before.replace("/", "\n")), Capture(after.replace("/", "\n")))
+  (older, newer) = (lines(before), lines(after))
   Matcher(older, newer).find(Comparison(older, newer), Target { first, last })
 }
 

@@ -92,22 +92,22 @@ fn Author.outcome(edit self, after: Str) -> Text {
   "{@app.figure().callouts[0].target.first}:{@marked()[0]}"
 }
 
-fn box_goes(before: Str, line: Int, text: Str, after: Str, note: Str = "") -> Text {
+fn live_box_goes(before: Str, line: Int, text: Str, after: Str, note: Str = "") -> Text {
   var author = boxing(before, line, text, note)
   author.outcome(after)
 }
 
-fn bracket_goes(before: Str, after: Str, note: Str = "") -> Text {
+fn live_bracket_goes(before: Str, after: Str, note: Str = "") -> Text {
   var author = editing(before, "VG[{note}\r~")
   author.outcome(after)
 }
 
 test "a live marker goes to the words in the same position" {
   (before, after) = ("ann 30412 Mar  1 10:00 forge", "ann 977 Sep 14 11:00 forge")
-  expect box_goes(before, 0, "30412", after) == "0:~977"
-  expect box_goes(before, 0, "Mar  1 10:00", after) == "0:~Sep 14 11:00"
-  expect box_goes("3 passed, 1 failed", 0, "3", "5 passed, 3 failed") == "0:~5"
-  expect bracket_goes("real 0m2.104s\nuser 0m6.020s", "real 0m1.870s\nuser 0m5.411s")
+  expect live_box_goes(before, 0, "30412", after) == "0:~977"
+  expect live_box_goes(before, 0, "Mar  1 10:00", after) == "0:~Sep 14 11:00"
+  expect live_box_goes("3 passed, 1 failed", 0, "3", "5 passed, 3 failed") == "0:~5"
+  expect live_bracket_goes("real 0m2.104s\nuser 0m6.020s", "real 0m1.870s\nuser 0m5.411s")
     == "0:~real 0m1.870s / user 0m5.411s"
 }
 
@@ -126,37 +126,37 @@ test "a live box that can't follow is flagged, and is still live once it's place
 
 test "neighbors choose among matching lines, unless a live marker's own is unchanged" {
   ports = "[server]\nport = 80\n[cache]\nport = 6379"
-  expect box_goes(ports, 1, "80", "[server]\nport = 8080\n[cache]\nport = 6380") == "1:~8080"
-  expect box_goes(ports, 1, "80", "[cache]\nport = 6380") == "changed"
+  expect live_box_goes(ports, 1, "80", "[server]\nport = 8080\n[cache]\nport = 6380") == "1:~8080"
+  expect live_box_goes(ports, 1, "80", "[cache]\nport = 6380") == "changed"
 
   pings = "seq=1 time=4\nseq=2 time=5\nseq=3 time=6"
-  expect box_goes(pings, 1, "5", "seq=1 time=5\nseq=2 time=7\nseq=3 time=9") == "1:~7"
-  expect box_goes("node1 Ready 5m\nnode2 Ready 7m", 0, "5m", "node2 Ready 7m\nnode1 Ready 5m")
+  expect live_box_goes(pings, 1, "5", "seq=1 time=5\nseq=2 time=7\nseq=3 time=9") == "1:~7"
+  expect live_box_goes("node1 Ready 5m\nnode2 Ready 7m", 0, "5m", "node2 Ready 7m\nnode1 Ready 5m")
     == "1:~5m"
 }
 
 test "a neighbor whose month or weekday has changed doesn't help a live marker" {
   (was, now) = each(("Mar", "Sep"), ("Mon", "Friday"))
   (before, after) = ("{was} 1\n{was} 2\n{was} 3", "{was} 4\n{was} 5\n{was} 6")
-  expect box_goes(before, 1, "2", after) == "1:~5"
+  expect live_box_goes(before, 1, "2", after) == "1:~5"
 
   var author = boxing(before, 1, "2")
   expect author.load(after.replace(was, now)).contains("1 to place")
 }
 
 test "a live marker may have part of a word, so long as that word is the same" {
-  expect box_goes("forge v2 took 5", 0, "2 took 5", "forge v2 took 60") == "0:~2 took 60"
-  expect box_goes("forge v2 took 5", 0, "2 took 5", "forge v3 took 60") == "changed"
+  expect live_box_goes("forge v2 took 5", 0, "2 took 5", "forge v2 took 60") == "0:~2 took 60"
+  expect live_box_goes("forge v2 took 5", 0, "2 took 5", "forge v3 took 60") == "changed"
 }
 
 test "a live marker doesn't gain a joint, even in a line that matches" {
-  expect box_goes("delta - 5", 0, "5", "delta -6") == "changed"
-  expect box_goes("sizes 1, 500", 0, "500", "sizes 1,600") == "changed"
+  expect live_box_goes("delta - 5", 0, "5", "delta -6") == "changed"
+  expect live_box_goes("sizes 1, 500", 0, "500", "sizes 1,600") == "changed"
 }
 
 test "with no matching line, a live marker follows as an ordinary one does" {
-  expect box_goes("on port 8080", 0, "8080", "on port 8080 with TLS") == "0:~8080"
-  expect bracket_goes("f\na\nend", "f\na\nb\nend") == "0:~f / a / b / end"
+  expect live_box_goes("on port 8080", 0, "8080", "on port 8080 with TLS") == "0:~8080"
+  expect live_bracket_goes("f\na\nend", "f\na\nb\nend") == "0:~f / a / b / end"
 }
 
 fn Author.exports_note_and_caption(edit self, words: Str) -> Bool {
@@ -214,13 +214,14 @@ test "a marker is flagged if its note spells out its old value, and the note can
 }
 
 test "only a whole word that's marked, and has changed, counts as quoted" {
-  expect box_goes("running 4 tests", 0, "4", "running 5 tests", "up to 40, since 4.1") == "0:~5"
-  expect box_goes("running 4 tests", 0, "4", "running 5 tests", "just (4).") == "quoted"
-  expect box_goes("4 of 9 ran", 0, "4", "5 of 8 ran", "of 9") == "0:~5"
-  expect box_goes("4 of 9 ran", 0, "4 of 9", "5 of 9 ran", "of 9") == "0:~5 of 9"
-  expect box_goes("4 of 9 ran", 0, "4 of 9", "9 of 4 ran", "of 9") == "quoted"
-  expect box_goes("due in May", 0, "May", "due in June", "by May") == "quoted"
-  expect box_goes("due in May", 0, "May", "due in June", "it may slip") == "0:~June"
+  expect live_box_goes("running 4 tests", 0, "4", "running 5 tests", "up to 40, since 4.1")
+    == "0:~5"
+  expect live_box_goes("running 4 tests", 0, "4", "running 5 tests", "just (4).") == "quoted"
+  expect live_box_goes("4 of 9 ran", 0, "4", "5 of 8 ran", "of 9") == "0:~5"
+  expect live_box_goes("4 of 9 ran", 0, "4 of 9", "5 of 9 ran", "of 9") == "0:~5 of 9"
+  expect live_box_goes("4 of 9 ran", 0, "4 of 9", "9 of 4 ran", "of 9") == "quoted"
+  expect live_box_goes("due in May", 0, "May", "due in June", "by May") == "quoted"
+  expect live_box_goes("due in May", 0, "May", "due in June", "it may slip") == "0:~June"
 }
 
 test "a caption can quote any line of a block, even where an ordinary bracket would follow" {

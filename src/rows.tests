@@ -1,18 +1,7 @@
 // Reloads drawn rows of output, and checks where each marker on part of a line ends up.
 import ./capture { Capture, Target }
-import ./figure { Callout, Figure, Mark }
-import ./samples { find, mark_text }
-import ./update { update }
-
-const mark = Mark { note: "my note" }
-
-fn reload(before: [Text], line: Int, text: Str, after: [Text]) -> Figure {
-  var older = Figure(Capture.of_lines(before))
-  mark_text(edit older, line, text, mark)
-  figure = update(older, Capture.of_lines(after))
-  expect figure.callouts.map(each => each.mark) + figure.flags.map(each => each.mark) == [mark]
-  figure
-}
+import ./reloads { reload }
+import ./samples { find }
 
 type Name = widows | fonts | header | numbers
 type Status = ok | failed
@@ -24,10 +13,11 @@ fn texts_of(rows: [Row]) -> List<Text> {
 }
 
 test "a note about one row never moves to another" (was: Rows, now: Rows) {
+  (older, newer) = (Capture.of_lines(texts_of(was)), Capture.of_lines(texts_of(now)))
   for line, row in was {
     text = each("test", row.status.name, "{row.millis}")
-    for callout in reload(texts_of(was), line, text, texts_of(now)).callouts {
-      expect now[callout.target.first].name == row.name
+    if reload(older, find(older, line, text), newer) is :found(place) {
+      expect now[place.first].name == row.name
     }
   }
 }
@@ -36,14 +26,13 @@ test "a flag blames the marked words only if its suggestion lacks them" (was: Ro
   // With other lines around them, rows can turn up away from their old neighbors.
   before = ["a"] + texts_of(was) + ["b", "c", "d"]
   after = each(["a"] + texts_of(now) + ["b", "c", "d"], ["a", "b", "c"] + texts_of(now) + ["d"])
+  (older, newer) = (Capture.of_lines(before), Capture.of_lines(after))
   for line, row in was {
     text = each(row.status.name, row.name.name[1..])
-    figure = reload(before, line + 1, text, after)
-    for flag in figure.flags {
-      offered = figure.capture.quote(flag.suggestions.first() else continue)[0]
-      if flag.reason is :changed { expect not offered.contains(text) }
-      if flag.reason is :line_changed { expect offered == text }
-    }
+    :lost(reason, [first, ..]) = reload(older, find(older, line + 1, text), newer) else continue
+    offered = newer.quote(first)[0]
+    if reason is :changed { expect not offered.contains(text) }
+    if reason is :line_changed { expect offered == text }
   }
 }
 
@@ -89,10 +78,12 @@ test "a marker on a value stays in its column, or is flagged if that value chang
   // Without labels, a row has to keep its shape for its columns to be known.
   after = if gains_word and has_labels { "{row} today" } else { row }
   for at, column in columns {
-    var older = Figure(Capture(before))
-    _ = older.add(Callout { target: old_places[at], mark })
-    followed = update(older, Capture(after)).callouts.map(callout => callout.target)
-    expect followed == if column.was == column.now { [new_places[at]] } else { [] }
+    outcome = reload(Capture(before), old_places[at], Capture(after))
+    expect if column.was == column.now {
+      outcome == :found(new_places[at])
+    } else {
+      outcome is :lost(_, _)
+    }
   }
 }
 
@@ -132,14 +123,13 @@ test "a marker is stopped exactly when its line has traded words, or it's beside
   was: (Words, Words),
   now: (Words, Words),
 ) {
-  figure = reload([line_of(was.0, was.1)], 0, "needle", [line_of(now.0, now.1)])
-  place = find(figure.capture.value, 0, "needle")
+  (older, newer) = (Capture(line_of(was.0, was.1)), Capture(line_of(now.0, now.1)))
+  (outcome, place) = (reload(older, find(older, 0, "needle"), newer), find(newer, 0, "needle"))
   (before, after) = (was.0 + was.1, now.0 + now.1)
   if (has_lost_word(before, after) and has_lost_word(after, before)) or has_new_neighbor(was, now) {
-    expect figure.flags.map(flag => (flag.reason.name, flag.suggestions))
-      == [("line_changed", [place])]
+    expect outcome == :lost(:line_changed, [place])
   } else {
-    expect figure.callouts.map(callout => callout.target) == [place]
+    expect outcome == :found(place)
   }
 }
 
@@ -189,12 +179,11 @@ test "a marker is stopped exactly when either side has gained a joint" (
   if not before.contains(marked) { return }
 
   // With no new line, the two captures could be the same, and then nothing is followed.
-  figure = reload([before], 0, marked, [after, ""])
-  place = find(figure.capture.value, 0, "needle")
+  (older, newer) = (Capture(before), Capture.of_lines([after, ""]))
+  (outcome, place) = (reload(older, find(older, 0, marked), newer), find(newer, 0, "needle"))
   if now.0.joints() > was.0.joints() or now.1.joints() > was.1.joints() {
-    expect figure.flags.map(flag => (flag.reason.name, flag.suggestions))
-      == [("changed", [find(figure.capture.value, 0, stretch), place])]
+    expect outcome == :lost(:changed, [find(newer, 0, stretch), place])
   } else {
-    expect figure.callouts.map(callout => callout.target) == [place]
+    expect outcome == :found(place)
   }
 }

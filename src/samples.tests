@@ -27,6 +27,9 @@ pub table Awkward | text: Str {
 
 pub fn spell(bits: [Awkward]) -> Text { bits.map(bit => bit.text).join("") }
 
+// Makes a capture of text in which a slash separates the lines.
+pub fn lines(text: Str) -> Capture { Capture(text.replace("/", "\n")) }
+
 // Returns the first place where some text appears in a line.
 pub fn find(capture: Capture, line: Int, text: Str) -> Target {
   (before, some(_)) = capture.lines[line].cut_text(text) else panic("{text} isn't in that line")

@@ -1,7 +1,4 @@
-import ./samples { find, mark_lines, mark_text }
-
-// In these captures, a slash separates the lines.
-fn lines(text: Str) -> Capture { Capture(text.replace("/", "\n")) }
+import ./samples { find, lines, mark_lines, mark_text }
 
 fn notes(figure: Figure) -> List<Text> { figure.captions().map(caption => caption.text) }
 
