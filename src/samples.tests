@@ -27,6 +27,9 @@ pub table Awkward | text: Str {
 
 pub fn spell(bits: [Awkward]) -> Text { bits.map(bit => bit.text).join("") }
 
+// These are few, so that drawn lists of them often share some.
+pub type Tree = ash | beech | cedar | elm | fir | oak
+
 // Makes a capture of text in which a slash separates the lines.
 pub fn lines(text: Str) -> Capture { Capture(text.replace("/", "\n")) }
 
