@@ -1,24 +1,19 @@
 #!/usr/bin/env python3
 """Reloads, numbers and exports a large book: a hundred figures, a very long log and some awkward captures."""
-import json, time
 from pathlib import Path
-from terminal import Terminal
+from books import figure, on_lines, on_text, play
 
 
 def log(lines, release):
     return [f"step {n} finished in {release}.{n % 97}s with status ok" for n in range(lines)]
 
 
-def figure(name, before, after, callouts):
-    Path(f"book/{name}.txt").write_text("\n".join(after))
-    marks = [
-        {
-            "target": {"first": line, "last": line, "span": {"start": 0, "end": 4}},
-            "mark": {"note": f"about step {line}", "side": ["above", "right", "below"][at % 3]},
-        }
-        for at, line in enumerate(range(0, len(before), len(before) // callouts))
+def boxed(name, before, after, count):
+    callouts = [
+        on_text(line, 0, 4, note=f"about step {line}", side=["above", "right", "below"][at % 3])
+        for at, line in enumerate(range(0, len(before), len(before) // count))
     ]
-    return dict(name=name, title=name, source=f"{name}.txt", lines=before, folds=[], callouts=marks, flags=[])
+    return figure(name, before, after, callouts)
 
 
 def listing(functions):
@@ -26,15 +21,13 @@ def listing(functions):
 
 
 def bracketed(name, before, after, blocks):
-    marks = [{"target": {"first": first, "last": last}, "mark": {"shape": "bracket"}} for first, last in blocks]
-    return {**figure(name, before, after, 1), "callouts": marks}
+    return figure(name, before, after, [on_lines(first, last, shape="bracket") for first, last in blocks])
 
 
-Path("book").mkdir()
-figures = [figure(f"f{n}", log(200, 1), ["banner"] + log(200, 2), 20) for n in range(100)]
+figures = [boxed(f"f{n}", log(200, 1), ["banner"] + log(200, 2), 20) for n in range(100)]
 figures += [
-    figure("same", ["same"] * 20_000, ["same"] * 20_001, 5),
-    figure("wide", ["word " * 20_000], ["word " * 20_001], 1),
+    boxed("same", ["same"] * 20_000, ["same"] * 20_001, 5),
+    boxed("wide", ["word " * 20_000], ["word " * 20_001], 1),
     # Each of these brackets would swallow the new function.
     bracketed(
         "code",
@@ -42,25 +35,18 @@ figures += [
         listing(16_000)[:-1] + ["  more();", "}", "fn added() {", "}", "main"],
         [(0, 47_999), (47_997, 47_999)],
     ),
-    figure("long", log(50_000, 1), ["banner"] + log(50_000, 2), 100),
+    boxed("long", log(50_000, 1), ["banner"] + log(50_000, 2), 100),
 ]
-Path("book/callouts.json").write_text(json.dumps({"width": 72, "figures": figures}))
-
-terminal = Terminal("book")
-for keys, until in [
+steps = [
     ("R", "104 figures changed, with 7 to place"),
     ("e", "Exported 102 figures"),
     ("\x1b[F\rG", "step 49999"),
     ("blast\r", "(101) last"),
     ("#", "50001"),
     ("e", "Exported 102 figures"),
-]:
-    start = time.monotonic()
-    terminal.press(keys, until)
-    print(f"{until}: {time.monotonic() - start:.2f} s")
-terminal.quit()
+]
 
-for saved in json.loads(Path("book/callouts.json").read_text())["figures"]:
+for saved in play(figures, steps):
     if saved["lines"][0] == "banner":
         for callout in saved["callouts"][:100]:
             assert callout["mark"]["note"] == f"about step {callout['target']['first'] - 1}"

@@ -1,19 +1,12 @@
 #!/usr/bin/env python3
 """Reloads long logs that grow and whose times change, and exports a figure of 500 crowded callouts."""
-import json, time
-from pathlib import Path
-from terminal import Terminal
+from books import figure, on_text, play
 
 LINES = 50_000
 
 
-def figure(name, before, after, callouts=(), folds=()):
-    Path(f"book/{name}.txt").write_text("\n".join(after))
-    return dict(name=name, title=name, source=f"{name}.txt", lines=before, folds=folds, callouts=callouts, flags=[])
-
-
 def callout(line, start, **mark):
-    return {"target": {"first": line, "last": line, "span": {"start": start, "end": start + 4}}, "mark": mark}
+    return on_text(line, start, start + 4, **mark)
 
 
 def name(number):
@@ -28,7 +21,6 @@ def log(lines, release):
     return [f"step {n} took {release}s" for n in range(lines)]
 
 
-Path("book").mkdir()
 kept = [n for n in range(LINES) if n % 1000 != 7]
 folds = [{"first": n, "last": n + 98} for n in range(0, LINES, 100)]
 words = ["word " * 12 + "word"] * 20
@@ -38,16 +30,8 @@ figures = [
     figure("log", log(LINES, 1), log(LINES + 1, 2), [callout(n, 0) for n in range(0, LINES, 500)]),
     figure("crowd", words, words, crowd),
 ]
-Path("book/callouts.json").write_text(json.dumps({"width": 72, "figures": figures}))
 
-terminal = Terminal("book")
-for keys, until in [("R", "2 figures changed, with 100 to place"), ("e", "to the notes: figure 3.")]:
-    start = time.monotonic()
-    terminal.press(keys, until)
-    print(f"{until}: {time.monotonic() - start:.2f} s")
-terminal.quit()
-
-saved = json.loads(Path("book/callouts.json").read_text())["figures"]
+saved = play(figures, [("R", "2 figures changed, with 100 to place"), ("e", "to the notes: figure 3.")])
 folded = [kept[line] for fold in saved[0]["folds"] for line in range(fold["first"], fold["last"] + 1)]
 assert folded == [n for n in kept if n % 100 != 99]
 for flag in saved[1]["flags"]:
