@@ -1,15 +1,15 @@
 // A new copy of a marker's lines may fit its old neighbors better than its own lines now do, so the
-// copies are counted too. They're counted between *anchors*, which compare.stet calls landmarks.
+// copies are counted too. They're counted between anchors.
 import ./capture { Capture, Target }
 import ./cells
-import ./choice { is_landmark }
+import ./choice { is_anchor }
 import ./compare { Comparison }
 import ./matching { Matcher }
 import ./prefixes
 
 // The rule for new copies, as README.md gives it.
 pub spec fn has_more_copies(older: Capture, target: Target, newer: Capture, place: Target) -> Bool {
-  (old_anchors, new_anchors) = (anchors_in(older, newer), anchors_in(newer, older))
+  (old_anchors, new_anchors) = (anchor_flags(older, newer), anchor_flags(newer, older))
   has_changed = newer.text_at(place.whole_lines()) != older.text_at(target.whole_lines())
   extra_lines = target.last - target.first
   was = around(target, old_anchors, copies_in(older, older, target, has_changed), extra_lines)
@@ -18,12 +18,12 @@ pub spec fn has_more_copies(older: Capture, target: Target, newer: Capture, plac
 }
 
 // Says of each line whether it's an anchor.
-spec fn anchors_in(capture: Capture, other: Capture) -> List<Bool> {
-  range_list(0, capture.lines.size).map(line => is_anchor(capture, line, other))
+spec fn anchor_flags(capture: Capture, other: Capture) -> List<Bool> {
+  range_list(0, capture.lines.size).map(line => has_twin(capture, line, other))
 }
 
-spec fn is_anchor(capture: Capture, line: Int, other: Capture) -> Bool {
-  any twin in 0..other.lines.size { is_landmark(capture.texts(), line, other.texts(), twin) }
+spec fn has_twin(capture: Capture, line: Int, other: Capture) -> Bool {
+  any twin in 0..other.lines.size { is_anchor(capture.texts(), line, other.texts(), twin) }
 }
 
 spec fn has_no_anchor(anchors: [Bool], start: Int, end: Int) -> Bool {
@@ -57,7 +57,7 @@ spec fn around(place: Target, anchors: [Bool], copies: [Int], extra_lines: Int) 
 type Version { texts: List<Text>, anchors: List<Bool> }
 
 spec fn Version.is_of(self, capture: Capture, other: Capture) -> Bool {
-  @texts == capture.texts() and @anchors == anchors_in(capture, other)
+  @texts == capture.texts() and @anchors == anchor_flags(capture, other)
 }
 
 fn Version.copies_around(self, place: Target, copies: [Int], extra_lines: Int) -> List<Int> {
@@ -84,7 +84,7 @@ pub fn Anchors.new(older: Capture, newer: Capture, comparison: Comparison) -> An
   Anchors {
     older: Version {
       texts: older.lines.map(line => cells.squeeze(line)),
-      anchors: List.filled_by(older.lines.size, line => comparison.has_landmark(Target {
+      anchors: List.filled_by(older.lines.size, line => comparison.has_anchor(Target {
         first: line,
         last: line,
       })),

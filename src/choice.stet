@@ -14,8 +14,8 @@ pub spec fn pattern_of(line: Str) -> List<u8> {
   tokens.split(line).map(token => token.pattern()).join(" ")
 }
 
-// A *landmark* is a line that appears exactly once in each capture, and isn't blank.
-pub spec fn is_landmark(before: [List<u8>], was: Int, after: [List<u8>], now: Int) -> Bool {
+// An *anchor* is a line that appears exactly once in each capture, and isn't blank.
+pub spec fn is_anchor(before: [List<u8>], was: Int, after: [List<u8>], now: Int) -> Bool {
   is_unique(before, was) and is_unique(after, now) and before[was] == after[now]
 }
 
@@ -59,39 +59,35 @@ pub spec fn fits_better(
 }
 
 // Scores what's above two lines if `step` is -1, or what's below them if it's 1. Having the same
-// nearest landmark outweighs any number of matching neighbors.
+// nearest anchor outweighs any number of matching neighbors.
 pub spec fn agreement(older: Lines, was: Int, newer: Lines, now: Int, step: Int) -> Int {
   opaque
 
   (before, after) = (older.texts, newer.texts)
-  old_landmark = nearest(landmarks_in(before, before, after), was, step)
-  new_landmark = nearest(landmarks_in(after, before, after), now, step)
+  old_anchor = nearest(anchors_in(before, before, after), was, step)
+  new_anchor = nearest(anchors_in(after, before, after), now, step)
   neighbors = matching_run(older.patterns, was, newer.patterns, now, step)
-  if old_landmark == new_landmark { before.size + after.size + neighbors } else { neighbors }
+  if old_anchor == new_anchor { before.size + after.size + neighbors } else { neighbors }
 }
 
-// Gives each of these lines its number in the older capture, if it's a landmark.
-pub spec fn landmarks_in(texts: [List<u8>], before: [List<u8>], after: [List<u8>]) -> List<Int?> {
-  texts.map(text => landmark_number(before, after, text))
+// Gives each of these lines its number in the older capture, if it's an anchor.
+pub spec fn anchors_in(texts: [List<u8>], before: [List<u8>], after: [List<u8>]) -> List<Int?> {
+  texts.map(text => anchor_number(before, after, text))
 }
 
-spec fn landmark_number(before: [List<u8>], after: [List<u8>], text: [u8]) -> Int? {
+spec fn anchor_number(before: [List<u8>], after: [List<u8>], text: [u8]) -> Int? {
   (was, now) = (try before.find(text), try after.find(text))
-  if is_landmark(before, was, after, now) { was } else { none }
+  if is_anchor(before, was, after, now) { was } else { none }
 }
 
-pub spec fn nearest(landmarks: [Int?], line: Int, step: Int) -> Int? {
-  decreases if step < 0 { line } else { landmarks.size - line }
-  claim result is none or any at, landmark in landmarks {
-    landmark == result and if step < 0 { at < line } else { at > line }
+pub spec fn nearest(anchors: [Int?], line: Int, step: Int) -> Int? {
+  decreases if step < 0 { line } else { anchors.size - line }
+  claim result is none or any at, anchor in anchors {
+    anchor == result and if step < 0 { at < line } else { at > line }
   }
 
   next = if step < 0 { line - 1 } else { line + 1 }
-  if 0 <= next < landmarks.size {
-    landmarks[next] else nearest(landmarks, next, step)
-  } else {
-    none
-  }
+  if 0 <= next < anchors.size { anchors[next] else nearest(anchors, next, step) } else { none }
 }
 
 // Counts the neighbors that match, however far they go. The edge of one capture matches the edge of

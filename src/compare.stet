@@ -6,7 +6,7 @@ part proofs/compare
 
 import ./capture { Capture, Target }
 import ./cells
-import ./choice { is_clear_choice, is_landmark, is_unique, landmarks_in, matching_run, nearest }
+import ./choice { is_clear_choice, is_anchor, is_unique, anchors_in, matching_run, nearest }
 import ./prefixes
 import ./tokens
 
@@ -15,20 +15,20 @@ const min_percent_alike = 50
 
 pub type Counterpart = one(Int) | several(List<Int>) | gone
 
-// A *landmark* is a line that appears exactly once in each capture. It's known by its number in the
+// An *anchor* is a line that appears exactly once in each capture. It's known by its number in the
 // older one.
 type Line {
   text: Text,
   pattern: Text,
   features: List<Text>,  // each word and its pattern, sorted
   is_in_both: Bool = false,
-  landmark_above: Int? = none,
-  landmark_below: Int? = none,
+  anchor_above: Int? = none,
+  anchor_below: Int? = none,
 }
 
 fn Line.new(text: Str) -> Line {
   claim result.text == cells.squeezed(text), result.pattern == choice.pattern_of(text)
-  claim result.landmark_above is none, result.landmark_below is none
+  claim result.anchor_above is none, result.anchor_below is none
 
   all = tokens.split(text)
   var features = List<Text>()
@@ -59,7 +59,7 @@ type Version { lines: List<Line>, by_text: Map<Text, List<Int>> }
   claim is_index(@by_text, @texts())
 
 fn Version.new(capture: Capture) -> Version {
-  claim result.is_of(capture), result.has_no_landmarks()
+  claim result.is_of(capture), result.has_no_anchors()
 
   lines = capture.lines.map(text => Line(text))
   var by_text = Map<Text, List<Int>>()
@@ -82,27 +82,26 @@ fn Version.only(self, text: Str) -> Int? {
   if found.size == 1 and not text.is_empty() { found[0] } else { none }
 }
 
-fn Version.set_landmarks(edit self, landmarks: [Int?]) {
-  proved require landmarks.size == @lines.size, @has_no_landmarks()
+fn Version.set_anchors(edit self, anchors: [Int?]) {
+  proved require anchors.size == @lines.size, @has_no_anchors()
   claim @texts() == (old self).texts(), @patterns() == (old self).patterns()
-  claim @has_landmarks(landmarks)
+  claim @has_anchors(anchors)
 
   for at in 1..@lines.size {
     invariant every done, line in @lines {
-      line.landmark_below is none
-        and (done >= at or line.landmark_above == nearest(landmarks, done, -1))
+      line.anchor_below is none and (done >= at or line.anchor_above == nearest(anchors, done, -1))
     }
 
-    @lines[at].landmark_above = landmarks[at - 1] else @lines[at - 1].landmark_above
+    @lines[at].anchor_above = anchors[at - 1] else @lines[at - 1].anchor_above
   }
 
   for at in reverse 1..@lines.size {
     invariant every done, line in @lines {
-      line.landmark_above == nearest(landmarks, done, -1)
-        and (done < at - 1 or line.landmark_below == nearest(landmarks, done, 1))
+      line.anchor_above == nearest(anchors, done, -1)
+        and (done < at - 1 or line.anchor_below == nearest(anchors, done, 1))
     }
 
-    @lines[at - 1].landmark_below = landmarks[at] else @lines[at].landmark_below
+    @lines[at - 1].anchor_below = anchors[at] else @lines[at].anchor_below
   }
 }
 
@@ -149,12 +148,12 @@ fn Version.past(self, line: Int, step: Int) -> Int {
   if step < 0 { @lines.size - line } else { line + 1 }
 }
 
-fn Line.landmark(self, step: Int) -> Int? {
-  if step < 0 { @landmark_above } else { @landmark_below }
+fn Line.anchor(self, step: Int) -> Int? {
+  if step < 0 { @anchor_above } else { @anchor_below }
 }
 
-// Scores how well each candidate's surroundings agree with a line's, on one side. Sharing a
-// landmark counts for more than any number of neighbors.
+// Scores how well each candidate's surroundings agree with a line's, on one side. Sharing an
+// anchor counts for more than any number of neighbors.
 fn scores(from: Version, line: Int, to: Version, candidates: [Int], step: Int) -> List<Int> {
   claim result.size == candidates.size
   claim every at, candidate in candidates { result[at] == from.score(line, to, candidate, step) }
@@ -171,7 +170,7 @@ fn scores(from: Version, line: Int, to: Version, candidates: [Int], step: Int) -
 
     // The edge of one capture matches the edge of the other.
     if score == neighbors.size and start + score == others.size { score += 1 }
-    if from.lines[line].landmark(step) == to.lines[candidate].landmark(step) {
+    if from.lines[line].anchor(step) == to.lines[candidate].anchor(step) {
       score += from.lines.size + to.lines.size
     }
 
@@ -210,8 +209,8 @@ fn best_fitting(
 }
 
 pub type Comparison { older: Version, newer: Version }
-  claim @older.has_landmarks(landmarks_in(@older.texts(), @older.texts(), @newer.texts()))
-  claim @newer.has_landmarks(landmarks_in(@newer.texts(), @older.texts(), @newer.texts()))
+  claim @older.has_anchors(anchors_in(@older.texts(), @older.texts(), @newer.texts()))
+  claim @newer.has_anchors(anchors_in(@newer.texts(), @older.texts(), @newer.texts()))
   claim every line in @newer.lines {
     if @older.texts().has(line.text.bytes) { line.is_in_both }
   }
@@ -222,8 +221,8 @@ pub spec fn Comparison.is_between(self, before: Capture, after: Capture) -> Bool
 
 pub spec fn Comparison.line_counts(self) -> (Int, Int) { (@older.lines.size, @newer.lines.size) }
 
-pub spec fn Comparison.new_landmarks(self) -> List<Int?> {
-  landmarks_in(@newer.texts(), @older.texts(), @newer.texts())
+pub spec fn Comparison.new_anchors(self) -> List<Int?> {
+  anchors_in(@newer.texts(), @older.texts(), @newer.texts())
 }
 
 pub fn Comparison.new(before: Capture, after: Capture) -> Comparison {
@@ -232,19 +231,18 @@ pub fn Comparison.new(before: Capture, after: Capture) -> Comparison {
   var older = Version(before), newer = Version(after)
   var in_older = List.filled<Int?>(older.lines.size, none)
   var in_newer = List.filled<Int?>(newer.lines.size, none)
-  spec old_landmarks = landmarks_in(before.texts(), before.texts(), after.texts())
-  spec new_landmarks = landmarks_in(after.texts(), before.texts(), after.texts())
+  spec old_anchors = anchors_in(before.texts(), before.texts(), after.texts())
+  spec new_anchors = anchors_in(after.texts(), before.texts(), after.texts())
   for done, line in older.lines {
-    invariant is_filled_in(in_older, old_landmarks, done),
-      is_filled_in(in_newer, new_landmarks, done)
+    invariant is_filled_in(in_older, old_anchors, done), is_filled_in(in_newer, new_anchors, done)
 
     if older.only(line.text) is some(was) and newer.only(line.text) is some(now) {
       (in_older[was], in_newer[now]) = (was, was)
     }
   }
 
-  older.set_landmarks(in_older)
-  newer.set_landmarks(in_newer)
+  older.set_anchors(in_older)
+  newer.set_anchors(in_newer)
   for edit line in older.lines { line.is_in_both = newer.by_text.has(line.text) }
   for edit line in newer.lines { line.is_in_both = older.by_text.has(line.text) }
   Comparison { older, newer }
@@ -253,7 +251,7 @@ pub fn Comparison.new(before: Capture, after: Capture) -> Comparison {
 // An unchanged line may have moved anywhere, but an edited one has to be among its old neighbors.
 pub fn Comparison.counterpart(self, line: Int) -> Counterpart {
   claim every now in 0..@newer.lines.size {
-    if is_landmark(@older.texts(), line, @newer.texts(), now) { result == :one(now) }
+    if is_anchor(@older.texts(), line, @newer.texts(), now) { result == :one(now) }
   }
 
   claim if result is :one(now) and @newer.texts().get(now) == @older.texts().get(line) {
@@ -280,29 +278,29 @@ pub fn Comparison.look_alikes(self, line: Int) -> List<Int> { @newer.most_like(@
 // Says whether a line of the newer capture is new text, in about the place of an older line.
 pub fn Comparison.could_replace(self, was: Int, now: Int) -> Bool {
   not @newer.lines[now].is_in_both and [-1, 1].any(step => {
-    @older.lines[was].landmark(step) == @newer.lines[now].landmark(step)
+    @older.lines[was].anchor(step) == @newer.lines[now].anchor(step)
       or @older.lines.get(was + step)?.pattern == @newer.lines.get(now + step)?.pattern
   })
 }
 
-// If a line of the newer capture is a landmark, returns its number in the older one.
+// If a line of the newer capture is an anchor, returns its number in the older one.
 pub fn Comparison.origin(self, now: Int) -> Int? {
-  claim result == @new_landmarks()[now]
+  claim result == @new_anchors()[now]
 
   text = @newer.lines[now].text
   if @newer.only(text) is none { none } else { @older.only(text) }
 }
 
-// Returns the nearest landmark below a line of the newer capture.
-pub fn Comparison.next_landmark(self, now: Int) -> Int? {
-  claim result == nearest(@new_landmarks(), now, 1)
+// Returns the nearest anchor below a line of the newer capture.
+pub fn Comparison.next_anchor(self, now: Int) -> Int? {
+  claim result == nearest(@new_anchors(), now, 1)
 
-  @newer.lines[now].landmark_below
+  @newer.lines[now].anchor_below
 }
 
-pub fn Comparison.has_landmark(self, was: Target) -> Bool {
+pub fn Comparison.has_anchor(self, was: Target) -> Bool {
   claim result == any line in was.first..was.last + 1 {
-    any now in 0..@newer.lines.size { is_landmark(@older.texts(), line, @newer.texts(), now) }
+    any now in 0..@newer.lines.size { is_anchor(@older.texts(), line, @newer.texts(), now) }
   }
 
   @older.lines[was.first..was.last + 1].any(line => {
@@ -310,7 +308,7 @@ pub fn Comparison.has_landmark(self, was: Target) -> Bool {
   })
 }
 
-// Says whether a block of the newer capture has a landmark that was outside the older block.
+// Says whether a block of the newer capture has an anchor that was outside the older block.
 pub fn Comparison.takes_in_others(self, was: Target, now: Target) -> Bool {
   @newer.lines[now.first..now.last + 1].any(line => {
     origin = @older.only(line.text) else return false

@@ -2,23 +2,23 @@
 import diff
 import ./capture { Capture }
 import ./cells
-import ./choice { landmarks_in, nearest }
+import ./choice { anchors_in, nearest }
 import ./compare { Comparison }
 import ./figure { Figure }
 import ./matching { Matcher }
 import ./tokens
 
-// Says whether a line has to be folded or shown, unless it has a target. A landmark stays as it
+// Says whether a line has to be folded or shown, unless it has a target. An anchor stays as it
 // was, and so does a line that matches just one in each capture. All else that's between two
-// landmarks of one fold is folded. For other lines, this is none.
+// anchors of one fold is folded. For other lines, this is none.
 pub spec fn must_be_folded(older: Figure, newer: Capture, line: Int) -> Bool? {
-  landmarks = landmarks_in(newer.texts(), older.capture.texts(), newer.texts())
-  if landmarks.get(line) is some(some(was)) { return older.folded.get(was) }
+  anchors = anchors_in(newer.texts(), older.capture.texts(), newer.texts())
+  if anchors.get(line) is some(some(was)) { return older.folded.get(was) }
   if matching.only_match(older.capture.lines, newer.lines, line) is some(was) {
     return older.folded.get(was)
   }
 
-  if are_in_one_fold(older, nearest(landmarks, line, -1), nearest(landmarks, line, 1)) {
+  if are_in_one_fold(older, nearest(anchors, line, -1), nearest(anchors, line, 1)) {
     true
   } else {
     none
@@ -77,14 +77,13 @@ pub fn carried_folds(
   for line, origin in origins_of(before, after, known) {
     invariant is_inside_fold == are_in_one_fold(
       older,
-      nearest(comparison.new_landmarks(), line, -1),
-      nearest(comparison.new_landmarks(), line - 1, 1),
+      nearest(comparison.new_anchors(), line, -1),
+      nearest(comparison.new_anchors(), line - 1, 1),
     )
 
     if comparison.origin(line) is some(was) {
       folded[line] = older.folded[was]
-      is_inside_fold =
-        comparison.next_landmark(line) is some(next) and is_one_fold(older, was, next)
+      is_inside_fold = comparison.next_anchor(line) is some(next) and is_one_fold(older, was, next)
     } else if matches[line] is some(was) {
       folded[line] = older.folded[was]
     } else if is_inside_fold or middles[line] {

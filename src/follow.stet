@@ -4,7 +4,7 @@ part live
 import diff
 import ./capture { Capture, Span, Target }
 import ./cells
-import ./choice { is_clear_choice, is_landmark }
+import ./choice { is_clear_choice, is_anchor }
 import ./compare { Comparison, Counterpart }
 import ./joints
 import ./matching { Matcher }
@@ -56,13 +56,13 @@ pub spec fn is_plainly_at(older: Capture, target: Target, newer: Capture, place:
   span = target.span
     else return newer.text_at(place) == older.text_at(target)
       and any line in target.first..target.last + 1 {
-        is_landmark(older.texts(), line, newer.texts(), place.first + line - target.first)
+        is_anchor(older.texts(), line, newer.texts(), place.first + line - target.first)
       }
 
   // A target with a space at either end follows too, but without that space.
   line = cells.split(older.lines[target.first])
   newer.lines[place.first] == older.lines[target.first]
-    and is_landmark(older.texts(), target.first, newer.texts(), place.first)
+    and is_anchor(older.texts(), target.first, newer.texts(), place.first)
     and span.end <= line.size
     and line[span.start] != " "
     and line[span.end - 1] != " "
@@ -224,7 +224,7 @@ fn find_lines(older: Capture, newer: Capture, comparison: Comparison, target: Ta
   claim if result is :found(place) { is_still_there(older, target, newer, place) }
 
   // Neither end points to another copy of the block.
-  claim if result is :found(place) and not comparison.has_landmark(target) {
+  claim if result is :found(place) and not comparison.has_anchor(target) {
     every other in search_lines(newer, older.quote(target)) {
       other == place
         or (comparison.counterpart(target.first) != :one(other.first)
@@ -233,15 +233,15 @@ fn find_lines(older: Capture, newer: Capture, comparison: Comparison, target: Ta
   }
 
   copies = search_lines(newer, older.quote(target))
-  if copies is [place] and comparison.has_landmark(target) { return :found(place) }
+  if copies is [place] and comparison.has_anchor(target) { return :found(place) }
 
   top = comparison.counterpart(target.first)
   bottom = comparison.counterpart(target.last)
 
   // If the block is unchanged, either end can say which copy it is. The other is often a mere "}".
-  anchored = copies.filter(place => top == :one(place.first) or bottom == :one(place.last))
-  if anchored is [place] { return :found(place) }
-  if anchored.size > 1 { return :lost(:ambiguous, anchored) }
+  chosen = copies.filter(place => top == :one(place.first) or bottom == :one(place.last))
+  if chosen is [place] { return :found(place) }
+  if chosen.size > 1 { return :lost(:ambiguous, chosen) }
 
   if (top, bottom) is (:one(first), :one(last)) and first <= last {
     place = Target { first, last }

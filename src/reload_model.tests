@@ -71,9 +71,9 @@ fn Model.is_anchor(self, row: Row) -> Bool {
 }
 
 // Returns the nearest row, from this line on, that appears once in each capture.
-fn Model.landmark(self, rows: [Row], line: Int, step: Int) -> Row? {
+fn Model.nearest_anchor(self, rows: [Row], line: Int, step: Int) -> Row? {
   row = try rows.get(line)
-  if @is_anchor(row) { row } else { @landmark(rows, line + step, step) }
+  if @is_anchor(row) { row } else { @nearest_anchor(rows, line + step, step) }
 }
 
 fn Model.run(self, was: Int, now: Int, step: Int) -> Int {
@@ -88,7 +88,7 @@ fn Model.run(self, was: Int, now: Int, step: Int) -> Int {
 fn Model.fit(self, starts: (Int, Int), step: Int) -> (Bool, Int) {
   offset = if step < 0 { -1 } else { @target.last - @target.first + 1 }
   (was, now) = (starts.0 + offset, starts.1 + offset)
-  (@landmark(@before, was, step) == @landmark(@after, now, step), @run(was, now, step))
+  (@nearest_anchor(@before, was, step) == @nearest_anchor(@after, now, step), @run(was, now, step))
 }
 
 fn Model.wins(self, pair: (Int, Int), rival: (Int, Int)) -> Bool {

@@ -11,15 +11,14 @@ spec fn Version.as_lines(self) -> choice.Lines {
 
 spec fn Version.is_of(self, capture: Capture) -> Bool { @as_lines() == choice.lines_in(capture) }
 
-spec fn Version.has_landmarks(self, landmarks: [Int?]) -> Bool {
+spec fn Version.has_anchors(self, anchors: [Int?]) -> Bool {
   every at, line in @lines {
-    line.landmark_above == nearest(landmarks, at, -1)
-      and line.landmark_below == nearest(landmarks, at, 1)
+    line.anchor_above == nearest(anchors, at, -1) and line.anchor_below == nearest(anchors, at, 1)
   }
 }
 
-spec fn Version.has_no_landmarks(self) -> Bool {
-  every line in @lines { line.landmark_above is none and line.landmark_below is none }
+spec fn Version.has_no_anchors(self) -> Bool {
+  every line in @lines { line.anchor_above is none and line.anchor_below is none }
 }
 
 // Each text has the numbers of all of its lines, in order.
@@ -46,14 +45,14 @@ spec fn Version.score(self, at: Int, other: Version, in_other: Int, step: Int) -
   opaque
 
   (line, other_line) = (@lines.get(at), other.lines.get(in_other))
-  shares_landmark = if step < 0 {
-    line?.landmark_above == other_line?.landmark_above
+  shares_anchor = if step < 0 {
+    line?.anchor_above == other_line?.anchor_above
   } else {
-    line?.landmark_below == other_line?.landmark_below
+    line?.anchor_below == other_line?.anchor_below
   }
 
   matching_run(@patterns(), at, other.patterns(), in_other, step)
-    + if shares_landmark { @lines.size + other.lines.size } else { 0 }
+    + if shares_anchor { @lines.size + other.lines.size } else { 0 }
 }
 
 spec fn Version.fits_better(
@@ -104,10 +103,10 @@ proof fn walks_give_run(
   }
 }
 
-// It has the landmarks whose numbers are below `end`, and no others.
-spec fn is_filled_in(found: [Int?], landmarks: [Int?], end: Int) -> Bool {
-  found.size == landmarks.size and every at, landmark in landmarks {
-    found[at] == if landmark is some(number) and number < end { landmark } else { none }
+// It has the anchors whose numbers are below `end`, and no others.
+spec fn is_filled_in(found: [Int?], anchors: [Int?], end: Int) -> Bool {
+  found.size == anchors.size and every at, anchor in anchors {
+    found[at] == if anchor is some(number) and number < end { anchor } else { none }
   }
 }
 
