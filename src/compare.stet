@@ -40,6 +40,8 @@ fn Line.new(text: Str) -> Line {
   Line { text: cells.squeeze(text), pattern: all.map(token => token.pattern()).join(" "), features }
 }
 
+fn texts_of(lines: [Line]) -> List<Str> { lines.map(line => line.text[..]) }
+
 fn percent_alike(a: [Text], b: [Text]) -> Int {
   var in_a = 0, in_b = 0, common = 0
   while in_a < a.size and in_b < b.size {
@@ -208,9 +210,16 @@ fn best_fitting(
   fits.filter(((_, each)) => not best.beats(each)).map(((candidate, _)) => candidate)
 }
 
-pub type Comparison { older: Version, newer: Version }
-  claim @older.has_anchors(anchors_in(@older.texts(), @older.texts(), @newer.texts()))
-  claim @newer.has_anchors(anchors_in(@newer.texts(), @older.texts(), @newer.texts()))
+// Each list of anchors has an item for every line of its capture, which is none unless it's one.
+pub type Comparison {
+  older: Version,
+  newer: Version,
+  pub readonly old_anchors: List<Int?>,
+  pub readonly new_anchors: List<Int?>,
+}
+  claim @old_anchors == anchors_in(@older.texts(), @older.texts(), @newer.texts())
+  claim @new_anchors == anchors_in(@newer.texts(), @older.texts(), @newer.texts())
+  claim @older.has_anchors(@old_anchors), @newer.has_anchors(@new_anchors)
   claim every line in @newer.lines {
     if @older.texts().has(line.text.bytes) { line.is_in_both }
   }
@@ -220,10 +229,6 @@ pub spec fn Comparison.is_between(self, before: Capture, after: Capture) -> Bool
 }
 
 pub spec fn Comparison.line_counts(self) -> (Int, Int) { (@older.lines.size, @newer.lines.size) }
-
-pub spec fn Comparison.new_anchors(self) -> List<Int?> {
-  anchors_in(@newer.texts(), @older.texts(), @newer.texts())
-}
 
 pub fn Comparison.new(before: Capture, after: Capture) -> Comparison {
   claim result.is_between(before, after)
@@ -245,7 +250,7 @@ pub fn Comparison.new(before: Capture, after: Capture) -> Comparison {
   newer.set_anchors(in_newer)
   for edit line in older.lines { line.is_in_both = newer.by_text.has(line.text) }
   for edit line in newer.lines { line.is_in_both = older.by_text.has(line.text) }
-  Comparison { older, newer }
+  Comparison { older, newer, old_anchors: in_older, new_anchors: in_newer }
 }
 
 // An unchanged line may have moved anywhere, but an edited one has to be among its old neighbors.
@@ -283,17 +288,9 @@ pub fn Comparison.could_replace(self, was: Int, now: Int) -> Bool {
   })
 }
 
-// If a line of the newer capture is an anchor, returns its number in the older one.
-pub fn Comparison.origin(self, now: Int) -> Int? {
-  claim result == @new_anchors()[now]
-
-  text = @newer.lines[now].text
-  if @newer.only(text) is none { none } else { @older.only(text) }
-}
-
 // Returns the nearest anchor below a line of the newer capture.
 pub fn Comparison.next_anchor(self, now: Int) -> Int? {
-  claim result == nearest(@new_anchors(), now, 1)
+  claim result == nearest(@new_anchors, now, 1)
 
   @newer.lines[now].anchor_below
 }
@@ -303,17 +300,46 @@ pub fn Comparison.has_anchor(self, was: Target) -> Bool {
     any now in 0..@newer.lines.size { is_anchor(@older.texts(), line, @newer.texts(), now) }
   }
 
-  @older.lines[was.first..was.last + 1].any(line => {
-    @older.only(line.text) is not none and @newer.only(line.text) is not none
-  })
+  @old_anchors[was.first..was.last + 1].any(anchor => anchor is not none)
 }
 
 // Says whether a block of the newer capture has an anchor that was outside the older block.
 pub fn Comparison.takes_in_others(self, was: Target, now: Target) -> Bool {
-  @newer.lines[now.first..now.last + 1].any(line => {
-    origin = @older.only(line.text) else return false
-    @newer.only(line.text) is not none and not (was.first <= origin <= was.last)
-  })
+  @new_anchors[now.first..now.last + 1].any(
+    anchor => anchor is some(line) and not (was.first <= line <= was.last)
+  )
+}
+
+// Says whether a place's lines are the same as a target's, apart from spacing.
+pub fn Comparison.is_unchanged(self, was: Target, now: Target) -> Bool {
+  claim every older: Capture, newer: Capture {
+    if @is_between(older, newer) {
+      result == (newer.text_at(now.whole_lines()) == older.text_at(was.whole_lines()))
+    }
+  }
+
+  texts_of(@newer.lines[now.first..now.last + 1]) == texts_of(@older.lines[was.first..was.last + 1])
+}
+
+// The first line of each copy that a capture has of a target's lines.
+pub spec fn copies_in(older: Capture, target: Target, capture: Capture) -> List<Int> {
+  range_list(0, capture.lines.size + 1)
+    .filter(first => older.text_at(target.whole_lines()).is_prefix_of(capture.texts()[first..]))
+}
+
+// Returns where the copies of a target's lines start, in the older capture and in the newer.
+pub fn Comparison.all_copies(self, target: Target) -> (List<Int>, List<Int>) {
+  claim every older: Capture, newer: Capture {
+    if @is_between(older, newer) {
+      result.0 == copies_in(older, target, older) and result.1 == copies_in(older, target, newer)
+    }
+  }
+
+  block = texts_of(@older.lines[target.first..target.last + 1])
+  (
+    prefixes.starts_of(block, texts_of(@older.lines)),
+    prefixes.starts_of(block, texts_of(@newer.lines)),
+  )
 }
 
 // Chooses among the new blocks that are like an older one. `twins` are the older ones that are like

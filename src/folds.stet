@@ -62,7 +62,7 @@ pub fn carried_folds(
   known: List<Int?> = List.filled_by(newer.lines.size, line => if newer.lines[line].is_empty() {
     none
   } else {
-    comparison.origin(line) else matches[line]
+    comparison.new_anchors[line] else matches[line]
   })
 
   before = older.capture.lines.map(line => cells.squeeze(line))
@@ -77,11 +77,11 @@ pub fn carried_folds(
   for line, origin in origins_of(before, after, known) {
     invariant is_inside_fold == are_in_one_fold(
       older,
-      nearest(comparison.new_anchors(), line, -1),
-      nearest(comparison.new_anchors(), line - 1, 1),
+      nearest(comparison.new_anchors, line, -1),
+      nearest(comparison.new_anchors, line - 1, 1),
     )
 
-    if comparison.origin(line) is some(was) {
+    if comparison.new_anchors[line] is some(was) {
       folded[line] = older.folded[was]
       is_inside_fold = comparison.next_anchor(line) is some(next) and is_one_fold(older, was, next)
     } else if matches[line] is some(was) {

@@ -1,7 +1,8 @@
 // Has the last word on where a marker goes, whether it's ordinary or live. Since these rules come
 // last, a marker that another rule flags keeps that rule's reason and suggestions.
-import ./anchors { Anchors, has_more_copies }
 import ./capture { Capture, Target }
+import ./compare { Comparison }
+import ./copies { extra_copies, has_more_copies }
 import ./figure { max_suggestions }
 import ./follow { Outcome }
 import ./matching { Matcher }
@@ -27,12 +28,12 @@ pub proof fn staying_is_no_slip(capture: Capture) {
 pub fn checked(
   older: Capture,
   newer: Capture,
-  anchors: Anchors,
+  comparison: Comparison,
   matcher: Matcher,
   target: Target,
   outcome: Outcome,
 ) -> Outcome {
-  proved require anchors.is_between(older, newer), matcher.is_between(older, newer)
+  proved require comparison.is_between(older, newer), matcher.is_between(older, newer)
   proved require older.holds(target)
   claim if outcome is :found(place) and may_be_slip(older, target, newer, place) {
     result is :lost(_, _)
@@ -45,8 +46,8 @@ pub fn checked(
   }
 
   :found(place) = outcome else return outcome
-  if anchors.extra_copies(matcher, target, place) is some(copies) {
-    offered = copies.first_items(max_suggestions)
+  if extra_copies(comparison, matcher, target, place) is some(starts) {
+    offered = starts.first_items(max_suggestions)
     return :lost(:ambiguous, follow.places_in_copies(older, target, newer, offered))
   }
 

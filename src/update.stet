@@ -1,5 +1,4 @@
 // Carries a figure's callouts and folds over to a newer capture.
-import ./anchors { Anchors }
 import ./capture { Capture, Target }
 import ./compare { Comparison }
 import ./figure { Callout, Figure, Flag, Mark }
@@ -77,8 +76,7 @@ pub fn update(older: Figure, newer: Capture) -> Figure {
     figure.add_flag(Flag { ..flag, suggestions: suggestions_for(flag, newer) })
   }
 
-  comparison = Comparison(before, newer)
-  (matcher, anchors) = (Matcher(before, newer), Anchors(before, newer, comparison))
+  (comparison, matcher) = (Comparison(before, newer), Matcher(before, newer))
   for at, callout in older.callouts {
     invariant every mark: Mark {
       count_of(figure, mark)
@@ -101,7 +99,7 @@ pub fn update(older: Figure, newer: Capture) -> Figure {
       follow.follow(before, newer, comparison, callout.target)
     }
 
-    match slips.checked(before, newer, anchors, matcher, callout.target, outcome) {
+    match slips.checked(before, newer, comparison, matcher, callout.target, outcome) {
       :found(target) => _ = figure.add(Callout { target, mark: callout.mark })
       // allow(slow-guard): checking the suggestions costs less than finding them
       :lost(reason, suggestions) => figure.add_flag(Flag {
