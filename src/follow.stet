@@ -9,6 +9,7 @@ import ./compare { Comparison, Counterpart }
 import ./joints
 import ./matching { Matcher }
 import ./outline
+import ./prefixes { starts_of }
 import ./tokens { Token }
 import ./wording
 
@@ -154,18 +155,23 @@ pub fn search_lines(capture: Capture, quote: [Text]) -> List<Target> {
 
   claim every at in 1..result.size { result[at - 1].first < result[at].first }
 
+  if quote.is_empty() { return [] }
+
   lines = capture.lines.map(line => cells.squeeze(line))
-  starts_of(lines, quote).map(first => Target { first, last: first + quote.size - 1 })
+  starts_of(quote.map(line => line[..]), lines.map(line => line[..]))
+    .map(first => Target { first, last: first + quote.size - 1 })
 }
 
 // Returns every place that has these whole words.
 pub fn search_words(capture: Capture, words: Str) -> List<Target> {
   wanted = texts_of(tokens.split(words))
+  if wanted.is_empty() { return [] }
+
   var found = List<Target>()
   for line, text in capture.lines {
     if not wanted.all(word => text.contains(word)) { continue }
     all = tokens.split(text)
-    for first in starts_of(texts_of(all), wanted) {
+    for first in starts_of(wanted, texts_of(all)) {
       found.push(place_of(line, all[first..first + wanted.size]))
     }
   }
@@ -173,29 +179,9 @@ pub fn search_words(capture: Capture, words: Str) -> List<Target> {
   found
 }
 
-fn starts_of(all: [Text], wanted: [Text]) -> List<Int> {
-  claim every start in result {
-    0 <= start <= all.size - wanted.size and all[start..start + wanted.size] == wanted
-  }
+fn texts_of(all: [Token]) -> List<Str> { all.map(token => token.text[..]) }
 
-  claim every start in 0..all.size - wanted.size + 1 {
-    if wanted.size > 0 and all[start..start + wanted.size] == wanted { result.has(start) }
-  }
-
-  claim every at in 1..result.size { result[at - 1] < result[at] }
-
-  var starts = List<Int>()
-  if wanted.is_empty() { return starts }
-  for start in 0..all.size - wanted.size + 1 {
-    if all[start..start + wanted.size] == wanted { starts.push(start) }
-  }
-
-  starts
-}
-
-fn texts_of(all: [Token]) -> List<Text> { all.map(token => token.text) }
-
-fn patterns_of(all: [Token]) -> List<Text> { all.map(token => copy token.pattern()) }
+fn patterns_of(all: [Token]) -> List<Str> { all.map(token => token.pattern()) }
 
 fn place_of(line: Int, run: [Token]) -> Target {
   Target.in_line(line, run[0].start, run[run.size - 1].end)
@@ -351,7 +337,7 @@ proof fn counts_prefix(all: [Token], size: Int, is_counted: fn(Token) -> Bool) {
   claim all.count(is_counted) == size
 }
 
-fn Phrase.words(self) -> List<Text> { texts_of(@tokens[@first..@end]) }
+fn Phrase.words(self) -> List<Str> { texts_of(@tokens[@first..@end]) }
 
 // Returns the place of this phrase in another line, where its tokens start at `first`.
 fn Phrase.placed(self, line: Int, all: [Token], first: Int) -> Target {
@@ -447,7 +433,7 @@ fn find_in_line(phrase: Phrase, newer: Capture, line: Int) -> Outcome? {
   (before, after, words) = (texts_of(phrase.tokens), texts_of(all), phrase.words())
   if before == after { return :found(phrase.placed(line, all, phrase.first)) }
 
-  var starts = starts_of(after, words), rivals = starts_of(before, words)
+  var starts = starts_of(words, after), rivals = starts_of(words, before)
   copies = starts.map(start => phrase.placed(line, all, start))
   if phrase.column_in(all) is some(start) {
     if starts.has(start) { return :found(phrase.placed(line, all, start)) }
@@ -465,12 +451,12 @@ fn find_in_line(phrase: Phrase, newer: Capture, line: Int) -> Outcome? {
   if starts is [start] and rivals.size == 1 { return :found(phrase.placed(line, all, start)) }
 
   (first, end) = gap_for(phrase, before, after)
-  if first < end and starts_of(after[first..end], words).is_empty() {
+  if first < end and starts_of(words, after[first..end]).is_empty() {
     return :lost(:changed, [place_of(line, all[first..end])] + copies)
   }
 
   // It's the only one, and still between the same tokens, though a neighbor has changed.
-  if copies is [only] and first < end and starts_of(before, words).size == 1 { return :found(only) }
+  if copies is [only] and first < end and starts_of(words, before).size == 1 { return :found(only) }
   if copies.is_empty() { none } else { :lost(:ambiguous, copies) }
 }
 
@@ -494,7 +480,7 @@ fn Phrase.column_in(self, all: [Token]) -> Int? {
 fn Phrase.stand_ins(self, all: [Token]) -> List<Int> {
   shape = patterns_of(@tokens[@first..@end])
   neighbors = words_around(@tokens, @first, shape.size)
-  starts_of(patterns_of(all), shape)
+  starts_of(shape, patterns_of(all))
     .filter(start => words_around(all, start, shape.size) == neighbors)
 }
 
@@ -505,7 +491,7 @@ fn words_around(all: [Token], first: Int, count: Int) -> (Text, Text) {
 }
 
 // Returns the range of new tokens that lie between the unchanged ones on each side of the phrase.
-fn gap_for(phrase: Phrase, before: [Text], after: [Text]) -> (Int, Int) {
+fn gap_for(phrase: Phrase, before: [Str], after: [Str]) -> (Int, Int) {
   var first = 0
   for change in diff.items(before, after) {
     :same(was, now) = change else continue

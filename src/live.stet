@@ -110,7 +110,7 @@ fn changes_quoted_value(
   first: Int,
   prose: [Str],
 ) -> Bool {
-  written = Set.of(prose.flat_map(text => texts_of(tokens.split(text))))
+  written = Set.of(prose.flat_map(text => tokens.split(text).map(token => token.text)))
   for line in target.first..target.last + 1 {
     after = tokens.split(newer.lines[first + line - target.first])
     for at, token in tokens.split(older.lines[line]) {

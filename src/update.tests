@@ -24,6 +24,19 @@ test "a flag waits through later captures, and is offered its text if that comes
   expect figure.flags[0].suggestions == [Target { first: 2, last: 2 }]
 }
 
+test "a flag with no text, as a book that was edited by hand may have, is offered no place" {
+  var figure = sample()
+  figure.add_flag(Flag {
+    mark: Mark {},
+    reason: :vanished,
+    quote: [],
+    is_on_lines: each(false, true),
+    suggestions: [],
+  })
+
+  expect update(figure, lines("alpha/beta/gamma/delta")).flags[0].suggestions == []
+}
+
 test "loading the same capture flags nothing, however much it repeats itself" {
   var figure = Figure(lines("ok/".repeat(100)))
   mark_text(edit figure, 50, "ok")
