@@ -1,17 +1,18 @@
 // Says when a line is unique, and which of several copies it may be taken for. Only claims use
-// this, and it shares only the tokens with the search in compare.stet.
+// this, and it shares only the tokens and their blurring with the search in compare.stet.
 import ./capture { Capture }
 import ./tokens
+import ./values { blur_number }
 
-// A line's pattern is its tokens, with all that have a digit made alike.
+// A line's pattern is its tokens, with its numbers blurred.
 pub spec data Lines { texts: List<List<u8>>, patterns: List<List<u8>> }
 
 pub spec fn lines_in(capture: Capture) -> Lines {
-  Lines { texts: capture.texts(), patterns: capture.lines.map(line => pattern_of(line)) }
+  Lines { texts: capture.texts(), patterns: capture.lines.map(line => with_numbers_blurred(line)) }
 }
 
-pub spec fn pattern_of(line: Str) -> List<u8> {
-  tokens.split(line).map(token => token.pattern()).join(" ")
+pub spec fn with_numbers_blurred(line: Str) -> List<u8> {
+  tokens.split(line).map(token => blur_number(token)).join(" ")
 }
 
 // An *anchor* is a line that appears exactly once in each capture, and isn't blank.

@@ -9,6 +9,7 @@ import ./cells
 import ./choice { is_clear_choice, is_anchor, is_unique, anchors_in, matching_run, nearest }
 import ./prefixes
 import ./tokens
+import ./values { blur_number }
 
 // An edited line has to keep this much of its wording to count as the same line.
 const min_percent_alike = 50
@@ -19,25 +20,29 @@ pub type Counterpart = one(Int) | several(List<Int>) | gone
 // older one.
 type Line {
   text: Text,
-  pattern: Text,
-  features: List<Text>,  // each word and its pattern, sorted
+  pattern: Text,         // its tokens, with the numbers blurred
+  features: List<Text>,  // each word as it is, and again with numbers blurred, sorted
   is_in_both: Bool = false,
   anchor_above: Int? = none,
   anchor_below: Int? = none,
 }
 
 fn Line.new(text: Str) -> Line {
-  claim result.text == cells.squeezed(text), result.pattern == choice.pattern_of(text)
+  claim result.text == cells.squeezed(text), result.pattern == choice.with_numbers_blurred(text)
   claim result.anchor_above is none, result.anchor_below is none
 
   all = tokens.split(text)
   var features = List<Text>()
   for token in all {
-    if token.is_word() { features.append([token.text, token.pattern()]) }
+    if token.is_word() { features.append([token.text, blur_number(token)]) }
   }
 
   features.sort()
-  Line { text: cells.squeeze(text), pattern: all.map(token => token.pattern()).join(" "), features }
+  Line {
+    text: cells.squeeze(text),
+    pattern: all.map(token => blur_number(token)).join(" "),
+    features,
+  }
 }
 
 fn texts_of(lines: [Line]) -> List<Str> { lines.map(line => line.text[..]) }

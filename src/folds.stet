@@ -7,6 +7,7 @@ import ./compare { Comparison }
 import ./figure { Figure }
 import ./matching { Matcher }
 import ./tokens
+import ./values { blur_number }
 
 // Says whether a line has to be folded or shown, unless it has a target. An anchor stays as it
 // was, and so does a line that matches just one in each capture. All else that's between two
@@ -190,5 +191,6 @@ fn origins_of(before: [Text], after: [Text], known: [Int?]) -> List<Int?> {
 // A line with no words goes by its first sign.
 fn first_word(line: Str) -> Text {
   all = tokens.split(line)
-  (all.first_where(token => token.is_word()) else all.first())?.pattern() else ""
+  first = all.first_where(token => token.is_word()) else all.first() else return ""
+  blur_number(first)
 }

@@ -11,6 +11,7 @@ import ./matching { Matcher }
 import ./outline
 import ./prefixes { starts_of }
 import ./tokens { Token }
+import ./values { blur_number, is_number }
 import ./wording
 
 // With `line_changed`, the marked words are as they were, but the line around them isn't. With
@@ -181,7 +182,7 @@ pub fn search_words(capture: Capture, words: Str) -> List<Target> {
 
 fn texts_of(all: [Token]) -> List<Str> { all.map(token => token.text[..]) }
 
-fn patterns_of(all: [Token]) -> List<Str> { all.map(token => token.pattern()) }
+fn with_numbers_blurred(all: [Token]) -> List<Str> { all.map(token => blur_number(token)) }
 
 fn place_of(line: Int, run: [Token]) -> Target {
   Target.in_line(line, run[0].start, run[run.size - 1].end)
@@ -442,7 +443,7 @@ fn find_in_line(phrase: Phrase, newer: Capture, line: Int) -> Outcome? {
 
   // The 0 of "0 failed" isn't the 0 of "0 passed". So a value, or anything that's repeated, is
   // known by the words on each side of it.
-  if phrase.is_value() or starts.size > 1 or rivals.size > 1 {
+  if phrase.has_only_numbers_and_signs() or starts.size > 1 or rivals.size > 1 {
     neighbors = words_around(phrase.tokens, phrase.first, words.size)
     rivals.retain(start => words_around(phrase.tokens, start, words.size) == neighbors)
     starts.retain(start => words_around(all, start, words.size) == neighbors)
@@ -460,16 +461,17 @@ fn find_in_line(phrase: Phrase, newer: Capture, line: Int) -> Outcome? {
   if copies.is_empty() { none } else { :lost(:ambiguous, copies) }
 }
 
-// A *value* has only numbers and signs, as "12%" does.
-fn Phrase.is_value(self) -> Bool {
-  @tokens[@first..@end].all(token => token.pattern() == "#" or not token.is_word())
+fn Phrase.has_only_numbers_and_signs(self) -> Bool {
+  @tokens[@first..@end].all(token => is_number(token) or not token.is_word())
 }
 
 // Returns where the phrase belongs in a newer line, whatever its numbers now are. That's known if
 // the line has changed only in its numbers, or if just one value is between the same two words.
 fn Phrase.column_in(self, all: [Token]) -> Int? {
-  if patterns_of(all) == patterns_of(@tokens) { return @first }
-  if @is_value() and @stand_ins(all) is [start] and @stand_ins(@tokens).size == 1 {
+  if with_numbers_blurred(all) == with_numbers_blurred(@tokens) { return @first }
+  if @has_only_numbers_and_signs()
+      and @stand_ins(all) is [start]
+      and @stand_ins(@tokens).size == 1 {
     start
   } else {
     none
@@ -478,16 +480,19 @@ fn Phrase.column_in(self, all: [Token]) -> Int? {
 
 // Returns the starts of the runs that are like the phrase, and are between the same words.
 fn Phrase.stand_ins(self, all: [Token]) -> List<Int> {
-  shape = patterns_of(@tokens[@first..@end])
+  shape = with_numbers_blurred(@tokens[@first..@end])
   neighbors = words_around(@tokens, @first, shape.size)
-  starts_of(shape, patterns_of(all))
+  starts_of(shape, with_numbers_blurred(all))
     .filter(start => words_around(all, start, shape.size) == neighbors)
 }
 
 fn words_around(all: [Token], first: Int, count: Int) -> (Text, Text) {
   before = all[..first].last_where(token => token.is_word())
   after = all[first + count..].first_where(token => token.is_word())
-  (before?.pattern() else "", after?.pattern() else "")
+  (
+    before.map(word => copy blur_number(word)) else "",
+    after.map(word => copy blur_number(word)) else "",
+  )
 }
 
 // Returns the range of new tokens that lie between the unchanged ones on each side of the phrase.

@@ -7,14 +7,14 @@ import ./choice
 import ./compare { Comparison }
 import ./prefixes
 import ./tokens
-import ./wording
+import ./values
 
 // The rule for matching, as README.md gives it.
 pub spec fn is_match(before: Str, after: Str) -> Bool {
   (was, now) = (tokens.split(before), tokens.split(after))
   was.size == now.size and every at, token in was {
     now[at].text == token.text
-      or (wording.is_value_word(token.text) and wording.is_value_word(now[at].text))
+      or (values.is_value_word(token.text) and values.is_value_word(now[at].text))
   }
 }
 
@@ -54,13 +54,11 @@ pub spec fn is_no_guess(older: Capture, block: Target, newer: Capture, now: Int)
     }
 }
 
-// A line's *form* is its tokens, with this for each value. Being a value, it's like no other token.
-const any_value = "0"
-
-fn form_of(line: Str) -> List<Text> {
+// This is a line's *form*. Two lines match if their forms are equal.
+fn with_values_blurred(line: Str) -> List<Text> {
   claim is_form_of(line, result)
 
-  tokens.split(line).map(token => if wording.is_value(token) { any_value } else { token.text })
+  tokens.split(line).map(token => copy values.blur_value(token))
 }
 
 // The forms of two captures' lines. Each has a number, since they're compared for every marker.
@@ -85,10 +83,15 @@ fn numbered_forms(lines: [Text]) -> List<Int> {
 
   var first_lines = Map<List<Text>, Int>(), numbers = List<Int>()
   for at, line in lines {
-    invariant every form, first in first_lines { 0 <= first < at and form == form_of(lines[first]) }
-    invariant every done, number in numbers { first_lines.get(form_of(lines[done])) == number }
+    invariant every form, first in first_lines {
+      0 <= first < at and form == with_values_blurred(lines[first])
+    }
 
-    numbers.push(first_lines.get_or_insert(form_of(line), at))
+    invariant every done, number in numbers {
+      first_lines.get(with_values_blurred(lines[done])) == number
+    }
+
+    numbers.push(first_lines.get_or_insert(with_values_blurred(line), at))
   }
 
   numbers

@@ -7,11 +7,6 @@ pub data Token { text: Text, start: Int, end: Int }
 
 pub fn Token.is_word(self) -> Bool { has_word(@text) }
 
-// Versions, times and hashes change with every release, so all that has a digit looks alike.
-pub fn Token.pattern(self) -> Str {
-  if @text.bytes.any(byte => byte.is_digit()) { "#" } else { @text }
-}
-
 pub fn has_word(text: Str) -> Bool {
   text.chars.any(char => unicode.is_letter(char) or unicode.is_digit(char) or char == '_')
 }

@@ -3,14 +3,7 @@
 import unicode
 import ./capture { Span }
 import ./tokens { Token }
-
-const months =
-  "january february march april may june july august september october november december"
-
-const weekdays = "monday tuesday wednesday thursday friday saturday sunday"
-
-const date_names =
-  Set.of("{months} {weekdays}".words().list().flat_map(name => [copy name, copy name[..3]]))
+import ./values { is_date_name, is_value }
 
 // The rule for parts of a line, as README.md gives it. It shares only `tokens.split` with the code
 // below, so that one slip can't change both.
@@ -46,18 +39,6 @@ spec fn is_counted(word: Str) -> Bool {
   (any char in word.chars { unicode.is_letter(char) or char == '_' })
     and (every char in word.chars { not unicode.is_digit(char) })
     and not is_date_name(word.lower_ascii())
-}
-
-pub spec fn is_value_word(word: Str) -> Bool {
-  (any char in word.chars { unicode.is_digit(char) }) or is_date_name(word.lower_ascii())
-}
-
-spec fn is_date_name(word: [u8]) -> Bool {
-  word is "january" | "february" | "march" | "april" | "may" | "june" | "july" | "august"
-    or word is "september" | "october" | "november" | "december"
-    or word is "jan" | "feb" | "mar" | "apr" | "jun" | "jul" | "aug" | "sep" | "oct" | "nov" | "dec"
-    or word is "monday" | "tuesday" | "wednesday" | "thursday" | "friday" | "saturday" | "sunday"
-    or word is "mon" | "tue" | "wed" | "thu" | "fri" | "sat" | "sun"
 }
 
 // Says whether a line has both lost a word and gained one.
@@ -111,13 +92,6 @@ fn is_lasting(token: Token) -> Bool {
   claim result == is_counted(token.text)
 
   token.is_word() and not is_value(token)
-}
-
-// A *value* is a word with a digit, or a month's or weekday's name.
-pub fn is_value(token: Token) -> Bool {
-  claim result == is_value_word(token.text)
-
-  token.text.chars.any(char => unicode.is_digit(char)) or date_names.has(token.text.lower_ascii())
 }
 
 test has_traded_words {

@@ -4,7 +4,7 @@ part of matching
 spec fn is_form_of(line: Str, form: [Text]) -> Bool {
   all = tokens.split(line)
   form.size == all.size and every at, token in all {
-    form[at] == if wording.is_value_word(token.text) { any_value } else { token.text }
+    form[at] == if values.is_value_word(token.text) { values.any_value } else { token.text }
   }
 }
 
