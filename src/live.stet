@@ -1,38 +1,6 @@
 // Follows a live marker, whose values may have changed.
 part of follow
 
-// Says whether a live marker may move to a place, even where an ordinary one may not.
-pub spec fn is_live_move(older: Capture, target: Target, newer: Capture, place: Target) -> Bool {
-  opaque
-
-  matching.matches_at(older.lines, target, newer.lines, place.first)
-    and matching.is_no_guess(older, target, newer, place.first)
-    and is_same_position(older, target, newer, place)
-}
-
-spec fn is_same_position(older: Capture, target: Target, newer: Capture, place: Target) -> Bool {
-  was = target.span
-    else return place.span is none and place.last - place.first == target.last - target.first
-
-  (some(before), some(after)) =
-    (older.lines.get(target.first), newer.lines.get(place.first)) else return false
-  place.span is some(now)
-    and has_same_ends(tokens.split(before), was, tokens.split(after), now)
-    and not joints.has_more(before, was, after, now)
-}
-
-// Each end is at the edge of the word in the same position, or as far into it if that's unchanged.
-spec fn has_same_ends(before: [Token], was: Span, after: [Token], now: Span) -> Bool {
-  first = before.find_where(word => was.start < word.end) else return false
-  last = before.find_last_where(word => word.start < was.end) else return false
-  (left, right) = (max(was.start - before[first].start, 0), max(before[last].end - was.end, 0))
-  first <= last < after.size
-    and now.start == after[first].start + left
-    and now.end == after[last].end - right
-    and (left == 0 or after[first].text == before[first].text)
-    and (right == 0 or after[last].text == before[last].text)
-}
-
 // Takes the first of README.md's three steps that applies. `prose` is the note and the caption.
 pub fn follow_live(
   older: Capture,
@@ -45,7 +13,8 @@ pub fn follow_live(
   proved require comparison.is_between(older, newer), matcher.is_between(older, newer)
   proved require older.holds(target)
   claim if result is :found(place) {
-    is_ordinary_move(older, target, newer, place) or is_live_move(older, target, newer, place)
+    moves.is_ordinary_move(older, target, newer, place)
+      or moves.is_live_move(older, target, newer, place)
   }
 
   claim every place: Target {
@@ -67,7 +36,7 @@ pub fn follow_live(
 // Returns a target's place in the matching lines that start at `first`, unless a rule forbids it.
 fn same_position(older: Capture, target: Target, newer: Capture, first: Int) -> Target? {
   claim if result is some(place) {
-    place.first == first and is_same_position(older, target, newer, place)
+    place.first == first and moves.is_same_position(older, target, newer, place)
   }
 
   was = target.span else return Target { first, last: first + target.last - target.first }

@@ -6,6 +6,7 @@ import ./copies { extra_copies, has_more_copies }
 import ./figure { max_suggestions }
 import ./follow { Outcome }
 import ./matching { Matcher }
+import ./moves
 import ./wording
 
 // Says whether a place may just be other text that's like a target's.
@@ -41,7 +42,7 @@ pub fn checked(
     result == outcome
   }
 
-  claim if outcome is :found(place) and follow.is_plainly_at(older, target, newer, place) {
+  claim if outcome is :found(place) and moves.is_plainly_at(older, target, newer, place) {
     result == outcome
   }
 

@@ -5,6 +5,7 @@ import ./figure { Callout, Figure, Flag, Mark }
 import ./follow
 import ./folds
 import ./matching { Matcher }
+import ./moves
 import ./slips
 
 spec fn count_of(figure: Figure, mark: Mark) -> Int {
@@ -16,9 +17,9 @@ spec fn count_of(figure: Figure, mark: Mark) -> Int {
 spec fn is_still_attached(older: Figure, newer: Capture, callout: Callout) -> Bool {
   any was in older.callouts {
     was.mark == callout.mark
-      and (follow.is_ordinary_move(older.capture.value, was.target, newer, callout.target)
+      and (moves.is_ordinary_move(older.capture.value, was.target, newer, callout.target)
         or (was.mark.is_live()
-          and follow.is_live_move(older.capture.value, was.target, newer, callout.target)))
+          and moves.is_live_move(older.capture.value, was.target, newer, callout.target)))
       and not slips.may_be_slip(older.capture.value, was.target, newer, callout.target)
   }
 }
@@ -30,7 +31,7 @@ spec fn follows_if_plain(
   callouts: [Callout],
 ) -> Bool {
   every place: Target {
-    if follow.is_plainly_at(older, was.target, newer, place) {
+    if moves.is_plainly_at(older, was.target, newer, place) {
       callouts.has(Callout { target: place, mark: was.mark })
     }
   }
