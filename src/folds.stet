@@ -1,4 +1,6 @@
 // Works out which lines of a newer capture are folded.
+part proofs/folds
+
 import diff
 import ./capture { Capture }
 import ./cells
@@ -31,12 +33,6 @@ spec fn are_in_one_fold(older: Figure, above: Int?, below: Int?) -> Bool {
     and below is some(last)
     and 0 <= first < last < older.folded.size
     and every line in first..last + 1 { older.folded[line] }
-}
-
-pub proof fn same_capture_keeps_folds(older: Figure) {
-  claim every line, is_folded in older.folded {
-    must_be_folded(older, older.capture.value, line) != some(not is_folded)
-  }
 }
 
 // Says whether each line of the newer capture is one of those that the author found dull.

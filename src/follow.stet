@@ -9,9 +9,10 @@ import ./joints
 import ./matching { Matcher }
 import ./moves { has_same_text, is_allowed, is_no_guess, is_plainly_at, is_still_there }
 import ./outline
+import ./phrase { Phrase, counts_find_ends, place_of, texts_of }
 import ./prefixes { starts_of }
 import ./tokens { Token }
-import ./values { blur_number, is_number }
+import ./values { blur_number }
 import ./wording
 
 // With `line_changed`, the marked words are as they were, but the line around them isn't. With
@@ -103,13 +104,7 @@ pub fn search_words(capture: Capture, words: Str) -> List<Target> {
   found
 }
 
-fn texts_of(all: [Token]) -> List<Str> { all.map(token => token.text[..]) }
-
 fn with_numbers_blurred(all: [Token]) -> List<Str> { all.map(token => blur_number(token)) }
-
-fn place_of(line: Int, run: [Token]) -> Target {
-  Target.in_line(line, run[0].start, run[run.size - 1].end)
-}
 
 fn lines_of(counterpart: Counterpart) -> List<Int> {
   match counterpart {
@@ -217,66 +212,6 @@ fn guess_blocks(tops: [Int], bottoms: [Int], length: Int, line_count: Int) -> Li
   })
 }
 
-// A target inside a line. It touches the line's tokens from `first` up to `end`.
-type Phrase { line: Int, span: Span, tokens: List<Token>, first: Int, end: Int }
-
-spec fn Phrase.is_inside_tokens(self) -> Bool {
-  0 <= @first < @end <= @tokens.size
-    and @tokens[@first].text.size > 0
-    and @tokens[@first].start <= @span.start
-    and @span.end <= @tokens[@end - 1].end
-}
-
-fn Phrase.new(capture: Capture, line: Int, span: Span) -> Phrase {
-  claim result.line == line, result.span == span, result.tokens == tokens.split(capture.lines[line])
-  claim {
-    all = cells.split(capture.lines[line])
-    if 0 <= span.start < span.end <= all.size
-        and all[span.start] != " "
-        and all[span.end - 1] != " " {
-      result.is_inside_tokens()
-    }
-  }
-
-  all = tokens.split(capture.lines[line])
-  first = all.count(token => token.end <= span.start)
-  end = all.count(token => token.start < span.end)
-  prove every at, token in all {
-    if token.start <= span.start < token.end { first == at }
-  } by {
-    counts_prefix(all, at, each => each.end <= span.start)
-  }
-
-  prove every at, token in all {
-    if token.start < span.end <= token.end { end == at + 1 }
-  } by {
-    counts_prefix(all, at + 1, each => each.start < span.end)
-  }
-
-  Phrase { line, span, tokens: all, first, end }
-}
-
-proof fn counts_prefix(all: [Token], size: Int, is_counted: fn(Token) -> Bool) {
-  require 0 <= size <= all.size, every at, token in all { is_counted(token) == (at < size) }
-  claim all.count(is_counted) == size
-}
-
-fn Phrase.words(self) -> List<Str> { texts_of(@tokens[@first..@end]) }
-
-// Returns the place of this phrase in another line, where its tokens start at `first`.
-fn Phrase.placed(self, line: Int, all: [Token], first: Int) -> Target {
-  last = first + @end - @first - 1
-  @within(Target.in_line(line, all[first].start, all[last].end))
-}
-
-// Narrows a place that has this phrase's tokens to the part of them that was marked.
-fn Phrase.within(self, place: Target) -> Target {
-  span = place.span else panic("tokens are on part of a line")
-  cut_from_start = max(@span.start - @tokens[@first].start, 0)
-  cut_from_end = max(@tokens[@end - 1].end - @span.end, 0)
-  Target.in_line(place.first, span.start + cut_from_start, span.end - cut_from_end)
-}
-
 fn find_words(older: Capture, newer: Capture, comparison: Comparison, phrase: Phrase) -> Outcome {
   claim if phrase.is_inside_tokens()
       and comparison.counterpart(phrase.line) is :one(line)
@@ -359,7 +294,7 @@ fn find_in_line(phrase: Phrase, newer: Capture, line: Int) -> Outcome? {
 
   var starts = starts_of(words, after), rivals = starts_of(words, before)
   copies = starts.map(start => phrase.placed(line, all, start))
-  if phrase.column_in(all) is some(start) {
+  if column_in(phrase, all) is some(start) {
     if starts.has(start) { return :found(phrase.placed(line, all, start)) }
     return :lost(:changed, [place_of(line, all[start..start + words.size])] + copies)
   }
@@ -384,17 +319,13 @@ fn find_in_line(phrase: Phrase, newer: Capture, line: Int) -> Outcome? {
   if copies.is_empty() { none } else { :lost(:ambiguous, copies) }
 }
 
-fn Phrase.has_only_numbers_and_signs(self) -> Bool {
-  @tokens[@first..@end].all(token => is_number(token) or not token.is_word())
-}
-
 // Returns where the phrase belongs in a newer line, whatever its numbers now are. That's known if
 // the line has changed only in its numbers, or if just one value is between the same two words.
-fn Phrase.column_in(self, all: [Token]) -> Int? {
-  if with_numbers_blurred(all) == with_numbers_blurred(@tokens) { return @first }
-  if @has_only_numbers_and_signs()
-      and @stand_ins(all) is [start]
-      and @stand_ins(@tokens).size == 1 {
+fn column_in(phrase: Phrase, all: [Token]) -> Int? {
+  if with_numbers_blurred(all) == with_numbers_blurred(phrase.tokens) { return phrase.first }
+  if phrase.has_only_numbers_and_signs()
+      and stand_ins(phrase, all) is [start]
+      and stand_ins(phrase, phrase.tokens).size == 1 {
     start
   } else {
     none
@@ -402,9 +333,9 @@ fn Phrase.column_in(self, all: [Token]) -> Int? {
 }
 
 // Returns the starts of the runs that are like the phrase, and are between the same words.
-fn Phrase.stand_ins(self, all: [Token]) -> List<Int> {
-  shape = with_numbers_blurred(@tokens[@first..@end])
-  neighbors = words_around(@tokens, @first, shape.size)
+fn stand_ins(phrase: Phrase, all: [Token]) -> List<Int> {
+  shape = with_numbers_blurred(phrase.tokens[phrase.first..phrase.end])
+  neighbors = words_around(phrase.tokens, phrase.first, shape.size)
   starts_of(shape, with_numbers_blurred(all))
     .filter(start => words_around(all, start, shape.size) == neighbors)
 }

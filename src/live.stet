@@ -50,27 +50,6 @@ fn same_position(older: Capture, target: Target, newer: Capture, first: Int) -> 
   if stretch is none { place } else { none }
 }
 
-// A Phrase counts its way to the tokens that `has_same_ends` searches for.
-proof fn counts_find_ends(line: [Str], all: [Token], span: Span) {
-  require tokens.are_tokens_of(line, all)
-  claim all.count(token => token.end <= span.start)
-    == (all.find_where(word => span.start < word.end) else all.size)
-  claim all.count(token => token.start < span.end)
-    == (all.find_last_where(word => word.start < span.end) else -1) + 1
-
-  first = all.find_where(word => span.start < word.end) else all.size
-  last = all.find_last_where(word => word.start < span.end) else -1
-  counts_prefix(all, first, token => token.end <= span.start)
-  counts_prefix(all, last + 1, token => token.start < span.end)
-}
-
-// Says whether the phrase has only part of a value that's different in a matching line.
-fn Phrase.has_part_of_a_change(self, all: [Token]) -> Bool {
-  (head, tail) = (@tokens[@first], @tokens[@end - 1])
-  (head.start < @span.start and all[@first].text != head.text)
-    or (@span.end < tail.end and all[@end - 1].text != tail.text)
-}
-
 // Says whether the prose spells out a marked value that's different in the matching lines.
 fn changes_quoted_value(
   older: Capture,

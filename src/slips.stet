@@ -1,5 +1,7 @@
 // Has the last word on where a marker goes, whether it's ordinary or live. Since these rules come
 // last, a marker that another rule flags keeps that rule's reason and suggestions.
+part proofs/slips
+
 import ./capture { Capture, Target }
 import ./compare { Comparison }
 import ./copies { extra_copies, has_more_copies }
@@ -19,10 +21,6 @@ pub spec fn may_be_slip(older: Capture, target: Target, newer: Capture, place: T
   (some(before), some(after)) =
     (older.lines.get(target.first), newer.lines.get(place.first)) else return false
   wording.is_beside_other_words(before, was, after, now)
-}
-
-pub proof fn staying_is_no_slip(capture: Capture) {
-  claim every target: Target { not may_be_slip(capture, target, capture, target) }
 }
 
 // Flags a marker that was found at such a place.
