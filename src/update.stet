@@ -1,4 +1,5 @@
 // Carries a figure's callouts and folds over to a newer capture.
+import ./block_search
 import ./capture { Capture, Target }
 import ./compare { Comparison }
 import ./figure { Callout, Figure, Flag, Mark }
@@ -128,6 +129,6 @@ pub fn update(older: Figure, newer: Capture) -> Figure {
 }
 
 fn suggestions_for(flag: Flag, capture: Capture) -> List<Target> {
-  if flag.is_on_lines { return follow.search_lines(capture, flag.quote) }
+  if flag.is_on_lines { return block_search.search_lines(capture, flag.quote) }
   follow.search_words(capture, flag.quote.join(" "))
 }
