@@ -1,3 +1,4 @@
+import ./cells
 import ./reloads { describe }
 import ./samples { find, lines }
 

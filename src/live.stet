@@ -1,5 +1,13 @@
 // Follows a live marker, whose values may have changed.
-part of follow
+import ./capture { Capture, Target }
+import ./cells
+import ./compare { Comparison }
+import ./follow { Outcome, follow }
+import ./joints
+import ./matching { Matcher }
+import ./moves { is_live_move, is_ordinary_move, is_plainly_at, is_same_position }
+import ./phrase { Phrase, counts_find_ends }
+import ./tokens
 
 // Takes the first of README.md's three steps that applies. `prose` is the note and the caption.
 pub fn follow_live(
@@ -13,8 +21,7 @@ pub fn follow_live(
   proved require comparison.is_between(older, newer), matcher.is_between(older, newer)
   proved require older.holds(target)
   claim if result is :found(place) {
-    moves.is_ordinary_move(older, target, newer, place)
-      or moves.is_live_move(older, target, newer, place)
+    is_ordinary_move(older, target, newer, place) or is_live_move(older, target, newer, place)
   }
 
   claim every place: Target {
@@ -36,7 +43,7 @@ pub fn follow_live(
 // Returns a target's place in the matching lines that start at `first`, unless a rule forbids it.
 fn same_position(older: Capture, target: Target, newer: Capture, first: Int) -> Target? {
   claim if result is some(place) {
-    place.first == first and moves.is_same_position(older, target, newer, place)
+    place.first == first and is_same_position(older, target, newer, place)
   }
 
   was = target.span else return Target { first, last: first + target.last - target.first }

@@ -9,6 +9,9 @@ import ./figure { max_suggestions }
 import ./follow { Outcome }
 import ./matching { Matcher }
 import ./moves
+import ./phrase { Phrase, place_of }
+import ./phrase_search { places_in_line }
+import ./tokens
 import ./wording
 
 // Says whether a place may just be other text that's like a target's.
@@ -47,7 +50,7 @@ pub fn checked(
   :found(place) = outcome else return outcome
   if extra_copies(comparison, matcher, target, place) is some(starts) {
     offered = starts.first_items(max_suggestions)
-    return :lost(:ambiguous, follow.places_in_copies(older, target, newer, offered))
+    return :lost(:ambiguous, places_in_copies(older, target, newer, offered))
   }
 
   (some(was), some(now)) = (target.span, place.span) else return outcome
@@ -56,4 +59,19 @@ pub fn checked(
   }
 
   outcome
+}
+
+// Returns a target's place in each copy of its lines, or match for them, given their first lines.
+fn places_in_copies(older: Capture, target: Target, newer: Capture, starts: [Int]) -> List<Target> {
+  span = target.span
+    else return starts.map(first => Target { first, last: first + target.last - target.first })
+  phrase = Phrase(older, target.first, span)
+  starts.flat_map(line => {
+    // A few letters join the space after them, so even spacing can change a line's tokens.
+    all = tokens.split(newer.lines[line])
+    if all.size != phrase.tokens.size { return places_in_line(phrase, newer, line) }
+
+    words = place_of(line, all[phrase.first..phrase.end])
+    [if phrase.has_part_of_a_change(all) { words } else { phrase.within(words) }]
+  })
 }

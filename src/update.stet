@@ -5,8 +5,10 @@ import ./compare { Comparison }
 import ./figure { Callout, Figure, Flag, Mark }
 import ./follow
 import ./folds
+import ./live
 import ./matching { Matcher }
 import ./moves
+import ./phrase_search
 import ./slips
 
 spec fn count_of(figure: Figure, mark: Mark) -> Int {
@@ -96,7 +98,7 @@ pub fn update(older: Figure, newer: Capture) -> Figure {
 
     outcome = if callout.mark.is_live() {
       prose = [callout.mark.note[..], callout.mark.caption[..]]
-      follow.follow_live(before, newer, comparison, matcher, callout.target, prose)
+      live.follow_live(before, newer, comparison, matcher, callout.target, prose)
     } else {
       follow.follow(before, newer, comparison, callout.target)
     }
@@ -130,5 +132,5 @@ pub fn update(older: Figure, newer: Capture) -> Figure {
 
 fn suggestions_for(flag: Flag, capture: Capture) -> List<Target> {
   if flag.is_on_lines { return block_search.search_lines(capture, flag.quote) }
-  follow.search_words(capture, flag.quote.join(" "))
+  phrase_search.search_words(capture, flag.quote.join(" "))
 }
