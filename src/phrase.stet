@@ -45,6 +45,9 @@ pub fn Phrase.new(capture: Capture, line: Int, span: Span) -> Phrase {
   Phrase { line, span, tokens: all, first, end }
 }
 
+// Counts its tokens.
+pub fn Phrase.size(self) -> Int { @end - @first }
+
 pub fn Phrase.words(self) -> List<Str> { texts_of(@tokens[@first..@end]) }
 
 pub fn Phrase.has_only_numbers_and_signs(self) -> Bool {

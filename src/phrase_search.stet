@@ -25,8 +25,6 @@ pub fn search_words(capture: Capture, words: Str) -> List<Target> {
   found
 }
 
-fn with_numbers_blurred(all: [Token]) -> List<Str> { all.map(token => blur_number(token)) }
-
 pub fn find_words(
   older: Capture,
   newer: Capture,
@@ -86,58 +84,91 @@ pub fn places_in_line(phrase: Phrase, newer: Capture, line: Int) -> List<Target>
   }
 }
 
-// Returns none if the line has neither the phrase nor anything in its place.
-fn find_in_line(phrase: Phrase, newer: Capture, line: Int) -> Outcome? {
-  all = tokens.split(newer.lines[line])
-  (before, after, words) = (texts_of(phrase.tokens), texts_of(all), phrase.words())
-  if before == after { return :found(phrase.placed(line, all, phrase.first)) }
+// Takes the first answer of three searches, the surest first. Returns none if the line has neither
+// the phrase nor anything in its place.
+fn find_in_line(phrase: Phrase, newer: Capture, number: Int) -> Outcome? {
+  all = tokens.split(newer.lines[number])
+  texts = texts_of(all)
+  if texts == texts_of(phrase.tokens) { return :found(phrase.placed(number, all, phrase.first)) }
 
-  var starts = starts_of(words, after), rivals = starts_of(words, before)
-  copies = starts.map(start => phrase.placed(line, all, start))
-  if column_in(phrase, all) is some(start) {
-    if starts.has(start) { return :found(phrase.placed(line, all, start)) }
-    return :lost(:changed, [place_of(line, all[start..start + words.size])] + copies)
+  starts = starts_of(phrase.words(), texts)
+  line = NewLine { number, tokens: all, starts }
+  find_by_column(phrase, line) else find_by_neighbors(phrase, line) else find_by_diff(phrase, line)
+}
+
+// A line of the newer capture. Each copy that it has of the phrase begins at one of `starts`.
+type NewLine { number: Int, tokens: [Token], starts: List<Int> }
+
+fn NewLine.copy_at(self, phrase: Phrase, start: Int) -> Target {
+  phrase.placed(@number, @tokens, start)
+}
+
+fn NewLine.copies(self, phrase: Phrase) -> List<Target> {
+  @starts.map(start => @copy_at(phrase, start))
+}
+
+// Flags a phrase that the tokens from `first` up to `end` have replaced.
+fn NewLine.replaced(self, phrase: Phrase, first: Int, end: Int) -> Outcome {
+  :lost(:changed, [place_of(@number, @tokens[first..end])] + @copies(phrase))
+}
+
+// Returns where the phrase starts in its own line, and where its copies there do.
+fn old_starts(phrase: Phrase) -> List<Int> { starts_of(phrase.words(), texts_of(phrase.tokens)) }
+
+fn find_by_column(phrase: Phrase, line: NewLine) -> Outcome? {
+  start = try column_in(phrase, line.tokens)
+  if line.starts.has(start) { return :found(line.copy_at(phrase, start)) }
+  line.replaced(phrase, start, start + phrase.size())
+}
+
+// The 0 of "0 failed" isn't the 0 of "0 passed". So a number, a sign, or anything that's repeated,
+// is known by the words on each side of it.
+fn find_by_neighbors(phrase: Phrase, line: NewLine) -> Outcome? {
+  twins = old_starts(phrase)
+  if line.starts is [only] and twins.size == 1 and not phrase.has_only_numbers_and_signs() {
+    return :found(line.copy_at(phrase, only))
   }
 
-  // The 0 of "0 failed" isn't the 0 of "0 passed". So a value, or anything that's repeated, is
-  // known by the words on each side of it.
-  if phrase.has_only_numbers_and_signs() or starts.size > 1 or rivals.size > 1 {
-    neighbors = words_around(phrase.tokens, phrase.first, words.size)
-    rivals.retain(start => words_around(phrase.tokens, start, words.size) == neighbors)
-    starts.retain(start => words_around(all, start, words.size) == neighbors)
+  [start] = between_same_words(phrase, line.tokens, line.starts) else return none
+  if between_same_words(phrase, phrase.tokens, twins).size != 1 { return none }
+  :found(line.copy_at(phrase, start))
+}
+
+fn find_by_diff(phrase: Phrase, line: NewLine) -> Outcome? {
+  (first, end) = gap_for(phrase, line.tokens)
+  if first < end {
+    is_in_gap = line.starts.any(start => first <= start <= end - phrase.size())
+    if not is_in_gap { return line.replaced(phrase, first, end) }
+
+    // It's the only one, and still between the same tokens, though a neighbor has changed.
+    if line.starts is [only] and old_starts(phrase).size == 1 {
+      return :found(line.copy_at(phrase, only))
+    }
   }
 
-  if starts is [start] and rivals.size == 1 { return :found(phrase.placed(line, all, start)) }
-
-  (first, end) = gap_for(phrase, before, after)
-  if first < end and starts_of(words, after[first..end]).is_empty() {
-    return :lost(:changed, [place_of(line, all[first..end])] + copies)
-  }
-
-  // It's the only one, and still between the same tokens, though a neighbor has changed.
-  if copies is [only] and first < end and starts_of(words, before).size == 1 { return :found(only) }
-  if copies.is_empty() { none } else { :lost(:ambiguous, copies) }
+  if line.starts.is_empty() { none } else { :lost(:ambiguous, line.copies(phrase)) }
 }
 
 // Returns where the phrase belongs in a newer line, whatever its numbers now are. That's known if
-// the line has changed only in its numbers, or if just one value is between the same two words.
+// the line has changed only in its numbers, or if the phrase is numbers and signs, and each line
+// has just one run like it between the same two words.
 fn column_in(phrase: Phrase, all: [Token]) -> Int? {
-  if with_numbers_blurred(all) == with_numbers_blurred(phrase.tokens) { return phrase.first }
-  if phrase.has_only_numbers_and_signs()
-      and stand_ins(phrase, all) is [start]
-      and stand_ins(phrase, phrase.tokens).size == 1 {
-    start
-  } else {
-    none
-  }
+  (before, after) = (with_numbers_blurred(phrase.tokens), with_numbers_blurred(all))
+  if before == after { return phrase.first }
+  if not phrase.has_only_numbers_and_signs() { return none }
+
+  shape = before[phrase.first..phrase.end]
+  [start] = between_same_words(phrase, all, starts_of(shape, after)) else return none
+  twins = between_same_words(phrase, phrase.tokens, starts_of(shape, before))
+  if twins.size == 1 { start } else { none }
 }
 
-// Returns the starts of the runs that are like the phrase, and are between the same words.
-fn stand_ins(phrase: Phrase, all: [Token]) -> List<Int> {
-  shape = with_numbers_blurred(phrase.tokens[phrase.first..phrase.end])
-  neighbors = words_around(phrase.tokens, phrase.first, shape.size)
-  starts_of(shape, with_numbers_blurred(all))
-    .filter(start => words_around(all, start, shape.size) == neighbors)
+fn with_numbers_blurred(all: [Token]) -> List<Str> { all.map(token => blur_number(token)) }
+
+// Of the runs that begin at `starts`, returns those that are between the same words as the phrase.
+fn between_same_words(phrase: Phrase, all: [Token], starts: [Int]) -> List<Int> {
+  neighbors = words_around(phrase.tokens, phrase.first, phrase.size())
+  starts.filter(start => words_around(all, start, phrase.size()) == neighbors)
 }
 
 fn words_around(all: [Token], first: Int, count: Int) -> (Text, Text) {
@@ -150,13 +181,13 @@ fn words_around(all: [Token], first: Int, count: Int) -> (Text, Text) {
 }
 
 // Returns the range of new tokens that lie between the unchanged ones on each side of the phrase.
-fn gap_for(phrase: Phrase, before: [Str], after: [Str]) -> (Int, Int) {
+fn gap_for(phrase: Phrase, all: [Token]) -> (Int, Int) {
   var first = 0
-  for change in diff.items(before, after) {
+  for change in diff.items(texts_of(phrase.tokens), texts_of(all)) {
     :same(was, now) = change else continue
     if was < phrase.first { first = now + 1 }
     if was >= phrase.end { return (first, now) }
   }
 
-  (first, after.size)
+  (first, all.size)
 }
