@@ -293,13 +293,6 @@ pub fn Comparison.could_replace(self, was: Int, now: Int) -> Bool {
   })
 }
 
-// Returns the nearest anchor below a line of the newer capture.
-pub fn Comparison.next_anchor(self, now: Int) -> Int? {
-  claim result == nearest(@new_anchors, now, 1)
-
-  @newer.lines[now].anchor_below
-}
-
 pub fn Comparison.has_anchor(self, was: Target) -> Bool {
   claim result == any line in was.first..was.last + 1 {
     any now in 0..@newer.lines.size { is_anchor(@older.texts(), line, @newer.texts(), now) }
