@@ -3,6 +3,7 @@ import ./cells
 import ./geometry { Rect }
 import ./gutter { LineNumber }
 import ./layout { Layout }
+import ./leader { Leader }
 import ./markers { Marker }
 import ./sheet { Piece }
 
@@ -70,20 +71,18 @@ fn Canvas.draw_ends(edit self, marker: Marker) {
 fn indent_of(row: Str) -> Int { row.size - row.trim_start().size }
 
 // A leader ends in its note's area, which may be blank there. Here it has to end at the words.
-fn joined_to_words(take marker: Marker, note: Piece) -> Marker {
-  [_, turn, corner, end] = copy marker.leader else panic("a leader has four corners")
-  column = end.column - note.area.left
-  is_from_below = turn.row > end.row and corner == end
+fn joined_to_words(take leader: Leader, note: Piece) -> Leader {
+  column = leader.end.column - note.area.left
+  is_from_below = leader.start.row > leader.end.row and leader.column == leader.end.column
   if is_from_below {
     row = note.rows.find_last_where(text => indent_of(text) <= column < cells.width(text))
       else panic("a note is as wide as its widest row")
-    marker.leader[2].row += row
-    marker.leader[3].row += row
+    leader.end.row += row
   } else {
-    marker.leader[3].column = note.area.left + min(column, cells.width(note.rows[0]) - 1)
+    leader.end.column = note.area.left + min(column, cells.width(note.rows[0]) - 1)
   }
 
-  marker
+  leader
 }
 
 fn Canvas.draw_piece(edit self, piece: Piece) {
@@ -120,9 +119,13 @@ pub fn draw(layout: Layout, top: Int, count: Size) -> List<List<Cell>> {
   var canvas = Canvas { window, rows: List.filled(count, List.filled(layout.sheet.width, Cell {})) }
   for piece in layout.sheet.pieces {
     :note(at) = piece.role else continue
-    for line in joined_to_words(layout.markers[at], piece).lines() {
-      canvas.draw_line(line, :line(at))
+    marker = layout.markers[at]
+    joined = Marker {
+      ..marker,
+      leader: marker.leader.map(leader => joined_to_words(leader, piece)),
     }
+
+    for line in joined.lines() { canvas.draw_line(line, :line(at)) }
   }
 
   for marker in layout.markers { canvas.draw_ends(marker) }

@@ -57,6 +57,6 @@ pub fn Layout.is_crowded(self) -> Bool {
     for line in marker.lines() { reach = reach.union(line) }
     obstacles = Obstacles(@sheet, @markers, marker.callout, reach)
     marker.lines().any(line => obstacles.hide(line))
-      or lines_through(marker.leader).any(part => obstacles.tangle(part))
+      or (marker.leader is some(leader) and leader.lines().any(part => obstacles.tangle(part)))
   })
 }

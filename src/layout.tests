@@ -92,8 +92,9 @@ test "however crowded a figure is, all of its text and every note can be read" (
     // The leader runs from this callout's marker to its note.
     marker = layout.markers[at]
     note = layout.sheet.pieces.first_where(piece => piece.role == :note(at)) else panic("no note")
-    expect marker.area.overlaps(Rect.between(marker.leader[0], marker.leader[0]))
-    expect note.area.overlaps(Rect.between(marker.leader[3], marker.leader[3]))
+    leader = marker.leader else panic("no leader")
+    expect marker.area.overlaps(Rect.between(leader.start, leader.start))
+    expect note.area.overlaps(Rect.between(leader.end, leader.end))
 
     for area in listing.areas_of(layout.sheet, callout.target) {
       expect match marker.form {

@@ -9,7 +9,7 @@ import ./figure { Figure, Mark }
 import ./geometry { Point, Rect }
 import ./image { Image, extent, is_inside, segments }
 import ./layout { Layout }
-import ./markers { Marker }
+import ./leader { Leader }
 import ./samples { book_with, mark_lines, mark_text }
 import ./sheet { Piece }
 
@@ -25,9 +25,9 @@ table Heading | across: Int | down: Int | turns: [Str; 4] {
 
 // Follows a line in the text until it stops or forks. Returns the cell there, and the line's
 // length.
-fn line_end(grid: [List<Str>], marker: Marker) -> (Point, Int) {
-  var cell = marker.leader[0], length = 0
-  corner = marker.leader.first_where(other => other != cell) else panic("a line has two ends")
+fn line_end(grid: [List<Str>], leader: Leader) -> (Point, Int) {
+  var cell = leader.start, length = 0
+  corner = leader.corners().first_where(other => other != cell) else panic("a line has two ends")
   step = ((corner.column - cell.column).sign(), (corner.row - cell.row).sign())
   var heading =
     Heading.all.first_where(way => (way.across, way.down) == step) else panic("a line is straight")
@@ -52,11 +52,12 @@ fn expect_clear_text(text: Str, layout: Layout) {
   for note in layout.sheet.pieces {
     :note(at) = note.role else continue
     marker = layout.markers[at]
-    (end, length) = line_end(grid, marker)
+    leader = marker.leader else panic("a note has a leader")
+    (end, length) = line_end(grid, leader)
     expect is_in_words(end, note)
 
     // With no cell between them, the marker's own sign leads to the note, or touches its number.
-    sign = grid[marker.leader[0].row][marker.leader[0].column]
+    sign = grid[leader.start.row][leader.start.column]
     expect length > 0
       or sign is "┐" | "┘"
       or marker.form is :box | :bracket_over | :bracket_under

@@ -2,7 +2,8 @@
 part proofs/markers
 
 import ./figure { Callout, Side }
-import ./geometry { Point, Rect, lines_through }
+import ./geometry { Point, Rect }
+import ./leader { Leader }
 import ./listing
 import ./sheet { Sheet }
 
@@ -21,7 +22,7 @@ pub data Marker {
   form: Form,
   area: Rect,
   band: Rect,  // the target's rows and the markers on them, which a note mustn't split
-  leader: List<Point> = [],  // the corners of the line to its note, which ends inside the note
+  leader: Leader? = none,  // this is none until its note is placed
   note_shift: Int = 0,  // how far to the right of its usual place the note ended up
   was_blocked: Bool = false,  // whether its note found no clear spot on the side that it went for
 }
@@ -39,7 +40,9 @@ fn Marker.edges(self) -> List<Rect> {
 }
 
 // Returns the straight lines of both the marker and its leader.
-pub fn Marker.lines(self) -> List<Rect> { @edges() + lines_through(@leader) }
+pub fn Marker.lines(self) -> List<Rect> {
+  if @leader is some(leader) { @edges() + leader.lines() } else { @edges() }
+}
 
 // Returns where a leader leaves the marker, for a note on that side.
 pub fn Marker.port(self, side: Side) -> Point {
@@ -94,9 +97,7 @@ pub fn open_row(edit sheet: Sheet, edit markers: [Marker], row: Int) {
   for edit marker in markers {
     marker.area.stretch(row)
     marker.band.stretch(row)
-    for edit corner in marker.leader {
-      if corner.row >= row { corner.row += 1 }
-    }
+    if edit marker.leader is some(leader) { leader.stretch(row) }
   }
 }
 

@@ -1,8 +1,9 @@
 // Finds room for each note, as near as it can to where the author put it, and joins the note to
-// its marker with a line, the *leader*.
+// its marker with a leader.
 import ./cells
 import ./figure { Callout, Mark, Side }
 import ./geometry { Point, Rect }
+import ./leader { Leader }
 import ./markers { Marker, open_row }
 import ./obstacles { Obstacles, padded }
 import ./sheet { Content, Piece, Sheet }
@@ -22,7 +23,7 @@ const cost_of_passing_a_note = 10_000
 const cost_of_hiding_a_line = 1_000_000_000
 
 // `shift` is the mark's shift that would ask for exactly this spot.
-type Spot { rows: List<Text>, area: Rect, leader: [Point; 4], shift: Int, cost: Int }
+type Spot { rows: List<Text>, area: Rect, leader: Leader, shift: Int, cost: Int }
 
 // Each callout has one note, with its number and all of its words, and there are no others.
 pub spec fn shows_notes(notes: [Content], callouts: [Callout]) -> Bool {
@@ -114,19 +115,9 @@ fn settle(edit sheet: Sheet, edit markers: [Marker], at: Int, spot: Spot) -> Boo
 
   if not sheet.try_put(Piece(spot.area.left, spot.area.top, spot.rows, :note(at))) { return false }
 
-  markers[at].leader = copy spot.leader[..]
+  markers[at].leader = spot.leader
   markers[at].note_shift = spot.shift
   true
-}
-
-// A leader goes across to a column, along that to the note's first row, and across into the note.
-fn leader_to(from: Point, column: Int, note: Rect) -> [Point; 4] {
-  [
-    from,
-    Point { column, row: from.row },
-    Point { column, row: note.top },
-    Point { column: column.clamp(note.left, note.right), row: note.top },
-  ]
 }
 
 // Says whether a line runs through the gap between this row and the one above it.
@@ -158,11 +149,11 @@ fn place_in_gap(edit sheet: Sheet, edit markers: [Marker], at: Int, wanted: Mark
       spot_in_gap(sheet, markers, at, mark, markers[at].port(mark.side).column, note_widths),
     )
 
-  (is_above, column) = (side is :above, chosen.leader[1].column)
+  (is_above, column) = (side is :above, chosen.leader.column)
   var gap = markers[at].gap(side), spot = chosen
   loop {
-    spot.leader = leader_to(markers[at].port_toward(side, column), column, spot.area)
-    needed = padded(spot.area.union(Rect.between(spot.leader[2], spot.leader[3])))
+    spot.leader = Leader(markers[at].port_toward(side, column), column, spot.area)
+    needed = padded(spot.area.union(spot.leader.last_part()))
     in_the_way = sheet.areas_in(needed)
 
     // Next to another line of the capture, the note would seem to be about that line.
@@ -214,12 +205,8 @@ fn way_out(sheet: Sheet, markers: [Marker], at: Int, side: Side) -> Int? {
   first = if marker.form is :arrow_beside | :bracket_beside { port.column } else { sheet.gutter }
   columns = List.filled_by(sheet.width - first, step => first + step)
   columns.sorted_by(column => (column - port.column).abs()).first_where(column => {
-    corners = [
-      marker.port_toward(side, column),
-      Point { ..port, column },
-      Point { column, row: outside },
-    ]
-    not obstacles.block_leader(corners)
+    end = Point { column, row: outside }
+    not obstacles.block_leader(Leader { start: marker.port_toward(side, column), column, end })
   })
 }
 
@@ -254,13 +241,11 @@ fn spot_in_gap(
     top = if mark.side is :above { gap - rows.size } else { gap }
     for left in sheet.gutter + 1..sheet.width - width {
       area = Rect { left, top, right: left + width - 1, bottom: top + rows.size - 1 }
-      leader = leader_to(from, column, area)
+      leader = Leader(from, column, area)
       avoids_spot = avoids_words and meets_words(at, column, area)
       cost = (left - home - mark.shift).abs()
         + cost_of_extra_row * (rows.size + Int(avoids_spot))
-        + cost_of_crossing_a_line * walls.count(
-          wall => wall.shares_columns(Rect.between(leader[2], leader[3]))
-        )
+        + cost_of_crossing_a_line * walls.count(wall => wall.shares_columns(leader.last_part()))
         + cost_of_passing_a_note * notes.count(note => note.shares_columns(padded(area)))
         + cost_of_hiding_a_line * lines.count(line => line.shares_columns(padded(area)))
       if is_cheaper(cost, best) { best = Spot { rows, area, leader, shift: left - home, cost } }
@@ -294,7 +279,7 @@ fn spot_beside(sheet: Sheet, markers: [Marker], at: Int, mark: Mark) -> Spot? {
     obstacles = Obstacles(sheet, markers, at, near)
     if obstacles.tangle(Rect.between(from, from)) { continue }
 
-    start = Point { ..from, column: from.column + 1 }
+    past_marker = Point { ..from, column: from.column + 1 }
     home = max(from.column, text_edge(sheet, marker.band)) + 4
     for (rows, width) in choices {
       for drift in reverse -max_drift..max_drift + 1 {
@@ -306,9 +291,9 @@ fn spot_beside(sheet: Sheet, markers: [Marker], at: Int, mark: Mark) -> Spot? {
           if top < 0 or not is_cheaper(cost, best) { continue }
 
           area = Rect { left, top, right: left + width - 1, bottom: top + rows.size - 1 }
-          leader = leader_to(from, left - 2, area)
+          leader = Leader(from, left - 2, area)
           if not obstacles.block_note(area)
-              and not obstacles.block_leader([start, leader[1], leader[2], leader[3]]) {
+              and not obstacles.block_leader(Leader { ..leader, start: past_marker }) {
             best = Spot { rows, area, leader, shift: left - home, cost }
           }
         }

@@ -1,5 +1,6 @@
 // What one callout's note and lines have to keep clear of, for a reader to tell which is whose.
-import ./geometry { Point, Rect, lines_through }
+import ./geometry { Point, Rect }
+import ./leader { Leader }
 import ./markers { Marker }
 import ./sheet { Sheet }
 
@@ -59,8 +60,8 @@ pub fn Obstacles.tangle(self, part: Rect) -> Bool {
     )
 }
 
-pub fn Obstacles.block_leader(self, corners: [Point]) -> Bool {
-  lines_through(corners).any(part => @tangle(part) or @text.any(row => row.overlaps(part)))
+pub fn Obstacles.block_leader(self, leader: Leader) -> Bool {
+  leader.lines().any(part => @tangle(part) or @text.any(row => row.overlaps(part)))
 }
 
 fn crosses(across: Rect, upright: Rect) -> Bool {

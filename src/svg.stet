@@ -138,10 +138,11 @@ fn draw_marker(marker: Marker, rows: Rows) -> List<Html> {
     ]
   }
 
-  var leader = marker.leader.map(corner => (center(corner.column), rows.middle(corner.row)))
-  leader[0].0 = leader[0].0.clamp(left, right)
-  leader.dedup()
-  shape + [polyline(leader)]
+  leader = marker.leader else panic("a layout has placed every note")
+  var points = leader.corners().map(corner => (center(corner.column), rows.middle(corner.row)))
+  points[0].0 = center(leader.start.column).clamp(left, right)
+  points.dedup()
+  shape + [polyline(points)]
 }
 
 pub fn draw(page: Page) -> Text {
