@@ -36,15 +36,14 @@ pub fn Layout.new(figure: Figure, width: Width, has_line_numbers: Bool = false) 
   if second.is_crowded() and not first.is_crowded() { first } else { second }
 }
 
-fn arranged(figure: Figure, width: Width, has_line_numbers: Bool, blocked: [Int]) -> Layout {
+fn arranged(figure: Figure, width: Width, has_line_numbers: Bool, with_priority: [Int]) -> Layout {
   claim result.shows(figure), result.sheet.width == width
   claim result.is_numbered_as_asked(figure, has_line_numbers)
 
   gutter_width = if has_line_numbers { gutter.width_for(figure.capture.value) } else { 0 }
   var sheet = listing.set_text(figure, width, gutter_width)
   var placed = markers.place(edit sheet, figure.callouts)
-  for at in blocked { placed[at].was_blocked = true }
-  notes.place(edit sheet, edit placed, figure.shown_callouts())
+  notes.place(edit sheet, edit placed, figure.shown_callouts(), with_priority)
   line_numbers: List<LineNumber> = if has_line_numbers { gutter.numbers(sheet) } else { [] }
   Layout { sheet, markers: placed, line_numbers }
 }

@@ -58,22 +58,25 @@ spec fn adds_note(before: Sheet, after: Sheet, callout: Int, words: Str) -> Bool
     }
 }
 
-// A marker that `was_blocked` doesn't try for a note at the side, and so goes before those that do.
-pub fn place(edit sheet: Sheet, edit markers: [Marker], callouts: [Callout]) {
+// A callout that's given *priority* doesn't try for a note at the side, and so goes before those
+// that do.
+pub fn place(edit sheet: Sheet, edit markers: [Marker], callouts: [Callout], with_priority: [Int]) {
   proved require sheet.notes() == []
   claim sheet.listing() == (old sheet).listing(), shows_notes(sheet.notes(), callouts)
 
   // These open rows, so they go first. A note at the side could be left across such a gap.
   is_in_gap = List.filled_by(
     callouts.size,
-    at => callouts[at].mark.side is not :right or markers[at].was_blocked,
+    at => callouts[at].mark.side is not :right or with_priority.has(at),
   )
   for at, callout in callouts {
     invariant every other in 0..callouts.size {
       count_for(sheet.notes(), other) == Int(other < at and is_in_gap[other])
     }
 
-    if is_in_gap[at] { place_in_gap(edit sheet, edit markers, at, callout.mark) }
+    if is_in_gap[at] {
+      place_in_gap(edit sheet, edit markers, at, callout.mark, passes_notes: with_priority.has(at))
+    }
   }
 
   for at, callout in callouts {
@@ -88,7 +91,7 @@ pub fn place(edit sheet: Sheet, edit markers: [Marker], callouts: [Callout]) {
       continue
     }
 
-    place_in_gap(edit sheet, edit markers, at, callout.mark)
+    place_in_gap(edit sheet, edit markers, at, callout.mark, passes_notes: false)
   }
 }
 
@@ -134,19 +137,34 @@ fn meets_words(at: Int, column: Int, note: Rect) -> Bool {
   note.left + label(at + 1).size < column <= padded(note).right
 }
 
-// Puts the note above or below its marker, opening as many rows as that takes.
-fn place_in_gap(edit sheet: Sheet, edit markers: [Marker], at: Int, wanted: Mark) {
+// Puts the note above or below its marker, opening as many rows as that takes. `passes_notes` says
+// that its leader is likely to run past other notes, as when they blocked it in an earlier layout.
+fn place_in_gap(
+  edit sheet: Sheet,
+  edit markers: [Marker],
+  at: Int,
+  wanted: Mark,
+  passes_notes: Bool,
+) {
   claim adds_note(old sheet, sheet, at, wanted.note)
 
   mark = if wanted.side is :right { Mark { ..wanted, side: :below } } else { wanted }
 
   // In a figure that's too crowded for a clear spot, the leader just goes straight out.
-  clear = clear_spot(sheet, markers, at, mark)
+  clear = clear_spot(sheet, markers, at, mark, passes_notes)
   markers[at].was_blocked = clear?.0 != mark.side
   (side, chosen) = clear
     else (
       mark.side,
-      spot_in_gap(sheet, markers, at, mark, markers[at].port(mark.side).column, note_widths),
+      spot_in_gap(
+        sheet,
+        markers,
+        at,
+        mark,
+        markers[at].port(mark.side).column,
+        note_widths,
+        passes_notes: true,
+      ),
     )
 
   (is_above, column) = (side is :above, chosen.leader.column)
@@ -181,14 +199,20 @@ fn place_in_gap(edit sheet: Sheet, edit markers: [Marker], at: Int, wanted: Mark
 }
 
 // Returns a spot that hides no line and has a clear way to it, on the mark's own side if it can.
-fn clear_spot(sheet: Sheet, markers: [Marker], at: Int, mark: Mark) -> (Side, Spot)? {
+fn clear_spot(
+  sheet: Sheet,
+  markers: [Marker],
+  at: Int,
+  mark: Mark,
+  passes_notes: Bool,
+) -> (Side, Spot)? {
   claim if result is some((_, spot)) { reads_as(spot.rows, at, mark.note) }
 
   opposite: Side = if mark.side is :above { :below } else { :above }
   for widths in [note_widths[..], tight_widths[..]] {
     for side in [mark.side, opposite] {
       column = way_out(sheet, markers, at, side) else continue
-      spot = spot_in_gap(sheet, markers, at, Mark { ..mark, side }, column, widths)
+      spot = spot_in_gap(sheet, markers, at, Mark { ..mark, side }, column, widths, passes_notes)
       if spot.cost < cost_of_hiding_a_line { return (side, spot) }
     }
   }
@@ -219,6 +243,7 @@ fn spot_in_gap(
   mark: Mark,
   column: Int,
   widths: [Int],
+  passes_notes: Bool,
 ) -> Spot {
   claim reads_as(result.rows, at, mark.note)
 
@@ -233,8 +258,7 @@ fn spot_in_gap(
 
   // A leader that's unseen, or that passes other notes, is plainer if it comes in at the side. But
   // a note that she has shifted goes where she put it.
-  avoids_words =
-    mark.shift == 0 and (is_unseen(markers[at], mark.side, column) or markers[at].was_blocked)
+  avoids_words = mark.shift == 0 and (is_unseen(markers[at], mark.side, column) or passes_notes)
 
   var best: Spot? = none
   for (rows, width) in wrappings(at, mark.note, sheet, widths) {
