@@ -20,10 +20,16 @@ const cost_of_extra_row = 10
 const cost_of_drifting_a_row = 8
 const cost_of_crossing_a_line = 30
 const cost_of_passing_a_note = 10_000
-const cost_of_hiding_a_line = 1_000_000_000
 
-// `shift` is the mark's shift that would ask for exactly this spot.
-type Spot { rows: List<Text>, area: Rect, leader: Leader, shift: Int, cost: Int }
+type Spot {
+  side: Side,
+  rows: List<Text>,
+  area: Rect,
+  leader: Leader,
+  shift: Int,             // the mark's shift that would ask for exactly this spot
+  hidden_lines: Int = 0,  // how many lines the note would lie across
+  cost: Int,
+}
 
 // Each callout has one note, with its number and all of its words, and there are no others.
 pub spec fn shows_notes(notes: [Content], callouts: [Callout]) -> Bool {
@@ -137,8 +143,8 @@ fn meets_words(at: Int, column: Int, note: Rect) -> Bool {
   note.left + label(at + 1).size < column <= padded(note).right
 }
 
-// Puts the note above or below its marker, opening as many rows as that takes. `passes_notes` says
-// that its leader is likely to run past other notes, as when they blocked it in an earlier layout.
+// Puts the note above or below its marker. `passes_notes` says that its leader is likely to run
+// past other notes, as when they blocked it in an earlier layout.
 fn place_in_gap(
   edit sheet: Sheet,
   edit markers: [Marker],
@@ -149,75 +155,80 @@ fn place_in_gap(
   claim adds_note(old sheet, sheet, at, wanted.note)
 
   mark = if wanted.side is :right { Mark { ..wanted, side: :below } } else { wanted }
-
-  // In a figure that's too crowded for a clear spot, the leader just goes straight out.
   clear = clear_spot(sheet, markers, at, mark, passes_notes)
-  markers[at].was_blocked = clear?.0 != mark.side
-  (side, chosen) = clear
-    else (
-      mark.side,
-      spot_in_gap(
-        sheet,
-        markers,
-        at,
-        mark,
-        markers[at].port(mark.side).column,
-        note_widths,
-        passes_notes: true,
-      ),
-    )
+  markers[at].was_blocked = clear?.side != mark.side
 
-  (is_above, column) = (side is :above, chosen.leader.column)
-  var gap = markers[at].gap(side), spot = chosen
-  loop {
-    spot.leader = Leader(markers[at].port_toward(side, column), column, spot.area)
-    needed = padded(spot.area.union(spot.leader.last_part()))
-    in_the_way = sheet.areas_in(needed)
-
-    // Next to another line of the capture, the note would seem to be about that line.
-    is_by_text =
-      sheet.pieces.any(piece => piece.role is not :note(_) and piece.area.shares_rows(needed))
-    meets_line = markers.any(
-      marker => marker.lines().any(line => line.overlaps(needed) and not spans_gap(line, gap))
-    )
-    if in_the_way.is_empty()
-        and not is_by_text
-        and not meets_line
-        and settle(edit sheet, edit markers, at, spot) {
-      if is_unseen(markers[at], side, column) and meets_words(at, column, spot.area) {
-        open_row(edit sheet, edit markers, gap)
-      }
-
-      return
-    }
-
-    // A note that's already across the gap stays where it is, so this one has to go on past it.
-    if is_above or in_the_way.any(area => spans_gap(area, gap)) { spot.area = spot.area.lowered(1) }
-    open_row(edit sheet, edit markers, gap)
-    if is_above { gap += 1 }
+  spot = clear else crowded_spot(sheet, markers, at, mark)
+  settle_in_gap(edit sheet, edit markers, at, spot)
+  if needs_stem(markers[at], spot) {
+    open_row(edit sheet, edit markers, markers[at].gap(spot.side))
   }
 }
 
+// Opens rows in the gap until the note has room.
+fn settle_in_gap(edit sheet: Sheet, edit markers: [Marker], at: Int, chosen: Spot) {
+  claim sheet.listing() == (old sheet).listing()
+  claim sheet.notes() == (old sheet).notes() + [Content { role: :note(at), rows: chosen.rows }]
+
+  (side, column) = (chosen.side, chosen.leader.column)
+  var spot = copy chosen
+  loop {
+    gap = markers[at].gap(side)
+    needed = padded(spot.area.union(spot.leader.last_part()))
+    in_the_way = sheet.areas_in(needed)
+    has_room = in_the_way.is_empty()
+      and not is_by_text(sheet, needed)
+      and not meets_line(markers, needed, gap)
+    if has_room and settle(edit sheet, edit markers, at, spot) { return }
+
+    // A note that's already across the gap stays where it is, so this one has to go on past it.
+    if side is :above or in_the_way.any(area => spans_gap(area, gap)) {
+      spot.area = spot.area.lowered(1)
+    }
+
+    open_row(edit sheet, edit markers, gap)
+    spot.leader = Leader(markers[at].port_toward(side, column), column, spot.area)
+  }
+}
+
+// Next to another line of the capture, a note would seem to be about that line.
+fn is_by_text(sheet: Sheet, area: Rect) -> Bool {
+  sheet.pieces.any(piece => piece.role is not :note(_) and piece.area.shares_rows(area))
+}
+
+// A line that runs through the gap doesn't count, since opening rows only makes it longer.
+fn meets_line(markers: [Marker], area: Rect, gap: Int) -> Bool {
+  markers.any(
+    marker => marker.lines().any(line => line.overlaps(area) and not spans_gap(line, gap))
+  )
+}
+
+// Says whether a marker would touch its note's words, unless there's a row of leader between them.
+fn needs_stem(marker: Marker, spot: Spot) -> Bool {
+  column = spot.leader.column
+  is_unseen(marker, spot.side, column) and meets_words(marker.callout, column, spot.area)
+}
+
 // Returns a spot that hides no line and has a clear way to it, on the mark's own side if it can.
-fn clear_spot(
-  sheet: Sheet,
-  markers: [Marker],
-  at: Int,
-  mark: Mark,
-  passes_notes: Bool,
-) -> (Side, Spot)? {
-  claim if result is some((_, spot)) { reads_as(spot.rows, at, mark.note) }
+fn clear_spot(sheet: Sheet, markers: [Marker], at: Int, mark: Mark, passes_notes: Bool) -> Spot? {
+  claim if result is some(spot) { reads_as(spot.rows, at, mark.note) }
 
   opposite: Side = if mark.side is :above { :below } else { :above }
   for widths in [note_widths[..], tight_widths[..]] {
     for side in [mark.side, opposite] {
       column = way_out(sheet, markers, at, side) else continue
       spot = spot_in_gap(sheet, markers, at, Mark { ..mark, side }, column, widths, passes_notes)
-      if spot.cost < cost_of_hiding_a_line { return (side, spot) }
+      if spot.hidden_lines == 0 { return spot }
     }
   }
 
   none
+}
+
+// In a figure that's too crowded for a clear spot, the leader just goes straight out.
+fn crowded_spot(sheet: Sheet, markers: [Marker], at: Int, mark: Mark) -> Spot {
+  column = markers[at].port(mark.side).column
+  spot_in_gap(sheet, markers, at, mark, column, note_widths, passes_notes: true)
 }
 
 // Returns the nearest column in which a leader can get through its marker's band to the gap.
@@ -271,15 +282,21 @@ fn spot_in_gap(
         + cost_of_extra_row * (rows.size + Int(avoids_spot))
         + cost_of_crossing_a_line * walls.count(wall => wall.shares_columns(leader.last_part()))
         + cost_of_passing_a_note * notes.count(note => note.shares_columns(padded(area)))
-        + cost_of_hiding_a_line * lines.count(line => line.shares_columns(padded(area)))
-      if is_cheaper(cost, best) { best = Spot { rows, area, leader, shift: left - home, cost } }
+      hidden_lines = lines.count(line => line.shares_columns(padded(area)))
+      if would_beat(best, cost, hidden_lines) {
+        best = Spot { side: mark.side, rows, area, leader, shift: left - home, hidden_lines, cost }
+      }
     }
   }
 
   best else panic("a note is wrapped to fit the sheet")
 }
 
-fn is_cheaper(cost: Int, best: Spot?) -> Bool { not (best is some(spot) and spot.cost <= cost) }
+// Says whether a spot would beat the best so far. Hiding fewer lines outweighs any cost.
+fn would_beat(best: Spot?, cost: Int, hidden_lines: Int = 0) -> Bool {
+  spot = best else return true
+  (hidden_lines, cost) < (spot.hidden_lines, spot.cost)
+}
 
 // Looks for blank space to the right of the marker.
 fn spot_beside(sheet: Sheet, markers: [Marker], at: Int, mark: Mark) -> Spot? {
@@ -312,13 +329,13 @@ fn spot_beside(sheet: Sheet, markers: [Marker], at: Int, mark: Mark) -> Spot? {
             + cost_of_extra_row * rows.size
             + cost_of_drifting_a_row * drift.abs()
           top = from.row + drift
-          if top < 0 or not is_cheaper(cost, best) { continue }
+          if top < 0 or not would_beat(best, cost) { continue }
 
           area = Rect { left, top, right: left + width - 1, bottom: top + rows.size - 1 }
           leader = Leader(from, left - 2, area)
           if not obstacles.block_note(area)
               and not obstacles.block_leader(Leader { ..leader, start: past_marker }) {
-            best = Spot { rows, area, leader, shift: left - home, cost }
+            best = Spot { side: :right, rows, area, leader, shift: left - home, cost }
           }
         }
       }
