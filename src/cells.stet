@@ -1,5 +1,7 @@
 // Measures text on a grid of fixed-width columns. A *cell* is one character as a reader sees it,
 // and takes one column or two.
+part proofs/cells
+
 import unicode
 
 pub fn split(text: Str) -> List<Str> {
@@ -119,17 +121,3 @@ pub fn hang(label: Str, text: Str, columns: Int) -> List<Text> {
     wrap(printable, columns, "{label} ")
   }
 }
-
-proof fn words_have_all_ink(text: [u8]) {
-  decreases text.size
-  claim all_ink(text.word_list()) == ink(text)
-
-  start = text.word_start(0)
-  prove ink(text[..start]) == []
-  if start < text.size {
-    end = text.word_end(start + 1)
-    words_have_all_ink(text[end..])
-  }
-}
-
-proof fn joining_keeps_ink(parts: [[u8]]) { claim ink(parts.join("")) == all_ink(parts) }

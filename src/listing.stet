@@ -1,4 +1,6 @@
 // Sets a figure's text on a sheet, with its long lines wrapped and a row for each fold.
+part proofs/listing
+
 import ./capture { Span, Target }
 import ./cells
 import ./figure { Figure }
@@ -100,14 +102,6 @@ pub fn set_text(figure: Figure, width: Width, gutter: GutterWidth = 0) -> Sheet 
   sheet
 }
 
-proof fn fold_shows_no_lines(figure: Figure, start: Int, end: Int) {
-  require 0 <= start <= end <= figure.folded.size, every line in start..end { figure.folded[line] }
-  decreases end
-  claim shown_lines(figure, end) == shown_lines(figure, start)
-
-  if start < end { fold_shows_no_lines(figure, start, end - 1) }
-}
-
 fn set_line(edit sheet: Sheet, line: Int, text: [Str], targets: [Span]) {
   proved require sheet.width >= min_width
   claim (old sheet).listing().is_prefix_of(sheet.listing())
@@ -139,10 +133,6 @@ fn set_line(edit sheet: Sheet, line: Int, text: [Str], targets: [Span]) {
     if end == text.size { return }
     start = end
   }
-}
-
-proof fn joins_in_parts(left: [[u8]], right: [[u8]]) {
-  claim (left + right).join("") == left.join("") + right.join("")
 }
 
 // A row ends after a space if there's one near its end, and inside a target only if it has to.
