@@ -38,6 +38,7 @@ fn repeats_of_start<T: Equal + Copy>(items: [T]) -> List<Int> {
   claim every at, size in result { agree_for(items, 0, items, at, size) }
 
   var sizes: List<Int> = [items.size], left = 0, right = 0
+  sizes.reserve(items.size)
   for at in 1..items.size + 1 {
     // The sizes so far are right, and `left..right` is one of their matches.
     invariant every done, size in sizes { agree_for(items, 0, items, done, size) }
