@@ -25,8 +25,12 @@ pub fn search_lines(capture: Capture, quote: [Text]) -> List<Target> {
   if quote.is_empty() { return [] }
 
   lines = capture.lines.map(line => cells.squeeze(line))
-  starts_of(quote.map(line => line[..]), lines.map(line => line[..]))
-    .map(first => Target { first, last: first + quote.size - 1 })
+  starts = starts_of(quote.map(line => line[..]), lines.map(line => line[..]))
+  prove every first in 0..lines.size - quote.size + 1 {
+    if lines[first..first + quote.size] == quote { starts.has(first) }
+  }
+
+  starts.map(first => Target { first, last: first + quote.size - 1 })
 }
 
 pub fn find_lines(

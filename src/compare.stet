@@ -333,11 +333,10 @@ pub fn Comparison.all_copies(self, target: Target) -> (List<Int>, List<Int>) {
     }
   }
 
-  block = texts_of(@older.lines[target.first..target.last + 1])
-  (
-    prefixes.starts_of(block, texts_of(@older.lines)),
-    prefixes.starts_of(block, texts_of(@newer.lines)),
-  )
+  (before, after) = (texts_of(@older.lines), texts_of(@newer.lines))
+  prove before == @older.texts() and after == @newer.texts()
+  block = before[target.first..target.last + 1]
+  (prefixes.starts_of(block, before), prefixes.starts_of(block, after))
 }
 
 // Chooses among the new blocks that are like an older one. `twins` are the older ones that are like
