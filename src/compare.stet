@@ -45,7 +45,7 @@ fn Line.new(text: Str) -> Line {
   }
 }
 
-fn texts_of(lines: [Line]) -> List<Str> { lines.map(line => line.text[..]) }
+fn line_texts(lines: [Line]) -> List<Str> { lines.map(line => line.text[..]) }
 
 fn percent_alike(a: [Text], b: [Text]) -> Int {
   var in_a = 0, in_b = 0, common = 0
@@ -316,7 +316,8 @@ pub fn Comparison.is_unchanged(self, was: Target, now: Target) -> Bool {
     }
   }
 
-  texts_of(@newer.lines[now.first..now.last + 1]) == texts_of(@older.lines[was.first..was.last + 1])
+  line_texts(@newer.lines[now.first..now.last + 1])
+    == line_texts(@older.lines[was.first..was.last + 1])
 }
 
 // The first line of each copy that a capture has of a target's lines.
@@ -333,7 +334,7 @@ pub fn Comparison.all_copies(self, target: Target) -> (List<Int>, List<Int>) {
     }
   }
 
-  (before, after) = (texts_of(@older.lines), texts_of(@newer.lines))
+  (before, after) = (line_texts(@older.lines), line_texts(@newer.lines))
   prove before == @older.texts() and after == @newer.texts()
   block = before[target.first..target.last + 1]
   (prefixes.starts_of(block, before), prefixes.starts_of(block, after))

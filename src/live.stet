@@ -29,10 +29,7 @@ pub fn follow_live(
   }
 
   ordinary = follow(older, newer, comparison, target)
-  if ordinary is :found(place)
-      and newer.quote(place.whole_lines()) == older.quote(target.whole_lines()) {
-    return ordinary
-  }
+  if ordinary is :found(place) and comparison.is_unchanged(target, place) { return ordinary }
 
   first = matcher.find(comparison, target) else return ordinary
   matched = same_position(older, target, newer, first) else return ordinary

@@ -56,7 +56,7 @@ pub fn Phrase.has_only_numbers_and_signs(self) -> Bool {
 
 // Returns the place of this phrase in another line, where its tokens start at `first`.
 pub fn Phrase.placed(self, line: Int, all: [Token], first: Int) -> Target {
-  last = first + @end - @first - 1
+  last = first + @size() - 1
   @within(Target.in_line(line, all[first].start, all[last].end))
 }
 
