@@ -112,6 +112,21 @@ fn Version.set_anchors(edit self, anchors: [Int?]) {
   }
 }
 
+// Marks the lines that the other capture has too.
+fn Version.mark_lines_in(edit self, other: Version) {
+  claim @texts() == (old self).texts(), @patterns() == (old self).patterns()
+  claim every at, line in @lines {
+    was = (old @lines)[at]
+    line.anchor_above == was.anchor_above and line.anchor_below == was.anchor_below
+  }
+
+  claim every line in @lines {
+    if other.texts().has(line.text.bytes) { line.is_in_both }
+  }
+
+  for edit line in @lines { line.is_in_both = other.by_text.has(line.text) }
+}
+
 fn Version.same_as(self, line: Line) -> List<Int> {
   claim result == lines_with(@texts(), line.text)
 
@@ -253,8 +268,8 @@ pub fn Comparison.new(before: Capture, after: Capture) -> Comparison {
 
   older.set_anchors(in_older)
   newer.set_anchors(in_newer)
-  for edit line in older.lines { line.is_in_both = newer.by_text.has(line.text) }
-  for edit line in newer.lines { line.is_in_both = older.by_text.has(line.text) }
+  older.mark_lines_in(newer)
+  newer.mark_lines_in(older)
   Comparison { older, newer, old_anchors: in_older, new_anchors: in_newer }
 }
 
@@ -287,6 +302,8 @@ pub fn Comparison.look_alikes(self, line: Int) -> List<Int> { @newer.most_like(@
 
 // Says whether a line of the newer capture is new text, in about the place of an older line.
 pub fn Comparison.could_replace(self, was: Int, now: Int) -> Bool {
+  claim if result { @newer.texts().get(now) != @older.texts().get(was) }
+
   not @newer.lines[now].is_in_both and [-1, 1].any(step => {
     @older.lines[was].anchor(step) == @newer.lines[now].anchor(step)
       or @older.lines.get(was + step)?.pattern == @newer.lines.get(now + step)?.pattern

@@ -34,6 +34,9 @@ pub fn follow_live(
   first = matcher.find(comparison, target) else return ordinary
   matched = same_position(older, target, newer, first) else return ordinary
   if changes_quoted_value(older, target, newer, first, prose) { return :lost(:quoted, [matched]) }
+
+  // Without this, the proof takes a much longer search.
+  prove is_live_move(older, target, newer, matched)
   :found(matched)
 }
 

@@ -1,6 +1,7 @@
 // Looks in a newer capture for a target on part of a line.
 import diff
 import ./capture { Capture, Target }
+import ./choice
 import ./compare { Comparison }
 import ./follow { Outcome }
 import ./phrase { Phrase, place_of, texts_of }
@@ -41,6 +42,12 @@ pub fn find_words(
     place.span is not none
       and (comparison.counterpart(phrase.line) == :one(place.first)
         or comparison.could_replace(phrase.line, place.first))
+  }
+
+  claim if result is :found(place)
+      and comparison.is_between(older, newer)
+      and newer.texts().get(place.first) == older.texts().get(phrase.line) {
+    choice.is_clear_choice(choice.lines_in(older), phrase.line, choice.lines_in(newer), place.first)
   }
 
   words = phrase.words().join(" ")
