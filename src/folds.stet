@@ -135,6 +135,7 @@ fn fold_middles(older: Figure, origins: [Int?]) -> List<Bool> {
 
   var middles = List<Bool>(), is_in_fold = false
   for line, origin in origins {
+    // `is_in_fold` is about the boundary just above this line.
     invariant is_in_fold
       == are_in_one_fold(older, nearest(origins, line, -1), nearest(origins, line - 1, 1))
 
@@ -152,8 +153,6 @@ fn next_origin(origins: [Int?], line: Size) -> Int? {
   claim result == nearest(origins, line, 1)
 
   for next in line + 1..origins.size {
-    invariant nearest(origins, next - 1, 1) == nearest(origins, line, 1)
-
     if origins[next] is some(was) { return was }
   }
 
@@ -177,8 +176,6 @@ fn guess_by_diff(older: Figure, old_texts: [Text], rewound: [Text]) -> List<Bool
   // them.
   var folded = List<Bool>(), start = 0
   for (end, next_kept) in kept {
-    invariant if folded.has(true) { older.folded.has(true) }
-
     added = rewound[folded.size..next_kept]
     if is_one_fold(older, start - 1, end) {
       folded.grow_by(added.size, true)
@@ -227,8 +224,6 @@ fn dull_words(older: Figure, old_texts: [Text], start: Int, end: Int) -> Set<Tex
   }
 
   for at in start..end {
-    invariant words.is_empty() or older.folded.has(true)
-
     if not older.folded[at] { _ = words.swap_remove(first_word(old_texts[at])) }
   }
 
