@@ -25,7 +25,7 @@ pub fn search_lines(capture: Capture, quote: [Text]) -> List<Target> {
   if quote.is_empty() { return [] }
 
   lines = capture.lines.map(line => cells.squeeze(line))
-  starts = starts_of(quote.map(line => line[..]), lines.map(line => line[..]))
+  starts = starts_of(quote, lines)
   prove every first in 0..lines.size - quote.size + 1 {
     if lines[first..first + quote.size] == quote { starts.has(first) }
   }

@@ -15,8 +15,24 @@ pub fn match_sizes<T: Equal + Copy>(wanted: [T], items: [T]) -> List<Int> {
   claim result.size == items.size + 1
   claim every at, size in result { agree_for(wanted, 0, items, at, size) }
 
-  sizes = repeats_of_start(wanted + items)
-  List.filled_by(items.size + 1, at => min(sizes[wanted.size + at], wanted.size))
+  // This goes through `items` as `repeats_of_start` goes through `wanted`, with no copy of either.
+  repeats = repeats_of_start(wanted)
+  var sizes = List<Int>(), left = 0, right = 0
+  sizes.reserve(items.size + 1)
+  for at in 0..items.size + 1 {
+    // The sizes so far are right, and `left..right` is one of their matches.
+    invariant every done, size in sizes { agree_for(wanted, 0, items, done, size) }
+    invariant right == 0 or (0 <= left < at and right == left + sizes[left])
+
+    var size = if at < right { min(repeats[at - left], right - at) } else { 0 }
+    limit = min(wanted.size, items.size - at)
+    while size < limit and wanted[size] == items[at + size] { size += 1 }
+
+    if at + size > right { (left, right) = (at, at + size) }
+    sizes.push(size)
+  }
+
+  sizes
 }
 
 // Returns each place in `items` that has all of `wanted`.
